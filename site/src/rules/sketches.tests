@@ -1,4 +1,5 @@
-// Helpers that let a test draw a small wall in text.
+// Helpers that let a test write down a small wall or a few links.
+import ./links { Link }
 import ./wall { Cell, Number, Wall }
 
 // Paints the top left corner of a wall. A digit is a deposit's number, and a dot is bare.
@@ -11,4 +12,21 @@ pub fn sketch(lines: [Str]) -> Wall {
   }
 
   painted
+}
+
+pub fn over(later: Number, earlier: Number) -> Link { Link { later, earlier, source: :painted } }
+
+pub fn same(first: Number, second: Number) -> List<Link> {
+  [
+    Link { later: first, earlier: second, source: :equated },
+    Link { later: second, earlier: first, source: :equated },
+  ]
+}
+
+// Generated links have few deposits to choose from, so that they often form chains and circles.
+pub const few = 7
+pub type Few = Int where 1 <= it <= few
+
+pub fn links_between(pairs: [(Few, Few)]) -> List<Link> {
+  pairs.filter(pair => pair.0 != pair.1).map(pair => over(pair.0, pair.1))
 }
