@@ -1,0 +1,123 @@
+// What the diagram has in it: a group for each deposit, and a line for each link that's needed.
+import ./chains { has_chain }
+import ./links { Link }
+import ./order { Order, is_implied }
+import ./wall { Number }
+
+pub spec fn are_together(links: [Link], first: Number, second: Number) -> Bool {
+  has_chain(links, first, second) and has_chain(links, second, first)
+}
+
+// Deposits that are the same, or that are caught in one circle, make a group. Its lowest number is
+// its head.
+pub fn head_of(order: Order, number: Number) -> Number {
+  claim are_together(order.links, number, result)
+  claim every other: Number {
+    if are_together(order.links, number, other) { result <= other }
+  }
+
+  proof chains.has_empty_chain(order.links, number)
+  prove every other: Number {
+    if other != number and are_together(order.links, number, other) {
+      any link in order.links { link.later == other }
+    }
+  } by {
+    chains.leaves_by_a_link(order.links, other, number)
+  }
+
+  var head = number
+  for at, link in order.links {
+    invariant are_together(order.links, number, head) and head <= number
+    invariant every done in order.links[..at] {
+      if are_together(order.links, number, done.later) { head <= done.later }
+    }
+
+    if link.later < head
+        and order.reaches(number, link.later)
+        and order.reaches(link.later, number) {
+      head = link.later
+    }
+  }
+
+  head
+}
+
+pub proof fn heads_tell_groups_apart(order: Order, first: Number, second: Number) {
+  claim (head_of(order, first) == head_of(order, second))
+    == are_together(order.links, first, second)
+
+  (one, other) = (head_of(order, first), head_of(order, second))
+  chains.joins(order.links, first, one, second)
+  chains.joins(order.links, second, one, first)
+  chains.joins(order.links, first, second, other)
+  chains.joins(order.links, other, second, first)
+  chains.joins(order.links, second, first, one)
+  chains.joins(order.links, one, first, second)
+}
+
+// A line of the diagram, between the heads of two groups.
+pub data Line { later: Number, earlier: Number }
+
+pub fn line_for(order: Order, link: Link) -> Line {
+  Line { later: head_of(order, link.later), earlier: head_of(order, link.earlier) }
+}
+
+spec fn is_needed(links: [Link], link: Link) -> Bool {
+  not has_chain(links, link.earlier, link.later) and not is_implied(links, link)
+}
+
+// Several links between the same two groups share one line.
+pub fn lines_to_draw(order: Order) -> Set<Line> {
+  claim every line in result {
+    any link in order.links {
+      is_needed(order.links, link) and line == line_for(order, link)
+    }
+  }
+
+  claim every link in order.links {
+    if is_needed(order.links, link) { result.has(line_for(order, link)) }
+  }
+
+  Set.of(order.links.filter(link => order.role(link) == :drawn).map(link => line_for(order, link)))
+}
+
+// The links that make a group circular, or none if it isn't. They include any statement that two
+// patches are the same, since that may be the mistake.
+pub fn circle_links(order: Order, head: Number) -> List<Link> {
+  spec is_circular = any link in order.links {
+    link.source != :equated and is_inside(order.links, head, link)
+  }
+
+  claim every link: Link {
+    result.has(link)
+      == (is_circular and order.links.has(link) and is_inside(order.links, head, link))
+  }
+
+  inside = order.links.filter(
+    link => order.standing(head, link.later) == :together
+      and order.standing(head, link.earlier) == :together
+  )
+  if inside.any(link => link.source != :equated) { inside } else { [] }
+}
+
+spec fn is_inside(links: [Link], head: Number, link: Link) -> Bool {
+  are_together(links, head, link.later) and are_together(links, head, link.earlier)
+}
+
+// Every link that leads back to where it began is among those of its group's circle.
+pub proof fn no_circle_is_missed(order: Order, link: Link) {
+  require order.links.has(link) and order.role(link) == :circular
+  claim circle_links(order, head_of(order, link.later)).has(link)
+
+  head = head_of(order, link.later)
+  chains.extends(order.links, head, link)
+  chains.joins(order.links, link.earlier, link.later, head)
+}
+
+pub data Group { key head: Number, members: List<Number>, circle: List<Link> }
+
+pub fn groups(order: Order, numbers: [Number]) -> List<Group> {
+  numbers.sorted()
+    .group_by(number => head_of(order, number))
+    .map((head, members) => Group { head, members, circle: circle_links(order, head) })
+}
