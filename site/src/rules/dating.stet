@@ -19,7 +19,7 @@ pub table Verdict | sets_earliest: Bool | sets_latest: Bool {
 pub Verdict is Json
 
 // A sample, with the deposit that it's pinned in.
-pub data Find { key id: Int, deposit: Number, range: Range, verdict: Verdict }
+pub data Find { key id: Number, deposit: Number, range: Range, verdict: Verdict }
 
 // The years in which a deposit can have formed, as the samples that set its two limits.
 pub data Limits { floor: Find?, ceiling: Find? }

@@ -1,5 +1,6 @@
 // Helpers that let a test write down a small wall or a few links.
 import ./links { Link }
+import ./trench { Deposit, Trench }
 import ./wall { Cell, Number, Wall }
 
 // Paints the top left corner of a wall. A digit is a deposit's number, and a dot is bare.
@@ -12,6 +13,21 @@ pub fn sketch(lines: [Str]) -> Wall {
   }
 
   painted
+}
+
+// A record of that wall, with a deposit for each of its digits.
+pub fn recorded(lines: [Str]) -> Trench {
+  painted = sketch(lines)
+  var record = Trench("Test")
+  for y, line in lines {
+    for x in 0..line.size {
+      number = painted.at(x, y) else continue
+      record.put_deposit(number, Deposit { kind: :layer, material: :silt })
+      record.paint([Cell { x, y }], number)
+    }
+  }
+
+  record
 }
 
 pub fn over(later: Number, earlier: Number) -> Link { Link { later, earlier, source: :painted } }

@@ -1,0 +1,76 @@
+// Puts the rules together, to work out all that follows from a trench's record.
+import ./contacts { Contact, find_contacts }
+import ./dating { Conflict, Find, Limits, find_conflicts, limits_of }
+import ./links { Link, gather_links, is_vouched_for }
+import ./order { Order }
+import ./sequence { Group, Line }
+import ./trench { Sample, Trench }
+import ./wall { Cell, Number }
+
+pub type Study {
+  pub readonly contacts: Map<Contact, List<Cell>>,
+  pub readonly order: Order,
+  pub readonly groups: List<Group>,
+  pub readonly lines: Set<Line>,
+  pub readonly finds: List<Find>,
+  pub readonly conflicts: List<Conflict>,
+  // The samples that are pinned to bare wall, and so date nothing.
+  pub readonly strays: List<Number>,
+}
+
+pub fn Study.new(record: Trench) -> Study {
+  claim every contact: Contact {
+    result.contacts.has(contact) == contacts.is_painted(record.wall, contact)
+  }
+
+  claim every link: Link {
+    result.order.links.has(link)
+      == is_vouched_for(link, result.contacts.keys(), record.corrections, record.statements)
+  }
+
+  // Every sample is either weighed against the others, with its own dates, or listed as a stray.
+  claim every id, sample in record.samples {
+    if record.wall.at(sample.place.x, sample.place.y) is some(deposit) {
+      result.finds.has(Find { id, deposit, range: sample.range, verdict: sample.verdict })
+    } else {
+      result.strays.has(id)
+    }
+  }
+
+  claim result.conflicts == find_conflicts(result.order, result.finds)
+  claim result.lines == sequence.lines_to_draw(result.order)
+
+  painted = find_contacts(record.wall)
+  found = Order(gather_links(painted.keys(), record.corrections, record.statements))
+  ids = record.samples.keys().sorted()
+  finds = ids.filter_map(id => find_for(record, id))
+  Study {
+    groups: sequence.groups(found, record.deposits.keys()),
+    lines: sequence.lines_to_draw(found),
+    conflicts: find_conflicts(found, finds),
+    strays: ids.filter(id => find_for(record, id) is none),
+    contacts: painted,
+    order: found,
+    finds,
+  }
+}
+
+fn find_for(record: Trench, id: Number) -> Find? {
+  sample = try record.samples.get(id)
+  deposit = try record.wall.at(sample.place.x, sample.place.y)
+  Find { id, deposit, range: sample.range, verdict: sample.verdict }
+}
+
+pub fn Study.limits(self, number: Number) -> Limits { limits_of(@order, @finds, number) }
+
+pub fn Study.circles(self) -> List<Group> { @groups.filter(group => not group.circle.is_empty()) }
+
+pub fn Study.is_disputed(self, id: Number) -> Bool {
+  @conflicts.any(conflict => conflict.older.id == id or conflict.younger.id == id)
+}
+
+// Whether a deposit's dates rest on a sample that's in a conflict.
+pub fn Study.is_in_doubt(self, limits: Limits) -> Bool {
+  (limits.floor is some(floor) and @is_disputed(floor.id))
+    or (limits.ceiling is some(ceiling) and @is_disputed(ceiling.id))
+}

@@ -1,0 +1,50 @@
+import json
+import ./sketches { recorded }
+import ./study { Study }
+
+const coin = Sample {
+  name: "Coin",
+  place: Cell { x: 0, y: 1 },
+  range: Range { earliest: 70, latest: 79 },
+}
+
+fn annotated() -> Trench {
+  var record = recorded(["13", "22"])
+  record.correct(Contact { upper: 1, lower: 2 }, :reversed)
+  record.state(Statement { first: 3, relation: :same_as, second: 2 })
+  record.put_sample(1, coin)
+  record
+}
+
+test "a new number follows the deposit onto the wall, and into all that was said of it" {
+  var record = annotated()
+  expect not record.renumber(2, 3) and record.renumber(2, 20)
+  expect record.wall.at(0, 1) == 20 and record.deposits.keys().sorted() == [1, 3, 20]
+  expect record.corrections.keys() == [Contact { upper: 1, lower: 20 }]
+  expect record.statements == [Statement { first: 3, relation: :same_as, second: 20 }]
+}
+
+test "a removed deposit takes its statements with it, and leaves its sample as a stray" {
+  var record = annotated()
+  expect Study(record).strays == []
+  record.remove_deposit(2)
+  expect record.statements == [] and record.corrections.size == 0
+  expect Study(record).strays == [1]
+}
+
+test "saying twice that two patches are the same, either way round, is one statement" {
+  var record = annotated()
+  record.state(Statement { first: 2, relation: :same_as, second: 3 })
+  expect record.statements.size == 1
+  record.withdraw(Statement { first: 2, relation: :same_as, second: 3 })
+  expect record.statements == []
+}
+
+test "a record reads back from JSON, unless it names a deposit that it doesn't have" {
+  text = json.encode(annotated())
+  expect json.try_decode<Trench>(text) == annotated()
+  expect json.try_decode<Trench>(text.replace(`"cells":[1,`, `"cells":[8,`)) is none
+  expect json.try_decode<Trench>(text.replace(`"first":3`, `"first":8`)) is none
+}
+
+expect next_number([]) == 1 and next_number([101, 7]) == 102 and next_number([1, 9999]) == 2
