@@ -16,9 +16,6 @@ pub type Row = Int where 0 <= it < rows
 pub data Cell { x: Column, y: Row }
 pub Cell is Json
 
-// Returns none for a place that's off the wall.
-pub fn cell_at(x: Int, y: Int) -> Cell? { Cell { x: try Column.of(x), y: try Row.of(y) } }
-
 pub fn Cell.index(self) -> Int { @y * columns + @x }
 
 pub type Wall { pub readonly cells: List<Number?> } where cells.size == columns * rows
