@@ -1,0 +1,107 @@
+// Traces the wall's cells into smooth outlines, like those of a section drawn in ink.
+import ../rules/strokes { Point }
+import ../rules/wall { Number, Wall, columns, rows }
+
+// The wall is drawn with this many units to a cell.
+pub const scale = 6.0
+
+// A point of the grid, where four cells meet.
+data Corner { x: Int, y: Int }
+
+pub data Outline { key number: Number, path: Text }
+
+// Returns an SVG path for each deposit that's painted, to be filled by the even-odd rule.
+pub fn trace_outlines(painted: Wall) -> List<Outline> {
+  var traced = List<Outline>()
+  for number, edges in edges_by_deposit(painted) {
+    path = rings(edges).map(ring => ring_path(smoothed(painted, ring))).join(" ")
+    traced.push(Outline { number, path })
+  }
+
+  traced.sorted_by(outline => outline.number)
+}
+
+// The corners that each corner of a deposit's boundary leads to, going clockwise round it.
+type Edges = Map<Corner, List<Corner>>
+
+fn edges_by_deposit(painted: Wall) -> Map<Number, Edges> {
+  var all = Map<Number, Edges>()
+  for y in 0..rows {
+    for x in 0..columns {
+      number = painted.at(x, y) else continue
+      if painted.at(x, y - 1) != number { add_edge(edit all, number, x, y, x + 1, y) }
+      if painted.at(x + 1, y) != number { add_edge(edit all, number, x + 1, y, x + 1, y + 1) }
+      if painted.at(x, y + 1) != number { add_edge(edit all, number, x + 1, y + 1, x, y + 1) }
+      if painted.at(x - 1, y) != number { add_edge(edit all, number, x, y + 1, x, y) }
+    }
+  }
+
+  all
+}
+
+fn add_edge(edit all: Map<Number, Edges>, number: Number, x: Int, y: Int, to_x: Int, to_y: Int) {
+  edit edges = all.get_or_insert(number, Map())
+  edges.get_or_insert(Corner { x, y }, []).push(Corner { x: to_x, y: to_y })
+}
+
+fn rings(take edges: Edges) -> List<List<Corner>> {
+  var found = List<List<Corner>>()
+  for start in edges.keys() {
+    var ring = List<Corner>(), corner = start
+    while edges.get_or_insert(corner, []).pop() is some(next) {
+      ring.push(corner)
+      corner = next
+    }
+
+    if not ring.is_empty() { found.push(ring) }
+  }
+
+  found
+}
+
+const smoothing_passes = 14
+
+// No corner moves as far as half a cell, so even a single cell stays visible, and every contact
+// that's read can be seen.
+const slack = 0.45
+
+// Neighbors smooth their shared boundary between the same fixed corners, so no gap opens up.
+fn smoothed(painted: Wall, ring: [Corner]) -> List<Point> {
+  fixed = ring.map(corner => is_fixed(painted, corner))
+  var points = ring.map(corner => Point { x: F64(corner.x), y: F64(corner.y) })
+  for _ in 0..smoothing_passes {
+    points = List.filled_by(ring.size, at => {
+      if fixed[at] { return points[at] }
+      (before, after) = (points[(at + ring.size - 1) % ring.size], points[(at + 1) % ring.size])
+      Point {
+        x: near(ring[at].x, (before.x + 2.0 * points[at].x + after.x) / 4.0),
+        y: near(ring[at].y, (before.y + 2.0 * points[at].y + after.y) / 4.0),
+      }
+    })
+  }
+
+  points
+}
+
+fn near(home: Int, position: F64) -> F64 { position.clamp(F64(home) - slack, F64(home) + slack) }
+
+// A corner stays put on the wall's edge, and where more than two boundaries meet.
+fn is_fixed(painted: Wall, corner: Corner) -> Bool {
+  (x, y) = (corner.x, corner.y)
+  if x == 0 or y == 0 or x == columns or y == rows { return true }
+  around = [painted.at(x - 1, y - 1), painted.at(x, y - 1), painted.at(x, y), painted.at(x - 1, y)]
+  var boundaries = 0
+  for at in 0..4 {
+    if around[at] != around[(at + 1) % 4] { boundaries += 1 }
+  }
+
+  boundaries > 2
+}
+
+fn ring_path(points: [Point]) -> Text {
+  "M"
+    + points
+      .map(point => "{(point.x * scale).to_fixed(1)} {(point.y * scale).to_fixed(1)}")
+      .join("L")
+    + "Z"
+}
