@@ -22,10 +22,14 @@ pub fn mill_lane() -> Trench {
   lay(edit it, 7, "Mortar floor", :mortar, [(0, 38), (30, 40), (62, 39)])
   lay(edit it, 6, "Burnt layer", :ash, [(0, 32), (24, 33), (62, 30)])
   lay(edit it, 5, "Fallen tile", :brick, [(0, 24), (30, 23), (66, 19), (110, 26), (160, 29)])
-  dig(edit it, 4, "Posthole", :silt, [(10, 22), (14, 34), (19, 37), (25, 22)])
-  dig(edit it, 3, "Rubbish pit", :loam, [(99, 23), (108, 51), (119, 60), (128, 53), (138, 26)])
-  lay(edit it, 2, "Ploughsoil", :loam, [(0, 13), (45, 12), (100, 14), (160, 17)])
-  lay(edit it, 1, "Topsoil", :topsoil, [(0, 5), (50, 4), (110, 6), (160, 8)])
+  dig(edit it, 4, "Posthole", :silt, [(10, 23), (13, 34), (17, 37), (21, 35), (25, 23)])
+  dig(edit it, 3, "Rubbish pit", :refuse, [
+    (99, 24), (106, 49), (112, 58), (119, 61), (126, 58), (131, 49), (138, 27),
+  ])
+  lay(edit it, 2, "Ploughsoil", :loam, [
+    (0, 15), (28, 13), (62, 10), (100, 15), (128, 18), (160, 16),
+  ])
+  lay(edit it, 1, "Topsoil", :topsoil, [(0, 7), (28, 5), (60, 3), (104, 7), (134, 9), (160, 7)])
   it.state(Statement { first: 10, relation: :same_as, second: 11 })
 
   pin(edit it, "Hazelnut shell", 34, 60, -170, 60)

@@ -44,6 +44,8 @@ fn room_at(painted: Wall, cell: Cell) -> Int {
       and painted.at(x, y + reach) == own
       and painted.at(x - reach, y) == own
       and painted.at(x + reach, y) == own
+      and painted.at(x + reach, y + reach - 1) == own
+      and painted.at(x - reach, y + reach - 1) == own
     if not is_clear { return reach - 1 }
   }
 

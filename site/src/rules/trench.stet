@@ -20,6 +20,7 @@ pub type Material =
   | gravel
   | ash
   | peat
+  | refuse
   | mortar
   | stone
   | brick

@@ -1,0 +1,13 @@
+.section { display: block; width: 100%; touch-action: none; user-select: none }
+
+.paper { fill: var(--paper) }
+.grid { stroke: var(--grid); stroke-width: 0.5 }
+.grid.major { stroke-width: 1.2 }
+.ruler { fill: var(--muted-foreground); font-size: 11px }
+.ruler.across { text-anchor: middle }
+.ruler.down { text-anchor: end }
+
+.deposit { stroke: #2b2118; stroke-width: 1.2; stroke-linejoin: round }
+
+.label rect { fill: #fffaf0; stroke: #2b2118 }
+.label text { fill: #2b2118; font-size: 13px; font-weight: 700; text-anchor: middle }
