@@ -32,3 +32,13 @@ html, body { background: var(--desk) }
 
 .masthead { display: flex; flex-wrap: wrap; align-items: center; gap: 0.5rem 1rem; padding-block: 0.65rem }
 .masthead h1 { margin: 0; font-size: 1.35rem; white-space: nowrap }
+
+.sheet h2 { margin: 0; font-size: 1.1rem }
+
+.desk { display: grid; grid-template-columns: minmax(0, 1fr) clamp(21rem, 30vw, 34rem); gap: 0.75rem }
+
+.sequence-sheet { display: flex; flex-direction: column; gap: 0.25rem; min-height: 38rem }
+.sequence-sheet > header { display: flex; flex-wrap: wrap; align-items: baseline; justify-content: space-between; gap: 0 0.75rem }
+.sequence-sheet > header p { margin: 0; font-size: 0.85rem }
+.diagram-frame { position: relative; flex: 1; min-height: 0 }
+.diagram-frame > * { position: absolute; inset: 0 }

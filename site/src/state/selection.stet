@@ -1,0 +1,20 @@
+// What the user has picked out, to paint with or to read about.
+import ../rules/order { Standing }
+import ../rules/wall { Number }
+import ./notebook
+
+var last_deposit: Number? = none
+
+// The choice lapses while its deposit doesn't exist, as after an Undo.
+pub live deposit: Number? = if @last_deposit is some(it) and notebook.record.deposits.has(it) {
+  it
+} else {
+  none
+}
+
+pub fn choose_deposit(number: Number?) { @last_deposit = number }
+
+// How another deposit stands to the chosen one.
+pub fn standing_of(number: Number) -> Standing? {
+  notebook.study.order.standing(number, try @deposit)
+}

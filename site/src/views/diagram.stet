@@ -1,0 +1,140 @@
+// The diagram of the order, which archaeologists call a Harris matrix.
+import extra/zoomable { Zoomable }
+import ../drawing/boxes { arrange, caption_x, tag_height, tag_width, tag_x }
+import ../drawing/layout { Frame, Route }
+import ../rules/links { Link }
+import ../rules/sequence { Group }
+import ../rules/trench { Kind }
+import ../rules/wall { Number }
+import ../state/notebook
+import ../state/selection
+import ../wording
+import ./soils { Soil }
+
+// A small diagram is given a wider view, so that its boxes aren't blown up.
+const least_width = 380.0
+const least_height = 480.0
+
+pub view Diagram() {
+  live placed = arrange(notebook.study, notebook.record.wall)
+  live width = max(@placed.width + 16.0, least_width)
+  live height = max(@placed.height + 16.0, least_height)
+
+  if @placed.frames.is_empty() {
+    <p class="empty">"Each deposit that you add will appear here, over whatever it lies on."</p>
+    return
+  }
+
+  <Zoomable label="Sequence diagram" fills={true}>
+    <svg
+      class="diagram"
+      viewBox="{(@placed.width - @width) / 2.0} -8 {@width} {@height}"
+      width={@width}
+      height={@height}
+    >
+      for route in @placed.routes { <Connector route={route}/> }
+      for frame in @placed.frames {
+        group = notebook.study.groups.first_where(it => it.head == frame.head) else continue
+        <GroupBox group={group} frame={frame}/>
+      }
+    </svg>
+  </Zoomable>
+}
+
+view Connector(route: Route) {
+  // A line is on a chain through the chosen deposit if it's wholly over it, or wholly under it.
+  live is_on_chain = selection.standing_of(route.line.earlier) is some(:later | :together)
+    or selection.standing_of(route.line.later) is some(:earlier | :together)
+
+  <path
+    class="line"
+    class.on-chain={@is_on_chain}
+    class.faded={selection.deposit is not none and not @is_on_chain}
+    d={route.path}
+    data-line="{route.line.later}-{route.line.earlier}"
+  />
+}
+
+view GroupBox(group: Group, frame: Frame) {
+  live is_circular = not group.circle.is_empty()
+  live standing = selection.standing_of(group.head)
+  live name = if @is_circular { "Circular order" } else { name_of(group) }
+  live middle = frame.height / 2.0
+
+  <g
+    class="box"
+    class.circular={@is_circular}
+    class.chosen={@standing == :together}
+    class.faded={@standing == :unordered}
+    transform="translate({frame.x} {frame.y})"
+    data-head={group.head}
+    on.click={selection.choose_deposit(group.head)}
+  >
+    <rect class="frame" width={frame.width} height={frame.height} rx="7"/>
+    for at, link in group.circle key at { <Arrow group={group} link={link} middle={@middle}/> }
+    for number in group.members {
+      x = tag_x(group, number)
+      if number != group.head and not @is_circular {
+        <text class="equals" x={x - 7.0} y={@middle + 4.5}>"="</text>
+      }
+      <Tag number={number} x={x} y={@middle - tag_height / 2.0}/>
+    }
+    <text class="name" x={caption_x(group)} y={@middle - 3.0}>{wording.shortened(@name, 18)}</text>
+    <text
+      class="dates"
+      class.trouble={notebook.study.limits(group.head).is_impossible()}
+      x={caption_x(group)}
+      y={@middle + 11.5}
+    >
+      {wording.dates_text(notebook.study, group.head)}
+    </text>
+  </g>
+}
+
+fn name_of(group: Group) -> Text {
+  deposit = notebook.record.deposits.get(group.head) else return ""
+  if deposit.name.is_blank() { soils.label_of(deposit.material) } else { deposit.name }
+}
+
+// One link of a circle. It goes over the tags if it leads to the right, and under them otherwise.
+view Arrow(group: Group, link: Link, middle: F64) {
+  live from = tag_x(group, link.later) + tag_width / 2.0
+  live to = tag_x(group, link.earlier) + tag_width / 2.0
+  live side = if @from < @to { -1.0 } else { 1.0 }
+  live edge = middle + @side * (tag_height / 2.0 + 1.0)
+  live peak = @edge + @side * 19.0
+
+  <path
+    class="arrow"
+    class.equated={link.source == :equated}
+    data-link="{link.later}-{link.earlier}"
+    d="M{@from} {@edge}C{@from} {@peak} {@to} {@peak} {@to} {@edge}m-4 {@side * 5.0}l4 {-@side * 5.0}l4 {@side * 5.0}"
+  />
+}
+
+table tag_shape(kind: Kind) -> Str {
+  :layer => "M4 0h26q4 0 4 4v20q0 4-4 4H4q-4 0-4-4V4q0-4 4-4z"
+  :wall  => "M0 28V0h9v4h4V0h8v4h4V0h9v28z"
+  :pit   => "M0 0h34q-1 28-17 28T0 0z"
+}
+
+view Tag(number: Number, x: F64, y: F64) {
+  deposit = notebook.record.deposits.get(number) else return
+
+  <g
+    class="tag"
+    transform="translate({x} {y})"
+    role="button"
+    tabindex="0"
+    aria-label="Deposit {number} in the diagram"
+    on.click={
+      event.stop_propagation()
+      selection.choose_deposit(number)
+    }
+    on.keydown.enter={selection.choose_deposit(number)}
+    on.keydown.space.prevent={selection.choose_deposit(number)}
+  >
+    <Soil class="shape" material={deposit.material} d={tag_shape(deposit.kind)}/>
+    <text x={tag_width / 2.0} y="18.5">"{number}"</text>
+  </g>
+}
