@@ -1,8 +1,28 @@
 // Puts the study's findings into words.
 import ./rules/dating { Limits }
 import ./rules/study { Study }
+import ./rules/trench { Deposit, Material }
 import ./rules/wall { Number }
 import ./rules/years { Range, year_text }
+
+pub table material_name(material: Material) -> Str {
+  :topsoil => "Topsoil"
+  :loam    => "Loam"
+  :silt    => "Silt"
+  :clay    => "Clay"
+  :sand    => "Sand"
+  :gravel  => "Gravel"
+  :ash     => "Ash"
+  :peat    => "Peat"
+  :refuse  => "Refuse"
+  :mortar  => "Mortar or chalk"
+  :stone   => "Stone"
+  :brick   => "Brick or tile"
+}
+
+pub fn deposit_name(deposit: Deposit) -> Text {
+  if deposit.name.is_blank() { material_name(deposit.material) } else { deposit.name }
+}
 
 pub fn limits_text(limits: Limits) -> Text {
   match (limits.earliest(), limits.latest()) {

@@ -1,6 +1,36 @@
-// The trench that's open, and all that follows from it.
+// The trench that's open, and all that follows from it. Every change is saved, and can be undone.
+import storage
+import extra/undo
 import ../examples
 import ../rules/study { Study }
+import ../rules/trench { Trench }
 
-pub var record = examples.mill_lane()
+var history = undo.History<Trench>.new(max_steps: 200)
+
+// Undo would erase another tab's work, so the history ends when that arrives.
+live saved = storage.slot("trench", examples.mill_lane(), on.outside_change: @history.clear())
+
+pub live record = @saved.value
 pub live study = Study(@record)
+pub live can_undo = @history.can_undo()
+pub live can_redo = @history.can_redo()
+
+// Returns false if that left the record as it was.
+pub fn change(make_change: fn(edit Trench)) -> ignorable Bool {
+  var changed = copy @record
+  make_change(edit changed)
+  if changed == @record { return false }
+  @history.record(@record)
+  @saved.set(changed)
+  true
+}
+
+pub fn go_back() {
+  var shown = copy @record
+  if @history.undo(edit shown) { @saved.set(shown) }
+}
+
+pub fn go_forward() {
+  var shown = copy @record
+  if @history.redo(edit shown) { @saved.set(shown) }
+}

@@ -93,7 +93,7 @@ view GroupBox(group: Group, frame: Frame) {
 
 fn name_of(group: Group) -> Text {
   deposit = notebook.record.deposits.get(group.head) else return ""
-  if deposit.name.is_blank() { soils.label_of(deposit.material) } else { deposit.name }
+  wording.deposit_name(deposit)
 }
 
 // One link of a circle. It goes over the tags if it leads to the right, and under them otherwise.

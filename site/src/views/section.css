@@ -1,4 +1,5 @@
-.section { display: block; width: 100%; touch-action: none; user-select: none }
+.section { display: block; width: 100%; touch-action: none; user-select: none; cursor: crosshair }
+.section.tool-select { cursor: default }
 
 .paper { fill: var(--paper) }
 .grid { stroke: var(--grid); stroke-width: 0.5 }
@@ -8,6 +9,11 @@
 .ruler.down { text-anchor: end }
 
 .deposit { stroke: #2b2118; stroke-width: 1.2; stroke-linejoin: round }
+.deposit.faded { opacity: 0.4 }
+.halo, .chosen, .guide { fill: none; stroke-linejoin: round }
+.halo { stroke: #fffaf0; stroke-width: 6 }
+.chosen { stroke: #0b8f9e; stroke-width: 3 }
+.guide { stroke: #0b8f9e; stroke-width: 2; filter: drop-shadow(0 0 1px #fff) }
 
 .label rect { fill: #fffaf0; stroke: #2b2118 }
 .label text { fill: #2b2118; font-size: 13px; font-weight: 700; text-anchor: middle }

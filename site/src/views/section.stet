@@ -1,9 +1,11 @@
 // The drawing of the trench wall, which archaeologists call a section.
 import ../drawing/labels { Label, place_labels }
 import ../drawing/outlines { scale, trace_outlines }
-import ../rules/strokes { middle }
+import ../rules/strokes { Point, middle }
 import ../rules/wall { cell_centimeters, columns, rows }
+import ../state/easel
 import ../state/notebook
+import ../state/selection
 import ./soils { Soil }
 
 const width = F64(columns) * scale
@@ -15,29 +17,75 @@ const top = 10.0
 const whole_width = left + width + 16.0
 const whole_height = top + height + 24.0
 
+// The event gives pixels on the screen, and the wall may be drawn at any size.
+fn point_of(event: PointerEvent) -> Point {
+  zoom = whole_width / max(event.width, 1.0)
+  Point { x: (event.x * zoom - left) / scale, y: (event.y * zoom - top) / scale }
+}
+
 pub view Section() {
-  live painted = notebook.record.wall
-  live traced = trace_outlines(@painted)
-  live numbers = place_labels(@painted, [])
+  var cursor: Point? = none
 
   <svg
-    class="section"
+    class="section tool-{easel.tool.name}"
     viewBox="{-left} {-top} {whole_width} {whole_height}"
     role="img"
     aria-label="Trench wall"
+    on.pointerdown={if event.button == 0 { easel.press(event.id, point_of(event)) }}
+    on.pointermove={
+      @cursor = point_of(event)
+      easel.drag(event.id, point_of(event))
+    }
+    on.pointerup={easel.release(event.id)}
+    on.pointercancel={easel.abandon()}
+    on.pointerleave={@cursor = none}
   >
     <Paper/>
-    for outline in @traced {
-      deposit = notebook.record.deposits.get(outline.number) else continue
-      <Soil
-        class="deposit"
-        material={deposit.material}
-        d={outline.path}
-        data-number={outline.number}
-      />
-    }
-    for at, label in @numbers key at { <NumberLabel label={label}/> }
+    <Deposits/>
+    <Guides cursor={@cursor}/>
   </svg>
+}
+
+view Deposits() {
+  live traced = trace_outlines(easel.shown_wall)
+  live numbers = place_labels(notebook.record.wall, [])
+
+  for outline in @traced {
+    deposit = notebook.record.deposits.get(outline.number) else continue
+    is_faded = easel.tool == :select and selection.standing_of(outline.number) == :unordered
+    <Soil
+      class="deposit"
+      class.faded={is_faded}
+      material={deposit.material}
+      d={outline.path}
+      data-number={outline.number}
+    />
+  }
+  for outline in @traced {
+    if outline.number == selection.deposit {
+      <path class="halo" d={outline.path}/>
+      <path class="chosen" d={outline.path}/>
+    }
+  }
+  for at, label in @numbers key at { <NumberLabel label={label}/> }
+}
+
+// The line that's being drawn, and the reach of the brush.
+view Guides(cursor: Point?) {
+  if easel.tool is :layer | :outline and easel.path.size > 1 {
+    <polyline
+      class="guide"
+      points={easel.path.map(it => "{it.x * scale},{it.y * scale}").join(" ")}
+    />
+  }
+  if easel.tool is :brush | :eraser and cursor is some(at) {
+    <circle
+      class="guide"
+      cx={at.x * scale}
+      cy={at.y * scale}
+      r={F64(easel.brush_size) * scale / 2.0}
+    />
+  }
 }
 
 // Graph paper, with a line every 10 cm and a figure every 50.

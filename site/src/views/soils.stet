@@ -1,21 +1,6 @@
 // How each material looks: its color, and the hatching that's drawn over that.
 import ../rules/trench { Material }
 
-pub table label_of(material: Material) -> Str {
-  :topsoil => "Topsoil"
-  :loam    => "Loam"
-  :silt    => "Silt"
-  :clay    => "Clay"
-  :sand    => "Sand"
-  :gravel  => "Gravel"
-  :ash     => "Ash"
-  :peat    => "Peat"
-  :refuse  => "Refuse"
-  :mortar  => "Mortar or chalk"
-  :stone   => "Stone"
-  :brick   => "Brick or tile"
-}
-
 // A tile's color, ink, width, height and hatching.
 table tile_of(material: Material) -> (Literal, Literal, Int, Int, Str) {
   :topsoil => ("#5d4632", "#8a7050", 22, 18, "M4 2v6m0-2l-2 2M15 10v6m0-3l3 2")

@@ -1,0 +1,144 @@
+// The tool that's in hand, and the gesture that's being made with it. A gesture changes the record
+// only when it's finished, so one that's interrupted leaves no trace.
+import widgets/toasts
+import ../rules/strokes { Point, Shape, covered_cells, distance }
+import ../rules/trench { Deposit, Kind, Material, next_number }
+import ../rules/wall { Cell, Number, Wall }
+import ./notebook
+import ./selection
+
+pub table Tool | label: Str | hint: Str {
+  select       | "Select"   | "Click a deposit to see what lies over and under it."
+  layer        | "Layer"    | "Draw the top of a layer. It fills down to the next boundary."
+  outline      | "Outline"  | "Draw round a pit or a patch. It cuts through whatever is there."
+  block        | "Block"    | "Drag from corner to corner, as for a wall."
+  brush        | "Brush"    | "Paint freehand, over whatever is there."
+  eraser       | "Eraser"   | "Rub back to the bare wall."
+}
+
+// The brush's width, in cells.
+pub type BrushSize = Int where 2 <= it <= 16
+
+data Gesture { pointer: Int, paint: Number?, path: List<Point> }
+
+pub var tool = Tool.select
+pub var brush_size: BrushSize = 5
+var gesture: Gesture? = none
+
+pub live path: List<Point> = if @gesture is some(it) { it.path } else { [] }
+
+// The wall as it would be if the gesture ended now.
+pub live shown_wall = with_gesture(notebook.record.wall)
+
+fn with_gesture(take painted: Wall) -> Wall {
+  if @gesture is some(it) {
+    for cell in cells_under(it) { painted.paint(cell, it.paint) }
+  }
+
+  painted
+}
+
+fn cells_under(made: Gesture) -> List<Cell> {
+  shape: Shape = match @tool {
+    :select => return []
+    :layer => :layer
+    :outline => :outline
+    :block => :block
+    :brush | :eraser => :brush(F64(@brush_size) / 2.0)
+  }
+
+  covered_cells(notebook.record.wall, shape, made.path)
+}
+
+pub fn take_up(chosen: Tool) {
+  abandon()
+  @tool = chosen
+}
+
+pub fn resize_brush(size: BrushSize) { @brush_size = size }
+
+pub fn abandon() { @gesture = none }
+
+table kind_for(tool: Tool) -> Kind? {
+  :layer or :brush   => :layer
+  :outline           => :pit
+  :block             => :wall
+  :select or :eraser => none
+}
+
+table tool_for(kind: Kind) -> Tool {
+  :layer => :layer
+  :pit   => :outline
+  :wall  => :block
+}
+
+// A second finger is ignored. Painting with no deposit chosen begins a new one.
+pub fn press(pointer: Int, point: Point) {
+  if @gesture is some(it) and it.pointer != pointer { return }
+  var paint: Number? = none
+  if kind_for(@tool) is some(kind) { paint = selection.deposit else add_deposit(kind) else return }
+  @gesture = Gesture { pointer, paint, path: [point] }
+}
+
+pub fn drag(pointer: Int, point: Point) {
+  if edit @gesture is some(it)
+      and it.pointer == pointer
+      and distance(it.path[it.path.size - 1], point) >= 0.4 {
+    it.path.push(point)
+  }
+}
+
+pub fn release(pointer: Int) {
+  if @gesture?.pointer != pointer { return }
+  made = @gesture.take() else return
+  match @tool {
+    :select => select_at(made.path[0])
+    :layer | :outline | :block | :brush | :eraser => finish_painting(made)
+  }
+}
+
+fn select_at(point: Point) {
+  selection.choose_deposit(notebook.record.wall.at(point.cell().x, point.cell().y))
+}
+
+fn finish_painting(made: Gesture) {
+  cells = cells_under(made)
+  if notebook.change(it => it.paint(cells, made.paint)) or @tool == :eraser { return }
+  toasts.show(
+    if cells.is_empty() {
+      "That covered nothing. {@tool.hint}"
+    } else {
+      "That's already this deposit. Add a new one to paint another."
+    }
+  )
+}
+
+// Adds a deposit, and picks up the tool that suits it.
+pub fn begin_deposit(kind: Kind) {
+  if add_deposit(kind) is not none { take_up(tool_for(kind)) }
+}
+
+fn add_deposit(kind: Kind) -> Number? {
+  number = next_number(notebook.record.deposits.keys()) else {
+    toasts.show("Every number is taken.", kind: :error)
+    return none
+  }
+
+  deposit = Deposit { kind, material: fresh_material(kind) }
+  notebook.change(it => it.put_deposit(number, deposit))
+  selection.choose_deposit(number)
+  number
+}
+
+// The least used of the likely materials, so that a new deposit stands out from its neighbors.
+fn fresh_material(kind: Kind) -> Material {
+  likely: List<Material> = match kind {
+    :layer => [:sand, :clay, :silt, :loam, :gravel, :ash, :mortar, :peat, :topsoil]
+    :pit => [:refuse, :peat, :ash, :silt]
+    :wall => [:stone, :brick]
+  }
+
+  likely.sorted_by(
+    material => notebook.record.deposits.count((_, it) => it.material == material)
+  )[0]
+}

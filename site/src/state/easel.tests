@@ -1,0 +1,83 @@
+import test_tabs { BrowserTab, css, open_tab }
+import ../rules/trench { Trench }
+import ../testing { begin_stroke, lines, open_with, stroke, these }
+
+with test_tabs
+
+// Deposit 1 is at the bottom, and 2 lies over it.
+fn two_layers() -> BrowserTab {
+  tab = open_with(Trench("Test"))
+  for y in [50, 30] {
+    tab.click("New layer")
+    stroke(tab, [(2, y), (158, y)])
+  }
+
+  tab
+}
+
+test "layers, a wall and a pit are painted, and the diagram follows" {
+  tab = two_layers()
+  expect lines(tab) == these("2-1")
+  tab.click("New wall")
+  stroke(tab, [(20, 10), (30, 40)])
+  tab.click("New pit")
+  stroke(tab, [(80, 28), (100, 60), (120, 28)])
+  expect lines(tab) == these("2-1 3-2 4-2")
+
+  tab.click("Eraser")
+  stroke(tab, [(15, 41), (35, 41)])
+  expect lines(tab) == these("2-1 4-2")
+}
+
+test "a stroke shows as it's drawn, and is one step to undo" {
+  tab = two_layers()
+  tab.click("New layer")
+  begin_stroke(tab, [(2, 20), (60, 15), (158, 20)])
+  expect tab.count(css(".deposit")) == 3 and lines(tab) == these("2-1")
+  tab.pointer_up()
+  tab.click("Undo")
+  expect tab.count(css(".deposit")) == 2 and lines(tab) == these("2-1")
+  tab.click("Redo")
+  tab.reload()
+  expect lines(tab) == these("2-1 3-2") and tab.is_disabled("Undo")
+}
+
+test "painting with no deposit chosen begins a new one" {
+  tab = open_tab("/")
+  tab.click("Brush")
+  stroke(tab, [(130, 5), (150, 5)])
+  expect lines(tab).has("15-1") and tab.attribute("Deposit 15", "aria-pressed") == "true"
+}
+
+test "a stroke that changes nothing says why, and isn't a step" {
+  tab = two_layers()
+  stroke(tab, [(2, 40), (158, 40)])
+  expect tab.has_text(css(".toast"), "already this deposit")
+  tab.click("Undo")
+  expect lines(tab) == these("")
+}
+
+test "a touch that the browser cancels paints nothing" {
+  tab = open_with(Trench("Test"), has_touch: true)
+  tab.click("New wall")
+  tab.finger_down(css(".section"), 100.0, 100.0)
+  tab.finger_move(css(".section"), 200.0, 200.0)
+  expect tab.count(css(".deposit")) == 1
+  tab.cancel_touch()
+  expect tab.count(css(".deposit")) == 0
+}
+
+test "a click selects the deposit under it, or none on the bare wall" {
+  tab = open_tab("/")
+  stroke(tab, [(90, 40)])
+  expect tab.texts(css(".box.chosen .tag")) == ["9"] and tab.count(css(".deposit.faded")) == 3
+  stroke(tab, [(150, 1)])
+  expect tab.count(css(".box.chosen")) == 0
+}
+
+test "another tab's work appears, and can't be undone from here" {
+  tab = open_tab("/")
+  tab.click("New pit")
+  open_tab("/").click("New wall")
+  expect tab.is_visible("Deposit 16") and tab.is_disabled("Undo")
+}
