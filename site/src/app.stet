@@ -2,7 +2,9 @@ import icons { Icon }
 import widgets/toasts
 import widgets/tooltips
 import ./state/notebook
+import ./state/sample_form
 import ./views/diagram { Diagram }
+import ./views/sample_dialog { SampleDialog }
 import ./views/section { Section }
 import ./views/soils
 import ./views/toolbar { Palette, Toolbar }
@@ -45,6 +47,7 @@ view Page() {
         <div class="diagram-frame"><Diagram/></div>
       </section>
     </main>
+    if sample_form.entry is some(entry) { <SampleDialog start={entry}/> }
     <toasts.ToastList/>
     <tooltips.Tooltips/>
   </div>

@@ -14,8 +14,7 @@ pub fn open_with(record: Trench, has_touch: Bool = false) -> BrowserTab {
 
 // Moves the pointer to the middle of one of the wall's cells.
 pub fn point_at(tab: BrowserTab, x: Int, y: Int) {
-  zoom = tab.bounding_box(css(".section")).width / 1016.0
-  tab.point_at(css(".section"), (43.0 + 6.0 * F64(x)) * zoom, (13.0 + 6.0 * F64(y)) * zoom)
+  tab.point_at(css(".section"), 6.0 * F64(x) + 3.0, 6.0 * F64(y) + 3.0)
 }
 
 pub fn begin_stroke(tab: BrowserTab, path: [(Int, Int)]) {
@@ -48,4 +47,13 @@ pub fn these(words: Str) -> Set<Text> { Set.of(words.words().list().map(word => 
 // The dates in the box that a deposit heads.
 pub fn dates(tab: BrowserTab, head: Int) -> Text {
   tab.texts(css(".box[data-head='{head}'] .dates")).join(" and ")
+}
+
+// Pins a sample with the Sample tool, and leaves its dialog open if the dates are refused.
+pub fn pin(tab: BrowserTab, x: Int, y: Int, earliest: Str, latest: Str) {
+  tab.click("Sample")
+  stroke(tab, [(x, y)])
+  tab.type("Earliest year", earliest)
+  tab.type("Latest year", latest)
+  tab.click("Pin sample")
 }

@@ -1,25 +1,28 @@
 // The tool that's in hand, and the gesture that's being made with it. A gesture changes the record
 // only when it's finished, so one that's interrupted leaves no trace.
 import widgets/toasts
-import ../rules/strokes { Point, Shape, covered_cells, distance }
-import ../rules/trench { Deposit, Kind, Material, next_number }
+import ../rules/strokes { Point, Shape, covered_cells, distance, middle }
+import ../rules/trench { Deposit, Kind, Material, Sample, next_number }
 import ../rules/wall { Cell, Number, Wall }
 import ./notebook
+import ./sample_form
 import ./selection
 
 pub table Tool | label: Str | hint: Str {
-  select       | "Select"   | "Click a deposit to see what lies over and under it."
+  select       | "Select"   | "Click a deposit or a pin to read about it. Drag a pin to move it."
   layer        | "Layer"    | "Draw the top of a layer. It fills down to the next boundary."
   outline      | "Outline"  | "Draw round a pit or a patch. It cuts through whatever is there."
   block        | "Block"    | "Drag from corner to corner, as for a wall."
   brush        | "Brush"    | "Paint freehand, over whatever is there."
   eraser       | "Eraser"   | "Rub back to the bare wall."
+  sample       | "Sample"   | "Click where a sample was taken, and give its dates. Drag a pin to move it."
 }
 
 // The brush's width, in cells.
 pub type BrushSize = Int where 2 <= it <= 16
 
-data Gesture { pointer: Int, paint: Number?, path: List<Point> }
+// `held` is the sample whose pin was picked up, if any.
+data Gesture { pointer: Int, paint: Number?, held: Number?, path: List<Point> }
 
 pub var tool = Tool.select
 pub var brush_size: BrushSize = 5
@@ -40,7 +43,7 @@ fn with_gesture(take painted: Wall) -> Wall {
 
 fn cells_under(made: Gesture) -> List<Cell> {
   shape: Shape = match @tool {
-    :select => return []
+    :select | :sample => return []
     :layer => :layer
     :outline => :outline
     :block => :block
@@ -60,10 +63,10 @@ pub fn resize_brush(size: BrushSize) { @brush_size = size }
 pub fn abandon() { @gesture = none }
 
 table kind_for(tool: Tool) -> Kind? {
-  :layer or :brush   => :layer
-  :outline           => :pit
-  :block             => :wall
-  :select or :eraser => none
+  :layer or :brush              => :layer
+  :outline                      => :pit
+  :block                        => :wall
+  :select or :eraser or :sample => none
 }
 
 table tool_for(kind: Kind) -> Tool {
@@ -77,7 +80,8 @@ pub fn press(pointer: Int, point: Point) {
   if @gesture is some(it) and it.pointer != pointer { return }
   var paint: Number? = none
   if kind_for(@tool) is some(kind) { paint = selection.deposit else add_deposit(kind) else return }
-  @gesture = Gesture { pointer, paint, path: [point] }
+  held = if @tool is :select | :sample { pin_at(point) } else { none }
+  @gesture = Gesture { pointer, paint, held, path: [point] }
 }
 
 pub fn drag(pointer: Int, point: Point) {
@@ -91,10 +95,48 @@ pub fn drag(pointer: Int, point: Point) {
 pub fn release(pointer: Int) {
   if @gesture?.pointer != pointer { return }
   made = @gesture.take() else return
+  if made.held is some(id) { return put_down(id, made) }
   match @tool {
     :select => select_at(made.path[0])
+    :sample => sample_form.begin_at(made.path[0].cell())
     :layer | :outline | :block | :brush | :eraser => finish_painting(made)
   }
+}
+
+// A pin near the top hangs downward, so that its head stays in the picture.
+pub fn pin_facing(tip: Point) -> F64 {
+  if tip.y < 3.0 { -1.0 } else { 1.0 }
+}
+
+// Later pins are drawn over earlier ones.
+fn pin_at(point: Point) -> Number? {
+  var found: Number? = none
+  for id, sample in notebook.record.samples {
+    tip = middle(sample.place)
+    rise = (tip.y - point.y) * pin_facing(tip)
+    if (point.x - tip.x).abs() <= 2.8 and -0.8 <= rise <= 4.7 { found = id }
+  }
+
+  found
+}
+
+// Where a pin is, allowing for its being carried.
+pub fn shown_place(id: Number, place: Cell) -> Cell {
+  if @gesture is some(it) and it.held == id { carried(place, it.path) } else { place }
+}
+
+// A click that slips a little mustn't nudge a sample into another deposit.
+fn carried(place: Cell, along: [Point]) -> Cell {
+  (from, to, tip) = (along[0], along[along.size - 1], middle(place))
+  if along.all(point => distance(from, point) < 1.5) { return place }
+  Point { x: tip.x + to.x - from.x, y: tip.y + to.y - from.y }.cell()
+}
+
+fn put_down(id: Number, made: Gesture) {
+  sample = notebook.record.samples.get(id) else return
+  moved = Sample { ..sample, place: carried(sample.place, made.path) }
+  notebook.change(it => it.put_sample(id, moved))
+  selection.choose_sample(id)
 }
 
 fn select_at(point: Point) {

@@ -6,6 +6,7 @@ import ../rules/wall { cell_centimeters, columns, rows }
 import ../state/easel
 import ../state/notebook
 import ../state/selection
+import ./pins { Pins }
 import ./soils { Soil }
 
 const width = F64(columns) * scale
@@ -42,13 +43,15 @@ pub view Section() {
   >
     <Paper/>
     <Deposits/>
+    <Pins/>
     <Guides cursor={@cursor}/>
   </svg>
 }
 
 view Deposits() {
   live traced = trace_outlines(easel.shown_wall)
-  live numbers = place_labels(notebook.record.wall, [])
+  live numbers =
+    place_labels(notebook.record.wall, notebook.record.samples.values().map(it => it.place))
 
   for outline in @traced {
     deposit = notebook.record.deposits.get(outline.number) else continue

@@ -39,6 +39,7 @@ view ToolIcon(tool: Tool) {
     :block => <Icon name={icons.brick_wall}/>
     :brush => <Icon name={icons.brush}/>
     :eraser => <Icon name={icons.eraser}/>
+    :sample => <Icon name={icons.map_pin}/>
   }
 }
 

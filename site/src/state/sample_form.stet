@@ -1,0 +1,50 @@
+// The sample that's being typed in. Nothing is recorded until its dates can be read.
+import widgets/toasts
+import ../rules/trench { Sample, next_number }
+import ../rules/wall { Cell, Number }
+import ../rules/years { Range, parse_year, year_text }
+import ./notebook
+import ./selection
+
+// `id` is none for a new sample.
+pub data Entry { id: Number?, place: Cell, name: Text = "", earliest: Text = "", latest: Text = "" }
+
+pub type Mistake = unreadable_earliest | unreadable_latest | backward
+
+pub var entry: Entry? = none
+
+pub fn begin_at(place: Cell) { @entry = Entry { id: none, place } }
+
+pub fn begin_editing(id: Number) {
+  sample = notebook.record.samples.get(id) else return
+  (earliest, latest) = (year_text(sample.range.earliest), year_text(sample.range.latest))
+  @entry = Entry { id, place: sample.place, name: sample.name, earliest, latest }
+}
+
+pub fn close() { @entry = none }
+
+// A blank latest year means that the sample dates from a single year.
+pub fn Entry.range(self) -> Range {
+  earliest = parse_year(@earliest) else fail Mistake.unreadable_earliest
+  if @latest.is_blank() { return Range { earliest, latest: earliest } }
+  latest = parse_year(@latest) else fail Mistake.unreadable_latest
+  if latest < earliest { fail Mistake.backward }
+  Range { earliest, latest }
+}
+
+pub fn save(typed: Entry) {
+  range = typed.range()
+  id = typed.id
+    else next_number(notebook.record.samples.keys())
+    else return toasts.show("Every sample number is taken.", kind: :error)
+
+  name = typed.name.trim()
+  sample = match notebook.record.samples.get(id) {
+    some(was) => Sample { ..was, name, range }
+    none => Sample { name, place: typed.place, range }
+  }
+
+  notebook.change(it => it.put_sample(id, sample))
+  selection.choose_sample(id)
+  close()
+}

@@ -1,0 +1,44 @@
+import test_tabs { css, open_tab, role }
+import ../testing { dates, pin, stroke }
+
+with test_tabs
+
+test "a new sample dates its deposit, and narrows those under it" {
+  tab = open_tab("/")
+  pin(tab, 90, 41, "AD 60", "150")
+  expect dates(tab, 9) == "AD 80–150" and dates(tab, 10) == "AD 80–150"
+  expect dates(tab, 6) == "AD 120–340"
+  expect tab.texts(css(".pin.chosen")) == ["S9"]
+}
+
+test "dates that can't be right are explained, and nothing is pinned until they're mended" {
+  tab = open_tab("/")
+  pin(tab, 17, 30, "", "")
+  expect tab.has_text(role(:alert), "Write the earliest year")
+  tab.type("Earliest year", "400")
+  tab.type("Latest year", "300 BC")
+  tab.click("Pin sample")
+  expect tab.has_text(role(:alert), "comes before the earliest") and tab.count(css(".pin")) == 8
+
+  tab.type("Latest year", "")
+  expect tab.texts(css(".reading")) == ["Read as AD 400."]
+  tab.click("Pin sample")
+  expect dates(tab, 4) == "AD 400"
+}
+
+test "a form that's left half filled is forgotten" {
+  tab = open_tab("/")
+  pin(tab, 17, 30, "400", "soon")
+  tab.press("escape")
+  expect tab.count(css(".pin")) == 8 and tab.is_disabled("Undo")
+  stroke(tab, [(90, 41)])
+  expect tab.value("Earliest year") == "" and tab.is_visible("It's pinned in deposit 9.")
+}
+
+test "a pin that's dragged to another deposit dates that one, but a click doesn't move it" {
+  tab = open_tab("/")
+  stroke(tab, [(120, 46), (121, 46)])
+  expect tab.texts(css(".pin.chosen")) == ["S8"] and tab.is_disabled("Undo")
+  stroke(tab, [(120, 46), (17, 27)])
+  expect dates(tab, 4) == "AD 1180–1350" and dates(tab, 3) == "AD 210 or later"
+}
