@@ -42,3 +42,8 @@ html, body { background: var(--desk) }
 .sequence-sheet > header p { margin: 0; font-size: 0.85rem }
 .diagram-frame { position: relative; flex: 1; min-height: 0 }
 .diagram-frame > * { position: absolute; inset: 0 }
+
+/* A line of evidence, with its buttons at the end. */
+.evidence { display: flex; align-items: center; justify-content: space-between; gap: 0.5rem; padding-block: 0.15rem }
+.evidence > button { flex: none }
+.buttons { display: inline-flex; flex: none; gap: 0.25rem }

@@ -4,6 +4,7 @@ import widgets/tooltips
 import ./state/notebook
 import ./state/sample_form
 import ./views/diagram { Diagram }
+import ./views/findings { Findings }
 import ./views/sample_dialog { SampleDialog }
 import ./views/section { Section }
 import ./views/soils
@@ -46,6 +47,7 @@ view Page() {
         </header>
         <div class="diagram-frame"><Diagram/></div>
       </section>
+      <section class="sheet" aria-label="Evidence"><Findings/></section>
     </main>
     if sample_form.entry is some(entry) { <SampleDialog start={entry}/> }
     <toasts.ToastList/>

@@ -1,8 +1,10 @@
 // Puts the study's findings into words.
-import ./rules/dating { Limits }
+import ./rules/contacts { Contact }
+import ./rules/dating { Limits, Oddity, Verdict }
+import ./rules/links { Link, Relation, Source, Statement }
 import ./rules/study { Study }
-import ./rules/trench { Deposit, Material }
-import ./rules/wall { Number }
+import ./rules/trench { Deposit, Material, Trench }
+import ./rules/wall { Number, cell_centimeters }
 import ./rules/years { Range, year_text }
 
 pub table material_name(material: Material) -> Str {
@@ -39,6 +41,67 @@ pub fn dates_text(found: Study, number: Number) -> Text {
   limits = found.limits(number)
   is_queried = found.is_in_doubt(limits) and not limits.is_impossible()
   "{limits_text(limits)}{if is_queried { "?" } else { "" }}"
+}
+
+pub fn sample_title(record: Trench, id: Number) -> Text {
+  "S{id} {record.samples.get(id)?.name else ""}".trim()
+}
+
+pub table verdict_name(verdict: Verdict) -> Str {
+  :trusted   => "Trusted"
+  :residual  => "Residual"
+  :intrusive => "Intrusive"
+  :set_aside => "Set aside"
+}
+
+pub table verdict_meaning(verdict: Verdict) -> Str {
+  :trusted   => "It dates the forming of its deposit."
+  :residual  => "It was already old when it was buried, so its deposit can be any later date."
+  :intrusive => "It got in afterward, so its deposit can be any earlier date."
+  :set_aside => "It stays on record, but dates nothing."
+}
+
+// The verdict that would explain a sample's odd date.
+pub table excuse_for(seems: Oddity) -> Verdict {
+  :too_old   => :residual
+  :too_young => :intrusive
+}
+
+pub fn contact_text(contact: Contact) -> Text { "{contact.upper} lies over {contact.lower}" }
+
+// A contact's length is measured along the wall, and not up and down its slopes.
+pub fn length_of(found: Study, contact: Contact) -> F64 {
+  F64(found.contacts.get(contact)?.size else 0) * cell_centimeters
+}
+
+pub fn length_text(found: Study, contact: Contact) -> Text { "for {length_of(found, contact)} cm" }
+
+pub table relation_name(relation: Relation) -> Str {
+  :later_than => "later than"
+  :same_as    => "the same as"
+}
+
+pub fn statement_text(statement: Statement) -> Text {
+  "{statement.first} is {relation_name(statement.relation)} {statement.second}"
+}
+
+table joining_word(source: Source) -> Str {
+  :painted             => "over"
+  :reversed or :stated => "after"
+  :equated             => "="
+}
+
+// Gives "8 over 10 = 11 after 13".
+pub fn chain_text(chain: [Link]) -> Text {
+  first = chain.first() else return ""
+  "{first.later}" + chain.map(link => " {joining_word(link.source)} {link.earlier}").join("")
+}
+
+// Gives "4, 5 and 9".
+pub fn listed(numbers: [Number]) -> Text {
+  words = numbers.map(number => "{number}")
+  if words.size < 2 { return words.join("") }
+  "{words[..words.size - 1].join(", ")} and {words[words.size - 1]}"
 }
 
 pub fn shortened(text: Str, most: Int) -> Text {

@@ -15,5 +15,10 @@
 .chosen { stroke: #0b8f9e; stroke-width: 3 }
 .guide { stroke: #0b8f9e; stroke-width: 2; filter: drop-shadow(0 0 1px #fff) }
 
+.circular, .pointed { stroke: #e5301f; stroke-width: 5; stroke-linecap: round }
+.pointed { stroke: #ffd45e; stroke-width: 7 }
+.circular .under { stroke: #fffaf0; stroke-width: 8 }
+.pointed .under { stroke: #2b2118; stroke-width: 10 }
+
 .label rect { fill: #fffaf0; stroke: #2b2118 }
 .label text { fill: #2b2118; font-size: 13px; font-weight: 700; text-anchor: middle }

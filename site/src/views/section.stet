@@ -1,6 +1,7 @@
 // The drawing of the trench wall, which archaeologists call a section.
 import ../drawing/labels { Label, place_labels }
 import ../drawing/outlines { scale, trace_outlines }
+import ../rules/contacts { Contact }
 import ../rules/strokes { Point, middle }
 import ../rules/wall { cell_centimeters, columns, rows }
 import ../state/easel
@@ -43,6 +44,7 @@ pub view Section() {
   >
     <Paper/>
     <Deposits/>
+    <Contacts/>
     <Pins/>
     <Guides cursor={@cursor}/>
   </svg>
@@ -71,6 +73,26 @@ view Deposits() {
     }
   }
   for at, label in @numbers key at { <NumberLabel label={label}/> }
+}
+
+// The contacts that cause a circle, and the one that's being pointed at.
+view Contacts() {
+  for group in notebook.study.circles() {
+    for contact in group.circle.filter_map(link => link.contact()) key "{contact}" {
+      <ContactMark class="circular" contact={contact}/>
+    }
+  }
+  if selection.contact is some(contact) { <ContactMark class="pointed" contact={contact}/> }
+}
+
+view ContactMark(contact: Contact, ...g) {
+  cells = notebook.study.contacts.get(contact) else return
+  path = cells.map(cell => "M{F64(cell.x) * scale} {F64(cell.y + 1) * scale}h{scale}").join("")
+
+  <g ... data-contact="{contact.upper}-{contact.lower}">
+    <path class="under" d={path}/>
+    <path d={path}/>
+  </g>
 }
 
 // The line that's being drawn, and the reach of the brush.

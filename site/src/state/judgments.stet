@@ -1,0 +1,22 @@
+// What the user can say about contacts, deposits and samples.
+import ../rules/contacts { Contact }
+import ../rules/dating { Verdict }
+import ../rules/links { Correction, Statement }
+import ../rules/trench { Sample }
+import ../rules/wall { Number }
+import ./notebook
+import ./selection
+
+// The row that was pointed at may go with the change, and would never say that it was left.
+pub fn correct(contact: Contact, correction: Correction?) {
+  selection.point_out(none)
+  notebook.change(it => it.correct(contact, correction))
+}
+
+pub fn withdraw(statement: Statement) { notebook.change(it => it.withdraw(statement)) }
+
+pub fn judge(id: Number, verdict: Verdict) {
+  sample = notebook.record.samples.get(id) else return
+  judged = Sample { ..sample, verdict }
+  notebook.change(it => it.put_sample(id, judged))
+}

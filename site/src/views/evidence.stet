@@ -1,0 +1,88 @@
+// Rows that each give one piece of evidence for the order, with the buttons that correct it.
+import ../rules/contacts { Contact }
+import ../rules/links { Link, Statement }
+import ../state/judgments
+import ../state/notebook
+import ../state/selection
+import ../wording
+
+pub view LinkRow(link: Link) {
+  if link.contact() is some(contact) {
+    <ContactRow contact={contact}/>
+  } else {
+    <StatementRow
+      statement={Statement {
+        first: link.later,
+        relation: if link.source == :equated { :same_as } else { :later_than },
+        second: link.earlier,
+      }}
+    />
+  }
+}
+
+pub view ContactRow(contact: Contact) {
+  <li
+    class="evidence"
+    on.pointerenter={selection.point_out(contact)}
+    on.pointerleave={selection.point_out(none)}
+    on.focusin={selection.point_out(contact)}
+    on.focusout={selection.point_out(none)}
+  >
+    <span>
+      {wording.contact_text(contact)}
+      <small class="muted">
+        " {wording.length_text(notebook.study, contact)}"
+        match notebook.record.corrections.get(contact) {
+          some(:reversed) => ", which you reversed"
+          some(:set_aside) => ", which you set aside"
+          none => ""
+        }
+      </small>
+    </span>
+    <ContactButtons contact={contact}/>
+  </li>
+}
+
+pub view ContactButtons(contact: Contact) {
+  live name = "{contact.upper} over {contact.lower}"
+
+  <span class="buttons">
+    if notebook.record.corrections.has(contact) {
+      <button
+        class="small"
+        aria-label="Restore {@name}"
+        on.click={judgments.correct(contact, none)}
+      >
+        "Restore"
+      </button>
+    } else {
+      <button
+        class="small"
+        aria-label="Reverse {@name}"
+        data-tip="Say that {contact.lower} is really the later"
+        on.click={judgments.correct(contact, :reversed)}
+      >
+        "Reverse"
+      </button>
+      <button
+        class="small"
+        aria-label="Set aside {@name}"
+        data-tip="Say that this contact gives no order"
+        on.click={judgments.correct(contact, :set_aside)}
+      >
+        "Set aside"
+      </button>
+    }
+  </span>
+}
+
+pub view StatementRow(statement: Statement) {
+  live text = wording.statement_text(statement)
+
+  <li class="evidence">
+    <span>{@text}<small class="muted">" by your statement"</small></span>
+    <button class="small" aria-label="Withdraw {@text}" on.click={judgments.withdraw(statement)}>
+      "Withdraw"
+    </button>
+  </li>
+}

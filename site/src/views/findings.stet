@@ -1,0 +1,145 @@
+// Everything in the record that doesn't add up, with the ways to settle it.
+import ../rules/dating { Conflict, Oddity, Suspect, by_suspect }
+import ../rules/links { Link }
+import ../rules/routes { shortest_chain, way_round }
+import ../rules/sequence { Group }
+import ../rules/wall { Number }
+import ../state/judgments
+import ../state/notebook
+import ../state/selection
+import ../wording
+import ./evidence { LinkRow }
+
+live circles = notebook.study.circles()
+live suspects = by_suspect(notebook.study.conflicts)
+pub live count = @circles.size + @suspects.size + notebook.study.strays.size
+
+pub view Findings() {
+  <div class="findings" tabindex="-1">
+    for group in @circles { <Circle group={group}/> }
+    for suspect, conflicts in @suspects key "{suspect.find.id} {suspect.seems.name}" {
+      <Suspicion suspect={suspect} conflicts={conflicts}/>
+    }
+    for id in notebook.study.strays {
+      <article class="finding">
+        <h3><SampleLink id={id}/>" isn't in any deposit"</h3>
+        <p>"It dates nothing until you drag its pin into one, or paint one under it."</p>
+      </article>
+    }
+    if @count == 0 {
+      <p class="all-clear">"No order is circular, and no dates that count are in conflict."</p>
+    }
+    <Doubts/>
+  </div>
+}
+
+view Circle(group: Group) {
+  // Slips of the brush make short contacts, so those come first. A statement that two patches are
+  // the same is listed once, though it makes two links.
+  live causes = group.circle
+    .filter(link => link.source != :equated or link.later < link.earlier)
+    .sorted_by(weight_of)
+
+  <article class="finding circle">
+    <h3>"{wording.listed(group.members)} are in a circular order"</h3>
+    if @causes.first_where(link => link.source != :equated) is some(first) {
+      <p>
+        <strong>{wording.chain_text(way_round(group.circle, first))}</strong>
+        " can't all be true. Correct one of these, or repaint a contact that's red on the wall."
+      </p>
+    }
+    <ul>
+      for link in @causes key "{link}" { <LinkRow link={link}/> }
+    </ul>
+  </article>
+}
+
+fn weight_of(link: Link) -> Int {
+  contact = link.contact() else return 0
+  notebook.study.contacts.get(contact)?.size else 0
+}
+
+view Suspicion(suspect: Suspect, conflicts: [Conflict]) {
+  live find = suspect.find
+  live is_old = suspect.seems == :too_old
+
+  <article class="finding suspicion">
+    <header>
+      <h3>
+        <SampleLink id={@find.id}/>
+        " seems too {if @is_old { "old" } else { "young" }} for its position"
+      </h3>
+      <span class="buttons">
+        <Excuse id={@find.id} seems={suspect.seems}/>
+        <button class="small" on.click={judgments.judge(@find.id, :set_aside)}>
+          "Set S{@find.id} aside"
+        </button>
+      </span>
+    </header>
+    <p>
+      "It dates from {@find.range.text()}, so deposit {@find.deposit} could be no "
+      if @is_old {
+        "later. But these say that it is:"
+      } else {
+        "earlier. But these say that it is:"
+      }
+    </p>
+    <ul>
+      for conflict in conflicts key "{conflict.older.id} {conflict.younger.id}" {
+        other = if @is_old { conflict.younger } else { conflict.older }
+        <li class="evidence">
+          <span>
+            <SampleLink id={other.id}/>", {other.range.text()}"
+            <small class="muted">" ({reason_for(conflict)})"</small>
+          </span>
+          <Excuse id={other.id} seems={if @is_old { Oddity.too_young } else { Oddity.too_old }}/>
+        </li>
+      }
+    </ul>
+  </article>
+}
+
+// The chain is shown because a wrong link may be to blame, and not a sample.
+fn reason_for(conflict: Conflict) -> Text {
+  (upper, lower) = (conflict.older.deposit, conflict.younger.deposit)
+  if upper == lower { return "both are in {upper}" }
+  chain = wording.chain_text(shortest_chain(notebook.study.order.links, upper, lower))
+  is_on_a_circle =
+    notebook.study.order.reaches(lower, upper) and @circles.any(group => group.members.has(upper))
+  if is_on_a_circle { "{chain}, which is part of a circle" } else { chain }
+}
+
+view Excuse(id: Number, seems: Oddity) {
+  live verdict = wording.excuse_for(seems)
+
+  <button
+    class="small"
+    data-tip={wording.verdict_meaning(@verdict)}
+    on.click={judgments.judge(id, @verdict)}
+  >
+    "Mark S{id} {@verdict.name}"
+  </button>
+}
+
+// A sample that the user has doubted stays in sight.
+view Doubts() {
+  <ul class="doubts">
+    for id, sample in notebook.record.samples key id {
+      if sample.verdict == :trusted { continue }
+      <li class="evidence">
+        <span>
+          <SampleLink id={id}/>
+          ", {sample.range.text()}, is {wording.verdict_name(sample.verdict).lower_ascii()}."
+          <small class="muted">" {wording.verdict_meaning(sample.verdict)}"</small>
+        </span>
+        <button class="small" on.click={judgments.judge(id, :trusted)}>"Trust S{id} again"</button>
+      </li>
+    }
+  </ul>
+}
+
+pub view SampleLink(id: Number) {
+  <button class="link" on.click={selection.choose_sample(id)}>
+    {wording.sample_title(notebook.record, id)}
+  </button>
+}
