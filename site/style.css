@@ -47,3 +47,13 @@ html, body { background: var(--desk) }
 .evidence { display: flex; align-items: center; justify-content: space-between; gap: 0.5rem; padding-block: 0.15rem }
 .evidence > button { flex: none }
 .buttons { display: inline-flex; flex: none; gap: 0.25rem }
+
+.inspector { display: grid; grid-template-columns: minmax(0, 1fr); align-content: start; gap: 0.7rem; outline: none }
+.inspector > header { display: flex; align-items: center; gap: 0.35rem }
+.inspector > header h2 { flex: 1; min-width: 0; overflow-wrap: anywhere }
+.inspector ol { display: grid; gap: 0.3rem; margin: 0; padding-inline-start: 1.25rem }
+
+.facts { display: grid; gap: 0.2rem; margin: 0 }
+.facts > div { display: grid; grid-template-columns: 7rem minmax(0, 1fr); gap: 0.5rem }
+.facts dt { color: var(--muted-foreground); font-weight: 400 }
+.facts dd { margin: 0; overflow-wrap: anywhere }

@@ -5,6 +5,7 @@ import ./state/notebook
 import ./state/sample_form
 import ./views/diagram { Diagram }
 import ./views/findings { Findings }
+import ./views/inspector { Inspector }
 import ./views/sample_dialog { SampleDialog }
 import ./views/section { Section }
 import ./views/soils
@@ -48,6 +49,7 @@ view Page() {
         <div class="diagram-frame"><Diagram/></div>
       </section>
       <section class="sheet" aria-label="Evidence"><Findings/></section>
+      <Inspector/>
     </main>
     if sample_form.entry is some(entry) { <SampleDialog start={entry}/> }
     <toasts.ToastList/>

@@ -43,6 +43,34 @@ pub fn dates_text(found: Study, number: Number) -> Text {
   "{limits_text(limits)}{if is_queried { "?" } else { "" }}"
 }
 
+pub fn deposit_title(record: Trench, number: Number) -> Text {
+  deposit = record.deposits.get(number) else return "{number}"
+  "{number} {deposit_name(deposit)}"
+}
+
+// What the sequence makes of a sample.
+pub fn sample_standing(found: Study, id: Number) -> Text {
+  find = found.finds.first_where(it => it.id == id) else return "Not in any deposit"
+  rivals = found.conflicts.filter_map(it => if it.older.id == id {
+    it.younger.id
+  } else if it.younger.id == id {
+    it.older.id
+  } else {
+    none
+  })
+
+  if not rivals.is_empty() {
+    return "Conflicts with {rivals.map(rival => "S{rival}").join(", ")}"
+  }
+
+  if find.verdict != :trusted { return verdict_name(find.verdict) }
+
+  limits = found.limits(find.deposit)
+  if limits.is_impossible() { return "Between conflicting samples" }
+  is_whole = limits.earliest() == find.range.earliest and limits.latest() == find.range.latest
+  if is_whole { "Fits" } else { "Narrowed to {dates_text(found, find.deposit)}" }
+}
+
 pub fn sample_title(record: Trench, id: Number) -> Text {
   "S{id} {record.samples.get(id)?.name else ""}".trim()
 }

@@ -22,7 +22,7 @@ pub table Tool | label: Str | hint: Str {
 pub type BrushSize = Int where 2 <= it <= 16
 
 // `held` is the sample whose pin was picked up, if any.
-data Gesture { pointer: Int, paint: Number?, held: Number?, path: List<Point> }
+data Gesture { pointer: Int, held: Number?, path: List<Point> }
 
 pub var tool = Tool.select
 pub var brush_size: BrushSize = 5
@@ -33,15 +33,20 @@ pub live path: List<Point> = if @gesture is some(it) { it.path } else { [] }
 // The wall as it would be if the gesture ended now.
 pub live shown_wall = with_gesture(notebook.record.wall)
 
+// What the tool leaves behind. The eraser leaves bare wall.
+live paint: Number? = if @tool == :eraser { none } else { selection.deposit }
+
 fn with_gesture(take painted: Wall) -> Wall {
   if @gesture is some(it) {
-    for cell in cells_under(it) { painted.paint(cell, it.paint) }
+    for cell in cells_under(it) { painted.paint(cell, @paint) }
   }
 
   painted
 }
 
 fn cells_under(made: Gesture) -> List<Cell> {
+  // If the deposit goes in the middle of a stroke, that mustn't turn the brush into an eraser.
+  if @paint is none and @tool != :eraser { return [] }
   shape: Shape = match @tool {
     :select | :sample => return []
     :layer => :layer
@@ -78,10 +83,9 @@ table tool_for(kind: Kind) -> Tool {
 // A second finger is ignored. Painting with no deposit chosen begins a new one.
 pub fn press(pointer: Int, point: Point) {
   if @gesture is some(it) and it.pointer != pointer { return }
-  var paint: Number? = none
-  if kind_for(@tool) is some(kind) { paint = selection.deposit else add_deposit(kind) else return }
+  if selection.deposit is none and kind_for(@tool) is some(kind) { _ = add_deposit(kind) }
   held = if @tool is :select | :sample { pin_at(point) } else { none }
-  @gesture = Gesture { pointer, paint, held, path: [point] }
+  @gesture = Gesture { pointer, held, path: [point] }
 }
 
 pub fn drag(pointer: Int, point: Point) {
@@ -145,7 +149,8 @@ fn select_at(point: Point) {
 
 fn finish_painting(made: Gesture) {
   cells = cells_under(made)
-  if notebook.change(it => it.paint(cells, made.paint)) or @tool == :eraser { return }
+  left = @paint
+  if notebook.change(it => it.paint(cells, left)) or @tool == :eraser { return }
   toasts.show(
     if cells.is_empty() {
       "That covered nothing. {@tool.hint}"

@@ -1,4 +1,5 @@
 // What the user can say about contacts, deposits and samples.
+import widgets/toasts
 import ../rules/contacts { Contact }
 import ../rules/dating { Verdict }
 import ../rules/links { Correction, Statement }
@@ -11,6 +12,10 @@ import ./selection
 pub fn correct(contact: Contact, correction: Correction?) {
   selection.point_out(none)
   notebook.change(it => it.correct(contact, correction))
+}
+
+pub fn state(statement: Statement) {
+  if not notebook.change(it => it.state(statement)) { toasts.show("You've already stated that.") }
 }
 
 pub fn withdraw(statement: Statement) { notebook.change(it => it.withdraw(statement)) }

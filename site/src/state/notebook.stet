@@ -4,7 +4,11 @@ import extra/undo
 import ../examples
 import ../rules/study { Study }
 import ../rules/trench { Trench }
+import ../rules/wall { Number }
 
+pub type Field = title | deposit_name(Number)
+
+var typing_in: Field? = none
 var history = undo.History<Trench>.new(max_steps: 200)
 
 // Undo would erase another tab's work, so the history ends when that arrives.
@@ -21,16 +25,30 @@ pub fn change(make_change: fn(edit Trench)) -> ignorable Bool {
   make_change(edit changed)
   if changed == @record { return false }
   @history.record(@record)
-  @saved.set(changed)
+  save(changed)
   true
+}
+
+// Each key is saved, but a run of typing in one field is a single step to undo.
+pub fn type_into(field: Field, make_change: fn(edit Trench)) {
+  if @typing_in != field or not @can_undo { @history.record(@record) }
+  var changed = copy @record
+  make_change(edit changed)
+  save(changed)
+  @typing_in = field
 }
 
 pub fn go_back() {
   var shown = copy @record
-  if @history.undo(edit shown) { @saved.set(shown) }
+  if @history.undo(edit shown) { save(shown) }
 }
 
 pub fn go_forward() {
   var shown = copy @record
-  if @history.redo(edit shown) { @saved.set(shown) }
+  if @history.redo(edit shown) { save(shown) }
+}
+
+fn save(changed: Trench) {
+  @typing_in = none
+  @saved.set(changed)
 }

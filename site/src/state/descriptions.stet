@@ -1,0 +1,46 @@
+// Changes to how deposits and samples are described, and their removal.
+import widgets/toasts
+import ../rules/trench { Deposit }
+import ../rules/wall { Number }
+import ./notebook
+import ./selection
+
+pub fn describe(number: Number, deposit: Deposit) {
+  notebook.change(it => it.put_deposit(number, deposit))
+}
+
+pub fn rename(number: Number, name: Str) {
+  deposit = notebook.record.deposits.get(number) else return
+  renamed = Deposit { ..deposit, name }
+  notebook.type_into(:deposit_name(number), it => it.put_deposit(number, renamed))
+}
+
+// Returns false if the deposit keeps the number that it had.
+pub fn renumber(number: Number, typed: Str) -> Bool {
+  wanted = Number.of(typed.trim().to_int() else 0) else {
+    toasts.show("A deposit's number has to be from 1 to 9999.", kind: :warning)
+    return false
+  }
+
+  if wanted == number { return false }
+  if not notebook.change(it => it.renumber(number, wanted)) {
+    toasts.show(
+      "There's already a deposit {wanted}. If it's the same one, state that.",
+      kind: :warning,
+    )
+    return false
+  }
+
+  selection.choose_deposit(wanted)
+  true
+}
+
+pub fn remove_deposit(number: Number) {
+  notebook.change(it => it.remove_deposit(number))
+  toasts.show("Removed deposit {number}. Undo brings it back.")
+}
+
+pub fn remove_sample(id: Number) {
+  notebook.change(it => it.remove_sample(id))
+  toasts.show("Removed sample S{id}. Undo brings it back.")
+}

@@ -1,0 +1,170 @@
+// All about the chosen deposit: its description, its dates and its place in the order.
+import icons { Icon }
+import ../rules/links { Statement }
+import ../rules/order { Standing }
+import ../rules/trench { Deposit, Kind, Material }
+import ../rules/wall { Number }
+import ../rules/years { year_text }
+import ../state/descriptions
+import ../state/judgments
+import ../state/notebook
+import ../wording
+import ./evidence { ContactRow, StatementRow }
+import ./findings { SampleLink }
+
+pub view DepositCard(number: Number) {
+  deposit = notebook.record.deposits.get(number) else return
+
+  <header>
+    <h2>"Deposit {number}"</h2>
+    <strong class="dates">{wording.dates_text(notebook.study, number)}</strong>
+    <button
+      class="ghost icon small"
+      aria-label="Remove deposit"
+      data-tip="Remove deposit"
+      on.click={descriptions.remove_deposit(number)}
+    >
+      <Icon name={icons.trash_2}/>
+    </button>
+  </header>
+  <Description number={number} deposit={deposit}/>
+  <StatementForm number={number} key={number}/>
+  <Facts number={number}/>
+  <ul class="links">
+    for statement in notebook.record.statements key "{statement}" {
+      if statement.first == number or statement.second == number {
+        <StatementRow statement={statement}/>
+      }
+    }
+    for contact in notebook.study.contacts.keys()
+          .sorted_by(it => (it.upper == number, it.upper, it.lower))
+        key "{contact}" {
+      if contact.upper == number or contact.lower == number { <ContactRow contact={contact}/> }
+    }
+  </ul>
+}
+
+view Description(number: Number, deposit: Deposit) {
+  <div class="description">
+    <NumberField number={number} key={number}/>
+    <label>
+      "Name"
+      <input
+        placeholder={wording.material_name(deposit.material)}
+        value={deposit.name}
+        on.input={descriptions.rename(number, value)}
+      />
+    </label>
+    <label>
+      "Kind"
+      <select
+        value={deposit.kind}
+        on.change={descriptions.describe(number, Deposit { ..deposit, kind: value })}
+      >
+        for kind in Kind.all { <option value={kind.name}>{kind.name}</option> }
+      </select>
+    </label>
+    <label>
+      "Material"
+      <select
+        value={deposit.material}
+        on.change={descriptions.describe(number, Deposit { ..deposit, material: value })}
+      >
+        for material in Material.all {
+          <option value={material.name}>{wording.material_name(material)}</option>
+        }
+      </select>
+    </label>
+  </div>
+}
+
+view NumberField(number: Number) {
+  var typed = "{number}"
+
+  <label>
+    "Number"
+    <input
+      inputmode="numeric"
+      value={edit @typed}
+      on.change={if not descriptions.renumber(number, @typed) { @typed = "{number}" }}
+    />
+  </label>
+}
+
+table Assertion | label: Str {
+  same          | "the same as"
+  later         | "later than"
+  earlier       | "earlier than"
+}
+
+view StatementForm(number: Number) {
+  var assertion = Assertion.same
+  var picked = ""
+  live others = notebook.record.deposits.keys().filter(it => it != number).sorted()
+  live other = @others.first_where(it => "{it}" == @picked)
+
+  fn state() {
+    second = @other else return
+    judgments.state(match @assertion {
+      :same => Statement { first: number, relation: :same_as, second }
+      :later => Statement { first: number, relation: :later_than, second }
+      :earlier => Statement { first: second, relation: :later_than, second: number }
+    })
+
+    @picked = ""
+  }
+
+  <form class="statement" on.submit={state()}>
+    <span>"{number} is"</span>
+    <select aria-label="Relation" value={edit @assertion}>
+      for it in Assertion.all { <option value={it.name}>{it.label}</option> }
+    </select>
+    <select aria-label="Other deposit" value={edit @picked}>
+      <option value="">"choose…"</option>
+      for it in @others {
+        <option value="{it}">{wording.deposit_title(notebook.record, it)}</option>
+      }
+    </select>
+    <button disabled={@other is none}>"State"</button>
+  </form>
+}
+
+view Facts(number: Number) {
+  live limits = notebook.study.limits(number)
+  live is_circular = notebook.study.circles().any(group => group.members.has(number))
+
+  <dl class="facts">
+    if @limits.floor is some(find) {
+      <div>
+        <dt>"Not before"</dt>
+        <dd>
+          "{year_text(find.range.earliest)}, by "<SampleLink id={find.id}/>" in {find.deposit}"
+        </dd>
+      </div>
+    }
+    if @limits.ceiling is some(find) {
+      <div>
+        <dt>"Not after"</dt>
+        <dd>"{year_text(find.range.latest)}, by "<SampleLink id={find.id}/>" in {find.deposit}"</dd>
+      </div>
+    }
+    <Relatives
+      number={number}
+      standing={:together}
+      label={if @is_circular { "In a circle with" } else { "The same as" }}
+    />
+    <Relatives number={number} standing={:earlier} label="Earlier than"/>
+    <Relatives number={number} standing={:later} label="Later than"/>
+    <Relatives number={number} standing={:unordered} label="No order with"/>
+  </dl>
+}
+
+view Relatives(number: Number, standing: Standing, label: Str) {
+  live others = notebook.record.deposits.keys()
+    .sorted()
+    .filter(other => other != number and notebook.study.order.standing(number, other) == standing)
+
+  if not @others.is_empty() {
+    <div><dt>{label}</dt><dd>{wording.listed(@others)}</dd></div>
+  }
+}

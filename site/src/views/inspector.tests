@@ -1,0 +1,111 @@
+import test_tabs { BrowserTab, css, open_tab }
+import ../testing { dates, lines, stroke }
+
+with test_tabs
+
+fn state(tab: BrowserTab, deposit: Str, relation: Str, other: Str) {
+  tab.click(deposit)
+  tab.type("Relation", relation)
+  tab.type("Other deposit", other)
+  tab.click("State")
+}
+
+test "a deposit's card gives its limits, their sources and its place in the order" {
+  tab = open_tab("/")
+  tab.click("Deposit 10")
+  expect tab.texts(css(".facts > div")) == [
+    "Not before AD 80, by S7 Oyster shell in 11",
+    "Not after AD 340, by S6 Hen bone in 5",
+    "The same as 11",
+    "Earlier than 1, 2, 3, 4, 5 and 9",
+    "Later than 12, 13 and 14",
+    "No order with 6, 7 and 8",
+  ]
+}
+
+test "calling two deposits the same merges their boxes and their dates, until it's withdrawn" {
+  tab = open_tab("/")
+  state(tab, "Deposit 9", "the same as", "7 Mortar floor")
+  expect tab.texts(css(".box[data-head='7'] .tag")) == ["7", "9"]
+  expect dates(tab, 10) == "AD 80–138" and lines(tab).has("7-10") and not lines(tab).has("5-7")
+
+  state(tab, "Deposit 7", "the same as", "9 Midden")
+  expect tab.has_text(css(".toast"), "already stated")
+  tab.click("Withdraw 9 is the same as 7")
+  expect dates(tab, 10) == "AD 80–340" and lines(tab).has("5-9")
+}
+
+test "a statement orders two deposits that don't touch" {
+  tab = open_tab("/")
+  state(tab, "Deposit 4", "earlier than", "3 Rubbish pit")
+  expect lines(tab).has("3-4") and not lines(tab).has("2-4") and not lines(tab).has("3-5")
+  expect dates(tab, 4) == "AD 210–1350"
+}
+
+test "a statement against the wall is shown as one cause of a circle" {
+  tab = open_tab("/")
+  state(tab, "Deposit 2", "the same as", "1 Topsoil")
+  expect tab.texts(css(".circle strong")) == ["1 over 2 = 1"]
+  expect tab.texts(css(".circle li > span:first-child"))
+    == ["1 is the same as 2 by your statement", "1 lies over 2 for 400 cm"]
+}
+
+test "a half-made statement doesn't follow to the next deposit" {
+  tab = open_tab("/")
+  tab.click("Deposit 4")
+  tab.type("Other deposit", "3 Rubbish pit")
+  expect tab.is_enabled("State")
+  tab.click("Deposit 9")
+  expect tab.is_disabled("State")
+}
+
+test "a deposit can be described, and a run of typing is one step to undo" {
+  tab = open_tab("/")
+  tab.click("Deposit 4")
+  tab.type("Material", "Sand")
+  expect tab.attribute(css(".deposit[data-number='4']"), "fill") == "url(#soil-sand)"
+  tab.type("Name", "Stake")
+  tab.type("Name", "Stake hole")
+  expect tab.texts(css(".box[data-head='4'] .name")) == ["Stake hole"]
+  tab.click("Undo")
+  expect tab.value("Name") == "Posthole" and tab.value("Material") == "sand"
+}
+
+test "a deposit can be renumbered, but only to a free number" {
+  tab = open_tab("/")
+  tab.click("Deposit 4")
+  for refused in ["5", "0", "four"] {
+    tab.type("Number", refused)
+    tab.press("enter")
+    expect tab.value("Number") == "4" and tab.is_disabled("Undo")
+  }
+
+  tab.type("Number", "104")
+  tab.press("enter")
+  expect lines(tab).has("2-104") and tab.texts(css(".inspector h2")) == ["Deposit 104"]
+}
+
+test "removing a deposit keeps its sample, and reports it" {
+  tab = open_tab("/")
+  tab.click("Deposit 3")
+  tab.click("Remove deposit")
+  expect not lines(tab).has("2-3") and tab.count(css(".pin")) == 8
+  expect tab.texts(css(".finding h3")).has("S8 Glazed jug isn't in any deposit")
+}
+
+test "a sample's card shows how it's narrowed, and editing it keeps its verdict" {
+  tab = open_tab("/")
+  stroke(tab, [(48, 34)])
+  expect tab.texts(css(".facts dd"))
+    == ["AD 120–390", "6 Burnt layer", "AD 120–340", "Narrowed to AD 120–340"]
+
+  tab.type("Your verdict", "Residual")
+  tab.click("Edit sample")
+  expect tab.value("Earliest year") == "AD 120"
+  tab.type("Earliest year", "200")
+  tab.click("Save")
+  expect dates(tab, 6) == "AD 200–340" and tab.value("Your verdict") == "residual"
+
+  tab.click("Remove sample")
+  expect dates(tab, 6) == "AD 117–340"
+}
