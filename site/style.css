@@ -57,3 +57,7 @@ html, body { background: var(--desk) }
 .facts > div { display: grid; grid-template-columns: 7rem minmax(0, 1fr); gap: 0.5rem }
 .facts dt { color: var(--muted-foreground); font-weight: 400 }
 .facts dd { margin: 0; overflow-wrap: anywhere }
+
+.ledgers { min-height: 18rem; padding-top: 0.25rem }
+.ledgers [role="tabpanel"] { padding-top: 0.6rem }
+.ledger { max-height: 32rem }

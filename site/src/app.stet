@@ -4,8 +4,8 @@ import widgets/tooltips
 import ./state/notebook
 import ./state/sample_form
 import ./views/diagram { Diagram }
-import ./views/findings { Findings }
 import ./views/inspector { Inspector }
+import ./views/ledgers { Ledgers }
 import ./views/sample_dialog { SampleDialog }
 import ./views/section { Section }
 import ./views/soils
@@ -48,7 +48,7 @@ view Page() {
         </header>
         <div class="diagram-frame"><Diagram/></div>
       </section>
-      <section class="sheet" aria-label="Evidence"><Findings/></section>
+      <Ledgers/>
       <Inspector/>
     </main>
     if sample_form.entry is some(entry) { <SampleDialog start={entry}/> }

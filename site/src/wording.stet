@@ -104,6 +104,18 @@ pub fn length_of(found: Study, contact: Contact) -> F64 {
 
 pub fn length_text(found: Study, contact: Contact) -> Text { "for {length_of(found, contact)} cm" }
 
+// What became of a contact in the diagram.
+pub fn contact_outcome(found: Study, contact: Contact) -> Text {
+  link = found.order.links.first_where(it => it.contact() == contact) else return "Set aside"
+  outcome = match found.order.role(link) {
+    :drawn | :joining => "Drawn"
+    :circular => "Part of a circle"
+    :implied => "Implied through {found.order.between(link) else panic("nothing implies the link")}"
+  }
+
+  if link.source == :reversed { "Reversed, and {outcome.lower_ascii()}" } else { outcome }
+}
+
 pub table relation_name(relation: Relation) -> Str {
   :later_than => "later than"
   :same_as    => "the same as"

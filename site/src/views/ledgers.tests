@@ -1,0 +1,57 @@
+import test_tabs { css, open_tab, role }
+import ../rules/sketches { recorded }
+import ../rules/trench { Trench }
+import ../testing { lines, open_with, stroke, these }
+
+with test_tabs
+
+test "each contact is listed with its length, and with what became of it" {
+  tab = open_with(recorded(["111", "221", "333"]))
+  tab.click("Contacts")
+  expect tab.texts(css("tbody tr[aria-rowindex]")) == [
+    "1 Silt 2 Silt 5 cm Drawn Reverse Set aside",
+    "1 Silt 3 Silt 2.5 cm Implied through 2 Reverse Set aside",
+    "2 Silt 3 Silt 5 cm Drawn Reverse Set aside",
+  ]
+
+  tab.click("Reverse 1 over 2")
+  expect lines(tab) == these("2-1 1-3") and tab.is_visible("Reversed, and drawn")
+  tab.click("Set aside 1 over 3")
+  expect lines(tab) == these("2-1 2-3")
+  tab.click("Restore 1 over 2")
+  expect lines(tab) == these("1-2 2-3")
+}
+
+test "a correction whose contact is painted out gives no line, and is listed" {
+  tab = open_with(recorded(["11", "22"]))
+  tab.click("Contacts")
+  tab.click("Reverse 1 over 2")
+  expect tab.count(css(".lapsed li")) == 0
+  tab.click("Eraser")
+  stroke(tab, [(0, 0)])
+  expect lines(tab) == these("") and tab.count(css(".lapsed li")) == 1
+}
+
+test "each sample is listed with what the sequence makes of it" {
+  tab = open_tab("/")
+  tab.click("Samples")
+  expect tab.texts(css("tbody tr[aria-rowindex]")) == [
+    "S1 Hazelnut shell 13 Buried turf 170 BC–AD 60 Conflicts with S2",
+    "S2 Iron Age sherd 8 Clay make-up 450–250 BC Conflicts with S1, S3",
+    "S3 Charcoal in mortar 12 Stone wall AD 20–210 Conflicts with S2",
+    "S4 Coin of Hadrian 7 Mortar floor AD 117–138 Fits",
+    "S5 Charred grain 6 Burnt layer AD 120–390 Narrowed to AD 120–340",
+    "S6 Hen bone 5 Fallen tile AD 210–340 Fits",
+    "S7 Oyster shell 11 Yard, east patch AD 80–420 Narrowed to AD 80–340",
+    "S8 Glazed jug 3 Rubbish pit AD 1180–1350 Fits",
+  ]
+  expect tab.is_visible(role(:tab, "Findings 1"))
+}
+
+test "an empty trench has a sentence in place of each table" {
+  tab = open_with(Trench("Empty"))
+  tab.click("Contacts")
+  expect tab.is_visible("No deposit lies over another yet.")
+  tab.click("Samples")
+  expect tab.is_visible("Pick the Sample tool, and click where one was taken.")
+}
