@@ -2,6 +2,7 @@
 import ./rules/contacts { Contact }
 import ./rules/dating { Limits, Oddity, Verdict }
 import ./rules/links { Link, Relation, Source, Statement }
+import ./rules/sequence { Group }
 import ./rules/study { Study }
 import ./rules/trench { Deposit, Material, Trench }
 import ./rules/wall { Number, cell_centimeters }
@@ -69,6 +70,13 @@ pub fn sample_standing(found: Study, id: Number) -> Text {
   if limits.is_impossible() { return "Between conflicting samples" }
   is_whole = limits.earliest() == find.range.earliest and limits.latest() == find.range.latest
   if is_whole { "Fits" } else { "Narrowed to {dates_text(found, find.deposit)}" }
+}
+
+pub fn group_title(record: Trench, group: Group) -> Text {
+  if group.members.size == 1 { return deposit_title(record, group.head) }
+  if not group.circle.is_empty() { return "Circle of {listed(group.members)}" }
+  name = record.deposits.get(group.head).map(deposit_name) else ""
+  "{group.members.map(number => "{number}").join(" = ")} {name}"
 }
 
 pub fn sample_title(record: Trench, id: Number) -> Text {

@@ -3,9 +3,11 @@ import widgets/tabs { Panel, Tabs }
 import ./contact_table { ContactTable }
 import ./findings { Findings }
 import ./sample_table { SampleTable }
+import ./timeline { Timeline }
 
 table Ledger | label: Str {
   findings   | "Findings"
+  dates      | "Dates"
   contacts   | "Contacts"
   samples    | "Samples"
 }
@@ -31,6 +33,7 @@ pub view Ledgers() {
     <Panel id="ledgers">
       match @shown {
         :findings => <Findings/>
+        :dates => <Timeline/>
         :contacts => <ContactTable/>
         :samples => <SampleTable/>
       }
