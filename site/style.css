@@ -20,7 +20,7 @@
 
 html, body { background: var(--desk) }
 
-.page { max-width: 110rem; margin-inline: auto; padding: 0 1rem 2rem }
+.page { max-width: max(80rem, 170vh); margin-inline: auto; padding: 0 1rem 2rem }
 
 .sheet {
   min-width: 0;
@@ -30,14 +30,14 @@ html, body { background: var(--desk) }
   background: var(--sheet);
 }
 
-.masthead { display: flex; flex-wrap: wrap; align-items: center; gap: 0.5rem 1rem; padding-block: 0.65rem }
-.masthead h1 { margin: 0; font-size: 1.35rem; white-space: nowrap }
-
-.sheet h2 { margin: 0; font-size: 1.1rem }
+.sheet h2 { margin: 0; font-family: var(--font-heading); font-size: 1.1rem }
 
 .desk { display: grid; grid-template-columns: minmax(0, 1fr) clamp(21rem, 30vw, 34rem); gap: 0.75rem }
+.column { display: flex; flex-direction: column; gap: 0.75rem }
+.column > :last-child { flex: 1 }
+.wall-sheet { display: grid; grid-template-columns: minmax(0, 1fr); gap: 0.35rem }
 
-.sequence-sheet { display: flex; flex-direction: column; gap: 0.25rem; min-height: 38rem }
+.sequence-sheet { display: flex; flex-direction: column; gap: 0.25rem; height: max(35rem, 64vh) }
 .sequence-sheet > header { display: flex; flex-wrap: wrap; align-items: baseline; justify-content: space-between; gap: 0 0.75rem }
 .sequence-sheet > header p { margin: 0; font-size: 0.85rem }
 .diagram-frame { position: relative; flex: 1; min-height: 0 }
@@ -58,6 +58,23 @@ html, body { background: var(--desk) }
 .facts dt { color: var(--muted-foreground); font-weight: 400 }
 .facts dd { margin: 0; overflow-wrap: anywhere }
 
-.ledgers { min-height: 18rem; padding-top: 0.25rem }
+.ledgers { min-height: 12rem; padding-top: 0.25rem }
 .ledgers [role="tabpanel"] { padding-top: 0.6rem }
 .ledger { max-height: 32rem }
+
+/* On a narrow screen, the sequence comes straight after the wall. */
+@media screen and (max-width: 58rem) {
+  .page { padding-inline: 0.5rem }
+  .desk { grid-template-columns: minmax(0, 1fr) }
+  .column { display: contents }
+  .ledgers { order: 1 }
+  .evidence { flex-wrap: wrap }
+}
+
+@media print {
+  html, body { background: none }
+  .desk { grid-template-columns: minmax(0, 3fr) minmax(0, 2fr) }
+  .sequence-sheet { height: 38rem }
+  .inspector, .buttons, .evidence > button, .diagram-frame button { display: none }
+  .ledger { max-height: none }
+}

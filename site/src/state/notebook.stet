@@ -15,6 +15,7 @@ var history = undo.History<Trench>.new(max_steps: 200)
 live saved = storage.slot("trench", examples.mill_lane(), on.outside_change: @history.clear())
 
 pub live record = @saved.value
+pub live is_unreadable = @saved.is_unreadable
 pub live study = Study(@record)
 pub live can_undo = @history.can_undo()
 pub live can_redo = @history.can_redo()

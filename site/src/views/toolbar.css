@@ -1,6 +1,6 @@
 .toolbar { display: flex; flex-wrap: wrap; align-items: center; gap: 0.5rem 0.75rem }
 .toolbar input { width: 6rem }
-.hint { margin: 0.4rem 0 0; color: var(--muted-foreground); font-size: 0.9rem }
+.hint { margin: 0; color: var(--muted-foreground); font-size: 0.9rem }
 
 .palette-row { display: flex; flex-wrap: wrap; align-items: center; gap: 0.35rem }
 
@@ -21,4 +21,8 @@
 
 @media (max-width: 40rem) {
   .tool-name { position: absolute; width: 1px; height: 1px; overflow: hidden; clip-path: inset(50%) }
+}
+
+@media print {
+  .toolbar, .hint, .palette-row { display: none }
 }

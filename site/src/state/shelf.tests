@@ -1,0 +1,66 @@
+import test_tabs { css, open_blank_tab, open_tab }
+import ../testing { dates, lines, stroke }
+
+with test_tabs
+
+test "a blank wall is ready to paint, and an untouched example is replaced without asking" {
+  tab = open_tab("/")
+  tab.click("Blank wall")
+  expect tab.count(css(".deposit")) == 0
+    and tab.has_text(css(".sequence-sheet"), "will appear here")
+  stroke(tab, [(2, 40), (158, 40)])
+  expect tab.texts(css(".box .tag")) == ["1"]
+}
+
+test "work isn't replaced without asking, and Undo brings it back" {
+  tab = open_tab("/")
+  tab.type("Title of this wall", "Mine")
+  tab.click("Blank wall")
+  tab.click("Cancel")
+  expect tab.count(css(".deposit")) == 14
+
+  tab.click("Examples")
+  tab.click("Barrow Field: a circular order")
+  tab.click("Replace")
+  expect tab.texts(css(".circle h3")) == ["4 and 5 are in a circular order"]
+  tab.click("Undo")
+  expect tab.value("Title of this wall") == "Mine"
+}
+
+test "a downloaded wall opens in another browser, with its corrections and verdicts" {
+  tab = open_tab("/")
+  tab.click("Mark S2 residual")
+  tab.click("Deposit 1")
+  tab.click("Reverse 1 over 2")
+  tab.click("Download")
+  file = tab.downloads()[0]
+  expect file.name == "Mill Lane, north face.json"
+
+  other = open_tab("/", browser: "other")
+  other.add_file("wall.json", "application/json", file.body)
+  other.type(css("input[type=file]"), "wall.json")
+  expect lines(other).has("2-1") and dates(other, 12) == "AD 20–138"
+}
+
+test "a file that isn't a wall is refused, and nothing changes" {
+  tab = open_tab("/")
+  tab.add_file("list.json", "application/json", `{"title": "Shopping"}`.bytes)
+  tab.type(css("input[type=file]"), "list.json")
+  expect tab.has_text(css(".toast"), "isn't a wall") and tab.is_disabled("Undo")
+}
+
+test "the page says so if what it saved can't be read" {
+  tab = open_blank_tab()
+  tab.store(:local, "trench", "damaged")
+  tab.visit("/")
+  expect tab.has_text(css(".alert"), "can't be read")
+}
+
+test "work goes on when the browser's storage is full, and the page says that it isn't saved" {
+  tab = open_tab("/")
+  tab.set_storage_full(true)
+  tab.click("Mark S2 residual")
+  expect dates(tab, 12) == "AD 20–138" and tab.screen().contains("saved")
+  tab.click("Undo")
+  expect dates(tab, 12) == "Dates conflict"
+}
