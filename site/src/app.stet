@@ -1,8 +1,10 @@
 import widgets/dialog
 import widgets/toasts
 import widgets/tooltips
+import ./state/commands
 import ./state/sample_form
 import ./views/diagram { Diagram }
+import ./views/help { Help }
 import ./views/inspector { Inspector }
 import ./views/ledgers { Ledgers }
 import ./views/masthead { Masthead }
@@ -12,7 +14,7 @@ import ./views/soils
 import ./views/toolbar { Palette, Toolbar }
 
 view Page() {
-  <div class="page">
+  <div class="page" on.keydown={commands.hear(event)}>
     <soils.Patterns/>
     <Masthead/>
     <main class="desk">
@@ -36,6 +38,7 @@ view Page() {
       </div>
     </main>
     if sample_form.entry is some(entry) { <SampleDialog start={entry}/> }
+    if commands.shows_help { <Help/> }
     <dialog.ConfirmDialog/>
     <toasts.ToastList/>
     <tooltips.Tooltips/>

@@ -8,14 +8,14 @@ import ./notebook
 import ./sample_form
 import ./selection
 
-pub table Tool | label: Str | hint: Str {
-  select       | "Select"   | "Click a deposit or a pin to read about it. Drag a pin to move it."
-  layer        | "Layer"    | "Draw the top of a layer. It fills down to the next boundary."
-  outline      | "Outline"  | "Draw round a pit or a patch. It cuts through whatever is there."
-  block        | "Block"    | "Drag from corner to corner, as for a wall."
-  brush        | "Brush"    | "Paint freehand, over whatever is there."
-  eraser       | "Eraser"   | "Rub back to the bare wall."
-  sample       | "Sample"   | "Click where a sample was taken, and give its dates. Drag a pin to move it."
+pub table Tool | label: Str | shortcut: Str | hint: Str {
+  select       | "Select"   | "v"           | "Click a deposit or a pin to read about it. Drag a pin to move it."
+  layer        | "Layer"    | "l"           | "Draw the top of a layer. It fills down to the next boundary."
+  outline      | "Outline"  | "o"           | "Draw round a pit or a patch. It cuts through whatever is there."
+  block        | "Block"    | "k"           | "Drag from corner to corner, as for a wall."
+  brush        | "Brush"    | "b"           | "Paint freehand, over whatever is there."
+  eraser       | "Eraser"   | "e"           | "Rub back to the bare wall."
+  sample       | "Sample"   | "s"           | "Click where a sample was taken, and give its dates. Drag a pin to move it."
 }
 
 // The brush's width, in cells.
@@ -23,6 +23,9 @@ pub type BrushSize = Int where 2 <= it <= 16
 
 // `held` is the sample whose pin was picked up, if any.
 data Gesture { pointer: Int, held: Number?, path: List<Point> }
+
+// The keyboard counts as a pointer, with an id that no real one has.
+pub const keyboard = -2
 
 pub var tool = Tool.select
 pub var brush_size: BrushSize = 5
@@ -82,7 +85,7 @@ table tool_for(kind: Kind) -> Tool {
 
 // A second finger is ignored. Painting with no deposit chosen begins a new one.
 pub fn press(pointer: Int, point: Point) {
-  if @gesture is some(it) and it.pointer != pointer { return }
+  if @gesture is some(it) and it.pointer != pointer and it.pointer != keyboard { return }
   if selection.deposit is none and kind_for(@tool) is some(kind) { _ = add_deposit(kind) }
   held = if @tool is :select | :sample { pin_at(point) } else { none }
   @gesture = Gesture { pointer, held, path: [point] }
@@ -94,6 +97,13 @@ pub fn drag(pointer: Int, point: Point) {
       and distance(it.path[it.path.size - 1], point) >= 0.4 {
     it.path.push(point)
   }
+}
+
+// Space puts the pen down or lifts it. Where there's nothing to draw or carry, it's a click.
+pub fn toggle_pen(point: Point) {
+  if @gesture is not none { return release(keyboard) }
+  press(keyboard, point)
+  if @tool is :select | :sample and @gesture?.held is none { release(keyboard) }
 }
 
 pub fn release(pointer: Int) {

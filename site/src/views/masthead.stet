@@ -3,6 +3,7 @@ import icons { Icon }
 import uploads { FileButton }
 import widgets/menus { Menu, MenuItem }
 import ../examples
+import ../state/commands
 import ../state/notebook
 import ../state/shelf
 
@@ -22,7 +23,7 @@ pub view Masthead() {
         aria-label="Undo"
         data-tip="Undo"
         disabled={not notebook.can_undo}
-        on.click={notebook.go_back()}
+        on.click={commands.run(:undo)}
       >
         <Icon name={icons.undo_2}/>
       </button>
@@ -31,7 +32,7 @@ pub view Masthead() {
         aria-label="Redo"
         data-tip="Redo"
         disabled={not notebook.can_redo}
-        on.click={notebook.go_forward()}
+        on.click={commands.run(:redo)}
       >
         <Icon name={icons.redo_2}/>
       </button>
@@ -60,6 +61,14 @@ pub view Masthead() {
         on.click={Window.print()}
       >
         <Icon name={icons.printer}/>
+      </button>
+      <button
+        class="ghost icon"
+        aria-label="Help"
+        data-tip="Help"
+        on.click={commands.run(:show_help)}
+      >
+        <Icon name={icons.circle_question_mark}/>
       </button>
       <Menu class="ghost">
         view label() { "Examples" }

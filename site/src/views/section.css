@@ -22,3 +22,5 @@
 
 .label rect { fill: #fffaf0; stroke: #2b2118 }
 .label text { fill: #2b2118; font-size: 13px; font-weight: 700; text-anchor: middle }
+.section:not(:focus) .cross { display: none }
+.section:focus:not(:focus-visible) { outline: none }

@@ -27,19 +27,44 @@ fn point_of(event: PointerEvent) -> Point {
 
 pub view Section() {
   var cursor: Point? = none
+  var is_keyed = false
+
+  fn steer(key: KeyEvent) {
+    from = (@cursor else Point { x: F64(columns / 2), y: F64(rows / 2) }).cell()
+    step = if key.shift { 1.0 } else { 3.0 }
+    (across, down) = match key.key {
+      "ArrowLeft" => (-step, 0.0)
+      "ArrowRight" => (step, 0.0)
+      "ArrowUp" => (0.0, -step)
+      "ArrowDown" => (0.0, step)
+      " " | "Enter" => (0.0, 0.0)
+      else => return
+    }
+
+    key.prevent_default()
+    to = middle(Point { x: middle(from).x + across, y: middle(from).y + down }.cell())
+    (@cursor, @is_keyed) = (to, true)
+    easel.drag(easel.keyboard, to)
+    if key.key is " " | "Enter" and not key.repeat { easel.toggle_pen(to) }
+  }
 
   <svg
     class="section tool-{easel.tool.name}"
     viewBox="{-left} {-top} {whole_width} {whole_height}"
-    role="img"
+    role="application"
+    tabindex="0"
     aria-label="Trench wall"
-    on.pointerdown={if event.button == 0 { easel.press(event.id, point_of(event)) }}
+    on.pointerdown={
+      if event.button == 0 and not event.ctrl { easel.press(event.id, point_of(event)) }
+    }
     on.pointermove={
-      @cursor = point_of(event)
+      (@cursor, @is_keyed) = (point_of(event), false)
       easel.drag(event.id, point_of(event))
     }
     on.pointerup={easel.release(event.id)}
     on.pointercancel={easel.abandon()}
+    on.keydown={steer(event)}
+    on.blur={easel.abandon()}
     on.pointerleave={@cursor = none}
   >
     <Paper/>
@@ -47,6 +72,9 @@ pub view Section() {
     <Contacts/>
     <Pins/>
     <Guides cursor={@cursor}/>
+    if @is_keyed and @cursor is some(at) {
+      <path class="guide cross" d="M{at.x * scale} {at.y * scale}m-12 0h24m-12-12v24"/>
+    }
   </svg>
 }
 

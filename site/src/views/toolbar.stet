@@ -11,7 +11,12 @@ pub view Toolbar() {
   <div class="toolbar">
     <div class="segmented" role="group" aria-label="Tool">
       for tool in Tool.all {
-        <button aria-pressed={easel.tool == tool} on.click={easel.take_up(tool)}>
+        <button
+          aria-pressed={easel.tool == tool}
+          data-tip={tool.label}
+          data-tip-keys={tool.shortcut.upper_ascii()}
+          on.click={easel.take_up(tool)}
+        >
           <ToolIcon tool={tool}/>
           <span class="tool-name">{tool.label}</span>
         </button>

@@ -1,0 +1,58 @@
+import test_tabs { BrowserTab, css, open_tab }
+import ../testing { begin_stroke, dates }
+
+with test_tabs
+
+fn press_all(tab: BrowserTab, keys: Str) {
+  for key in keys.words() { tab.press(key) }
+}
+
+test "a wall can be painted and a sample pinned with the keys alone" {
+  tab = open_tab("/")
+  tab.focus("Trench wall")
+
+  // The cursor starts in the midden, in the middle of the wall.
+  press_all(tab, "space")
+  expect tab.texts(css(".box.chosen .tag")) == ["9"]
+  press_all(tab, "w space right right down space")
+  expect tab.count(css(".deposit")) == 15
+    and tab.has_text(css(".links"), "15 lies over 9 for 17.5 cm")
+
+  press_all(tab, "s shift+left space")
+  expect tab.is_visible("It's pinned in deposit 15.")
+}
+
+test "Escape, Undo or another tool drops a stroke that's under way" {
+  tab = open_tab("/")
+  tab.click("New wall")
+  begin_stroke(tab, [(130, 2), (150, 12)])
+  expect tab.count(css(".deposit")) == 15
+  tab.press(each("escape", "control+z", "e"))
+  tab.pointer_up()
+  expect tab.count(css(".deposit")) == 14 and tab.attribute("Deposit 15", "aria-pressed") == "true"
+}
+
+test "the keys undo and redo" {
+  tab = open_tab("/")
+  tab.click("Mark S2 residual")
+  tab.press("control+z")
+  expect dates(tab, 12) == "Dates conflict"
+  tab.press("control+shift+z")
+  expect dates(tab, 12) == "AD 20–138"
+}
+
+test "letters that are typed in a field aren't shortcuts" {
+  tab = open_tab("/")
+  tab.press_in("Title of this wall", "p")
+  expect not tab.is_visible("Deposit 15")
+  tab.press_in("Trench wall", "p")
+  expect tab.is_visible("Deposit 15")
+}
+
+test "the help lists the keys, and closes" {
+  tab = open_tab("/")
+  tab.press("?")
+  expect tab.has_text(css("dialog"), "Outline tool")
+  tab.click("Close")
+  expect tab.count(css("dialog")) == 0
+}
