@@ -37,6 +37,10 @@ html, body { background: var(--desk) }
 .column > :last-child { flex: 1 }
 .wall-sheet { display: grid; grid-template-columns: minmax(0, 1fr); gap: 0.35rem }
 
+.wall-frame > div { container-type: inline-size }
+.wall-frame.magnified { max-height: 70vh; overflow: auto }
+.wall-frame.magnified > div { width: max(200%, 56rem) }
+
 .sequence-sheet { display: flex; flex-direction: column; gap: 0.25rem; height: max(35rem, 64vh) }
 .sequence-sheet > header { display: flex; flex-wrap: wrap; align-items: baseline; justify-content: space-between; gap: 0 0.75rem }
 .sequence-sheet > header p { margin: 0; font-size: 0.85rem }
@@ -60,10 +64,10 @@ html, body { background: var(--desk) }
 
 .ledgers { min-height: 12rem; padding-top: 0.25rem }
 .ledgers [role="tabpanel"] { padding-top: 0.6rem }
-.ledger { max-height: 32rem }
+.ledger { max-height: 32rem; --row-background: var(--sheet) }
 
-/* On a narrow screen, the sequence comes straight after the wall. */
-@media screen and (max-width: 58rem) {
+/* On paper or a narrow screen, the sequence comes straight after the wall. */
+@media print, (max-width: 58rem) {
   .page { padding-inline: 0.5rem }
   .desk { grid-template-columns: minmax(0, 1fr) }
   .column { display: contents }
@@ -73,8 +77,7 @@ html, body { background: var(--desk) }
 
 @media print {
   html, body { background: none }
-  .desk { grid-template-columns: minmax(0, 3fr) minmax(0, 2fr) }
-  .sequence-sheet { height: 38rem }
+  .sequence-sheet { height: 38rem; break-inside: avoid }
   .inspector, .buttons, .evidence > button, .diagram-frame button { display: none }
   .ledger { max-height: none }
 }

@@ -2,6 +2,7 @@ import widgets/dialog
 import widgets/toasts
 import widgets/tooltips
 import ./state/commands
+import ./state/easel
 import ./state/sample_form
 import ./views/diagram { Diagram }
 import ./views/help { Help }
@@ -21,7 +22,7 @@ view Page() {
       <div class="column">
         <section class="sheet wall-sheet" aria-label="Wall">
           <Toolbar/>
-          <Section/>
+          <div class="wall-frame" class.magnified={easel.is_magnified}><div><Section/></div></div>
           <Palette/>
         </section>
         <Ledgers/>

@@ -49,7 +49,7 @@ pub fn bell_pit() -> Trench {
   lay(edit it, 6, "Chalk", :mortar, [(0, 44), (70, 46), (160, 43)])
   lay(edit it, 5, "Clay with flints", :clay, [(0, 23), (60, 22), (160, 25)])
   dig(edit it, 4, "Pit fill", :silt, [
-    (64, 22), (68, 30), (56, 38), (58, 56), (82, 62), (98, 55), (100, 38), (92, 31), (98, 23),
+    (63, 21), (68, 30), (56, 38), (58, 56), (82, 62), (98, 55), (100, 38), (92, 31), (99, 22),
   ])
   dig(edit it, 3, "Hearth", :ash, [(118, 23), (126, 31), (138, 31), (146, 24)])
   lay(edit it, 2, "Hillwash", :loam, [(0, 12), (70, 13), (160, 17)])

@@ -3,7 +3,6 @@ import ../rules/sequence { Group }
 import ../rules/study { Study }
 import ../rules/wall { Number, Wall, columns, rows }
 import ./layout { Layout, Node, lay_out }
-import ./outlines { scale }
 
 pub const tag_width = 34.0
 pub const tag_height = 28.0
@@ -36,7 +35,7 @@ pub fn arrange(found: Study, painted: Wall) -> Layout {
     head: group.head,
     width: caption_x(group) + caption_width,
     height: box_height(group),
-    wall_x: (middles.get(group.head) else F64(columns)) * scale,
+    wall_x: (middles.get(group.head) else F64(columns)) / F64(columns),
   })
 
   lay_out(nodes, found.lines.keys())

@@ -2,7 +2,8 @@
 import ../rules/sequence { Line }
 import ../rules/wall { Number }
 
-// `wall_x` says where the deposit is along the wall, so that the diagram can resemble it.
+// `wall_x` says how far along the wall the deposit is, from 0 to 1. It decides which of two boxes
+// begins on the left, so that the diagram resembles the wall.
 pub data Node { head: Number, width: F64, height: F64, wall_x: F64 }
 
 // `x` and `y` are a box's top left corner.

@@ -14,7 +14,7 @@ test "an empty diagram has no size" {
 
 test "deposits that are side by side on the wall keep their sides" {
   lines = [Line { later: 1, earlier: 2 }, Line { later: 1, earlier: 3 }]
-  frames = lay_out([node(1), node(2, wall_x: 90.0), node(3, wall_x: 10.0)], lines).frames
+  frames = lay_out([node(1), node(2, wall_x: 0.9), node(3, wall_x: 0.1)], lines).frames
   expect frames[2].x < frames[1].x
 }
 

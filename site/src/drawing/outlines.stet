@@ -1,6 +1,6 @@
 // Traces the wall's cells into smooth outlines, like those of a section drawn in ink.
 import ../rules/strokes { Point }
-import ../rules/wall { Number, Wall, columns, rows }
+import ../rules/wall { Cell, Number, Wall, columns, rows }
 
 // The wall is drawn with this many units to a cell.
 pub const scale = 6.0
@@ -14,7 +14,7 @@ pub data Outline { key number: Number, path: Text }
 pub fn trace_outlines(painted: Wall) -> List<Outline> {
   var traced = List<Outline>()
   for number, edges in edges_by_deposit(painted) {
-    path = rings(edges).map(ring => ring_path(smoothed(painted, ring))).join(" ")
+    path = rings(copy edges).map(ring => ring_path(smoothed(painted, ring))).join(" ")
     traced.push(Outline { number, path })
   }
 
@@ -104,4 +104,21 @@ fn ring_path(points: [Point]) -> Text {
       .map(point => "{(point.x * scale).to_fixed(1)} {(point.y * scale).to_fixed(1)}")
       .join("L")
     + "Z"
+}
+
+// On a slope that's steeper than this many cells to a column, a contact is drawn as dots.
+const steepest_join = 4
+
+// A line along the foot of the cells where one deposit rests on another.
+pub fn contact_path(cells: [Cell]) -> Text {
+  resting = Set.of(cells.map(cell => (Int(cell.x), Int(cell.y))))
+  var path = ""
+  for cell in cells {
+    path.add("M{(F64(cell.x) + 0.5) * scale} {F64(cell.y + 1) * scale}")
+    drops = List.filled_by(2 * steepest_join + 1, at => at - steepest_join)
+    drop = drops.filter(it => resting.has((cell.x + 1, cell.y + it))).min_by(it => it.abs())
+    path.add(if drop is some(it) { "l{scale} {F64(it) * scale}" } else { "h0" })
+  }
+
+  path
 }

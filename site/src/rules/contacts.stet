@@ -1,9 +1,11 @@
 // Reads from the painted wall which deposits lie directly over which.
+import fields
 import json { Json }
 import ./wall { Cell, Number, Wall, columns, rows }
 
 pub data Contact { upper: Number, lower: Number } where upper != lower
 pub Contact is Json
+pub Contact is fields.Fields
 
 // Deposits that only touch side by side, or at a corner, have no contact.
 pub spec fn is_seen_at(wall: Wall, contact: Contact, x: Int, y: Int) -> Bool {

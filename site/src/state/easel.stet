@@ -29,7 +29,11 @@ pub const keyboard = -2
 
 pub var tool = Tool.select
 pub var brush_size: BrushSize = 5
+pub var is_magnified = false
 var gesture: Gesture? = none
+
+// While a deposit is being read about, and not painted, whatever has no order with it is faded.
+pub live is_studying = @tool == :select and selection.deposit is not none
 
 pub live path: List<Point> = if @gesture is some(it) { it.path } else { [] }
 
@@ -67,6 +71,8 @@ pub fn take_up(chosen: Tool) {
 }
 
 pub fn resize_brush(size: BrushSize) { @brush_size = size }
+
+pub fn toggle_magnifier() { @is_magnified = not @is_magnified }
 
 pub fn abandon() { @gesture = none }
 

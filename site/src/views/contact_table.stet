@@ -7,15 +7,14 @@ import ../state/selection
 import ../wording
 import ./evidence { ContactButtons, ContactRow, StatementRow }
 
-data ContactEntry { upper: Int, lower: Int, length: F64, outcome: Text }
+data ContactEntry { contact: Contact, upper: Text, lower: Text, length: F64, outcome: Text }
 ContactEntry is fields.Fields
-
-fn ContactEntry.contact(self) -> Contact { Contact { upper: @upper, lower: @lower } }
 
 fn entries() -> List<ContactEntry> {
   notebook.study.contacts.keys().sorted_by(it => (it.upper, it.lower)).map(contact => ContactEntry {
-    upper: contact.upper,
-    lower: contact.lower,
+    contact,
+    upper: wording.deposit_title(notebook.record, contact.upper),
+    lower: wording.deposit_title(notebook.record, contact.lower),
     length: wording.length_of(notebook.study, contact),
     outcome: wording.contact_outcome(notebook.study, contact),
   })
@@ -25,11 +24,11 @@ pub view ContactTable() {
   live columns = [
     column("upper", "Deposit"),
     column("lower", "Lies over"),
-    column("length", "Length", numeric: true),
-    column("outcome", "In the diagram"),
-    column("correct", "Correct", sortable: false, has_data: false),
+    column("length", "Length", width: 96, numeric: true),
+    column("outcome", "In the diagram", width: 230),
+    column("correct", "Correct", sortable: false, width: 176, has_data: false),
   ]
-  live table = data_table.table(entries(), it => "{it.upper}-{it.lower}", @columns, is_paged: false)
+  live table = data_table.table(entries(), it => "{it.contact}", @columns, is_paged: false)
 
   <data_table.Table
     table={@table}
@@ -43,7 +42,7 @@ pub view ContactTable() {
         index={index}
         row={row}
         cell={ContactCell}
-        on.pointerenter={selection.point_out(row.record.contact())}
+        on.pointerenter={selection.point_out(row.record.contact)}
         on.pointerleave={selection.point_out(none)}
       />
     }
@@ -53,11 +52,11 @@ pub view ContactTable() {
 
 view ContactCell(entry: ContactEntry, field: Text) {
   match field {
-    "upper" => "{wording.deposit_title(notebook.record, entry.upper)}"
-    "lower" => "{wording.deposit_title(notebook.record, entry.lower)}"
+    "upper" => "{entry.upper}"
+    "lower" => "{entry.lower}"
     "length" => "{entry.length} cm"
     "outcome" => "{entry.outcome}"
-    else => <ContactButtons contact={entry.contact()}/>
+    else => <ContactButtons contact={entry.contact}/>
   }
 }
 

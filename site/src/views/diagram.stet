@@ -6,6 +6,7 @@ import ../rules/links { Link }
 import ../rules/sequence { Group }
 import ../rules/trench { Kind }
 import ../rules/wall { Number }
+import ../state/easel
 import ../state/notebook
 import ../state/selection
 import ../wording
@@ -15,10 +16,13 @@ import ./soils { Soil }
 const least_width = 380.0
 const least_height = 480.0
 
+// The zoom buttons go under the diagram.
+const button_room = 52.0
+
 pub view Diagram() {
   live placed = arrange(notebook.study, notebook.record.wall)
   live width = max(@placed.width + 16.0, least_width)
-  live height = max(@placed.height + 16.0, least_height)
+  live height = max(@placed.height + button_room, least_height)
 
   if @placed.frames.is_empty() {
     <p class="empty">"Each deposit that you add will appear here, over whatever it lies on."</p>
@@ -49,7 +53,7 @@ view Connector(route: Route) {
   <path
     class="line"
     class.on-chain={@is_on_chain}
-    class.faded={selection.deposit is not none and not @is_on_chain}
+    class.faded={easel.is_studying and not @is_on_chain}
     d={route.path}
     data-line="{route.line.later}-{route.line.earlier}"
   />
@@ -63,9 +67,10 @@ view GroupBox(group: Group, frame: Frame) {
 
   <g
     class="box"
+    role="presentation"
     class.circular={@is_circular}
     class.chosen={@standing == :together}
-    class.faded={@standing == :unordered}
+    class.faded={easel.is_studying and @standing == :unordered}
     transform="translate({frame.x} {frame.y})"
     data-head={group.head}
     on.click={selection.choose_deposit(group.head)}

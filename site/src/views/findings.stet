@@ -77,12 +77,8 @@ view Suspicion(suspect: Suspect, conflicts: [Conflict]) {
       </span>
     </header>
     <p>
-      "It dates from {@find.range.text()}, so deposit {@find.deposit} could be no "
-      if @is_old {
-        "later. But these say that it is:"
-      } else {
-        "earlier. But these say that it is:"
-      }
+      "It dates from {@find.range.text()} and is in deposit {@find.deposit}, which these samples make "
+      if @is_old { "later than that:" } else { "earlier than that:" }
     </p>
     <ul>
       for conflict in conflicts key "{conflict.older.id} {conflict.younger.id}" {

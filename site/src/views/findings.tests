@@ -67,7 +67,7 @@ test "a circle is listed with its contacts, shortest first, and they're marked o
     "2 lies over 3 for 10 cm",
   ]
   expect tab.count(css(".section .circular")) == 4 and tab.count(css(".diagram .arrow")) == 4
-  expect tab.attribute(css(".circular[data-contact='3-1'] .under"), "d") == "M18 12h6M24 12h6"
+  expect tab.attribute(css(".circular[data-contact='3-1'] .under"), "d") == "M21 12l6 0M27 12h0"
 
   tab.click("Set aside 3 over 1")
   expect lines(tab) == these("1-2 2-3 3-4") and tab.count(css(".section .circular")) == 0

@@ -46,6 +46,10 @@ test "each sample is listed with what the sequence makes of it" {
     "S8 Glazed jug 3 Rubbish pit AD 1180–1350 Fits",
   ]
   expect tab.is_visible(role(:tab, "Findings 1"))
+
+  tab.click(css("th button", showing: "In deposit"))
+  expect tab.texts(css("tbody tr[aria-rowindex]")).map(row => Text(row.first_bytes(2))).join(" ")
+    == "S8 S6 S5 S4 S2 S7 S3 S1"
 }
 
 test "an empty trench has a sentence in place of each table" {

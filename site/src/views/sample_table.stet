@@ -1,35 +1,49 @@
 // Every sample, with what the sequence makes of it.
 import fields
 import extra/data_table { column }
+import ../rules/trench { Sample }
+import ../rules/wall { Number }
 import ../state/notebook
 import ../wording
 import ./findings { SampleLink }
 
-data SampleEntry { id: Int, deposit: Int?, earliest: Int, range: Text, standing: Text }
-SampleEntry is fields.Fields { writes_null = true }
+// The range is sorted by its earliest year.
+data SampleEntry {
+  id: Number,
+  title: Text,
+  deposit: Text,
+  earliest: Int,
+  range: Text,
+  standing: Text,
+}
 
-fn entries() -> List<SampleEntry> {
-  notebook.record.samples.map((id, sample) => SampleEntry {
+SampleEntry is fields.Fields
+
+fn entry_for(id: Number, sample: Sample) -> SampleEntry {
+  deposit = notebook.record.wall.at(sample.place.x, sample.place.y)
+  SampleEntry {
     id,
-    deposit: if notebook.record.wall.at(sample.place.x, sample.place.y) is some(number) {
-      number
-    } else {
-      none
-    },
+    title: wording.sample_title(notebook.record, id),
+    deposit: deposit.map(number => wording.deposit_title(notebook.record, number)) else "None",
     earliest: sample.range.earliest,
     range: sample.range.text(),
     standing: wording.sample_standing(notebook.study, id),
-  })
+  }
 }
 
 pub view SampleTable() {
   live columns = [
-    column("id", "Sample"),
+    column("title", "Sample"),
     column("deposit", "In deposit"),
-    column("earliest", "Its own range"),
-    column("standing", "In the sequence"),
+    column("earliest", "Its own range", width: 170),
+    column("standing", "In the sequence", width: 260),
   ]
-  live table = data_table.table(entries(), it => "{it.id}", @columns, is_paged: false)
+  live table = data_table.table(
+    notebook.record.samples.map(entry_for),
+    it => "{it.id}",
+    @columns,
+    is_paged: false,
+  )
 
   <data_table.Table
     table={@table}
@@ -42,12 +56,8 @@ pub view SampleTable() {
 
 view SampleCell(entry: SampleEntry, field: Text) {
   match field {
-    "id" => <SampleLink id={entry.id}/>
-    "deposit" => if entry.deposit is some(number) {
-      "{wording.deposit_title(notebook.record, number)}"
-    } else {
-      "None"
-    }
+    "title" => <SampleLink id={entry.id}/>
+    "deposit" => "{entry.deposit}"
     "earliest" => "{entry.range}"
     else => <span class.danger={notebook.study.is_disputed(entry.id)}>{entry.standing}</span>
   }

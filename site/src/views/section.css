@@ -1,5 +1,5 @@
 .section { display: block; width: 100%; touch-action: none; user-select: none; cursor: crosshair }
-.section.tool-select { cursor: default }
+.section.tool-select { cursor: default; touch-action: auto }
 
 .paper { fill: var(--paper) }
 .grid { stroke: var(--grid); stroke-width: 0.5 }
@@ -13,6 +13,7 @@
 .halo, .chosen, .guide { fill: none; stroke-linejoin: round }
 .halo { stroke: #fffaf0; stroke-width: 6 }
 .chosen { stroke: #0b8f9e; stroke-width: 3 }
+.chosen.fellow { stroke-dasharray: 7 5 }
 .guide { stroke: #0b8f9e; stroke-width: 2; filter: drop-shadow(0 0 1px #fff) }
 
 .circular, .pointed { stroke: #e5301f; stroke-width: 5; stroke-linecap: round }
@@ -24,3 +25,8 @@
 .label text { fill: #2b2118; font-size: 13px; font-weight: 700; text-anchor: middle }
 .section:not(:focus) .cross { display: none }
 .section:focus:not(:focus-visible) { outline: none }
+
+/* A small wall has larger numbers, so that they can still be read. */
+@container (max-width: 34rem) {
+  .label { scale: 1.7 }
+}

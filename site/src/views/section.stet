@@ -1,6 +1,6 @@
 // The drawing of the trench wall, which archaeologists call a section.
 import ../drawing/labels { Label, place_labels }
-import ../drawing/outlines { scale, trace_outlines }
+import ../drawing/outlines { contact_path, scale, trace_outlines }
 import ../rules/contacts { Contact }
 import ../rules/strokes { Point, middle }
 import ../rules/wall { cell_centimeters, columns, rows }
@@ -85,7 +85,7 @@ view Deposits() {
 
   for outline in @traced {
     deposit = notebook.record.deposits.get(outline.number) else continue
-    is_faded = easel.tool == :select and selection.standing_of(outline.number) == :unordered
+    is_faded = easel.is_studying and selection.standing_of(outline.number) == :unordered
     <Soil
       class="deposit"
       class.faded={is_faded}
@@ -98,6 +98,8 @@ view Deposits() {
     if outline.number == selection.deposit {
       <path class="halo" d={outline.path}/>
       <path class="chosen" d={outline.path}/>
+    } else if easel.is_studying and selection.standing_of(outline.number) == :together {
+      <path class="chosen fellow" d={outline.path}/>
     }
   }
   for at, label in @numbers key at { <NumberLabel label={label}/> }
@@ -115,7 +117,7 @@ view Contacts() {
 
 view ContactMark(contact: Contact, ...g) {
   cells = notebook.study.contacts.get(contact) else return
-  path = cells.map(cell => "M{F64(cell.x) * scale} {F64(cell.y + 1) * scale}h{scale}").join("")
+  path = contact_path(cells)
 
   <g ... data-contact="{contact.upper}-{contact.lower}">
     <path class="under" d={path}/>
@@ -168,8 +170,10 @@ view NumberLabel(label: Label) {
   live center = middle(label.place)
   live half = 6.5 + 4.0 * F64("{label.number}".size)
 
-  <g class="label" transform="translate({@center.x * scale} {@center.y * scale})">
-    <rect x={-@half} y="-10.5" width={2.0 * @half} height="21" rx="10.5"/>
-    <text y="4.5">"{label.number}"</text>
+  <g transform="translate({@center.x * scale} {@center.y * scale})">
+    <g class="label">
+      <rect x={-@half} y="-10.5" width={2.0 * @half} height="21" rx="10.5"/>
+      <text y="4.5">"{label.number}"</text>
+    </g>
   </g>
 }

@@ -33,5 +33,5 @@
   .timeline { grid-template-columns: minmax(0, 1fr) auto; column-gap: 0.5rem }
   .scale, .track { grid-column: 1 / -1; margin-inline: 1.4rem }
   .scale { font-size: 0.7rem }
-  .when { grid-area: 1 / 2 }
+  .when { grid-area: 1 / 2; text-align: end }
 }

@@ -1,5 +1,6 @@
 .toolbar { display: flex; flex-wrap: wrap; align-items: center; gap: 0.5rem 0.75rem }
 .toolbar input { width: 6rem }
+.magnifier { margin-inline-start: auto }
 .hint { margin: 0; color: var(--muted-foreground); font-size: 0.9rem }
 
 .palette-row { display: flex; flex-wrap: wrap; align-items: center; gap: 0.35rem }

@@ -32,6 +32,15 @@ pub view Toolbar() {
         on.input={easel.resize_brush(value)}
       />
     }
+    <button
+      class="ghost icon magnifier"
+      aria-label="Magnify the wall"
+      data-tip="Magnify the wall"
+      aria-pressed={easel.is_magnified}
+      on.click={easel.toggle_magnifier()}
+    >
+      <Icon name={icons.zoom_in}/>
+    </button>
   </div>
   <p class="hint">{easel.tool.hint}</p>
 }
