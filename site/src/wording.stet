@@ -37,10 +37,10 @@ pub fn limits_text(limits: Limits) -> Text {
   }
 }
 
-// A question mark follows dates that rest on a disputed sample.
+// A question mark follows dates that rest on a disputed sample or a circle.
 pub fn dates_text(found: Study, number: Number) -> Text {
   limits = found.limits(number)
-  is_queried = found.is_in_doubt(limits) and not limits.is_impossible()
+  is_queried = found.is_in_doubt(number) and not limits.is_impossible()
   "{limits_text(limits)}{if is_queried { "?" } else { "" }}"
 }
 

@@ -10,6 +10,8 @@ import ./wall { Cell, Number }
 pub type Study {
   pub readonly contacts: Map<Contact, List<Cell>>,
   pub readonly order: Order,
+  // The order without its circular links, which tells what's safe from what leans on a circle.
+  pub readonly firm_order: Order,
   pub readonly groups: List<Group>,
   pub readonly lines: Set<Line>,
   pub readonly finds: List<Find>,
@@ -45,6 +47,7 @@ pub fn Study.new(record: Trench) -> Study {
   ids = record.samples.keys().sorted()
   finds = ids.filter_map(id => find_for(record, id))
   Study {
+    firm_order: Order(found.links.filter(link => not is_circular(found, link))),
     groups: sequence.groups(found, record.deposits.keys()),
     lines: sequence.lines_to_draw(found),
     conflicts: find_conflicts(found, finds),
@@ -53,6 +56,10 @@ pub fn Study.new(record: Trench) -> Study {
     order: found,
     finds,
   }
+}
+
+fn is_circular(found: Order, link: Link) -> Bool {
+  link.source != :equated and found.reaches(link.earlier, link.later)
 }
 
 fn find_for(record: Trench, id: Number) -> Find? {
@@ -69,8 +76,9 @@ pub fn Study.is_disputed(self, id: Number) -> Bool {
   @conflicts.any(conflict => conflict.older.id == id or conflict.younger.id == id)
 }
 
-// Whether a deposit's dates rest on a sample that's in a conflict.
-pub fn Study.is_in_doubt(self, limits: Limits) -> Bool {
-  (limits.floor is some(floor) and @is_disputed(floor.id))
-    or (limits.ceiling is some(ceiling) and @is_disputed(ceiling.id))
+// Whether a deposit's dates rest on a sample that's in a conflict, or come by way of a circle.
+pub fn Study.is_in_doubt(self, number: Number) -> Bool {
+  limits = @limits(number)
+  if limits.floor is some(find) and (@is_disputed(find.id) or not @firm_order.reaches(number, find.deposit)) { return true }
+  limits.ceiling is some(find) and (@is_disputed(find.id) or not @firm_order.reaches(find.deposit, number))
 }

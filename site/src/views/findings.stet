@@ -99,10 +99,12 @@ view Suspicion(suspect: Suspect, conflicts: [Conflict]) {
 fn reason_for(conflict: Conflict) -> Text {
   (upper, lower) = (conflict.older.deposit, conflict.younger.deposit)
   if upper == lower { return "both are in {upper}" }
-  chain = wording.chain_text(shortest_chain(notebook.study.order.links, upper, lower))
-  is_on_a_circle =
-    notebook.study.order.reaches(lower, upper) and @circles.any(group => group.members.has(upper))
-  if is_on_a_circle { "{chain}, which is part of a circle" } else { chain }
+  if notebook.study.firm_order.reaches(upper, lower) {
+    return wording.chain_text(shortest_chain(notebook.study.firm_order.links, upper, lower))
+  }
+
+  chain = shortest_chain(notebook.study.order.links, upper, lower)
+  "{wording.chain_text(chain)}, by way of a circle, so settle that first"
 }
 
 view Excuse(id: Number, seems: Oddity) {

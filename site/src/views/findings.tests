@@ -82,6 +82,16 @@ test "reversing the bell pit's overhang settles its circle" {
   expect tab.count(css(".finding")) == 0 and tab.count(css(".pointed")) == 0
 }
 
+test "dates and conflicts that only follow through a circle are marked as such" {
+  tab = open_with(examples.bell_pit())
+  expect tab.texts(css(".suspicion small"))
+    == ["(3 over 5 over 4, by way of a circle, so settle that first)"]
+  tab.click("Set S2 aside")
+  expect dates(tab, 3) == "400 BC–AD 70?" and dates(tab, 6) == "200 BC or earlier"
+  tab.click("Set aside 5 over 4")
+  expect dates(tab, 3) == "AD 70 or earlier"
+}
+
 test "a sample whose deposit is rubbed out from under it is reported" {
   tab = open_tab("/")
   tab.click("Eraser")

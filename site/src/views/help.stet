@@ -18,7 +18,7 @@ pub view Help() {
         </p>
         <p>
           <strong>"Dates. "</strong>
-          "Each deposit is taken to have one date. That's within the range of each trusted sample in it, and no earlier than anything under it. A question mark means that a date rests on a sample that's in a conflict."
+          "Each deposit is taken to have one date. That's within the range of each trusted sample in it, and no earlier than anything under it. A question mark means that a date rests on a sample that's in a conflict, or comes by way of a circle."
         </p>
         <p>
           <strong>"Without a pointer. "</strong>
