@@ -1,4 +1,8 @@
 import test_tabs { css, open_tab }
+import ./rules/trench { Deposit, Material, Sample, Trench }
+import ./rules/wall { Cell, columns, rows }
+import ./rules/years { Range }
+import ./testing { dates, open_with, stroke }
 
 with test_tabs
 
@@ -20,4 +24,44 @@ test "the page fits a phone, whichever tab is open, and the wall can be magnifie
     tab.click(name)
     expect not tab.overflows_horizontally(css("html"))
   }
+}
+
+// Twelve courses of ten deposits, staggered like bricks, with a sample in every third.
+fn crowded() -> Trench {
+  var record = Trench("Crowded")
+  for y in 0..rows {
+    for x in 0..columns {
+      course = y / 6
+      number = 1 + course * 10 + min((x + 8 * (course % 2)) / 16, 9)
+      record.put_deposit(number, Deposit { kind: :layer, material: Material.all[number % 11] })
+      record.paint([Cell { x, y }], number)
+      if y % 6 == 4 and x % 48 == 4 {
+        range = Range { earliest: 1500 - 100 * course, latest: 1700 - 100 * course }
+        record.put_sample(record.samples.size + 1, Sample { name: "", place: Cell { x, y }, range })
+      }
+    }
+  }
+
+  record
+}
+
+test "a wall of 120 deposits is drawn, and a slip that ties most of it in a circle can be undone" {
+  set_time_limit(120s)
+  tab = open_with(crowded())
+  expect tab.count(css(".diagram .box")) == 120 and tab.count(css(".diagram .line")) == 11 * 19
+  expect tab.count(css(".finding")) == 0 and dates(tab, 1) == "AD 1500–1700"
+
+  tab.click("Deposit 5")
+  tab.click("Brush")
+  stroke(tab, [(60, 68), (65, 68), (70, 68), (75, 68), (80, 68)])
+  expect tab.count(css(".finding.circle")) == 1
+  tab.click("Undo")
+  expect tab.count(css(".finding")) == 0
+}
+
+test "clicking and typing at random never breaks the page" {
+  set_time_limit(120s)
+  tab = open_tab("/")
+  tab.run_random_steps(150)
+  expect tab.is_visible("Trench Wall Sequence")
 }

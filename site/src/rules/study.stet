@@ -79,6 +79,11 @@ pub fn Study.is_disputed(self, id: Number) -> Bool {
 // Whether a deposit's dates rest on a sample that's in a conflict, or come by way of a circle.
 pub fn Study.is_in_doubt(self, number: Number) -> Bool {
   limits = @limits(number)
-  if limits.floor is some(find) and (@is_disputed(find.id) or not @firm_order.reaches(number, find.deposit)) { return true }
-  limits.ceiling is some(find) and (@is_disputed(find.id) or not @firm_order.reaches(find.deposit, number))
+  if limits.floor is some(find)
+      and (@is_disputed(find.id) or not @firm_order.reaches(number, find.deposit)) {
+    return true
+  }
+
+  limits.ceiling is some(find)
+    and (@is_disputed(find.id) or not @firm_order.reaches(find.deposit, number))
 }
