@@ -1,5 +1,5 @@
-// The tool that's in hand, and the gesture that's being made with it. A gesture changes the record
-// only when it's finished, so one that's interrupted leaves no trace.
+// The tool that's in hand, and the gesture that's being made with it. A gesture paints or moves
+// things only when it's finished, so one that's interrupted leaves the wall as it was.
 import widgets/toasts
 import ../rules/strokes { Point, Shape, covered_cells, distance, middle }
 import ../rules/trench { Deposit, Kind, Material, Sample, next_number }
@@ -35,6 +35,7 @@ var gesture: Gesture? = none
 // While a deposit is being read about, and not painted, whatever has no order with it is faded.
 pub live is_studying = @tool == :select and selection.deposit is not none
 
+pub live is_painting = kind_for(@tool) is not none
 pub live path: List<Point> = if @gesture is some(it) { it.path } else { [] }
 
 // The wall as it would be if the gesture ended now.
@@ -54,6 +55,9 @@ fn with_gesture(take painted: Wall) -> Wall {
 fn cells_under(made: Gesture) -> List<Cell> {
   // If the deposit goes in the middle of a stroke, that mustn't turn the brush into an eraser.
   if @paint is none and @tool != :eraser { return [] }
+
+  // A stray click would leave a sliver, and that would make contacts.
+  if @tool is :layer | :outline | :block and is_a_click(made.path) { return [] }
   shape: Shape = match @tool {
     :select | :sample => return []
     :layer => :layer
@@ -64,6 +68,9 @@ fn cells_under(made: Gesture) -> List<Cell> {
 
   covered_cells(notebook.record.wall, shape, made.path)
 }
+
+// A click may slip a little.
+fn is_a_click(along: [Point]) -> Bool { along.all(point => distance(along[0], point) < 1.5) }
 
 pub fn take_up(chosen: Tool) {
   abandon()
@@ -145,10 +152,10 @@ pub fn shown_place(id: Number, place: Cell) -> Cell {
   if @gesture is some(it) and it.held == id { carried(place, it.path) } else { place }
 }
 
-// A click that slips a little mustn't nudge a sample into another deposit.
+// A click mustn't nudge a sample into another deposit.
 fn carried(place: Cell, along: [Point]) -> Cell {
   (from, to, tip) = (along[0], along[along.size - 1], middle(place))
-  if along.all(point => distance(from, point) < 1.5) { return place }
+  if is_a_click(along) { return place }
   Point { x: tip.x + to.x - from.x, y: tip.y + to.y - from.y }.cell()
 }
 

@@ -1,3 +1,4 @@
+import json
 import test_tabs { BrowserTab, css, open_tab }
 import ../rules/trench { Trench }
 import ../testing { begin_stroke, lines, open_with, stroke, these }
@@ -45,7 +46,9 @@ test "a stroke shows as it's drawn, and is one step to undo" {
 test "painting with no deposit chosen begins a new one" {
   tab = open_tab("/")
   tab.click("Brush")
+  expect tab.is_visible("Painting a new deposit.")
   stroke(tab, [(130, 5), (150, 5)])
+  expect tab.is_visible("Painting deposit 15.")
   expect lines(tab).has("15-1") and tab.attribute("Deposit 15", "aria-pressed") == "true"
 }
 
@@ -55,6 +58,26 @@ test "a stroke that changes nothing says why, and isn't a step" {
   expect tab.has_text(css(".toast"), "already this deposit")
   tab.click("Undo")
   expect lines(tab) == these("")
+}
+
+test "a stray click with the Layer tool paints no sliver" {
+  tab = two_layers()
+  tab.click("New layer")
+  stroke(tab, [(80, 10), (81, 10)])
+  expect tab.count(css(".deposit")) == 2 and tab.has_text(css(".toast"), "covered nothing")
+}
+
+test "a second finger doesn't disturb the first one's stroke" {
+  tab = open_with(Trench("Test"), has_touch: true)
+  tab.click("New wall")
+  tab.finger_down(css(".section"), 63.0, 63.0)
+  tab.finger_down(css(".section"), 600.0, 300.0, finger: 2)
+  tab.finger_move(css(".section"), 123.0, 123.0)
+  tab.finger_move(css(".section"), 700.0, 400.0, finger: 2)
+  tab.finger_up(finger: 2)
+  tab.finger_up()
+  saved = json.decode<Trench>(tab.stored(:local, "trench") else "")
+  expect saved.wall.cells.count(paint => paint == 1) == 11 * 11
 }
 
 test "a touch that the browser cancels paints nothing" {

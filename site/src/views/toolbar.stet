@@ -42,7 +42,12 @@ pub view Toolbar() {
       <Icon name={icons.zoom_in}/>
     </button>
   </div>
-  <p class="hint">{easel.tool.hint}</p>
+  <p class="hint">
+    if easel.is_painting {
+      <strong>if selection.deposit is some(number) { "Painting deposit {number}. " } else { "Painting a new deposit. " }</strong>
+    }
+    {easel.tool.hint}
+  </p>
 }
 
 view ToolIcon(tool: Tool) {
