@@ -117,7 +117,21 @@ pub proof fn no_circle_is_missed(order: Order, link: Link) {
 pub data Group { key head: Number, members: List<Number>, circle: List<Link> }
 
 pub fn groups(order: Order, numbers: [Number]) -> List<Group> {
-  numbers.sorted()
-    .group_by(number => head_of(order, number))
-    .map((head, members) => Group { head, members, circle: circle_links(order, head) })
+  claim every number in numbers {
+    any group in result {
+      group.head == head_of(order, number) and group.members.has(number)
+    }
+  }
+
+  claim every group in result {
+    group.circle == circle_links(order, group.head)
+      and every member in group.members { head_of(order, member) == group.head }
+  }
+
+  by_head = numbers.sorted().group_by(number => head_of(order, number))
+  prove every number in numbers {
+    by_head.get(head_of(order, number)) is some(members) and members.has(number)
+  }
+
+  by_head.map((head, members) => Group { head, members, circle: circle_links(order, head) })
 }

@@ -39,6 +39,13 @@ pub fn Study.new(record: Trench) -> Study {
     }
   }
 
+  claim every find in result.finds {
+    record.samples.get(find.id) is some(sample)
+      and (sample.range, sample.verdict) == (find.range, find.verdict)
+      and record.wall.at(sample.place.x, sample.place.y) == find.deposit
+  }
+
+  claim result.groups == sequence.groups(result.order, record.deposits.keys())
   claim result.conflicts == find_conflicts(result.order, result.finds)
   claim result.lines == sequence.lines_to_draw(result.order)
 

@@ -44,7 +44,13 @@ pub view Toolbar() {
   </div>
   <p class="hint">
     if easel.is_painting {
-      <strong>if selection.deposit is some(number) { "Painting deposit {number}. " } else { "Painting a new deposit. " }</strong>
+      <strong>
+        if selection.deposit is some(number) {
+          "Painting deposit {number}. "
+        } else {
+          "Painting a new deposit. "
+        }
+      </strong>
     }
     {easel.tool.hint}
   </p>
