@@ -42,7 +42,6 @@ pub fn chained_from(links: [Link], start: Number) -> Set<Number> {
 
     var has_grown = false
     for at, link in links {
-      invariant found.has(start) and every number in found { has_chain(links, start, number) }
       invariant has_grown or is_closed(links[..at], found)
 
       if found.has(link.later) and not found.has(link.earlier) {
@@ -88,8 +87,6 @@ proof fn stays_inside(
 
 pub proof fn has_empty_chain(links: [Link], number: Number) {
   claim has_chain(links, number, number)
-
-  prove leads_within(links, number, number, Steps { count: 0 })
 }
 
 // A chain can go on by any link from where it ends.

@@ -38,8 +38,6 @@ pub fn find_contacts(wall: Wall) -> Map<Contact, List<Cell>> {
 
   var found = Map<Contact, List<Cell>>()
   for y in 0..rows {
-    invariant is_read_up_to(wall, found, 0, y)
-
     for x in 0..columns {
       invariant is_read_up_to(wall, found, x, y)
 

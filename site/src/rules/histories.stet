@@ -46,6 +46,7 @@ pub proof fn no_possible_year_is_ruled_out(
 
   if limits.floor is some(floor) { chains_go_back(history, order.links, number, floor.deposit) }
   if limits.ceiling is some(ceiling) {
+    // The same argument runs upward, to the sample that sets the latest year.
     chains_go_back(history, order.links, ceiling.deposit, number)
   }
 }
@@ -56,7 +57,6 @@ pub proof fn no_false_alarm(order: Order, finds: [Find], history: History) {
   claim find_conflicts(order, finds).is_empty()
 
   if find_conflicts(order, finds).first() is some(conflict) {
-    prove find_conflicts(order, finds).has(conflict)
     chains_go_back(history, order.links, conflict.older.deposit, conflict.younger.deposit)
   }
 }

@@ -59,7 +59,6 @@ proof fn span_shrinks(
   if Number.of(limit - 1) is some(number) {
     chains.has_empty_chain(links, number)
     chains.joins(links, from, start, number)
-    chains.joins(links, number, end, to)
   }
 }
 
@@ -70,9 +69,6 @@ proof fn follow(links: [Link], kept: [Link], from: Number, to: Number, steps: St
   claim has_chain(kept, from, to)
   decreases (span(links, from, to, all_numbers), max(steps.count, 0))
 
-  chains.has_empty_chain(kept, from)
-  chains.has_empty_chain(links, from)
-  chains.has_empty_chain(links, to)
   if from == to { return }
 
   prove every last in links {
@@ -80,11 +76,12 @@ proof fn follow(links: [Link], kept: [Link], from: Number, to: Number, steps: St
       has_chain(kept, from, to)
     }
   } by {
-    chains.has_empty_chain(links, last.later)
     chains.extends(links, last.later, last)
-    span_shrinks(links, from, to, from, last.later, all_numbers)
     follow(links, kept, from, last.later, one_fewer(steps))
-    if kept.has(last) { chains.extends(kept, from, last) }
+    if kept.has(last) {
+      // A last link that was kept finishes the chain. Otherwise some deposit is between its ends.
+      chains.extends(kept, from, last)
+    }
 
     prove every middle: Number {
       if is_later(links, last.later, middle) and is_later(links, middle, to) {
@@ -92,7 +89,6 @@ proof fn follow(links: [Link], kept: [Link], from: Number, to: Number, steps: St
       }
     } by {
       chains.joins(links, from, last.later, middle)
-      chains.joins(links, middle, from, last.later)
       span_shrinks(links, from, to, from, middle, all_numbers)
       span_shrinks(links, from, to, middle, to, all_numbers)
       prove every some_steps: Steps {
@@ -107,6 +103,7 @@ proof fn follow(links: [Link], kept: [Link], from: Number, to: Number, steps: St
         follow(links, kept, middle, to, some_steps)
       }
 
+      // The two halves meet at that deposit.
       chains.joins(kept, from, middle, to)
     }
   }

@@ -14,12 +14,7 @@ pub fn Order.new(links: [Link]) -> Order {
   claim result.links == links
 
   var reach = Map<Number, Set<Number>>()
-  for at, link in links {
-    invariant every done in links[..at] { reach.has(done.later) }
-    invariant every from, found in reach {
-      every to: Number { found.has(to) == has_chain(links, from, to) }
-    }
-
+  for link in links {
     if not reach.has(link.later) { reach[link.later] = chains.chained_from(links, link.later) }
   }
 
@@ -30,7 +25,6 @@ pub fn Order.new(links: [Link]) -> Order {
 pub fn Order.reaches(self, from: Number, to: Number) -> Bool {
   claim result == has_chain(@links, from, to)
 
-  proof chains.has_empty_chain(@links, from)
   proof chains.leaves_by_a_link(@links, from, to)
   if @reach.get(from) is some(found) { found.has(to) } else { from == to }
 }

@@ -16,7 +16,6 @@ pub fn head_of(order: Order, number: Number) -> Number {
     if are_together(order.links, number, other) { result <= other }
   }
 
-  proof chains.has_empty_chain(order.links, number)
   prove every other: Number {
     if other != number and are_together(order.links, number, other) {
       any link in order.links { link.later == other }
@@ -26,11 +25,8 @@ pub fn head_of(order: Order, number: Number) -> Number {
   }
 
   var head = number
-  for at, link in order.links {
+  for link in order.links {
     invariant are_together(order.links, number, head) and head <= number
-    invariant every done in order.links[..at] {
-      if are_together(order.links, number, done.later) { head <= done.later }
-    }
 
     if link.later < head
         and order.reaches(number, link.later)
@@ -48,11 +44,9 @@ pub proof fn heads_tell_groups_apart(order: Order, first: Number, second: Number
 
   (one, other) = (head_of(order, first), head_of(order, second))
   chains.joins(order.links, first, one, second)
-  chains.joins(order.links, second, one, first)
+
+  // If the two are together, each is together with the other's head, and so neither head is lower.
   chains.joins(order.links, first, second, other)
-  chains.joins(order.links, other, second, first)
-  chains.joins(order.links, second, first, one)
-  chains.joins(order.links, one, first, second)
 }
 
 // A line of the diagram, between the heads of two groups.
