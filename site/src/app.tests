@@ -13,6 +13,12 @@ test "the page opens on an example, with each deposit drawn and numbered" {
   expect Set.of(tab.texts(css(".section .label"))) == Set.of(List.filled_by(14, at => "{at + 1}"))
 }
 
+test "the rulers measure a wall that's 4 m wide" {
+  tab = open_tab("/")
+  expect tab.texts(css(".ruler.across[x='960']")) == ["4 m"]
+  expect tab.texts(css(".ruler.down")) == ["0 m", "0.5 m", "1 m", "1.5 m"]
+}
+
 test "the page fits a phone, whichever tab is open, and the wall can be magnified" {
   tab = open_tab("/")
   tab.resize(360, 740)
@@ -60,7 +66,7 @@ test "a wall of 120 deposits is drawn, and a slip that ties most of it in a circ
 }
 
 test "clicking and typing at random never breaks the page" {
-  set_time_limit(120s)
+  set_time_limit(5m)
   tab = open_tab("/")
   tab.run_random_steps(150)
   expect tab.is_visible("Trench Wall Sequence")

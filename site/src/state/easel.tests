@@ -60,6 +60,15 @@ test "a stroke that changes nothing says why, and isn't a step" {
   expect lines(tab) == these("")
 }
 
+test "the brush is as wide as its slider says" {
+  tab = two_layers()
+  tab.click("New pit")
+  tab.click("Brush")
+  tab.type("Brush size", "13")
+  stroke(tab, [(80, 29)])
+  expect tab.has_text(css(".links"), "3 lies over 2 for 32.5 cm")
+}
+
 test "a stray click with the Layer tool paints no sliver" {
   tab = two_layers()
   tab.click("New layer")

@@ -69,6 +69,10 @@ test "a circle is listed with its contacts, shortest first, and they're marked o
   expect tab.count(css(".section .circular")) == 4 and tab.count(css(".diagram .arrow")) == 4
   expect tab.attribute(css(".circular[data-contact='3-1'] .under"), "d") == "M21 12l6 0M27 12h0"
 
+  // The tags are 54 apart, and this arrow goes from the third back to the first.
+  arrow = tab.attribute(css(".arrow[data-link='3-1']"), "d") else ""
+  expect arrow.starts_with("M129 48C129 67 21 67 21 48")
+
   tab.click("Set aside 3 over 1")
   expect lines(tab) == these("1-2 2-3 3-4") and tab.count(css(".section .circular")) == 0
 }

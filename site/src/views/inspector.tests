@@ -40,6 +40,10 @@ test "a statement orders two deposits that don't touch" {
   state(tab, "Deposit 4", "earlier than", "3 Rubbish pit")
   expect lines(tab).has("3-4") and not lines(tab).has("2-4") and not lines(tab).has("3-5")
   expect dates(tab, 4) == "AD 210–1350"
+
+  tab.click("Withdraw 3 is later than 4")
+  state(tab, "Deposit 4", "later than", "3 Rubbish pit")
+  expect lines(tab).has("4-3") and dates(tab, 4) == "AD 1180 or later"
 }
 
 test "a statement against the wall is shown as one cause of a circle" {

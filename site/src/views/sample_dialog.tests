@@ -9,6 +9,7 @@ test "a new sample dates its deposit, and narrows those under it" {
   expect dates(tab, 9) == "AD 80–150" and dates(tab, 10) == "AD 80–150"
   expect dates(tab, 6) == "AD 120–340"
   expect tab.texts(css(".pin.chosen")) == ["S9"]
+  expect tab.attribute(css(".pin.chosen"), "transform") == "translate(543 249)"
 }
 
 test "dates that can't be right are explained, and nothing is pinned until they're mended" {

@@ -13,6 +13,7 @@ test "bars show each deposit's years, and each sample's range before and after n
   expect tab.texts(css(".scale span")) == ["500 BC", "BC/AD", "AD 500", "AD 1000", "AD 1500"]
   expect bar(tab, "[data-head='9'] .window") == "left: 29%; width: 13%;"
   expect bar(tab, "[data-head='2'] .window.open-end") == "left: 84%; width: 16%;"
+  expect bar(tab, "[data-head='14'] .window.open-start") == "left: 0%; width: 12.5%;"
   expect bar(tab, ".lane[data-sample='5'] .range") == "left: 31%; width: 13.5%;"
   expect bar(tab, ".lane[data-sample='5'] .kept") == "left: 31%; width: 11%;"
   expect bar(tab, "[data-head='12'] .gap") == "left: 12.5%; width: 13.5%;"
