@@ -53,6 +53,9 @@ pub proof fn heads_tell_groups_apart(order: Order, first: Number, second: Number
 pub data Line { later: Number, earlier: Number }
 
 pub fn line_for(order: Order, link: Link) -> Line {
+  claim are_together(order.links, link.later, result.later)
+  claim are_together(order.links, link.earlier, result.earlier)
+
   Line { later: head_of(order, link.later), earlier: head_of(order, link.earlier) }
 }
 
