@@ -38,8 +38,11 @@ html, body { background: var(--desk) }
 .wall-sheet { display: grid; grid-template-columns: minmax(0, 1fr); gap: 0.35rem }
 
 .wall-frame > div { container-type: inline-size }
-.wall-frame.magnified { max-height: 70vh; overflow: auto }
-.wall-frame.magnified > div { width: max(200%, 56rem) }
+
+@media screen {
+  .wall-frame.magnified { max-height: 70vh; overflow: auto }
+  .wall-frame.magnified > div { width: max(200%, 56rem) }
+}
 
 .sequence-sheet { display: flex; flex-direction: column; gap: 0.25rem; height: max(35rem, 64vh) }
 .sequence-sheet > header { display: flex; flex-wrap: wrap; align-items: baseline; justify-content: space-between; gap: 0 0.75rem }

@@ -36,6 +36,7 @@ var gesture: Gesture? = none
 pub live is_studying = @tool == :select and selection.deposit is not none
 
 pub live is_painting = kind_for(@tool) is not none
+pub live is_carrying = @gesture?.held is not none
 pub live path: List<Point> = if @gesture is some(it) { it.path } else { [] }
 
 // The wall as it would be if the gesture ended now.
@@ -116,7 +117,7 @@ pub fn drag(pointer: Int, point: Point) {
 pub fn toggle_pen(point: Point) {
   if @gesture is not none { return release(keyboard) }
   press(keyboard, point)
-  if @tool is :select | :sample and @gesture?.held is none { release(keyboard) }
+  if @tool is :select | :sample and not @is_carrying { release(keyboard) }
 }
 
 pub fn release(pointer: Int) {

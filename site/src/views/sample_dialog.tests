@@ -1,5 +1,6 @@
 import test_tabs { css, open_tab, role }
-import ../testing { dates, pin, stroke }
+import ../examples
+import ../testing { dates, open_with, pin, stroke }
 
 with test_tabs
 
@@ -42,4 +43,13 @@ test "a pin that's dragged to another deposit dates that one, but a click doesn'
   expect tab.texts(css(".pin.chosen")) == ["S8"] and tab.is_disabled("Undo")
   stroke(tab, [(120, 46), (17, 27)])
   expect dates(tab, 4) == "AD 1180–1350" and dates(tab, 3) == "AD 210 or later"
+}
+
+test "a finger drags a pin too, and doesn't scroll the page instead" {
+  tab = open_with(examples.mill_lane(), has_touch: true)
+  tab.finger_down(css(".section"), 723.0, 279.0)
+  tab.finger_move(css(".section"), 700.0, 200.0)
+  tab.finger_move(css(".section"), 105.0, 165.0)
+  tab.finger_up()
+  expect dates(tab, 4) == "AD 1180–1350"
 }

@@ -61,6 +61,8 @@ pub view Section() {
       (@cursor, @is_keyed) = (point_of(event), false)
       easel.drag(event.id, point_of(event))
     }
+    // With the Select tool a finger scrolls, unless it has picked up a pin.
+    on.touchstart={if easel.is_carrying { event.prevent_default() }}
     on.pointerup={easel.release(event.id)}
     on.pointercancel={easel.abandon()}
     on.keydown={steer(event)}
