@@ -53,6 +53,9 @@ pub type Trench {
 pub Trench is Json
 
 pub fn Trench.new(title: Str) -> Trench {
+  claim result.deposits.size == 0 and result.samples.size == 0
+  claim result.corrections.size == 0 and result.statements.is_empty()
+
   Trench {
     title,
     wall: Wall(),
@@ -65,6 +68,12 @@ pub fn Trench.new(title: Str) -> Trench {
 
 // The number after the highest that's taken, or else the first gap. It's none if all are taken.
 pub fn next_number(taken: [Number]) -> Number? {
+  // A number that was in use would put a new sample or deposit in the place of an old one.
+  claim if result is some(number) { not taken.has(number) }
+  claim if result is none {
+    every number: Number { taken.has(number) }
+  }
+
   if Number.of((taken.max() else 0) + 1) is some(next) { return next }
   for number in 1..=9999 {
     if not taken.has(number) { return number }
@@ -75,17 +84,49 @@ pub fn next_number(taken: [Number]) -> Number? {
 
 // Adds a deposit, or describes one afresh.
 pub fn Trench.put_deposit(edit self, number: Number, deposit: Deposit) {
+  claim @deposits.get(number) == deposit
+  claim every other: Number {
+    other == number or @deposits.get(other) == old @deposits.get(other)
+  }
+
+  claim identical(self, Trench { ..old self, deposits: @deposits })
+
   @deposits[number] = deposit
 }
 
 // Paints cells with a deposit, or leaves them bare. It does nothing if there's no such deposit.
 pub fn Trench.paint(edit self, cells: [Cell], paint: Number?) {
+  spec is_known = if paint is some(number) { old @deposits.has(number) } else { true }
+  claim every cell: Cell {
+    @wall.at(cell.x, cell.y)
+      == if is_known and cells.has(cell) { paint } else { old @wall.at(cell.x, cell.y) }
+  }
+
+  claim identical(self, Trench { ..old self, wall: @wall })
+
   if paint is some(number) and not @deposits.has(number) { return }
   for cell in cells { @wall.paint(cell, paint) }
 }
 
 // What was said about the deposit goes with it. Its samples stay pinned to the bare wall.
 pub fn Trench.remove_deposit(edit self, number: Number) {
+  claim every other: Number {
+    @deposits.get(other) == if other == number { none } else { old @deposits.get(other) }
+  }
+
+  claim every cell: Cell {
+    was = old @wall.at(cell.x, cell.y)
+    @wall.at(cell.x, cell.y) == if was == number { none } else { was }
+  }
+
+  claim @statements == old @statements.filter(it => it.first != number and it.second != number)
+  claim every contact: Contact {
+    is_its_own = contact.upper == number or contact.lower == number
+    @corrections.get(contact) == if is_its_own { none } else { old @corrections.get(contact) }
+  }
+
+  claim @title == old @title
+
   @wall.repaint(number, none)
   @statements.retain(it => it.first != number and it.second != number)
   @corrections.retain((contact, _) => contact.upper != number and contact.lower != number)
@@ -96,6 +137,7 @@ pub fn Trench.remove_deposit(edit self, number: Number) {
 pub fn Trench.renumber(edit self, from: Number, to: Number) -> ignorable Bool {
   claim result == (old @deposits.has(from) and not old @deposits.has(to))
   claim result or identical(self, old self)
+  claim if result { is_renumbered(old self, self, from, to) }
 
   if @deposits.has(to) { return false }
   deposit = @deposits.swap_remove(from) else return false
@@ -109,6 +151,11 @@ pub fn Trench.renumber(edit self, from: Number, to: Number) -> ignorable Bool {
 
   var corrections = Map<Contact, Correction>()
   for contact, correction in @corrections {
+    invariant every it: Contact {
+      corrections.get(exchanged_in(it, from, to))
+        == if _rest.has(it) { none } else { @corrections.get(it) }
+    }
+
     upper = exchanged(contact.upper, from, to)
     corrections[Contact { upper, lower: exchanged(contact.lower, from, to) }] = correction
   }
@@ -117,13 +164,50 @@ pub fn Trench.renumber(edit self, from: Number, to: Number) -> ignorable Bool {
   true
 }
 
+// The two records say the same things, except that one calls a deposit `from` and the other `to`.
+spec fn is_renumbered(was: Trench, now: Trench, from: Number, to: Number) -> Bool {
+  now.title == was.title
+    and (every number: Number {
+      now.deposits.get(exchanged(number, from, to)) == was.deposits.get(number)
+    })
+    and (every cell: Cell {
+      paint = was.wall.at(cell.x, cell.y)
+      now.wall.at(cell.x, cell.y) == if paint == from { some(to) } else { paint }
+    })
+    and now.statements.size == was.statements.size
+    and (every at, it in was.statements {
+      now.statements[at].first == exchanged(it.first, from, to)
+        and now.statements[at].relation == it.relation
+        and now.statements[at].second == exchanged(it.second, from, to)
+    })
+    and every contact: Contact {
+      now.corrections.get(exchanged_in(contact, from, to)) == was.corrections.get(contact)
+    }
+}
+
+spec fn exchanged_in(contact: Contact, one: Number, other: Number) -> Contact {
+  Contact {
+    upper: exchanged(contact.upper, one, other),
+    lower: exchanged(contact.lower, one, other),
+  }
+}
+
 fn exchanged(number: Number, one: Number, other: Number) -> Number {
+  claim if number == one { result == other }
+  claim if number == other { result == one }
+  claim if number != one and number != other { result == number }
+
   if number == one { other } else if number == other { one } else { number }
 }
 
 // With none, the contact counts as it's painted again.
 pub fn Trench.correct(edit self, contact: Contact, correction: Correction?) {
   claim @corrections.get(contact) == correction
+  claim every other: Contact {
+    other == contact or @corrections.get(other) == old @corrections.get(other)
+  }
+
+  claim identical(self, Trench { ..old self, corrections: @corrections })
 
   if correction is some(given) {
     @corrections[contact] = given
@@ -132,19 +216,38 @@ pub fn Trench.correct(edit self, contact: Contact, correction: Correction?) {
   }
 }
 
+// "1 is the same as 2" can be said either way round, but "1 is later than 2" can't.
+spec fn say_the_same(one: Statement, other: Statement) -> Bool {
+  one == other
+    or (one.relation == :same_as
+      and other.relation == :same_as
+      and (one.first, one.second) == (other.second, other.first))
+}
+
 pub fn Trench.has_stated(self, statement: Statement) -> Bool {
+  claim result == any it in @statements { say_the_same(it, statement) }
+
   @statements.has(statement)
     or (statement.relation == :same_as and @statements.has(statement.swapped()))
 }
 
 // A statement is taken even if it closes a circle, since the mistake may be elsewhere.
 pub fn Trench.state(edit self, statement: Statement) {
+  spec is_taken = old @deposits.has(statement.first)
+    and old @deposits.has(statement.second)
+    and not old @has_stated(statement)
+
+  claim @statements == if is_taken { old @statements + [statement] } else { old @statements }
+  claim identical(self, Trench { ..old self, statements: @statements })
+
   are_known = @deposits.has(statement.first) and @deposits.has(statement.second)
   if are_known and not @has_stated(statement) { @statements.push(statement) }
 }
 
 pub fn Trench.withdraw(edit self, statement: Statement) {
   claim not @has_stated(statement)
+  claim @statements == old @statements.filter(it => not say_the_same(it, statement))
+  claim identical(self, Trench { ..old self, statements: @statements })
 
   @statements.retain(
     it => it != statement and (it.relation != :same_as or it != statement.swapped())
@@ -153,13 +256,23 @@ pub fn Trench.withdraw(edit self, statement: Statement) {
 
 // Adds a sample, or describes one afresh.
 pub fn Trench.put_sample(edit self, id: Number, sample: Sample) {
-  claim every other, kept in old @samples { other == id or @samples.get(other) == kept }
+  claim @samples.get(id) == sample
+  claim every other: Number {
+    other == id or @samples.get(other) == old @samples.get(other)
+  }
+
+  claim identical(self, Trench { ..old self, samples: @samples })
 
   @samples[id] = sample
 }
 
 pub fn Trench.remove_sample(edit self, id: Number) {
-  claim every other, kept in old @samples { other == id or @samples.get(other) == kept }
+  claim not @samples.has(id)
+  claim every other: Number {
+    other == id or @samples.get(other) == old @samples.get(other)
+  }
+
+  claim identical(self, Trench { ..old self, samples: @samples })
 
   @samples.retain((other, _) => other != id)
 }
