@@ -87,6 +87,23 @@ pub fn Link.contact(self) -> Contact? {
   }
 }
 
+// The contact that's shown for a link is on the wall, and is all that the link rests on. A link
+// that's shown with no contact rests on a statement alone.
+pub proof fn the_right_contact_is_named(
+  link: Link,
+  painted: [Contact],
+  corrections: Map<Contact, Correction>,
+  statements: [Statement],
+) {
+  require is_vouched_for(link, painted, corrections, statements)
+
+  claim if link.contact() is some(contact) {
+    painted.has(contact) and is_vouched_for(link, [contact], corrections, [])
+  } else {
+    is_vouched_for(link, [], corrections, statements)
+  }
+}
+
 test "a contact can be kept, reversed or set aside, and its opposite is left alone" {
   painted = [
     Contact { upper: 1, lower: 2 },

@@ -114,6 +114,7 @@ pub proof fn no_circle_is_missed(order: Order, link: Link) {
 pub data Group { key head: Number, members: List<Number>, circle: List<Link> }
 
 pub fn groups(order: Order, numbers: [Number]) -> List<Group> {
+  // Each number is in the group that its head names.
   claim every number in numbers {
     any group in result {
       group.head == head_of(order, number) and group.members.has(number)
@@ -125,9 +126,26 @@ pub fn groups(order: Order, numbers: [Number]) -> List<Group> {
       and every member in group.members { head_of(order, member) == group.head }
   }
 
+  // It's in no other, and a group holds nothing else.
+  claim result.all_distinct(group => group.head)
+  claim every group in result {
+    not group.members.is_empty() and every member in group.members { numbers.has(member) }
+  }
+
+  claim if numbers.all_distinct(number => number) {
+    every group in result { group.members.all_distinct(member => member) }
+  }
+
   by_head = numbers.sorted().group_by(number => head_of(order, number))
   prove every number in numbers {
     by_head.get(head_of(order, number)) is some(members) and members.has(number)
+  }
+
+  proof permutation_distinct(numbers, numbers.sorted(), number => number)
+  prove every head, members in by_head {
+    if numbers.all_distinct(number => number) { members.all_distinct(member => member) }
+  } by {
+    prove members == numbers.sorted().filter(number => head_of(order, number) == head)
   }
 
   by_head.map((head, members) => Group { head, members, circle: circle_links(order, head) })

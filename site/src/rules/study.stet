@@ -45,6 +45,24 @@ pub fn Study.new(record: Trench) -> Study {
       and record.wall.at(sample.place.x, sample.place.y) == find.deposit
   }
 
+  // No sample is counted twice, and none is both weighed and listed as a stray.
+  claim result.finds.all_distinct(find => find.id) and result.strays.all_distinct(id => id)
+  claim every id in result.strays {
+    record.samples.get(id) is some(sample)
+      and record.wall.at(sample.place.x, sample.place.y) is none
+  }
+
+  // Every deposit is in just one box, and no box holds a deposit that doesn't exist.
+  claim every number: Number {
+    record.deposits.has(number) == any group in result.groups { group.members.has(number) }
+  }
+
+  claim every at, group in result.groups {
+    group.members.all_distinct(member => member) and every other in result.groups[..at] {
+      every member in group.members { not other.members.has(member) }
+    }
+  }
+
   claim result.groups == sequence.groups(result.order, record.deposits.keys())
   claim result.conflicts == find_conflicts(result.order, result.finds)
   claim result.lines == sequence.lines_to_draw(result.order)
@@ -52,7 +70,7 @@ pub fn Study.new(record: Trench) -> Study {
   painted = find_contacts(record.wall)
   found = Order(gather_links(painted.keys(), record.corrections, record.statements))
   ids = record.samples.keys().sorted()
-  finds = ids.filter_map(id => find_for(record, id))
+  finds = finds_for(record, ids)
   Study {
     firm_order: Order(found.links.filter(link => not is_circular(found, link))),
     groups: sequence.groups(found, record.deposits.keys()),
@@ -69,6 +87,12 @@ fn is_circular(found: Order, link: Link) -> Bool {
   link.source != :equated and found.reaches(link.earlier, link.later)
 }
 
+fn finds_for(record: Trench, ids: [Number]) -> List<Find> {
+  claim if ids.all_distinct(id => id) { result.all_distinct(find => find.id) }
+
+  ids.filter_map(id => find_for(record, id))
+}
+
 fn find_for(record: Trench, id: Number) -> Find? {
   sample = try record.samples.get(id)
   deposit = try record.wall.at(sample.place.x, sample.place.y)
@@ -77,7 +101,13 @@ fn find_for(record: Trench, id: Number) -> Find? {
 
 pub fn Study.limits(self, number: Number) -> Limits { limits_of(@order, @finds, number) }
 
-pub fn Study.circles(self) -> List<Group> { @groups.filter(group => not group.circle.is_empty()) }
+pub fn Study.circles(self) -> List<Group> {
+  claim every group: Group {
+    result.has(group) == (@groups.has(group) and not group.circle.is_empty())
+  }
+
+  @groups.filter(group => not group.circle.is_empty())
+}
 
 pub fn Study.is_disputed(self, id: Number) -> Bool {
   @conflicts.any(conflict => conflict.older.id == id or conflict.younger.id == id)
