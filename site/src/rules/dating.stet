@@ -71,6 +71,8 @@ pub fn limits_of(order: Order, finds: [Find], number: Number) -> Limits {
 // though `older` lies over it or in the same deposit.
 pub data Conflict { older: Find, younger: Find }
 
+fn Conflict.involves(self, find: Find) -> Bool { @older == find or @younger == find }
+
 pub fn find_conflicts(order: Order, finds: [Find]) -> List<Conflict> {
   claim every conflict: Conflict {
     result.has(conflict)
@@ -119,12 +121,29 @@ pub fn by_suspect(conflicts: [Conflict]) -> Map<Suspect, List<Conflict>> {
     any _, filed in result { filed.has(conflict) }
   }
 
+  // No sample is accused without a conflict of its own, or the wrong way round.
+  claim every suspect, filed in result {
+    not filed.is_empty() and every conflict in filed {
+      conflicts.has(conflict) and is_blamed(conflicts, conflict, suspect)
+    }
+  }
+
   conflicts.group_by(conflict => likelier_suspect(conflicts, conflict))
 }
 
+spec fn is_blamed(conflicts: [Conflict], conflict: Conflict, suspect: Suspect) -> Bool {
+  with_older = conflicts.count(it => it.older == conflict.older or it.younger == conflict.older)
+  with_younger =
+    conflicts.count(it => it.older == conflict.younger or it.younger == conflict.younger)
+  match suspect.seems {
+    :too_old => suspect.find == conflict.older and with_older >= with_younger
+    :too_young => suspect.find == conflict.younger and with_younger > with_older
+  }
+}
+
 fn likelier_suspect(conflicts: [Conflict], conflict: Conflict) -> Suspect {
-  against_older = conflicts.count(other => other.older == conflict.older)
-  against_younger = conflicts.count(other => other.younger == conflict.younger)
+  against_older = conflicts.count(other => other.involves(conflict.older))
+  against_younger = conflicts.count(other => other.involves(conflict.younger))
   if against_younger > against_older {
     Suspect { find: conflict.younger, seems: :too_young }
   } else {

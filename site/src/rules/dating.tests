@@ -46,6 +46,12 @@ test "the sample that disagrees with the most others is the suspect" {
     == ["3 too_young 2"]
 }
 
+test "a sample's conflicts count against it whether it's the older or the younger in them" {
+  // 2 and 3 are each in two conflicts, so the one between them goes to the older.
+  expect suspects(stack, [find(1, 100, 100), find(2, 200, 200), find(3, 300, 300)])
+    == ["1 too_old 2", "2 too_old 1"]
+}
+
 type Early = Int where 1 <= it <= 12
 
 test "with no conflicts, the earliest dates are a history that fits everything" (
