@@ -159,3 +159,39 @@ proof fn goes_nowhere(links: [Link], from: Number, to: Number, steps: Steps) {
     }
   }
 }
+
+// Adding links breaks no chain.
+pub proof fn more_links_keep_every_chain(fewer: [Link], links: [Link]) {
+  require every link in fewer { links.has(link) }
+  claim every from: Number {
+    every to: Number {
+      if has_chain(fewer, from, to) { has_chain(links, from, to) }
+    }
+  }
+
+  prove every from: Number {
+    every to: Number {
+      every steps: Steps {
+        if leads_within(fewer, from, to, steps) { leads_within(links, from, to, steps) }
+      }
+    }
+  } by {
+    keeps_steps(fewer, links, from, to, steps)
+  }
+}
+
+proof fn keeps_steps(fewer: [Link], links: [Link], from: Number, to: Number, steps: Steps) {
+  require every link in fewer { links.has(link) }
+  claim if leads_within(fewer, from, to, steps) { leads_within(links, from, to, steps) }
+  decreases max(steps.count, 0)
+
+  if steps.count > 0 {
+    prove every link in fewer {
+      if leads_within(fewer, from, link.later, one_fewer(steps)) {
+        leads_within(links, from, link.later, one_fewer(steps))
+      }
+    } by {
+      keeps_steps(fewer, links, from, link.later, one_fewer(steps))
+    }
+  }
+}

@@ -31,11 +31,11 @@ pub fn Limits.is_impossible(self) -> Bool {
   @earliest() is some(earliest) and @latest() is some(latest) and latest < earliest
 }
 
-spec fn holds_up(links: [Link], find: Find, number: Number) -> Bool {
+pub spec fn holds_up(links: [Link], find: Find, number: Number) -> Bool {
   find.verdict.sets_earliest and has_chain(links, number, find.deposit)
 }
 
-spec fn holds_down(links: [Link], find: Find, number: Number) -> Bool {
+pub spec fn holds_down(links: [Link], find: Find, number: Number) -> Bool {
   find.verdict.sets_latest and has_chain(links, find.deposit, number)
 }
 

@@ -1,11 +1,13 @@
 // Puts the rules together, to work out all that follows from a trench's record.
+import ./chains
 import ./contacts { Contact, find_contacts }
-import ./dating { Conflict, Find, Limits, find_conflicts, limits_of }
+import ./dating { Conflict, Find, Limits, find_conflicts, holds_down, holds_up, limits_of }
 import ./links { Link, gather_links, is_vouched_for }
 import ./order { Order }
 import ./sequence { Group, Line }
 import ./trench { Sample, Trench }
 import ./wall { Cell, Number }
+import ./years { Year }
 
 pub type Study {
   pub readonly contacts: Map<Contact, List<Cell>>,
@@ -16,9 +18,15 @@ pub type Study {
   pub readonly lines: Set<Line>,
   pub readonly finds: List<Find>,
   pub readonly conflicts: List<Conflict>,
+  // The finds that are in no conflict.
+  pub readonly firm_finds: List<Find>,
   // The samples that are pinned to bare wall, and so date nothing.
   pub readonly strays: List<Number>,
 }
+  claim every link in @firm_order.links { @order.links.has(link) }
+  claim every find: Find {
+    @firm_finds.has(find) == (@finds.has(find) and not is_among(@conflicts, find.id))
+  }
 
 pub fn Study.new(record: Trench) -> Study {
   claim every contact: Contact {
@@ -71,15 +79,17 @@ pub fn Study.new(record: Trench) -> Study {
   found = Order(gather_links(painted.keys(), record.corrections, record.statements))
   ids = record.samples.keys().sorted()
   finds = finds_for(record, ids)
+  conflicts = find_conflicts(found, finds)
   Study {
     firm_order: Order(found.links.filter(link => not is_circular(found, link))),
     groups: sequence.groups(found, record.deposits.keys()),
     lines: sequence.lines_to_draw(found),
-    conflicts: find_conflicts(found, finds),
+    firm_finds: finds.filter(find => not is_among(conflicts, find.id)),
     strays: ids.filter(id => find_for(record, id) is none),
     contacts: painted,
     order: found,
     finds,
+    conflicts,
   }
 }
 
@@ -99,8 +109,6 @@ fn find_for(record: Trench, id: Number) -> Find? {
   Find { id, deposit, range: sample.range, verdict: sample.verdict }
 }
 
-pub fn Study.limits(self, number: Number) -> Limits { limits_of(@order, @finds, number) }
-
 pub fn Study.circles(self) -> List<Group> {
   claim every group: Group {
     result.has(group) == (@groups.has(group) and not group.circle.is_empty())
@@ -110,11 +118,48 @@ pub fn Study.circles(self) -> List<Group> {
 }
 
 pub fn Study.is_disputed(self, id: Number) -> Bool {
-  @conflicts.any(conflict => conflict.older.id == id or conflict.younger.id == id)
+  claim result
+    == any conflict in @conflicts { conflict.older.id == id or conflict.younger.id == id }
+
+  is_among(@conflicts, id)
+}
+
+fn is_among(conflicts: [Conflict], id: Number) -> Bool {
+  conflicts.any(conflict => conflict.older.id == id or conflict.younger.id == id)
+}
+
+// Where several samples give the same limit, this names one that's in no doubt, if there is one.
+pub fn Study.limits(self, number: Number) -> Limits {
+  claim result.earliest() == limits_of(@order, @finds, number).earliest()
+  claim result.latest() == limits_of(@order, @finds, number).latest()
+  claim if result.floor is some(floor) {
+    @finds.has(floor)
+      and holds_up(@order.links, floor, number)
+      and @holds_up_firmly(floor, number) == @is_firm_floor(number, floor.range.earliest)
+  }
+
+  claim if result.ceiling is some(ceiling) {
+    @finds.has(ceiling)
+      and holds_down(@order.links, ceiling, number)
+      and @holds_down_firmly(ceiling, number) == @is_firm_ceiling(number, ceiling.range.latest)
+  }
+
+  proof chains.more_links_keep_every_chain(@firm_order.links, @order.links)
+  whole = limits_of(@order, @finds, number)
+  firm = limits_of(@firm_order, @firm_finds, number)
+  Limits {
+    floor: if firm.earliest() == whole.earliest() { firm.floor } else { whole.floor },
+    ceiling: if firm.latest() == whole.latest() { firm.ceiling } else { whole.ceiling },
+  }
 }
 
 // Whether a deposit's dates rest on a sample that's in a conflict, or come by way of a circle.
 pub fn Study.is_in_doubt(self, number: Number) -> Bool {
+  spec shown = limits_of(@order, @finds, number)
+  claim result
+    == ((shown.earliest() is some(earliest) and not @is_firm_floor(number, earliest))
+      or (shown.latest() is some(latest) and not @is_firm_ceiling(number, latest)))
+
   limits = @limits(number)
   if limits.floor is some(find)
       and (@is_disputed(find.id) or not @firm_order.reaches(number, find.deposit)) {
@@ -123,4 +168,26 @@ pub fn Study.is_in_doubt(self, number: Number) -> Bool {
 
   limits.ceiling is some(find)
     and (@is_disputed(find.id) or not @firm_order.reaches(find.deposit, number))
+}
+
+// A limit is firm if any sample that's in no conflict gives it, by a chain that avoids the circles.
+// So it doesn't matter which sample was pinned first.
+pub spec fn Study.is_firm_floor(self, number: Number, year: Year) -> Bool {
+  any find in @finds {
+    find.range.earliest == year and @holds_up_firmly(find, number)
+  }
+}
+
+pub spec fn Study.is_firm_ceiling(self, number: Number, year: Year) -> Bool {
+  any find in @finds {
+    find.range.latest == year and @holds_down_firmly(find, number)
+  }
+}
+
+pub spec fn Study.holds_up_firmly(self, find: Find, number: Number) -> Bool {
+  not @is_disputed(find.id) and holds_up(@firm_order.links, find, number)
+}
+
+pub spec fn Study.holds_down_firmly(self, find: Find, number: Number) -> Bool {
+  not @is_disputed(find.id) and holds_down(@firm_order.links, find, number)
 }
