@@ -160,6 +160,36 @@ proof fn goes_nowhere(links: [Link], from: Number, to: Number, steps: Steps) {
   }
 }
 
+// Links that each stand for a chain of others lead nowhere that those others don't.
+pub proof fn shortcuts_add_no_chain(shortcuts: [Link], links: [Link], from: Number, to: Number) {
+  require every it in shortcuts { has_chain(links, it.later, it.earlier) }
+  claim if has_chain(shortcuts, from, to) { has_chain(links, from, to) }
+
+  prove every steps: Steps {
+    if leads_within(shortcuts, from, to, steps) { has_chain(links, from, to) }
+  } by {
+    expands(shortcuts, links, from, to, steps)
+  }
+}
+
+proof fn expands(shortcuts: [Link], links: [Link], from: Number, to: Number, steps: Steps) {
+  require every it in shortcuts { has_chain(links, it.later, it.earlier) }
+  claim if leads_within(shortcuts, from, to, steps) { has_chain(links, from, to) }
+  decreases max(steps.count, 0)
+
+  has_empty_chain(links, from)
+  if steps.count > 0 {
+    prove every it in shortcuts {
+      if leads_within(shortcuts, from, it.later, one_fewer(steps)) {
+        has_chain(links, from, it.earlier)
+      }
+    } by {
+      expands(shortcuts, links, from, it.later, one_fewer(steps))
+      joins(links, from, it.later, it.earlier)
+    }
+  }
+}
+
 // Adding links breaks no chain.
 pub proof fn more_links_keep_every_chain(fewer: [Link], links: [Link]) {
   require every link in fewer { links.has(link) }
@@ -169,29 +199,16 @@ pub proof fn more_links_keep_every_chain(fewer: [Link], links: [Link]) {
     }
   }
 
+  prove every link in fewer { has_chain(links, link.later, link.earlier) } by {
+    has_empty_chain(links, link.later)
+    extends(links, link.later, link)
+  }
+
   prove every from: Number {
     every to: Number {
-      every steps: Steps {
-        if leads_within(fewer, from, to, steps) { leads_within(links, from, to, steps) }
-      }
+      if has_chain(fewer, from, to) { has_chain(links, from, to) }
     }
   } by {
-    keeps_steps(fewer, links, from, to, steps)
-  }
-}
-
-proof fn keeps_steps(fewer: [Link], links: [Link], from: Number, to: Number, steps: Steps) {
-  require every link in fewer { links.has(link) }
-  claim if leads_within(fewer, from, to, steps) { leads_within(links, from, to, steps) }
-  decreases max(steps.count, 0)
-
-  if steps.count > 0 {
-    prove every link in fewer {
-      if leads_within(fewer, from, link.later, one_fewer(steps)) {
-        leads_within(links, from, link.later, one_fewer(steps))
-      }
-    } by {
-      keeps_steps(fewer, links, from, link.later, one_fewer(steps))
-    }
+    shortcuts_add_no_chain(fewer, links, from, to)
   }
 }

@@ -1,7 +1,7 @@
 // What the diagram has in it: a group for each deposit, and a line for each link that's needed.
 import ./chains { has_chain }
 import ./links { Link }
-import ./order { Order, is_implied }
+import ./order { Order, is_implied, is_later }
 import ./wall { Number }
 
 pub spec fn are_together(links: [Link], first: Number, second: Number) -> Bool {
@@ -52,6 +52,22 @@ pub proof fn heads_tell_groups_apart(order: Order, first: Number, second: Number
 // A line of the diagram, between the heads of two groups.
 pub data Line { later: Number, earlier: Number }
 
+// The lines as links between heads, so that a claim can follow them as a reader would.
+pub spec fn as_links(lines: [Line]) -> [Link] {
+  claim every link: Link {
+    result.has(link)
+      == (link.source == :painted and lines.has(Line { later: link.later, earlier: link.earlier }))
+  }
+
+  lines
+    .filter(line => line.later != line.earlier)
+    .map(line => Link { later: line.later, earlier: line.earlier, source: :painted })
+}
+
+pub spec fn make_no_circle(lines: [Line]) -> Bool {
+  every line in lines { not has_chain(as_links(lines), line.earlier, line.later) }
+}
+
 pub fn line_for(order: Order, link: Link) -> Line {
   claim are_together(order.links, link.later, result.later)
   claim are_together(order.links, link.earlier, result.earlier)
@@ -75,7 +91,64 @@ pub fn lines_to_draw(order: Order) -> Set<Line> {
     if is_needed(order.links, link) { result.has(line_for(order, link)) }
   }
 
+  claim are_lines_of(order, result.keys())
+
+  prove every link in order.links {
+    if is_needed(order.links, link) { is_direct(order, line_for(order, link)) }
+  } by {
+    needed_links_are_direct(order, link)
+  }
+
   Set.of(order.links.filter(link => order.role(link) == :drawn).map(link => line_for(order, link)))
+}
+
+pub spec fn are_lines_of(order: Order, lines: [Line]) -> Bool {
+  (every line in lines { is_direct(order, line) }) and every link in order.links {
+    if is_needed(order.links, link) { lines.has(line_for(order, link)) }
+  }
+}
+
+// A line runs from one head down to another, with no deposit between them.
+spec fn is_direct(order: Order, line: Line) -> Bool {
+  head_of(order, line.later) == line.later
+    and head_of(order, line.earlier) == line.earlier
+    and is_later(order.links, line.later, line.earlier)
+    and every middle: Number {
+      not (is_later(order.links, line.later, middle)
+        and is_later(order.links, middle, line.earlier))
+    }
+}
+
+proof fn needed_links_are_direct(order: Order, link: Link) {
+  require order.links.has(link) and is_needed(order.links, link)
+  claim is_direct(order, line_for(order, link))
+
+  line = line_for(order, link)
+  heads_tell_groups_apart(order, link.later, line.later)
+  heads_tell_groups_apart(order, link.earlier, line.earlier)
+  chains.has_empty_chain(order.links, link.later)
+  chains.extends(order.links, link.later, link)
+  stands_for(order.links, link.later, line.later)
+  stands_for(order.links, link.earlier, line.earlier)
+}
+
+// Deposits that are together have chains to and from the same others.
+proof fn stands_for(links: [Link], one: Number, other: Number) {
+  require are_together(links, one, other)
+  claim every third: Number {
+    has_chain(links, one, third) == has_chain(links, other, third)
+      and has_chain(links, third, one) == has_chain(links, third, other)
+  }
+
+  prove every third: Number {
+    has_chain(links, one, third) == has_chain(links, other, third)
+      and has_chain(links, third, one) == has_chain(links, third, other)
+  } by {
+    chains.joins(links, one, other, third)
+    chains.joins(links, other, one, third)
+    chains.joins(links, third, one, other)
+    chains.joins(links, third, other, one)
+  }
 }
 
 // The links that make a group circular, or none if it isn't. They include any statement that two

@@ -4,7 +4,7 @@ import ./contacts { Contact, find_contacts }
 import ./dating { Conflict, Find, Limits, find_conflicts, holds_down, holds_up, limits_of }
 import ./links { Link, gather_links, is_vouched_for }
 import ./order { Order }
-import ./sequence { Group, Line }
+import ./sequence { Group, Line, are_lines_of, head_of }
 import ./trench { Sample, Trench }
 import ./wall { Cell, Number }
 import ./years { Year }
@@ -23,6 +23,19 @@ pub type Study {
   // The samples that are pinned to bare wall, and so date nothing.
   pub readonly strays: List<Number>,
 }
+  claim are_lines_of(@order, @lines.keys())
+  claim every group in @groups {
+    every member in group.members { head_of(@order, member) == group.head }
+  }
+  // Every line ends at two boxes, and both ends of every link are in a box.
+  claim every line in @lines {
+    @groups.any(group => group.head == line.later)
+      and @groups.any(group => group.head == line.earlier)
+  }
+  claim every link in @order.links {
+    @groups.any(group => group.members.has(link.later))
+      and @groups.any(group => group.members.has(link.earlier))
+  }
   claim every link in @firm_order.links { @order.links.has(link) }
   claim every find: Find {
     @firm_finds.has(find) == (@finds.has(find) and not is_among(@conflicts, find.id))
@@ -77,6 +90,10 @@ pub fn Study.new(record: Trench) -> Study {
 
   painted = find_contacts(record.wall)
   found = Order(gather_links(painted.keys(), record.corrections, record.statements))
+  prove every link in found.links {
+    record.deposits.has(link.later) and record.deposits.has(link.earlier)
+  }
+
   ids = record.samples.keys().sorted()
   finds = finds_for(record, ids)
   conflicts = find_conflicts(found, finds)
