@@ -1,4 +1,5 @@
 // Sizes the diagram's boxes. Each has a tag for every deposit in its group, and then a caption.
+import ../rules/matrix
 import ../rules/sequence { Group }
 import ../rules/study { Study }
 import ../rules/wall { Number, Wall, columns, rows }
@@ -30,6 +31,10 @@ pub fn caption_x(group: Group) -> F64 {
 }
 
 pub fn arrange(found: Study, painted: Wall) -> Layout {
+  claim result.frames.map(frame => frame.head) == found.groups.map(group => group.head)
+  claim result.routes.map(route => route.line) == found.lines.keys()
+
+  proof matrix.lines_make_no_circle(found)
   middles = middles_of(painted)
   nodes = found.groups.map(group => Node {
     head: group.head,

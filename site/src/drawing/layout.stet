@@ -1,5 +1,7 @@
 // Arranges the diagram's boxes in rows, with later ones higher, and routes its lines between them.
-import ../rules/sequence { Line }
+import ../rules/chains { has_chain }
+import ../rules/links { Link }
+import ../rules/sequence { Line, as_links, make_no_circle }
 import ../rules/wall { Number }
 
 // `wall_x` says how far along the wall the deposit is, from 0 to 1. It decides which of two boxes
@@ -25,8 +27,17 @@ data Slot {
   below: List<Int> = [],
 }
 
-// The lines must join the given nodes, and make no circle.
+pub spec fn join_nodes(lines: [Line], nodes: [Node]) -> Bool {
+  every line in lines {
+    nodes.any(node => node.head == line.later) and nodes.any(node => node.head == line.earlier)
+  }
+}
+
 pub fn lay_out(nodes: [Node], lines: [Line]) -> Layout {
+  proved require join_nodes(lines, nodes) and make_no_circle(lines)
+  claim result.frames.map(frame => frame.head) == nodes.map(node => node.head)
+  claim result.routes.map(route => route.line) == lines
+
   rows = rows_of(nodes, lines)
   var slots =
     nodes.map(it => Slot { row: rows[it.head], x: it.wall_x, width: it.width, height: it.height })
@@ -54,15 +65,63 @@ fn slot_of(nodes: [Node], head: Number) -> Int {
 
 // Each box goes one row under the lowest of those that are later than it.
 fn rows_of(nodes: [Node], lines: [Line]) -> Map<Number, Int> {
+  proved require join_nodes(lines, nodes) and make_no_circle(lines)
+  claim every line in lines { runs_down(result, line) }
+
+  prove every line in lines {
+    depth(nodes, lines, line.later) < depth(nodes, lines, line.earlier)
+  } by {
+    lines_deepen(nodes, lines, line)
+  }
+
   var rows = Map.of(nodes, node => (node.head, 0))
-  for _ in nodes {
+  for pass in 0..nodes.size {
+    // Each pass settles the boxes that are one deeper.
+    invariant every node in nodes { rows.has(node.head) }
+    invariant every line in lines {
+      depth(nodes, lines, line.earlier) > pass or runs_down(rows, line)
+    }
+
     if lines.all(line => rows[line.earlier] > rows[line.later]) { break }
-    for line in lines {
+    for at, line in lines {
+      invariant every node in nodes { rows.has(node.head) }
+      invariant every index, it in lines {
+        depth(nodes, lines, it.earlier) > pass + Int(index < at) or runs_down(rows, it)
+      }
+
       rows[line.earlier] = max(rows[line.earlier], rows[line.later] + 1)
     }
   }
 
   rows
+}
+
+spec fn runs_down(rows: Map<Number, Int>, line: Line) -> Bool {
+  rows.get(line.later) is some(upper) and rows.get(line.earlier) is some(lower) and upper < lower
+}
+
+// How many boxes have lines that lead down to this one, counting itself.
+spec fn depth(nodes: [Node], lines: [Line], head: Number) -> Int {
+  opaque
+
+  claim 0 <= result <= nodes.size
+
+  nodes.count(node => has_chain(as_links(lines), node.head, head))
+}
+
+proof fn lines_deepen(nodes: [Node], lines: [Line], line: Line) {
+  require make_no_circle(lines) and lines.has(line)
+  claim depth(nodes, lines, line.later) <= depth(nodes, lines, line.earlier)
+  claim if nodes.any(node => node.head == line.earlier) {
+    depth(nodes, lines, line.later) < depth(nodes, lines, line.earlier)
+  }
+
+  chains.has_empty_chain(as_links(lines), line.earlier)
+  if nodes.last() is some(node) {
+    lines_deepen(nodes[..nodes.size - 1], lines, line)
+    link = Link { later: line.later, earlier: line.earlier, source: :painted }
+    chains.extends(as_links(lines), node.head, link)
+  }
 }
 
 // Returns the slots that a line visits, with a new lane in each row that it crosses.
