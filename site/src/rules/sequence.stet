@@ -184,6 +184,24 @@ pub proof fn no_circle_is_missed(order: Order, link: Link) {
   chains.joins(order.links, link.earlier, link.later, head)
 }
 
+// A statement that two patches are the same only counts if its group is circular for another
+// reason.
+pub fn is_in_a_circle(order: Order, link: Link) -> Bool {
+  order.reaches(link.earlier, link.later)
+    and (link.source != :equated or not circle_links(order, link.later).is_empty())
+}
+
+pub proof fn circles_list_their_own(order: Order, head: Number, link: Link) {
+  require order.links.has(link)
+  claim circle_links(order, head).has(link)
+    == (is_in_a_circle(order, link) and head_of(order, link.later) == head_of(order, head))
+
+  heads_tell_groups_apart(order, link.later, head)
+  chains.has_empty_chain(order.links, link.later)
+  chains.extends(order.links, link.later, link)
+  if are_together(order.links, head, link.later) { stands_for(order.links, head, link.later) }
+}
+
 pub data Group { key head: Number, members: List<Number>, circle: List<Link> }
 
 pub fn groups(order: Order, numbers: [Number]) -> List<Group> {

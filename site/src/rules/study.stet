@@ -4,7 +4,7 @@ import ./contacts { Contact, find_contacts }
 import ./dating { Conflict, Find, Limits, find_conflicts, holds_down, holds_up, limits_of }
 import ./links { Link, gather_links, is_vouched_for }
 import ./order { Order }
-import ./sequence { Group, Line, are_lines_of, head_of }
+import ./sequence { Group, Line, are_lines_of, head_of, is_in_a_circle }
 import ./trench { Sample, Trench }
 import ./wall { Cell, Number }
 import ./years { Year }
@@ -12,7 +12,8 @@ import ./years { Year }
 pub type Study {
   pub readonly contacts: Map<Contact, List<Cell>>,
   pub readonly order: Order,
-  // The order without its circular links, which tells what's safe from what leans on a circle.
+  // The order without the links of its circles, which tells what's safe from what leans on a
+  // circle.
   pub readonly firm_order: Order,
   pub readonly groups: List<Group>,
   pub readonly lines: Set<Line>,
@@ -25,7 +26,8 @@ pub type Study {
 }
   claim are_lines_of(@order, @lines.keys())
   claim every group in @groups {
-    every member in group.members { head_of(@order, member) == group.head }
+    group.circle == sequence.circle_links(@order, group.head)
+      and every member in group.members { head_of(@order, member) == group.head }
   }
   // Every line ends at two boxes, and both ends of every link are in a box.
   claim every line in @lines {
@@ -36,7 +38,9 @@ pub type Study {
     @groups.any(group => group.members.has(link.later))
       and @groups.any(group => group.members.has(link.earlier))
   }
-  claim every link in @firm_order.links { @order.links.has(link) }
+  claim every link: Link {
+    @firm_order.links.has(link) == (@order.links.has(link) and not is_in_a_circle(@order, link))
+  }
   claim every find: Find {
     @firm_finds.has(find) == (@finds.has(find) and not is_among(@conflicts, find.id))
   }
@@ -98,7 +102,7 @@ pub fn Study.new(record: Trench) -> Study {
   finds = finds_for(record, ids)
   conflicts = find_conflicts(found, finds)
   Study {
-    firm_order: Order(found.links.filter(link => not is_circular(found, link))),
+    firm_order: Order(found.links.filter(link => not is_in_a_circle(found, link))),
     groups: sequence.groups(found, record.deposits.keys()),
     lines: sequence.lines_to_draw(found),
     firm_finds: finds.filter(find => not is_among(conflicts, find.id)),
@@ -108,10 +112,6 @@ pub fn Study.new(record: Trench) -> Study {
     finds,
     conflicts,
   }
-}
-
-fn is_circular(found: Order, link: Link) -> Bool {
-  link.source != :equated and found.reaches(link.earlier, link.later)
 }
 
 fn finds_for(record: Trench, ids: [Number]) -> List<Find> {
@@ -124,6 +124,29 @@ fn find_for(record: Trench, id: Number) -> Find? {
   sample = try record.samples.get(id)
   deposit = try record.wall.at(sample.place.x, sample.place.y)
   Find { id, deposit, range: sample.range, verdict: sample.verdict }
+}
+
+// The links that a date mustn't lean on are just those that the user is asked to choose among.
+pub proof fn firm_links_are_in_no_circle(found: Study, link: Link) {
+  require found.order.links.has(link)
+  claim found.firm_order.links.has(link)
+    == every group in found.groups { not group.circle.has(link) }
+
+  prove every group in found.groups {
+    group.circle.has(link)
+      == (is_in_a_circle(found.order, link)
+        and head_of(found.order, link.later) == head_of(found.order, group.head))
+  } by {
+    sequence.circles_list_their_own(found.order, group.head, link)
+  }
+
+  prove every group in found.groups {
+    if group.members.has(link.later) {
+      head_of(found.order, link.later) == head_of(found.order, group.head)
+    }
+  } by {
+    sequence.heads_tell_groups_apart(found.order, link.later, group.head)
+  }
 }
 
 pub fn Study.circles(self) -> List<Group> {

@@ -1,3 +1,4 @@
+import ./links { Statement }
 import ./sketches { recorded }
 import ./trench { Sample }
 import ./years { Range }
@@ -39,4 +40,14 @@ test "a date that comes both round a circle and straight is in no doubt" {
   (in_three, in_four) = (sample(0, 2, 100, 200), sample(1, 1, 100, 200))
   expect pinned(record, [in_three]).is_in_doubt(1)
   expect not pinned(record, each([in_three, in_four], [in_four, in_three])).is_in_doubt(1)
+}
+
+test "a date that comes by a statement of sameness is in doubt just while that's part of a circle" {
+  var record = recorded(["1", "2"])
+  record.state(Statement { first: 1, relation: :same_as, second: 2 })
+  found = pinned(record, [sample(0, 0, 100, 200)])
+  expect found.is_in_doubt(2) and not found.is_in_doubt(1)
+
+  record.correct(Contact { upper: 1, lower: 2 }, :set_aside)
+  expect not pinned(record, [sample(0, 0, 100, 200)]).is_in_doubt(2)
 }
