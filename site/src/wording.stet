@@ -39,8 +39,15 @@ pub fn limits_text(limits: Limits) -> Text {
 
 // A question mark follows dates that rest on a disputed sample or a circle.
 pub fn dates_text(found: Study, number: Number) -> Text {
-  limits = found.limits(number)
-  is_queried = found.is_in_doubt(number) and not limits.is_impossible()
+  marked_text(found.limits(number), found.is_in_doubt(number))
+}
+
+pub fn group_dates_text(found: Study, group: Group) -> Text {
+  marked_text(found.limits(group.head), found.is_box_in_doubt(group))
+}
+
+fn marked_text(limits: Limits, is_in_doubt: Bool) -> Text {
+  is_queried = is_in_doubt and not limits.is_impossible()
   "{limits_text(limits)}{if is_queried { "?" } else { "" }}"
 }
 

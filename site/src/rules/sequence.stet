@@ -133,7 +133,7 @@ proof fn needed_links_are_direct(order: Order, link: Link) {
 }
 
 // Deposits that are together have chains to and from the same others.
-proof fn stands_for(links: [Link], one: Number, other: Number) {
+pub proof fn stands_for(links: [Link], one: Number, other: Number) {
   require are_together(links, one, other)
   claim every third: Number {
     has_chain(links, one, third) == has_chain(links, other, third)

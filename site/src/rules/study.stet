@@ -210,6 +210,22 @@ pub fn Study.is_in_doubt(self, number: Number) -> Bool {
     and (@is_disputed(find.id) or not @firm_order.reaches(find.deposit, number))
 }
 
+// A box shows one range for all its members, so that's in doubt if it is for any of them.
+pub fn Study.is_box_in_doubt(self, group: Group) -> Bool {
+  claim result == any member in group.members { @is_in_doubt(member) }
+
+  group.members.any(member => @is_in_doubt(member))
+}
+
+// The years that a box shows are its head's, and they're right for each of its members.
+pub proof fn members_share_their_dates(found: Study, group: Group, member: Number) {
+  require found.groups.has(group) and group.members.has(member)
+  claim found.limits(member).earliest() == found.limits(group.head).earliest()
+  claim found.limits(member).latest() == found.limits(group.head).latest()
+
+  sequence.stands_for(found.order.links, member, head_of(found.order, member))
+}
+
 // A limit is firm if any sample that's in no conflict gives it, by a chain that avoids the circles.
 // So it doesn't matter which sample was pinned first.
 pub spec fn Study.is_firm_floor(self, number: Number, year: Year) -> Bool {

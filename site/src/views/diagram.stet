@@ -91,7 +91,7 @@ view GroupBox(group: Group, frame: Frame) {
       x={caption_x(group)}
       y={@middle + 11.5}
     >
-      {wording.dates_text(notebook.study, group.head)}
+      {wording.group_dates_text(notebook.study, group)}
     </text>
   </g>
 }

@@ -1,5 +1,9 @@
 import test_tabs { css, open_tab }
-import ../testing { dates, lines, these }
+import ../rules/sketches { recorded }
+import ../rules/trench { Sample }
+import ../rules/wall { Cell }
+import ../rules/years { Range }
+import ../testing { dates, lines, open_with, these }
 
 with test_tabs
 
@@ -25,4 +29,14 @@ test "choosing a deposit fades those that have no chain to it" {
   expect tab.texts(css(".box.faded .tag")) == ["9", "10", "11"]
   expect tab.texts(css(".box.chosen .tag")) == ["7"]
   expect tab.count(css(".line.faded")) == 3
+}
+
+test "a circle's box has a question mark, whichever of its deposits holds the sample" {
+  var record = recorded(["1", "2", "1"])
+  range = Range { earliest: 100, latest: 200 }
+  record.put_sample(1, Sample { name: "", place: Cell { x: 0, y: each(0, 1) }, range })
+  tab = open_with(record)
+  expect dates(tab, 1) == "AD 100–200?"
+  tab.click("Dates")
+  expect tab.texts(css(".period .when")) == ["AD 100–200?"]
 }

@@ -77,7 +77,7 @@ view Row(group: Group, years: Axis) {
       }
     </div>
     <span class="when" class.danger={@limits.is_impossible()}>
-      {wording.dates_text(notebook.study, group.head)}
+      {wording.group_dates_text(notebook.study, group)}
     </span>
   </div>
 }
