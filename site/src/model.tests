@@ -1,0 +1,260 @@
+// Compares the page with a slow, plain reading of README.md, on small walls made at random. The
+// model calls none of the rules, so a slip in a rule and in its claim would still show here.
+import random
+import test_tabs { BrowserTab, css }
+import ./rules/contacts { Contact }
+import ./rules/dating { Verdict }
+import ./rules/links { Correction, Statement }
+import ./rules/sketches { few }
+import ./rules/study { Study }
+import ./rules/trench { Deposit, Sample, Trench }
+import ./rules/wall { Cell, Number }
+import ./rules/years { Range }
+import ./testing { dates, lines, open_with }
+import ./wording
+
+const side = 4
+
+// Numbers mostly grow downward, or nearly every wall would be one large circle. Years are few, so
+// that samples often tie.
+fn random_record(seed: Int) -> Trench {
+  var rng = random.new(seed), record = Trench("Random")
+  for number in 1..=few {
+    record.put_deposit(number, Deposit { kind: :layer, material: :silt })
+  }
+
+  for y in 0..side {
+    for x in 0..side {
+      paint = if rng.below(6) == 0 { rng.below(few + 1) } else { 2 * y + rng.below(2) }
+      record.paint([Cell { x, y }], Number.of(paint))
+    }
+  }
+
+  for _ in 0..rng.below(12) {
+    (first, second) = (1 + rng.below(few), 1 + rng.below(few))
+    if first == second { continue }
+    match rng.below(10) {
+      0 => record.state(Statement { first, relation: :later_than, second })
+      1 | 2 => record.state(Statement { first, relation: :same_as, second })
+      3 | 4 => record.correct(Contact { upper: first, lower: second }, :reversed)
+      else => record.correct(Contact { upper: first, lower: second }, :set_aside)
+    }
+  }
+
+  for id in 1..=rng.below(7) {
+    place = Cell { x: rng.below(side), y: rng.below(side) }
+    earliest = 1 + rng.below(4)
+    range = Range { earliest, latest: earliest + rng.below(3) }
+    verdict = if rng.below(3) == 0 { Verdict.all[rng.below(4)] } else { Verdict.trusted }
+    record.put_sample(id, Sample { name: "", place, range, verdict })
+  }
+
+  record
+}
+
+data Arrow { from: Int, to: Int, is_sameness: Bool = false }
+
+fn arrows_of(record: Trench) -> List<Arrow> {
+  var arrows = List<Arrow>()
+  for y in 0..side {
+    for x in 0..side {
+      upper = record.wall.at(x, y) else continue
+      lower = record.wall.at(x, y + 1) else continue
+      if upper == lower { continue }
+      match record.corrections.get(Contact { upper, lower }) {
+        none => arrows.push(Arrow { from: upper, to: lower })
+        some(:reversed) => arrows.push(Arrow { from: lower, to: upper })
+        some(:set_aside) => {}
+      }
+    }
+  }
+
+  for it in record.statements {
+    is_sameness = it.relation == :same_as
+    arrows.push(Arrow { from: it.first, to: it.second, is_sameness })
+    if is_sameness {
+      arrows.push(Arrow { from: it.second, to: it.first, is_sameness })
+    }
+  }
+
+  arrows
+}
+
+fn leads(arrows: [Arrow], from: Int, to: Int) -> Bool {
+  var reached = Set.of([from])
+  for _ in 0..few {
+    for arrow in arrows {
+      if reached.has(arrow.from) { reached.add(arrow.to) }
+    }
+  }
+
+  reached.has(to)
+}
+
+fn deposits() -> List<Int> { List.filled_by(few, at => at + 1) }
+
+fn box_of(arrows: [Arrow], number: Int) -> List<Int> {
+  deposits().filter(other => leads(arrows, number, other) and leads(arrows, other, number))
+}
+
+fn is_circle(arrows: [Arrow], box: [Int]) -> Bool {
+  arrows.any(it => not it.is_sameness and box.has(it.from) and box.has(it.to))
+}
+
+// What a sample says of its deposit. Where it says nothing, the year is `no_start` or
+// `no_end`.
+data Clue { id: Int, deposit: Int, from: Int, to: Int }
+
+const no_start = 0
+const no_end = 99
+
+fn clues_of(record: Trench) -> List<Clue> {
+  var clues = List<Clue>()
+  for id, it in record.samples {
+    deposit = record.wall.at(it.place.x, it.place.y) else continue
+    from = if it.verdict is :trusted | :residual { it.range.earliest } else { no_start }
+    to = if it.verdict is :trusted | :intrusive { it.range.latest } else { no_end }
+    clues.push(Clue { id, deposit, from, to })
+  }
+
+  clues
+}
+
+fn span(arrows: [Arrow], clues: [Clue], number: Int) -> (Int, Int) {
+  under = clues.filter(clue => leads(arrows, number, clue.deposit))
+  over = clues.filter(clue => leads(arrows, clue.deposit, number))
+  (under.map(clue => clue.from).max() else no_start, over.map(clue => clue.to).min() else no_end)
+}
+
+fn span_text(from: Int, to: Int, is_queried: Bool) -> Text {
+  if from > to { return "Dates conflict" }
+  mark = if is_queried { "?" } else { "" }
+  if from == no_start and to == no_end { return "Undated" }
+  if from == no_start { return "AD {to} or earlier{mark}" }
+  if to == no_end { return "AD {from} or later{mark}" }
+  if from == to { "AD {from}{mark}" } else { "AD {from}–{to}{mark}" }
+}
+
+// All that someone would take from the diagram and the findings. A conflict is (older, younger).
+data Reading {
+  boxes: Set<Text> = Set(),
+  lines: Set<Text> = Set(),
+  circle_arrows: Set<Text> = Set(),
+  conflicts: Set<(Int, Int)> = Set(),
+  strays: Set<Int> = Set(),
+}
+
+fn box_text(members: [Int], caption: Str) -> Text {
+  "{members.map(it => "{it}").join(" ")}: {caption}"
+}
+
+fn expected(record: Trench) -> Reading {
+  (arrows, clues) = (arrows_of(record), clues_of(record))
+  var reading = Reading {}, firm_arrows = List<Arrow>(), steps = List<Arrow>()
+  for arrow in arrows {
+    (upper, lower) = (box_of(arrows, arrow.from), box_of(arrows, arrow.to))
+    if upper != lower { steps.push(Arrow { from: upper[0], to: lower[0] }) }
+    if upper == lower and is_circle(arrows, upper) {
+      reading.circle_arrows.add("{arrow.from}-{arrow.to}")
+    } else {
+      firm_arrows.push(arrow)
+    }
+  }
+
+  for step in steps {
+    if not leads(steps.filter(other => other != step), step.from, step.to) {
+      reading.lines.add("{step.from}-{step.to}")
+    }
+  }
+
+  var disputed = Set<Int>()
+  for older in clues {
+    for younger in clues {
+      if older.to < younger.from and leads(arrows, older.deposit, younger.deposit) {
+        reading.conflicts.add((older.id, younger.id))
+        disputed.add(older.id)
+        disputed.add(younger.id)
+      }
+    }
+  }
+
+  firm_clues = clues.filter(clue => not disputed.has(clue.id))
+  for number in deposits() {
+    box = box_of(arrows, number)
+    (from, to) = span(arrows, clues, number)
+    is_queried = box.any(member => span(firm_arrows, firm_clues, member) != (from, to))
+    reading.boxes.add(box_text(box, span_text(from, to, is_queried)))
+  }
+
+  for id, _ in record.samples {
+    if not clues.any(clue => clue.id == id) { reading.strays.add(id) }
+  }
+
+  reading
+}
+
+fn studied(found: Study) -> Reading {
+  Reading {
+    boxes: Set.of(
+      found.groups.map(
+        group => box_text(group.members.map(it => Int(it)), wording.group_dates_text(found, group))
+      )
+    ),
+    lines: Set.of(found.lines.keys().map(line => "{line.later}-{line.earlier}")),
+    circle_arrows: Set.of(
+      found.circles().flat_map(group => group.circle.map(link => "{link.later}-{link.earlier}"))
+    ),
+    conflicts: Set.of(found.conflicts.map(it => (Int(it.older.id), Int(it.younger.id)))),
+    strays: Set.of(found.strays.map(id => Int(id))),
+  }
+}
+
+// The samples have no names, and ids of one digit, so a text about one begins as in "S3".
+fn sample_in(text: Str) -> Int { text[1].to_digit(10) else panic("no sample is named") }
+
+fn shown(tab: BrowserTab) -> Reading {
+  var reading = Reading { lines: lines(tab) }
+  for head in deposits() {
+    tags = tab.texts(css(".box[data-head='{head}'] .tag"))
+    if not tags.is_empty() { reading.boxes.add("{tags.join(" ")}: {dates(tab, head)}") }
+    for other in deposits() {
+      if tab.count(css(".arrow[data-link='{head}-{other}']")) > 0 {
+        reading.circle_arrows.add("{head}-{other}")
+      }
+    }
+  }
+
+  for at, heading in tab.texts(css(".finding h3")) {
+    if heading.ends_with("isn't in any deposit") { reading.strays.add(sample_in(heading)) }
+    for row in tab.texts(css(".suspicion:nth-of-type({at + 1}) li")) {
+      (suspect, rival) = (sample_in(heading), sample_in(row))
+      reading.conflicts.add(
+        if heading.contains("too old") { (suspect, rival) } else { (rival, suspect) }
+      )
+    }
+  }
+
+  reading
+}
+
+test "the study agrees with a plain model" (seed: u32) {
+  record = random_record(seed)
+  expect studied(Study(record)) == expected(record)
+}
+
+const page_seeds = 40
+
+test "the page shows what the plain model expects" with test_tabs {
+  set_time_limit(120s)
+  record = random_record(each(0..page_seeds))
+  expect shown(open_with(record)) == expected(record)
+}
+
+test "the walls that the page is tried on have every kind of finding" {
+  readings = List.filled_by(page_seeds, seed => expected(random_record(seed)))
+  expect readings.count(it => it.circle_arrows.size > 0) >= 5
+  expect readings.count(it => it.circle_arrows.size == 0) >= 5
+  expect readings.count(it => it.conflicts.size > 1) >= 5
+  expect readings.count(it => it.strays.size > 0) >= 5
+  expect readings.count(it => it.boxes.keys().any(box => box.ends_with("?"))) >= 5
+}
