@@ -1,7 +1,8 @@
 // Helpers that let a test write down a small wall or a few links.
 import ./links { Link }
-import ./trench { Deposit, Trench }
+import ./trench { Deposit, Sample, Trench }
 import ./wall { Cell, Number, Wall }
+import ./years { Range, Year }
 
 // Paints the top left corner of a wall. A digit is a deposit's number, and a dot is bare.
 pub fn sketch(lines: [Str]) -> Wall {
@@ -45,4 +46,14 @@ pub type Few = Int where 1 <= it <= few
 
 pub fn links_between(pairs: [(Few, Few)]) -> List<Link> {
   pairs.filter(pair => pair.0 != pair.1).map(pair => over(pair.0, pair.1))
+}
+
+pub fn sample(x: Int, y: Int, earliest: Year, latest: Year) -> Sample {
+  Sample { name: "", place: Cell { x, y }, range: Range { earliest, latest } }
+}
+
+// The samples are numbered from 1, in the order given.
+pub fn pinned(take record: Trench, samples: [Sample]) -> Trench {
+  for at, it in samples { record.put_sample(at + 1, it) }
+  record
 }

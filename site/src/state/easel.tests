@@ -113,3 +113,12 @@ test "another tab's work appears, and can't be undone from here" {
   open_tab("/").click("New wall")
   expect tab.is_visible("Deposit 16") and tab.is_disabled("Undo")
 }
+
+test "a new deposit doesn't take the number of another, after one has been removed" {
+  tab = open_tab("/")
+  tab.click("Deposit 4")
+  tab.click("Remove deposit")
+  tab.click("New pit")
+  expect tab.texts(css(".inspector h2")) == ["Deposit 15"]
+  expect tab.texts(css(".box[data-head='14'] .name")) == ["River gravel"]
+}

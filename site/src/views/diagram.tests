@@ -1,8 +1,5 @@
 import test_tabs { css, open_tab }
-import ../rules/sketches { recorded }
-import ../rules/trench { Sample }
-import ../rules/wall { Cell }
-import ../rules/years { Range }
+import ../rules/sketches { pinned, recorded, sample }
 import ../testing { dates, lines, open_with, these }
 
 with test_tabs
@@ -32,10 +29,7 @@ test "choosing a deposit fades those that have no chain to it" {
 }
 
 test "a circle's box has a question mark, whichever of its deposits holds the sample" {
-  var record = recorded(["1", "2", "1"])
-  range = Range { earliest: 100, latest: 200 }
-  record.put_sample(1, Sample { name: "", place: Cell { x: 0, y: each(0, 1) }, range })
-  tab = open_with(record)
+  tab = open_with(pinned(recorded(["1", "2", "1"]), [sample(0, each(0, 1), 100, 200)]))
   expect dates(tab, 1) == "AD 100–200?"
   tab.click("Dates")
   expect tab.texts(css(".period .when")) == ["AD 100–200?"]

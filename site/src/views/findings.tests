@@ -1,6 +1,8 @@
-import test_tabs { css, open_tab }
+import test_tabs { css, open_tab, role }
 import ../examples
-import ../rules/sketches { recorded }
+import ../rules/contacts { Contact }
+import ../rules/links { Statement }
+import ../rules/sketches { pinned, recorded, sample }
 import ../rules/trench { Sample }
 import ../rules/wall { Cell }
 import ../rules/years { Range }
@@ -102,4 +104,41 @@ test "a sample whose deposit is rubbed out from under it is reported" {
   stroke(tab, [(120, 49)])
   expect tab.texts(css(".finding h3")).has("S8 Glazed jug isn't in any deposit")
   expect dates(tab, 3) == "AD 210 or later"
+}
+
+test "a circle lists reversed contacts and statements too, and can be settled from there" {
+  var record = recorded(["13", "22"])
+  record.correct(Contact { upper: 3, lower: 2 }, :reversed)
+  record.state(Statement { first: 3, relation: :later_than, second: 1 })
+  tab = open_with(record)
+  expect tab.texts(css(".circle strong")) == ["3 after 1 over 2 after 3"]
+  expect tab.texts(css(".circle li > span:first-child")) == [
+    "3 is later than 1 by your statement",
+    "1 lies over 2 for 2.5 cm",
+    "3 lies over 2 for 2.5 cm, which you reversed",
+  ]
+
+  tab.click("Withdraw 3 is later than 1")
+  expect lines(tab) == these("1-2 2-3") and tab.count(css(".finding")) == 0
+}
+
+test "a circle or a stray sample alone is counted, and there's no all-clear" {
+  record = each(recorded(["1", "2", "1"]), pinned(recorded(["1"]), [sample(5, 5, 100, 200)]))
+  tab = open_with(record)
+  expect tab.is_visible(role(:tab, "Findings 1")) and tab.count(css(".all-clear")) == 0
+  expect tab.count(css(".pin.troubled")) == record.samples.size
+}
+
+test "a sample that's set aside stays in sight" {
+  tab = open_tab("/")
+  tab.click("Set S2 aside")
+  expect tab.has_text(css(".doubts"), "S2 Iron Age sherd, 450–250 BC, is set aside.")
+  expect tab.texts(css(".pin.doubted")) == ["S2"]
+}
+
+test "the chain that's quoted for a conflict avoids a circle, even if it's then longer" {
+  // 1 reaches 6 by way of 2 and 3, which are in a circle, and also by 4, 5 and 7.
+  record = recorded(["11.3", "24.2", "35..", "67..", ".6.."])
+  tab = open_with(pinned(record, [sample(0, 0, 100, 100), sample(0, 3, 200, 200)]))
+  expect tab.texts(css(".suspicion small")) == ["(1 over 4 over 5 over 7 over 6)"]
 }

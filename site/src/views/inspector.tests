@@ -1,5 +1,6 @@
 import test_tabs { BrowserTab, css, open_tab }
-import ../testing { dates, lines, stroke }
+import ../rules/sketches { pinned, recorded, sample }
+import ../testing { dates, lines, open_with, stroke }
 
 with test_tabs
 
@@ -112,4 +113,25 @@ test "a sample's card shows how it's narrowed, and editing it keeps its verdict"
 
   tab.click("Remove sample")
   expect dates(tab, 6) == "AD 117–340"
+}
+
+test "a date that two samples give is credited to the undisputed one, and has no question mark" {
+  (in_two, in_three, rival) = (sample(0, 1, 100, 200), sample(1, 1, 100, 200), sample(0, 1, 10, 50))
+  (samples, credited) = each(([in_two, in_three, rival], 2), ([in_three, in_two, rival], 1))
+  tab = open_with(pinned(recorded(["11", "23"]), samples))
+  tab.click("Deposit 1")
+  expect dates(tab, 1) == "AD 100 or later"
+  expect tab.texts(css(".inspector .dates")) == ["AD 100 or later"]
+  expect tab.texts(css(".facts > div"))[0] == "Not before AD 100, by S{credited} in 3"
+}
+
+test "the cards give a date its question mark too" {
+  // S2 and S3 conflict, and S2 narrows S1.
+  samples = [sample(0, 0, 60, 300), sample(0, 1, 100, 200), sample(0, 1, 10, 50)]
+  tab = open_with(pinned(recorded(["1", "2"]), samples))
+  tab.click("Deposit 1")
+  expect tab.texts(css(".inspector .dates")) == ["AD 100–300?"]
+  tab.click(css(".facts button", text: "S1"))
+  expect tab.texts(css(".facts dd"))
+    == ["AD 60–300", "1 Silt", "AD 100–300?", "Narrowed to AD 100–300?"]
 }

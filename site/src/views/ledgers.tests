@@ -1,5 +1,5 @@
 import test_tabs { css, open_tab, role }
-import ../rules/sketches { recorded }
+import ../rules/sketches { pinned, recorded, sample }
 import ../rules/trench { Trench }
 import ../testing { lines, open_with, stroke, these }
 
@@ -58,4 +58,12 @@ test "an empty trench has a sentence in place of each table" {
   expect tab.is_visible("No deposit lies over another yet.")
   tab.click("Samples")
   expect tab.is_visible("Pick the Sample tool, and click where one was taken.")
+}
+
+test "a sample between two that conflict isn't said to fit" {
+  samples = [sample(0, 0, 100, 100), sample(0, 1, 50, 300), sample(0, 2, 200, 200)]
+  tab = open_with(pinned(recorded(["1", "2", "3"]), samples))
+  tab.click("Samples")
+  expect tab.texts(css("tbody tr[aria-rowindex]"))[1]
+    == "S2 2 Silt AD 50–300 Between conflicting samples"
 }

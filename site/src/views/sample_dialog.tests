@@ -53,3 +53,22 @@ test "a finger drags a pin too, and doesn't scroll the page instead" {
   tab.finger_up()
   expect dates(tab, 4) == "AD 1180–1350"
 }
+
+test "a pin that's dragged keeps its dates and its verdict" {
+  tab = open_tab("/")
+  stroke(tab, [(120, 46)])
+  tab.type("Your verdict", "Residual")
+  stroke(tab, [(120, 46), (17, 27)])
+  expect tab.value("Your verdict") == "residual"
+  expect tab.texts(css(".facts dd"))
+    == ["AD 1180–1350", "4 Posthole", "AD 1180 or later", "Residual"]
+}
+
+test "a new sample doesn't take the place of another, after one has been removed" {
+  var record = examples.mill_lane()
+  record.remove_sample(2)
+  tab = open_with(record)
+  pin(tab, 17, 30, "400", "400")
+  expect tab.texts(css(".pin")).sorted() == ["S1", "S3", "S4", "S5", "S6", "S7", "S8", "S9"]
+  expect dates(tab, 4) == "AD 400" and dates(tab, 3) == "AD 1180–1350"
+}
