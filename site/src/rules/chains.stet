@@ -33,16 +33,21 @@ spec fn is_closed(links: [Link], found: Set<Number>) -> Bool {
 // Returns `start` and every deposit that a chain leads to from it.
 pub fn chained_from(links: [Link], start: Number) -> Set<Number> {
   claim every number: Number { result.has(number) == has_chain(links, start, number) }
+  claim terminates
 
   var found = Set<Number>()
   found.add(start)
   proof has_empty_chain(links, start)
   loop {
     invariant found.has(start) and every number in found { has_chain(links, start, number) }
+    decreases 10_000 - found.size
 
+    proof pigeonhole_in_range(found.keys(), number => number, 1, 10_000)
+    spec size_before = found.size
     var has_grown = false
     for at, link in links {
       invariant has_grown or is_closed(links[..at], found)
+      invariant found.size >= size_before + Int(has_grown)
 
       if found.has(link.later) and not found.has(link.earlier) {
         proof extends(links, start, link)

@@ -24,10 +24,23 @@ pub data Find { key id: Number, deposit: Number, range: Range, verdict: Verdict 
 // The years in which a deposit can have formed, as the samples that set its two limits.
 pub data Limits { floor: Find?, ceiling: Find? }
 
-pub fn Limits.earliest(self) -> Year? { @floor?.range.earliest }
-pub fn Limits.latest(self) -> Year? { @ceiling?.range.latest }
+pub fn Limits.earliest(self) -> Year? {
+  claim if @floor is some(find) { result == find.range.earliest } else { result is none }
+
+  @floor?.range.earliest
+}
+
+pub fn Limits.latest(self) -> Year? {
+  claim if @ceiling is some(find) { result == find.range.latest } else { result is none }
+
+  @ceiling?.range.latest
+}
 
 pub fn Limits.is_impossible(self) -> Bool {
+  claim result == not any year: Year { (@earliest() else year) <= year <= (@latest() else year) }
+
+  spec likely: Year = @earliest() else @latest() else 1
+  prove (@earliest() else likely) <= likely
   @earliest() is some(earliest) and @latest() is some(latest) and latest < earliest
 }
 

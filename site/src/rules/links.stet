@@ -15,6 +15,8 @@ pub data Statement { first: Number, relation: Relation, second: Number } where f
 pub Statement is Json
 
 pub fn Statement.swapped(self) -> Statement {
+  claim (result.first, result.relation, result.second) == (@second, @relation, @first)
+
   Statement { first: @second, relation: @relation, second: @first }
 }
 

@@ -46,6 +46,8 @@ pub type Study {
   }
 
 pub fn Study.new(record: Trench) -> Study {
+  // However the links go round, following them comes to an end.
+  claim terminates
   claim every contact: Contact {
     result.contacts.has(contact) == contacts.is_painted(record.wall, contact)
   }

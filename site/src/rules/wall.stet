@@ -29,6 +29,9 @@ pub fn Wall.new() -> Wall {
 
 // The deposit that's painted at a place. It's none where the wall is bare, and off its edges.
 pub fn Wall.at(self, x: Int, y: Int) -> Number? {
+  claim if result is not none { 0 <= x < columns and 0 <= y < rows }
+  claim every cell: Cell { (cell.x, cell.y) != (x, y) or result == @cells[cell.index()] }
+
   if 0 <= x < columns and 0 <= y < rows { @cells[y * columns + x] } else { none }
 }
 
