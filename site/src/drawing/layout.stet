@@ -84,7 +84,6 @@ fn rows_of(nodes: [Node], lines: [Line]) -> Map<Number, Int> {
 
     if lines.all(line => rows[line.earlier] > rows[line.later]) { break }
     for at, line in lines {
-      invariant every node in nodes { rows.has(node.head) }
       invariant every index, it in lines {
         depth(nodes, lines, it.earlier) > pass + Int(index < at) or runs_down(rows, it)
       }

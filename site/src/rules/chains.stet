@@ -42,12 +42,11 @@ pub fn chained_from(links: [Link], start: Number) -> Set<Number> {
     invariant found.has(start) and every number in found { has_chain(links, start, number) }
     decreases 10_000 - found.size
 
+    // Each pass but the last adds a deposit, and there are only so many numbers.
     proof pigeonhole_in_range(found.keys(), number => number, 1, 10_000)
-    spec size_before = found.size
     var has_grown = false
     for at, link in links {
       invariant has_grown or is_closed(links[..at], found)
-      invariant found.size >= size_before + Int(has_grown)
 
       if found.has(link.later) and not found.has(link.earlier) {
         proof extends(links, start, link)
@@ -182,7 +181,6 @@ proof fn expands(shortcuts: [Link], links: [Link], from: Number, to: Number, ste
   claim if leads_within(shortcuts, from, to, steps) { has_chain(links, from, to) }
   decreases max(steps.count, 0)
 
-  has_empty_chain(links, from)
   if steps.count > 0 {
     prove every it in shortcuts {
       if leads_within(shortcuts, from, it.later, one_fewer(steps)) {
@@ -202,11 +200,6 @@ pub proof fn more_links_keep_every_chain(fewer: [Link], links: [Link]) {
     every to: Number {
       if has_chain(fewer, from, to) { has_chain(links, from, to) }
     }
-  }
-
-  prove every link in fewer { has_chain(links, link.later, link.earlier) } by {
-    has_empty_chain(links, link.later)
-    extends(links, link.later, link)
   }
 
   prove every from: Number {

@@ -39,8 +39,6 @@ pub fn Limits.latest(self) -> Year? {
 pub fn Limits.is_impossible(self) -> Bool {
   claim result == not any year: Year { (@earliest() else year) <= year <= (@latest() else year) }
 
-  spec likely: Year = @earliest() else @latest() else 1
-  prove (@earliest() else likely) <= likely
   @earliest() is some(earliest) and @latest() is some(latest) and latest < earliest
 }
 

@@ -85,7 +85,6 @@ pub proof fn every_year_left_is_possible(order: Order, finds: [Find], number: Nu
 
   soonest_is_possible(order, finds, number, year)
   chains.has_empty_chain(order.links, number)
-  prove year_of(soonest(order.links, finds, number, year), number) == year
 }
 
 // A date with no question mark holds even if every disputed sample is wrong, and so is every link
@@ -157,7 +156,6 @@ proof fn soonest_is_possible(order: Order, finds: [Find], delayed: Number, year:
   prove every link in order.links {
     year_of(history, link.later) >= year_of(history, link.earlier)
   } by {
-    chains.has_empty_chain(order.links, link.later)
     chains.extends(order.links, link.later, link)
     prove every below: Number {
       if has_chain(order.links, link.earlier, below) { has_chain(order.links, link.later, below) }

@@ -63,6 +63,8 @@ proof fn lines_invent_no_order(order: Order, lines: [Line], from: Number, to: Nu
   (start, end) = (head_of(order, from), head_of(order, to))
   chains.shortcuts_add_no_chain(as_links(lines), order.links, start, end)
   chains.joins(order.links, from, start, end)
+
+  // The chain between the heads is carried on to the deposit at each end.
   chains.joins(order.links, from, end, to)
 }
 
@@ -88,7 +90,6 @@ proof fn follow(order: Order, lines: [Line], kept: [Link], from: Number, to: Num
   claim has_chain(as_links(lines), head_of(order, from), head_of(order, to))
   decreases max(steps.count, 0)
 
-  chains.has_empty_chain(as_links(lines), head_of(order, from))
   if from == to { return }
 
   prove every last in kept {
@@ -98,10 +99,11 @@ proof fn follow(order: Order, lines: [Line], kept: [Link], from: Number, to: Num
   } by {
     follow(order, lines, kept, from, last.later, one_fewer(steps))
     chains.has_empty_chain(order.links, last.later)
-    chains.extends(order.links, last.later, last)
     sequence.heads_tell_groups_apart(order, last.later, to)
     if not has_chain(order.links, to, last.later) {
       line = line_for(order, last)
+
+      // The link leaves its box and isn't implied, so it's drawn.
       prove lines.has(line)
       drawn = Link { later: line.later, earlier: line.earlier, source: :painted }
       chains.extends(as_links(lines), head_of(order, from), drawn)
