@@ -122,3 +122,10 @@ test "a new deposit doesn't take the number of another, after one has been remov
   expect tab.texts(css(".inspector h2")) == ["Deposit 15"]
   expect tab.texts(css(".box[data-head='14'] .name")) == ["River gravel"]
 }
+
+test "a pit whose outline runs on past its start has no hole, and so makes no circle" {
+  tab = two_layers()
+  tab.click("New pit")
+  stroke(tab, [(60, 28), (65, 50), (80, 60), (95, 50), (100, 28), (61, 27), (66, 50), (80, 59)])
+  expect tab.count(css(".finding.circle")) == 0 and lines(tab) == these("2-1 3-2")
+}
