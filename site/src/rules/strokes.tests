@@ -1,3 +1,4 @@
+import math { pi }
 import ./sketches { sketch }
 
 // Paints a 9 with the stroke, and returns as much of the wall as was sketched.
@@ -39,6 +40,31 @@ test "a layer that ends near an edge is carried to it, but not from further off"
 test "an outline is closed and filled, over whatever was there" {
   expect after(["11111", "22222", "33333"], :outline, [(0.0, 0.0), (2.5, 3.0), (5.0, 0.0)])
     == ["99999", "29992", "33933"]
+}
+
+type Twelfths = Int where 0 <= it <= 24
+
+test "an outline fills what's drawn round, wherever it starts and however far it runs on" (
+  center: Cell,
+  start: Twelfths,
+  overshoot: Twelfths,
+  is_clockwise: Bool,
+) {
+  (hub, radius) = (middle(center), 12.0)
+  path = List.filled_by(12 + overshoot + 1, step => {
+    angle = F64(start + if is_clockwise { step } else { -step }) * pi / 6.0
+    Point { x: hub.x + radius * angle.cos(), y: hub.y + radius * angle.sin() }
+  })
+
+  covered = Set.of(covered_cells(Wall(), :outline, path))
+  for y in 0..rows {
+    for x in 0..columns {
+      cell = Cell { x, y }
+      reach = distance(hub, middle(cell))
+      if reach < radius - 1.0 { expect covered.has(cell) }
+      if reach > radius + 1.0 { expect not covered.has(cell) }
+    }
+  }
 }
 
 test "a block can be dragged from any corner" {
