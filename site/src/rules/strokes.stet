@@ -83,26 +83,31 @@ fn filled_in(path: [Point]) -> List<Point> {
 
 pub fn distance(from: Point, to: Point) -> F64 { (to.x - from.x).hypot(to.y - from.y) }
 
-// The cells whose middles are inside the path, once its ends are joined.
+// The cells whose middles the path goes round, once or more, when its ends are joined.
 fn inside(path: [Point]) -> List<Cell> {
   var cells = List<Cell>()
   for y in 0..rows {
     crossings = crossings_at(path, F64(y) + 0.5)
     if crossings.is_empty() { continue }
     for x in 0..columns {
-      if crossings.count(crossing => crossing < F64(x) + 0.5) % 2 == 1 { cells.push(Cell { x, y }) }
+      turns = crossings.sum(it => if it.x < F64(x) + 0.5 { it.direction } else { 0 })
+      if turns != 0 { cells.push(Cell { x, y }) }
     }
   }
 
   cells
 }
 
-fn crossings_at(path: [Point], level: F64) -> List<F64> {
-  var crossings = List<F64>()
+// `direction` is 1 where the path is going down, and -1 where it's going up.
+data Crossing { x: F64, direction: Int }
+
+fn crossings_at(path: [Point], level: F64) -> List<Crossing> {
+  var crossings = List<Crossing>()
   for at, from in path {
     to = path[(at + 1) % path.size]
     if (from.y <= level) != (to.y <= level) {
-      crossings.push(from.x + (to.x - from.x) * (level - from.y) / (to.y - from.y))
+      x = from.x + (to.x - from.x) * (level - from.y) / (to.y - from.y)
+      crossings.push(Crossing { x, direction: if from.y < to.y { 1 } else { -1 } })
     }
   }
 
