@@ -129,3 +129,12 @@ test "a pit whose outline runs on past its start has no hole, and so makes no ci
   stroke(tab, [(60, 28), (65, 50), (80, 60), (95, 50), (100, 28), (61, 27), (66, 50), (80, 59)])
   expect tab.count(css(".finding.circle")) == 0 and lines(tab) == these("2-1 3-2")
 }
+
+test "a layer whose line dips under the wall leaves no sliver there for another to lie on" {
+  tab = open_with(Trench("Test"))
+  tab.click("New layer")
+  stroke(tab, [(2, 50), (40, 74), (158, 74)])
+  tab.click("New layer")
+  stroke(tab, [(100, 50), (158, 50)])
+  expect tab.count(css(".deposit")) == 2 and lines(tab) == these("")
+}
