@@ -82,3 +82,37 @@ test "a stroke may wander off the wall" {
   path = [Point { x: 80.0, y: 30.0 }, Point { x: -900.0, y: -50.0 }, Point { x: 700.0, y: 400.0 }]
   expect not covered_cells(Wall(), shape, path).is_empty()
 }
+
+type Edge = left | right | bottom
+
+// A place beyond an edge, and out of the brush's reach.
+fn beyond(edge: Edge, offset: Cell) -> Point {
+  (along, out) = (middle(offset), 4.0 + F64(offset.y))
+  match edge {
+    :left => Point { x: -out, y: along.x }
+    :right => Point { x: F64(columns) + out, y: along.x }
+    :bottom => Point { x: along.x, y: F64(rows) + out }
+  }
+}
+
+test "what's drawn beside the wall or under it paints nothing, with any tool" (
+  edge: Edge,
+  first: Cell,
+  rest: List<Cell>,
+) {
+  path = ([first] + rest).map(offset => beyond(edge, offset))
+  for shape in [Shape.layer, Shape.outline, Shape.block, Shape.brush(3.0)] {
+    expect covered_cells(Wall(), shape, path) == []
+  }
+}
+
+test "once a layer's line has left the wall, it doesn't matter where it goes" (
+  start: Cell,
+  edge: Edge,
+  exit: Cell,
+  rest: List<Cell>,
+) {
+  line = [middle(start), beyond(edge, exit)]
+  longer = line + rest.map(offset => beyond(edge, offset))
+  expect covered_cells(Wall(), :layer, longer).size == covered_cells(Wall(), :layer, line).size
+}
