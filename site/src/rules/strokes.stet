@@ -45,14 +45,17 @@ fn commonest(paints: [Number?]) -> Number? {
 // It's hard to begin a stroke on the very edge, so a line that comes this close is carried to it.
 const edge_reach = 4
 
-// The highest cell that the path visits in each column.
+// The highest cell that the path visits in each column. A line that's over the wall counts as being
+// along its top, but one that's beside it or under it has nothing to fill.
 fn surface(path: [Point]) -> List<Cell> {
   var tops = Map<Int, Cell>()
   for point in filled_in(path) {
+    if point.x < 0.0 or point.x >= F64(columns) or point.y >= F64(rows) { continue }
     cell = point.cell()
     if cell.y < (tops.get(cell.x)?.y else rows) { tops[cell.x] = cell }
   }
 
+  if tops.is_empty() { return [] }
   var line = tops.values().sorted_by(cell => cell.x)
   (left, right) = (line[0], line[line.size - 1])
   if left.x <= edge_reach {
@@ -115,6 +118,7 @@ fn crossings_at(path: [Point], level: F64) -> List<Crossing> {
 }
 
 fn box_between(corner: Point, opposite: Point) -> List<Cell> {
+  if misses(corner.x, opposite.x, columns) or misses(corner.y, opposite.y, rows) { return [] }
   (one, other) = (corner.cell(), opposite.cell())
   var cells = List<Cell>()
   for y in min(one.y, other.y)..=max(one.y, other.y) {
@@ -122,6 +126,11 @@ fn box_between(corner: Point, opposite: Point) -> List<Cell> {
   }
 
   cells
+}
+
+// Whether two positions are both beyond the same edge of the wall.
+fn misses(one: F64, other: F64, count: Int) -> Bool {
+  max(one, other) < 0.0 or min(one, other) >= F64(count)
 }
 
 fn brushed(path: [Point], radius: F64) -> List<Cell> {
