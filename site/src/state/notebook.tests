@@ -1,4 +1,8 @@
-import test_tabs { open_tab }
+import json
+import test_tabs { BrowserTab, css, open_tab }
+import ../examples
+import ../rules/trench { Deposit }
+import ../testing { pin, stroke }
 
 with test_tabs
 
@@ -14,4 +18,70 @@ test "a tab that couldn't save for a while doesn't then save over another tab's 
   other.reload()
   expect other.value("Title of this wall") == "Theirs"
   expect tab.is_visible("Deposit 15") and tab.screen().contains("couldn't be saved")
+}
+
+type Change =
+  | add
+  | paint
+  | retitle
+  | rename
+  | describe
+  | renumber
+  | remove
+  | correct
+  | state
+  | judge
+  | pin
+  | move_pin
+  | undo
+  | redo
+  | replace
+
+// Deposit 4 has to have been chosen.
+fn make(tab: BrowserTab, change: Change) {
+  match change {
+    :add => tab.click("New pit")
+    :paint => {
+      tab.click("Brush")
+      stroke(tab, [(20, 60)])
+    }
+    :retitle => tab.press_in("Title of this wall", "x")
+    :rename => tab.press_in("Name", "x")
+    :describe => tab.type("Material", "Sand")
+    :renumber => {
+      tab.type("Number", "15")
+      tab.press("enter")
+    }
+    :remove => tab.click("Remove deposit")
+    :correct => tab.click("Reverse 2 over 4")
+    :state => {
+      tab.type("Other deposit", "3 Rubbish pit")
+      tab.click("State")
+    }
+    :judge => tab.click("Set S2 aside")
+    :pin => pin(tab, 17, 30, "400", "400")
+    :move_pin => stroke(tab, [(120, 46), (17, 27)])
+    :undo => tab.click("Undo")
+    :redo => tab.click("Redo")
+    :replace => {
+      tab.click("Blank wall")
+      tab.click("Replace")
+    }
+  }
+}
+
+test "no change is saved over work that this tab hasn't seen, and the tab then catches up" {
+  set_time_limit(120s)
+  tab = open_tab("/")
+  for label in ["Mark S1 intrusive", "Mark S3 intrusive", "Undo", "Deposit 4"] { tab.click(label) }
+
+  var theirs = examples.mill_lane()
+  theirs.put_deposit(15, Deposit { name: "Theirs", kind: :wall, material: :brick })
+  tab.store(:local, "trench", json.encode(theirs), is_heard: false)
+  make(tab, Change.all[each(0..Change.all.size)])
+
+  expect tab.stored(:local, "trench") == json.encode(theirs)
+  expect tab.texts(css(".box[data-head='15'] .name")) == ["Theirs"]
+  expect tab.texts(css(".toast")).map(text => text.contains("another tab")) == [true]
+  expect tab.count(css("[aria-label=Undo]:disabled, [aria-label=Redo]:disabled")) == 2
 }
