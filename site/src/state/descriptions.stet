@@ -23,24 +23,24 @@ pub fn renumber(number: Number, typed: Str) -> Bool {
   }
 
   if wanted == number { return false }
-  if not notebook.change(it => it.renumber(number, wanted)) {
+  outcome = notebook.change(it => it.renumber(number, wanted))
+  if outcome == :made { selection.choose_deposit(wanted) }
+  if outcome == :needless {
     toasts.show(
       "There's already a deposit {wanted}. If it's the same one, state that.",
       kind: :warning,
     )
-    return false
   }
 
-  selection.choose_deposit(wanted)
-  true
+  outcome == :made
 }
 
 pub fn remove_deposit(number: Number) {
-  notebook.change(it => it.remove_deposit(number))
+  if notebook.change(it => it.remove_deposit(number)) != :made { return }
   toasts.show("Removed deposit {number}. Undo brings it back.")
 }
 
 pub fn remove_sample(id: Number) {
-  notebook.change(it => it.remove_sample(id))
+  if notebook.change(it => it.remove_sample(id)) != :made { return }
   toasts.show("Removed sample S{id}. Undo brings it back.")
 }

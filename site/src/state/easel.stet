@@ -174,7 +174,7 @@ fn select_at(point: Point) {
 fn finish_painting(made: Gesture) {
   cells = cells_under(made)
   left = @paint
-  if notebook.change(it => it.paint(cells, left)) or @tool == :eraser { return }
+  if notebook.change(it => it.paint(cells, left)) != :needless or @tool == :eraser { return }
   toasts.show(
     if cells.is_empty() {
       "That covered nothing. {@tool.hint}"
@@ -196,7 +196,7 @@ fn add_deposit(kind: Kind) -> Number? {
   }
 
   deposit = Deposit { kind, material: fresh_material(kind) }
-  notebook.change(it => it.put_deposit(number, deposit))
+  if notebook.change(it => it.put_deposit(number, deposit)) == :overtaken { return none }
   selection.choose_deposit(number)
   number
 }

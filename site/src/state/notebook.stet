@@ -1,6 +1,7 @@
 // The trench that's open, and all that follows from it. Every change is saved, and can be undone.
 import storage
 import extra/undo
+import widgets/toasts
 import ../examples
 import ../rules/study { Study }
 import ../rules/trench { Trench }
@@ -20,14 +21,18 @@ pub live study = Study(@record)
 pub live can_undo = @history.can_undo()
 pub live can_redo = @history.can_redo()
 
-// Returns false if that left the record as it was.
-pub fn change(make_change: fn(edit Trench)) -> ignorable Bool {
-  var changed = copy @record
+// A change is `needless` if it would leave the record as it is. It's `overtaken`, and the user has
+// been told, if another tab changed the record first.
+pub type Outcome = made | needless | overtaken
+
+pub fn change(make_change: fn(edit Trench)) -> ignorable Outcome {
+  before = copy @record
+  var changed = copy before
   make_change(edit changed)
-  if changed == @record { return false }
-  @history.record(@record)
-  save(changed)
-  true
+  if changed == before { return :needless }
+  if not save(changed) { return :overtaken }
+  @history.record(before)
+  :made
 }
 
 // Each key is saved, but a run of typing in one field is a single step to undo.
@@ -35,21 +40,37 @@ pub fn type_into(field: Field, make_change: fn(edit Trench)) {
   if @typing_in != field or not @can_undo { @history.record(@record) }
   var changed = copy @record
   make_change(edit changed)
-  save(changed)
-  @typing_in = field
+  if save(changed) { @typing_in = field }
 }
 
 pub fn go_back() {
   var shown = copy @record
-  if @history.undo(edit shown) { save(shown) }
+  if @history.undo(edit shown) { _ = save(shown) }
 }
 
 pub fn go_forward() {
   var shown = copy @record
-  if @history.redo(edit shown) { save(shown) }
+  if @history.redo(edit shown) { _ = save(shown) }
 }
 
-fn save(changed: Trench) {
+// A tab can miss another's save. A change isn't carried over to that newer record, where its
+// numbers and places may mean something else, so this shows that record instead and returns false.
+fn save(changed: Trench) -> Bool {
   @typing_in = none
-  @saved.set(changed)
+  seen = copy @record
+  was_current = @saved.change(newest => {
+    if newest != seen { return false }
+    newest = copy changed
+    true
+  })
+
+  if not was_current {
+    @history.clear()
+    toasts.show(
+      "Another tab had changed this wall, so that wasn't done. Try again.",
+      kind: :warning,
+    )
+  }
+
+  was_current
 }

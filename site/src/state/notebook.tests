@@ -82,6 +82,6 @@ test "no change is saved over work that this tab hasn't seen, and the tab then c
 
   expect tab.stored(:local, "trench") == json.encode(theirs)
   expect tab.texts(css(".box[data-head='15'] .name")) == ["Theirs"]
-  expect tab.texts(css(".toast")).map(text => text.contains("another tab")) == [true]
+  expect tab.texts(css(".toast")).map(text => text.contains("Another tab")) == [true]
   expect tab.count(css("[aria-label=Undo]:disabled, [aria-label=Redo]:disabled")) == 2
 }

@@ -44,7 +44,7 @@ pub fn save(typed: Entry) {
     none => Sample { name, place: typed.place, range }
   }
 
-  notebook.change(it => it.put_sample(id, sample))
+  if notebook.change(it => it.put_sample(id, sample)) == :overtaken { return }
   selection.choose_sample(id)
   close()
 }

@@ -25,7 +25,7 @@ fn replace_with(record: Trench) {
     return
   }
 
-  notebook.change(it => it = record)
+  if notebook.change(it => it = record) == :overtaken { return }
   selection.choose_deposit(none)
   easel.take_up(if record.deposits.size == 0 { :layer } else { :select })
 }
