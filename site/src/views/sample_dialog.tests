@@ -72,3 +72,15 @@ test "a new sample doesn't take the place of another, after one has been removed
   expect tab.texts(css(".pin")).sorted() == ["S1", "S3", "S4", "S5", "S6", "S7", "S8", "S9"]
   expect dates(tab, 4) == "AD 400" and dates(tab, 3) == "AD 1180–1350"
 }
+
+test "a form that was left open doesn't put its dates on another tab's new sample" {
+  (tab, other) = (open_tab("/"), open_tab("/"))
+  stroke(tab, [(120, 46)])
+  tab.click("Edit sample")
+
+  stroke(other, [(120, 46)])
+  other.click("Remove sample")
+  pin(other, 17, 30, "400", "400")
+  tab.click("Save")
+  expect other.texts(css(".pin.chosen")) == ["S8"] and dates(other, 4) == "AD 400"
+}
