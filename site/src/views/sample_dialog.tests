@@ -1,5 +1,9 @@
+import json
 import test_tabs { css, open_tab, role }
 import ../examples
+import ../rules/trench { Sample, Trench }
+import ../rules/wall { Cell }
+import ../rules/years { Range }
 import ../testing { dates, open_with, pin, stroke }
 
 with test_tabs
@@ -83,4 +87,31 @@ test "a form that was left open doesn't put its dates on another tab's new sampl
   pin(other, 17, 30, "400", "400")
   tab.click("Save")
   expect other.texts(css(".pin.chosen")) == ["S8"] and dates(other, 4) == "AD 400"
+}
+
+test "an edit is saved only if the sample still has the name and dates that the form began with" {
+  tab = open_tab("/")
+  tab.click("S2 Iron Age sherd")
+  tab.click("Edit sample")
+  tab.type("Latest year", "200 BC")
+
+  var theirs = examples.mill_lane()
+  sherd = copy theirs.samples[2]
+  (now, can_save): (Sample?, Bool) = each(
+    (none, false),
+    (Sample { ..sherd, name: "Bead" }, false),
+    (Sample { ..sherd, range: Range { earliest: -500, latest: -250 } }, false),
+    (Sample { ..sherd, verdict: :residual }, true),
+    (Sample { ..sherd, place: Cell { x: 17, y: 30 } }, true),
+  )
+  if now is some(it) { theirs.put_sample(2, it) } else { theirs.remove_sample(2) }
+  tab.store(:local, "trench", json.encode(theirs))
+  tab.click("Save")
+
+  if can_save and now is some(it) {
+    theirs.put_sample(2, Sample { ..it, range: Range { earliest: -450, latest: -200 } })
+  }
+
+  expect json.decode<Trench>(tab.stored(:local, "trench") else "").samples == theirs.samples
+  expect tab.count(css("dialog [role=alert]"), showing: "Another tab") == Int(not can_save)
 }
