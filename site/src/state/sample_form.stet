@@ -6,19 +6,26 @@ import ../rules/years { Range, parse_year, year_text }
 import ./notebook
 import ./selection
 
-// `id` is none for a new sample.
-pub data Entry { id: Number?, place: Cell, name: Text = "", earliest: Text = "", latest: Text = "" }
+// `id` and `original` are none for a new sample.
+pub data Entry {
+  id: Number? = none,
+  original: Sample? = none,
+  place: Cell,
+  name: Text = "",
+  earliest: Text = "",
+  latest: Text = "",
+}
 
-pub type Mistake = unreadable_earliest | unreadable_latest | backward
+pub type Mistake = unreadable_earliest | unreadable_latest | backward | changed_elsewhere
 
 pub var entry: Entry? = none
 
-pub fn begin_at(place: Cell) { @entry = Entry { id: none, place } }
+pub fn begin_at(place: Cell) { @entry = Entry { place } }
 
 pub fn begin_editing(id: Number) {
   sample = notebook.record.samples.get(id) else return
   (earliest, latest) = (year_text(sample.range.earliest), year_text(sample.range.latest))
-  @entry = Entry { id, place: sample.place, name: sample.name, earliest, latest }
+  @entry = Entry { id, original: sample, place: sample.place, name: sample.name, earliest, latest }
 }
 
 pub fn close() { @entry = none }
@@ -38,8 +45,14 @@ pub fn save(typed: Entry) {
     else next_number(notebook.record.samples.keys())
     else return toasts.show("Every sample number is taken.", kind: :error)
 
+  // The form doesn't set the verdict or the place, so another tab is free to change those.
+  current = copy notebook.record.samples.get(id)
+  if current?.name != typed.original?.name or current?.range != typed.original?.range {
+    fail Mistake.changed_elsewhere
+  }
+
   name = typed.name.trim()
-  sample = match notebook.record.samples.get(id) {
+  sample = match current {
     some(was) => Sample { ..was, name, range }
     none => Sample { name, place: typed.place, range }
   }

@@ -7,6 +7,7 @@ table advice(mistake: Mistake) -> Str {
   :unreadable_earliest => "Write the earliest year as in 350 BC or AD 120. There is no year 0."
   :unreadable_latest   => "Write the latest year as in 350 BC or AD 120. There is no year 0."
   :backward            => "The latest year comes before the earliest. A year BC needs its “BC”."
+  :changed_elsewhere   => "Another tab has changed or removed this sample. Cancel to see how it stands."
 }
 
 pub view SampleDialog(start: Entry) {
