@@ -115,3 +115,12 @@ test "an edit is saved only if the sample still has the name and dates that the 
   expect json.decode<Trench>(tab.stored(:local, "trench") else "").samples == theirs.samples
   expect tab.count(css("dialog [role=alert]"), showing: "Another tab") == Int(not can_save)
 }
+
+test "a click beside the form doesn't throw away what's been typed" {
+  tab = open_tab("/")
+  pin(tab, 17, 30, "400", "soon")
+  tab.point_at(css("dialog"), -40.0, 40.0)
+  tab.pointer_down()
+  tab.pointer_up()
+  expect tab.count(css("dialog")) == 1 and tab.value("Earliest year") == "400"
+}
