@@ -1,5 +1,5 @@
 // Asks for a sample's name and dates.
-import widgets/dialog { Dialog }
+import widgets/dialog { AlertDialog }
 import ../state/notebook
 import ../state/sample_form { Entry, Mistake }
 
@@ -20,7 +20,8 @@ pub view SampleDialog(start: Entry) {
     sample_form.save(@typed) catch e { @mistake = e }
   }
 
-  <Dialog aria-label={@title} on.close={sample_form.close()}>
+  // A plain Dialog would close at a click outside it, and lose what had been typed.
+  <AlertDialog aria-label={@title} on.close={sample_form.close()}>
     <form on.submit={submit()} on.input={@mistake = none}>
       <hgroup>
         <h2>{@title}</h2>
@@ -66,5 +67,5 @@ pub view SampleDialog(start: Entry) {
         </button>
       </footer>
     </form>
-  </Dialog>
+  </AlertDialog>
 }
