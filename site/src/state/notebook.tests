@@ -20,6 +20,20 @@ test "a tab that couldn't save for a while doesn't then save over another tab's 
   expect tab.is_visible("Deposit 15") and tab.screen().contains("couldn't be saved")
 }
 
+test "the browser asks before leaving work that couldn't be saved, and not once it has been" {
+  tab = open_tab("/")
+  tab.set_storage_full(true)
+  tab.click("Mark S2 residual")
+  tab.reload()
+  expect tab.browser_messages() == ["Leave site?"]
+
+  tab.click("Mark S2 residual")
+  tab.set_storage_full(false)
+  tab.click("New pit")
+  tab.reload()
+  expect tab.browser_messages() == ["Leave site?"] and tab.is_visible("Trust S2 again")
+}
+
 type Change =
   | add
   | paint
