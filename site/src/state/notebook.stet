@@ -1,4 +1,5 @@
 // The trench that's open, and all that follows from it. Every change is saved, and can be undone.
+import router
 import storage
 import extra/undo
 import widgets/toasts
@@ -20,6 +21,12 @@ pub live is_unreadable = @saved.is_unreadable
 pub live study = Study(@record)
 pub live can_undo = @history.can_undo()
 pub live can_redo = @history.can_redo()
+
+task keep_unsaved_work {
+  run while @saved.has_failed
+
+  await router.ask_before_leaving("This wall couldn't be saved. Leave without downloading it?")
+}
 
 // A change is `needless` if it would leave the record as it is. It's `overtaken`, and the user has
 // been told, if another tab changed the record first.
