@@ -3,7 +3,8 @@ import json
 import test_tabs { BrowserTab, css, open_blank_tab }
 import ./rules/trench { Trench }
 
-// Opens the page as if this had been saved at an earlier visit.
+// Opens the page as if this had been saved at an earlier visit. It goes where earlier builds saved,
+// since a test can't write to `:unsent` until the page is open.
 pub fn open_with(record: Trench, has_touch: Bool = false) -> BrowserTab {
   tab = open_blank_tab()
   if has_touch { tab.add_touch_screen() }

@@ -85,7 +85,7 @@ test "a second finger doesn't disturb the first one's stroke" {
   tab.finger_move(css(".section"), 700.0, 400.0, finger: 2)
   tab.finger_up(finger: 2)
   tab.finger_up()
-  saved = json.decode<Trench>(tab.stored(:local, "trench") else "")
+  saved = json.decode<Trench>(tab.stored(:unsent, "trench") else "")
   expect saved.wall.cells.count(paint => paint == 1) == 11 * 11
 }
 

@@ -15,7 +15,9 @@ pub fn correct(contact: Contact, correction: Correction?) {
 }
 
 pub fn state(statement: Statement) {
-  if notebook.change(it => it.state(statement)) == :needless { toasts.show("You've already stated that.") }
+  if notebook.change(it => it.state(statement)) == :needless {
+    toasts.show("You've already stated that.")
+  }
 }
 
 pub fn withdraw(statement: Statement) { notebook.change(it => it.withdraw(statement)) }

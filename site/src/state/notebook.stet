@@ -13,11 +13,19 @@ pub type Field = title | deposit_name(Number)
 var typing_in: Field? = none
 var history = undo.History<Trench>.new(max_steps: 200)
 
-// Undo would erase another tab's work, so the history ends when that arrives.
-live saved = storage.slot("trench", examples.mill_lane(), on.outside_change: @history.clear())
+// Earlier builds saved here. It's only read, and stands in until this build has saved a change.
+live formerly_saved = storage.slot("trench", examples.mill_lane())
+
+// The area `:unsent` outlasts a crash. Undo would erase another tab's work, so the history ends
+// when that arrives.
+live saved =
+  storage.slot("trench", @formerly_saved.value, area: :unsent, on.outside_change: @history.clear())
 
 pub live record = @saved.value
-pub live is_unreadable = @saved.is_unreadable
+
+pub live is_unreadable =
+  @saved.is_unreadable or (@saved.found is none and @formerly_saved.is_unreadable)
+
 pub live study = Study(@record)
 pub live can_undo = @history.can_undo()
 pub live can_redo = @history.can_redo()

@@ -1,5 +1,5 @@
 import json
-import test_tabs { BrowserTab, css, open_tab }
+import test_tabs { BrowserTab, css, open_blank_tab, open_tab }
 import ../examples
 import ../rules/trench { Deposit }
 import ../testing { pin, stroke }
@@ -32,6 +32,15 @@ test "the browser asks before leaving work that couldn't be saved, and not once 
   tab.click("New pit")
   tab.reload()
   expect tab.browser_messages() == ["Leave site?"] and tab.is_visible("Trust S2 again")
+}
+
+test "a wall that an earlier build saved is opened, and carries on from there" {
+  tab = open_blank_tab()
+  tab.store(:local, "trench", json.encode(examples.bell_pit()))
+  tab.visit("/")
+  tab.click("New pit")
+  tab.reload()
+  expect tab.value("Title of this wall") == "Barrow Field, bell pit" and tab.is_visible("Deposit 7")
 }
 
 type Change =
@@ -91,10 +100,10 @@ test "no change is saved over work that this tab hasn't seen, and the tab then c
 
   var theirs = examples.mill_lane()
   theirs.put_deposit(15, Deposit { name: "Theirs", kind: :wall, material: :brick })
-  tab.store(:local, "trench", json.encode(theirs), is_heard: false)
+  tab.store(:unsent, "trench", json.encode(theirs), is_heard: false)
   make(tab, Change.all[each(0..Change.all.size)])
 
-  expect tab.stored(:local, "trench") == json.encode(theirs)
+  expect tab.stored(:unsent, "trench") == json.encode(theirs)
   expect tab.texts(css(".box[data-head='15'] .name")) == ["Theirs"]
   expect tab.texts(css(".toast")).map(text => text.contains("Another tab")) == [true]
   expect tab.count(css("[aria-label=Undo]:disabled, [aria-label=Redo]:disabled")) == 2

@@ -1,4 +1,4 @@
-import test_tabs { css, open_blank_tab, open_tab }
+import test_tabs { TabStorageArea, css, open_tab }
 import ../testing { dates, lines, stroke }
 
 with test_tabs
@@ -50,10 +50,12 @@ test "a file that isn't a wall is refused, and nothing changes" {
 }
 
 test "the page says so if what it saved can't be read" {
-  tab = open_blank_tab()
-  tab.store(:local, "trench", "damaged")
-  tab.visit("/")
+  tab = open_tab("/")
+  tab.store(each(TabStorageArea.unsent, TabStorageArea.local), "trench", "damaged")
+  tab.reload()
   expect tab.has_text(css(".alert"), "can't be read")
+  tab.click("New pit")
+  expect tab.count(css(".alert")) == 0
 }
 
 test "work goes on when the browser's storage is full, and the page says that it isn't saved" {

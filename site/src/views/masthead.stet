@@ -84,7 +84,7 @@ pub view Masthead() {
   </header>
   if notebook.is_unreadable {
     <p class="alert warning" role="alert">
-      "The wall that this browser had saved can't be read, so this is the example."
+      "The wall that this browser had saved can't be read, so this is the example, or an older wall."
     </p>
   }
 }

@@ -105,14 +105,14 @@ test "an edit is saved only if the sample still has the name and dates that the 
     (Sample { ..sherd, place: Cell { x: 17, y: 30 } }, true),
   )
   if now is some(it) { theirs.put_sample(2, it) } else { theirs.remove_sample(2) }
-  tab.store(:local, "trench", json.encode(theirs))
+  tab.store(:unsent, "trench", json.encode(theirs))
   tab.click("Save")
 
   if can_save and now is some(it) {
     theirs.put_sample(2, Sample { ..it, range: Range { earliest: -450, latest: -200 } })
   }
 
-  expect json.decode<Trench>(tab.stored(:local, "trench") else "").samples == theirs.samples
+  expect json.decode<Trench>(tab.stored(:unsent, "trench") else "").samples == theirs.samples
   expect tab.count(css("dialog [role=alert]"), showing: "Another tab") == Int(not can_save)
 }
 
