@@ -1,5 +1,5 @@
 import test_tabs { BrowserTab, css, open_tab }
-import ../testing { begin_stroke, dates }
+import ../testing { begin_stroke, dates, point_at }
 
 with test_tabs
 
@@ -20,6 +20,15 @@ test "a wall can be painted and a sample pinned with the keys alone" {
 
   press_all(tab, "s shift+left space")
   expect tab.is_visible("It's pinned in deposit 15.")
+}
+
+test "a nudge of the mouse doesn't throw the keys' stroke across the wall" {
+  tab = open_tab("/")
+  tab.focus("Trench wall")
+  press_all(tab, "w space right right")
+  point_at(tab, 5, 5)
+  press_all(tab, "down space")
+  expect tab.texts(css(".links li > span:first-child")).has("15 lies over 9 for 17.5 cm")
 }
 
 test "Escape, Undo or another tool drops a stroke that's under way" {
