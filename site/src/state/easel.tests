@@ -1,7 +1,7 @@
 import json
 import test_tabs { BrowserTab, css, open_tab }
 import ../rules/trench { Trench }
-import ../testing { begin_stroke, lines, open_with, stroke, these }
+import ../testing { begin_stroke, lines, open_with, point_at, stroke, these }
 
 with test_tabs
 
@@ -87,6 +87,40 @@ test "a second finger doesn't disturb the first one's stroke" {
   tab.finger_up()
   saved = json.decode<Trench>(tab.stored(:unsent, "trench") else "")
   expect saved.wall.cells.count(paint => paint == 1) == 11 * 11
+}
+
+type Hand = keys | mouse
+type Disturbance = other_moves | other_leaves | other_is_canceled
+
+test "a stroke paints the same, whatever the keys or pointers that aren't making it do" {
+  set_time_limit(120s)
+  (hand, disturbance) = (each(Hand.keys, Hand.mouse), Disturbance.all[each(0..3)])
+  tab = open_with(Trench("Test"))
+  tab.click("New wall")
+  match hand {
+    :keys => {
+      point_at(tab, 10, 10)
+      for key in ["space", "right"] { tab.press_in("Trench wall", key) }
+    }
+    :mouse => begin_stroke(tab, [(10, 10), (13, 10)])
+  }
+
+  match disturbance {
+    :other_moves => if hand == :keys { point_at(tab, 150, 60) } else { tab.press("left") }
+    :other_leaves => tab.fire_event("Trench wall", "pointerleave")
+    :other_is_canceled => tab.fire_event("Trench wall", "pointercancel")
+  }
+
+  match hand {
+    :keys => for key in ["down", "space"] { tab.press(key) }
+    :mouse => {
+      point_at(tab, 13, 13)
+      tab.pointer_up()
+    }
+  }
+
+  saved = json.decode<Trench>(tab.stored(:unsent, "trench") else "")
+  expect saved.wall.cells.count(paint => paint == 1) == 4 * 4 and saved.wall.at(13, 13) == 1
 }
 
 test "a touch that the browser cancels paints nothing" {
