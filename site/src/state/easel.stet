@@ -37,6 +37,7 @@ pub live is_studying = @tool == :select and selection.deposit is not none
 
 pub live is_painting = kind_for(@tool) is not none
 pub live is_carrying = @gesture?.held is not none
+pub live is_held_by_keys = @gesture?.pointer == keyboard
 pub live path: List<Point> = if @gesture is some(it) { it.path } else { [] }
 
 // The wall as it would be if the gesture ended now.
@@ -83,6 +84,10 @@ pub fn resize_brush(size: BrushSize) { @brush_size = size }
 pub fn toggle_magnifier() { @is_magnified = not @is_magnified }
 
 pub fn abandon() { @gesture = none }
+
+pub fn cancel(pointer: Int) {
+  if @gesture?.pointer == pointer { abandon() }
+}
 
 table kind_for(tool: Tool) -> Kind? {
   :layer or :brush              => :layer

@@ -108,7 +108,11 @@ test "a stroke paints the same, whatever the keys or pointers that aren't making
   match disturbance {
     :other_moves => if hand == :keys { point_at(tab, 150, 60) } else { tab.press("left") }
     :other_leaves => tab.fire_event("Trench wall", "pointerleave")
-    :other_is_canceled => tab.fire_event("Trench wall", "pointercancel")
+    :other_is_canceled if hand == :keys => tab.fire_event("Trench wall", "pointercancel")
+    :other_is_canceled => {
+      tab.finger_down(css(".section"), 600.0, 300.0)
+      tab.cancel_touch()
+    }
   }
 
   match hand {

@@ -58,16 +58,16 @@ pub view Section() {
       if event.button == 0 and not event.ctrl { easel.press(event.id, point_of(event)) }
     }
     on.pointermove={
-      (@cursor, @is_keyed) = (point_of(event), false)
+      if not easel.is_held_by_keys { (@cursor, @is_keyed) = (point_of(event), false) }
       easel.drag(event.id, point_of(event))
     }
     // With the Select tool a finger scrolls, unless it has picked up a pin.
     on.touchstart={if easel.is_carrying { event.prevent_default() }}
     on.pointerup={easel.release(event.id)}
-    on.pointercancel={easel.abandon()}
+    on.pointercancel={easel.cancel(event.id)}
     on.keydown={steer(event)}
     on.blur={easel.abandon()}
-    on.pointerleave={@cursor = none}
+    on.pointerleave={if not @is_keyed { @cursor = none }}
   >
     <Paper/>
     <Deposits/>
