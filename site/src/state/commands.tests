@@ -31,6 +31,14 @@ test "a nudge of the mouse doesn't throw the keys' stroke across the wall" {
   expect tab.texts(css(".links li > span:first-child")).has("15 lies over 9 for 17.5 cm")
 }
 
+test "the keys can reach the far side of a magnified wall, and see it" {
+  tab = open_tab("/")
+  tab.click("Magnify the wall")
+  tab.focus("Trench wall")
+  for _ in 0..12 { tab.press("right") }
+  expect tab.bounding_box(css(".cross")).overlaps(tab.bounding_box(css(".wall-frame")))
+}
+
 test "Escape, Undo or another tool drops a stroke that's under way" {
   tab = open_tab("/")
   tab.click("New wall")
