@@ -1,4 +1,4 @@
-import test_tabs { BrowserTab, css, open_tab }
+import test_tabs { BoundingBox, BrowserTab, css, open_tab }
 import ../testing { begin_stroke, dates, point_at }
 
 with test_tabs
@@ -37,6 +37,20 @@ test "the keys can reach the far side of a magnified wall, and see it" {
   tab.focus("Trench wall")
   for _ in 0..12 { tab.press("right") }
   expect tab.bounding_box(css(".cross")).overlaps(tab.bounding_box(css(".wall-frame")))
+}
+
+test "the keys' cursor is in sight at each edge of the wall, in a small window too" {
+  set_time_limit(120s)
+  tab = open_tab("/")
+  tab.resize(700, 360)
+  window = BoundingBox { x: 0.0, y: 0.0, width: 700.0, height: 360.0 }
+  if each(false, true) { tab.click("Magnify the wall") }
+  tab.focus("Trench wall")
+  for (key, count) in [("right", 27), ("down", 12), ("left", 54), ("up", 24)] {
+    for _ in 0..count { tab.press(key) }
+    cursor = tab.bounding_box(css(".cross"))
+    expect cursor.overlaps(window) and cursor.overlaps(tab.bounding_box(css(".wall-frame")))
+  }
 }
 
 test "Escape, Undo or another tool drops a stroke that's under way" {
