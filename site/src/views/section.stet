@@ -44,6 +44,7 @@ pub view Section() {
     key.prevent_default()
     to = middle(Point { x: middle(from).x + across, y: middle(from).y + down }.cell())
     (@cursor, @is_keyed) = (to, true)
+    Window.scroll_into_view("wall-cursor")
     easel.drag(easel.keyboard, to)
     if key.key is " " | "Enter" and not key.repeat { easel.toggle_pen(to) }
   }
@@ -75,7 +76,7 @@ pub view Section() {
     <Pins/>
     <Guides cursor={@cursor}/>
     if @is_keyed and @cursor is some(at) {
-      <path class="guide cross" d="M{at.x * scale} {at.y * scale}m-12 0h24m-12-12v24"/>
+      <path id="wall-cursor" class="guide cross" d="M{at.x * scale} {at.y * scale}m-12 0h24m-12-12v24"/>
     }
   </svg>
 }
