@@ -32,6 +32,14 @@ test "the page fits a phone, whichever tab is open, and the wall can be magnifie
   }
 }
 
+test "the whole diagram is printed, though it's zoomed in on the screen" {
+  tab = open_tab("/")
+  tab.click("Zoom in")
+  tab.set_printing(true)
+  frame = tab.bounding_box(css(".diagram-frame"))
+  expect tab.bounding_boxes(css(".diagram .box")).count(box => box.overlaps(frame)) == 13
+}
+
 // Twelve courses of ten deposits, staggered like bricks, with a sample in every third.
 fn crowded() -> Trench {
   var record = Trench("Crowded")
