@@ -1,4 +1,4 @@
-import test_tabs { css, open_tab }
+import test_tabs { BoundingBox, BrowserTab, css, open_tab }
 import ./rules/trench { Deposit, Material, Sample, Trench }
 import ./rules/wall { Cell, columns, rows }
 import ./rules/years { Range }
@@ -38,6 +38,29 @@ test "the whole diagram is printed, though it's zoomed in on the screen" {
   tab.set_printing(true)
   frame = tab.bounding_box(css(".diagram-frame"))
   expect tab.bounding_boxes(css(".diagram .box")).count(box => box.overlaps(frame)) == 13
+}
+
+fn printed_shapes(tab: BrowserTab) -> List<BoundingBox> {
+  tab.set_printing(true)
+  origin = tab.bounding_box(css(".page"))
+  shapes = tab.bounding_boxes(css(".section .deposit, .pin, .diagram .box, .diagram .line"))
+  tab.set_printing(false)
+  shapes.map(it => BoundingBox {
+    x: (it.x - origin.x).round(),
+    y: (it.y - origin.y).round(),
+    width: it.width.round(),
+    height: it.height.round(),
+  })
+}
+
+test "no zooming or scrolling changes how the wall and the diagram are printed" {
+  set_time_limit(120s)
+  tab = open_tab("/")
+  plain = printed_shapes(tab)
+  for label in ["Magnify the wall", "Zoom in", "Zoom in"] { tab.click(label) }
+  tab.scroll_by(css(".wall-frame"), 300.0, 100.0)
+  for key in ["left", "up"] { tab.press_in("Sequence diagram", key) }
+  expect printed_shapes(tab) == plain
 }
 
 // Twelve courses of ten deposits, staggered like bricks, with a sample in every third.
