@@ -83,4 +83,7 @@ html, body { background: var(--desk) }
   .sequence-sheet { height: 38rem; break-inside: avoid }
   .inspector, .buttons, .evidence > button, .diagram-frame button { display: none }
   .ledger { max-height: none }
+
+  /* The zoom is an inline style, and would crop the diagram. */
+  .diagram-frame .zoomable-picture { translate: none !important; scale: none !important; transition: none !important }
 }
