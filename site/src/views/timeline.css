@@ -19,7 +19,8 @@
 .lane { position: relative; height: 1.05rem }
 .lane button { position: absolute; top: 0; min-height: 0; margin-left: 0.3rem; color: var(--ink); font-size: 0.75rem; line-height: 1.05rem }
 
-.window, .gap, .range, .kept { border-radius: 3px }
+/* The bars are backgrounds, which a browser would otherwise leave off the paper. */
+.window, .gap, .range, .kept { border-radius: 3px; print-color-adjust: exact }
 .window { background: light-dark(#ecd29a, #66532a) }
 .window.open-start { mask: linear-gradient(to right, transparent, #000 80%) }
 .window.open-end { mask: linear-gradient(to left, transparent, #000 80%) }
