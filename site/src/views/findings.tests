@@ -142,3 +142,12 @@ test "the chain that's quoted for a conflict avoids a circle, even if it's then 
   tab = open_with(pinned(record, [sample(0, 0, 100, 100), sample(0, 3, 200, 200)]))
   expect tab.texts(css(".suspicion small")) == ["(1 over 4 over 5 over 7 over 6)"]
 }
+
+test "a circle's contact is red again once the card that pointed it out has gone" {
+  tab = open_with(examples.bell_pit())
+  tab.click("Deposit 4")
+  tab.hover(css(".links [aria-label='Reverse 5 over 4']"))
+  expect tab.count(css(".pointed")) == 1
+  tab.press("escape")
+  expect tab.count(css(".pointed")) == 0
+}
