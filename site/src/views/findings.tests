@@ -151,3 +151,23 @@ test "a circle's contact is red again once the card that pointed it out has gone
   tab.press("escape")
   expect tab.count(css(".pointed")) == 0
 }
+
+test "no list leaves a contact lit up, however its row goes" {
+  set_time_limit(120s)
+  (opener, list, leave) = each(
+    ("Findings 2", ".findings", "Dates"),
+    ("Contacts", "tbody", "Samples"),
+    ("Deposit 4", ".links", "Deposit 1"),
+    ("Deposit 4", ".links", "Remove deposit"),
+  )
+  tab = open_with(examples.bell_pit())
+  tab.click(opener)
+  tab.hover(css("{list} [aria-label='Reverse 5 over 4']"))
+  expect tab.count(css(".pointed")) == 1
+  tab.press_in(leave, "enter")
+  tab.hover("Help")
+
+  // Undo brings back a contact that went with its deposit.
+  tab.press("control+z")
+  expect tab.count(css(".pointed")) == 0
+}
