@@ -8,7 +8,7 @@ import ../rules/wall { Number }
 import ./notebook
 import ./selection
 
-// The row that was pointed at may go with the change, and would never say that it was left.
+// The button that had the focus goes with the change, and would never say that it was left.
 pub fn correct(contact: Contact, correction: Correction?) {
   selection.point_out(none)
   notebook.change(it => it.correct(contact, correction))

@@ -46,6 +46,15 @@ pub view ContactRow(contact: Contact) {
 pub view ContactButtons(contact: Contact) {
   live name = "{contact.upper} over {contact.lower}"
 
+  // Every row that points out a contact has these buttons, and a row that's removed never hears
+  // that it was left.
+  task stop_pointing_when_gone {
+    run while selection.contact == contact
+
+    on_exit(() => if selection.contact == contact { selection.point_out(none) })
+    await sleep(forever)
+  }
+
   <span class="buttons">
     if notebook.record.corrections.has(contact) {
       <button
