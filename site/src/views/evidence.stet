@@ -49,8 +49,6 @@ pub view ContactButtons(contact: Contact) {
   // Every row that points out a contact has these buttons, and a row that's removed never hears
   // that it was left.
   task stop_pointing_when_gone {
-    run while selection.contact == contact
-
     on_exit(() => if selection.contact == contact { selection.point_out(none) })
     await sleep(forever)
   }

@@ -76,7 +76,11 @@ pub view Section() {
     <Pins/>
     <Guides cursor={@cursor}/>
     if @is_keyed and @cursor is some(at) {
-      <path id="wall-cursor" class="guide cross" d="M{at.x * scale} {at.y * scale}m-12 0h24m-12-12v24"/>
+      <path
+        id="wall-cursor"
+        class="guide cross"
+        d="M{at.x * scale} {at.y * scale}m-12 0h24m-12-12v24"
+      />
     }
   </svg>
 }
