@@ -90,6 +90,7 @@ pub fn Study.new(record: Trench) -> Study {
     }
   }
 
+  claim result.contacts == find_contacts(record.wall)
   claim result.groups == sequence.groups(result.order, record.deposits.keys())
   claim result.conflicts == find_conflicts(result.order, result.finds)
   claim result.lines == sequence.lines_to_draw(result.order)
