@@ -94,11 +94,26 @@ pub fn find_conflicts(order: Order, finds: [Find]) -> List<Conflict> {
         and conflict.older.range.latest < conflict.younger.range.earliest)
   }
 
-  finds.flat_map(
-    older => finds
-      .filter(younger => clash(order, older, younger))
-      .map(younger => Conflict { older, younger })
-  )
+  // A conflict that was listed twice would count twice in naming the suspect.
+  claim if finds.all_distinct(find => find.id) { result.all_distinct(conflict => conflict) }
+
+  var conflicts = List<Conflict>()
+  for at, older in finds {
+    for index, younger in finds {
+      invariant every it: Conflict {
+        conflicts.has(it)
+          == (clash(order, it.older, it.younger)
+            and ((finds[..at].has(it.older) and finds.has(it.younger))
+              or (it.older == older and finds[..index].has(it.younger))))
+      }
+
+      invariant if finds.all_distinct(find => find.id) { conflicts.all_distinct(it => it) }
+
+      if clash(order, older, younger) { conflicts.push(Conflict { older, younger }) }
+    }
+  }
+
+  conflicts
 }
 
 fn clash(order: Order, older: Find, younger: Find) -> Bool {
@@ -130,6 +145,10 @@ pub data Suspect { find: Find, seems: Oddity }
 pub fn by_suspect(conflicts: [Conflict]) -> Map<Suspect, List<Conflict>> {
   claim every conflict in conflicts {
     any _, filed in result { filed.has(conflict) }
+  }
+
+  claim if conflicts.all_distinct(conflict => conflict) {
+    every _, filed in result { filed.all_distinct(conflict => conflict) }
   }
 
   // No sample is accused without a conflict of its own, or the wrong way round.
