@@ -47,4 +47,11 @@ test "a record reads back from JSON, unless it names a deposit that it doesn't h
   expect json.try_decode<Trench>(text.replace(`"first":3`, `"first":8`)) is none
 }
 
+test "a file that gives two samples one number is refused, since one of them would be lost" {
+  var record = annotated()
+  record.put_sample(77, coin)
+  expect json.try_decode<Trench>(json.encode(record).replace("[77,", "[78,")) is not none
+  expect json.try_decode<Trench>(json.encode(record).replace("[77,", "[1,")) is none
+}
+
 expect next_number([]) == 1 and next_number([101, 7]) == 102 and next_number([1, 9999]) == 2

@@ -1,4 +1,6 @@
+import json
 import test_tabs { TabStorageArea, css, open_tab }
+import ../examples
 import ../testing { dates, lines, stroke }
 
 with test_tabs
@@ -47,6 +49,20 @@ test "a file that isn't a wall is refused, and nothing changes" {
   tab.add_file("list.json", "application/json", `{"title": "Shopping"}`.bytes)
   tab.type(css("input[type=file]"), "list.json")
   expect tab.has_text(css(".toast"), "isn't a wall") and tab.is_disabled("Undo")
+}
+
+test "a statement that a file repeats changes nothing in the order, and is withdrawn at once" {
+  said = `{"first":10,"relation":"same_as","second":11}`
+  swapped = `{"first":11,"relation":"same_as","second":10}`
+  text = json.encode(examples.mill_lane()).replace(said, "{said},{swapped}")
+  tab = open_tab("/")
+  before = lines(tab)
+  tab.add_file("wall.json", "application/json", text.bytes)
+  tab.type(css("input[type=file]"), "wall.json")
+  tab.click("Deposit 10")
+  expect lines(tab) == before and tab.count(css(".links li"), showing: "the same as") == 2
+  tab.click("Withdraw 10 is the same as 11")
+  expect tab.texts(css(".box[data-head='10'] .tag")) == ["10"]
 }
 
 test "the page says so if what it saved can't be read" {
