@@ -1,4 +1,4 @@
-import test_tabs { css, open_tab, role }
+import test_tabs { BrowserTab, css, open_tab, role }
 import ../examples
 import ../rules/contacts { Contact }
 import ../rules/links { Statement }
@@ -170,4 +170,20 @@ test "no list leaves a contact lit up, however its row goes" {
   // Undo brings back a contact that went with its deposit.
   tab.press("control+z")
   expect tab.count(css(".pointed")) == 0
+}
+
+// On Mill Lane, this drags a block of deposit 14 over the pin of S2, which is in 8.
+fn paint_over_the_sherd(tab: BrowserTab) {
+  tab.click("Deposit 14")
+  tab.click("Block")
+  stroke(tab, [(40, 50), (48, 70)])
+}
+
+test "painting over a pin leaves the sample in its deposit, and so leaves its conflicts" {
+  tab = open_tab("/")
+  paint_over_the_sherd(tab)
+  expect tab.texts(css(".suspicion h3")) == ["S2 Iron Age sherd seems too old for its position"]
+  expect tab.texts(css(".suspicion li .link")) == ["S1 Hazelnut shell", "S3 Charcoal in mortar"]
+  expect [8, 12, 13].all(number => dates(tab, number) == "Dates conflict")
+  expect dates(tab, 14) == "250 BC or earlier?" and tab.count(css(".all-clear")) == 0
 }
