@@ -43,3 +43,20 @@ test "a date that comes by a statement of sameness is in doubt just while that's
   record.correct(Contact { upper: 1, lower: 2 }, :set_aside)
   expect not studied(record, [sample(0, 0, 100, 200)]).is_in_doubt(2)
 }
+
+// A spot is one of the four cells in the wall's corner.
+type Spot = Int where 0 <= it < 4
+type Paint = Int where 1 <= it <= 3
+
+test "no painting or erasing changes the deposit that a sample dates" (
+  pins: List<Spot>,
+  strokes: List<(List<Spot>, Paint?)>,
+) {
+  var record = pinned(recorded(["12", "3."]), pins.map(at => sample(at % 2, at / 2, 100, 200)))
+  for (spots, paint) in strokes {
+    before = Study(record)
+    record.paint(spots.map(at => Cell { x: at % 2, y: at / 2 }), paint.map(it => Number(it)))
+    after = Study(record)
+    expect before.finds.all(find => after.finds.has(find))
+  }
+}
