@@ -74,7 +74,12 @@ fn crowded() -> Trench {
       record.paint([Cell { x, y }], number)
       if y % 6 == 4 and x % 48 == 4 {
         range = Range { earliest: 1500 - 100 * course, latest: 1700 - 100 * course }
-        record.put_sample(record.samples.size + 1, Sample { name: "", place: Cell { x, y }, range })
+        record.put_sample(record.samples.size + 1, Sample {
+          name: "",
+          place: Cell { x, y },
+          deposit: number,
+          range,
+        })
       }
     }
   }

@@ -94,6 +94,7 @@ fn pin(edit record: Trench, name: Str, x: Int, y: Int, earliest: Year, latest: Y
   record.put_sample(record.samples.size + 1, Sample {
     name,
     place: Cell { x, y },
+    deposit: record.wall.at(x, y),
     range: Range { earliest, latest },
   })
 }

@@ -1,5 +1,6 @@
 // Compares the page with a slow, plain reading of README.md, on small walls made at random. The
 // model calls none of the rules, so a slip in a rule and in its claim would still show here.
+import json
 import random
 import test_tabs { BrowserTab, css }
 import ./rules/contacts { Contact }
@@ -10,7 +11,7 @@ import ./rules/study { Study }
 import ./rules/trench { Deposit, Sample, Trench }
 import ./rules/wall { Cell, Number }
 import ./rules/years { Range }
-import ./testing { dates, lines, open_with }
+import ./testing { dates, in_first_version, lines, open_with }
 import ./wording
 
 const side = 4
@@ -43,10 +44,11 @@ fn random_record(seed: Int) -> Trench {
 
   for id in 1..=rng.below(7) {
     place = Cell { x: rng.below(side), y: rng.below(side) }
+    deposit = record.wall.at(place.x, place.y)
     earliest = 1 + rng.below(4)
     range = Range { earliest, latest: earliest + rng.below(3) }
     verdict = if rng.below(3) == 0 { Verdict.all[rng.below(4)] } else { Verdict.trusted }
-    record.put_sample(id, Sample { name: "", place, range, verdict })
+    record.put_sample(id, Sample { name: "", place, deposit, range, verdict })
   }
 
   record
@@ -111,7 +113,7 @@ const no_end = 99
 fn clues_of(record: Trench) -> List<Clue> {
   var clues = List<Clue>()
   for id, it in record.samples {
-    deposit = record.wall.at(it.place.x, it.place.y) else continue
+    deposit = it.deposit else continue
     from = if it.verdict is :trusted | :residual { it.range.earliest } else { no_start }
     to = if it.verdict is :trusted | :intrusive { it.range.latest } else { no_end }
     clues.push(Clue { id, deposit, from, to })
@@ -240,6 +242,11 @@ fn shown(tab: BrowserTab) -> Reading {
 test "the study agrees with a plain model" (seed: u32) {
   record = random_record(seed)
   expect studied(Study(record)) == expected(record)
+}
+
+test "a wall that was saved in the first version opens as it was" (seed: u32) {
+  record = random_record(seed)
+  expect json.try_decode<Trench>(in_first_version(record)) == record
 }
 
 const page_seeds = 40

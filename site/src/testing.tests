@@ -1,6 +1,6 @@
 // Helpers for the page's tests.
 import json
-import test_tabs { BrowserTab, css, open_blank_tab }
+import test_tabs { BrowserTab, css, open_blank_tab, open_tab }
 import ./rules/trench { Trench }
 
 // Opens the page as if this had been saved at an earlier visit. It goes where earlier builds saved,
@@ -57,4 +57,54 @@ pub fn pin(tab: BrowserTab, x: Int, y: Int, earliest: Str, latest: Str) {
   tab.type("Earliest year", earliest)
   tab.type("Latest year", latest)
   tab.click("Pin sample")
+}
+
+// On Mill Lane, this drags a block of deposit 14 over the pin of S2, which is in 8.
+pub fn paint_over_the_sherd(tab: BrowserTab) {
+  tab.click("Deposit 14")
+  tab.click("Block")
+  stroke(tab, [(40, 50), (48, 70)])
+}
+
+pub fn open_file(tab: BrowserTab, text: Str) {
+  tab.add_file("wall.json", "application/json", text.bytes)
+  tab.type(css("input[type=file]"), "wall.json")
+}
+
+// Each way in which a wall's text can reach the page.
+pub type Arrival = file | saved | saved_by_an_earlier_build
+
+pub fn open_text(text: Str, arrival: Arrival) -> BrowserTab {
+  tab = open_tab("/")
+  match arrival {
+    :file => open_file(tab, text)
+    :saved => tab.store(:unsent, "trench", text)
+    :saved_by_an_earlier_build => tab.store(:local, "trench", text)
+  }
+
+  tab.reload()
+  tab
+}
+
+// Writes a record as the page did before samples kept their deposits.
+pub fn in_first_version(record: Trench) -> Text {
+  samples = record.samples.map(
+    (id, it) => json.fill(
+      `[?, {"name": ?, "place": ?, "range": ?, "verdict": ?}]`,
+      id,
+      it.name,
+      it.place,
+      it.range,
+      it.verdict,
+    )
+  )
+
+  json.fill(
+    `{"title": ?, "wall": ?, "deposits": ?, "corrections": ?, "statements": ?, "samples": []}`,
+    record.title,
+    record.wall,
+    record.deposits,
+    record.corrections,
+    record.statements,
+  ).replace(`"samples":[]`, "\"samples\":[{samples.join(",")}]")
 }

@@ -49,11 +49,14 @@ pub fn links_between(pairs: [(Few, Few)]) -> List<Link> {
 }
 
 pub fn sample(x: Int, y: Int, earliest: Year, latest: Year) -> Sample {
-  Sample { name: "", place: Cell { x, y }, range: Range { earliest, latest } }
+  Sample { name: "", place: Cell { x, y }, deposit: none, range: Range { earliest, latest } }
 }
 
-// The samples are numbered from 1, in the order given.
+// The samples are numbered from 1, in the order given, and each is in the deposit under its pin.
 pub fn pinned(take record: Trench, samples: [Sample]) -> Trench {
-  for at, it in samples { record.put_sample(at + 1, it) }
+  for at, it in samples {
+    record.put_sample(at + 1, Sample { ..it, deposit: record.wall.under(it.place) })
+  }
+
   record
 }

@@ -21,7 +21,7 @@ pub type Study {
   pub readonly conflicts: List<Conflict>,
   // The finds that are in no conflict.
   pub readonly firm_finds: List<Find>,
-  // The samples that are pinned to bare wall, and so date nothing.
+  // The samples that are in no deposit, and so date nothing.
   pub readonly strays: List<Number>,
 }
   claim are_lines_of(@order, @lines.keys())
@@ -59,7 +59,7 @@ pub fn Study.new(record: Trench) -> Study {
 
   // Every sample is either weighed against the others, with its own dates, or listed as a stray.
   claim every id, sample in record.samples {
-    if record.wall.at(sample.place.x, sample.place.y) is some(deposit) {
+    if sample.deposit is some(deposit) {
       result.finds.has(Find { id, deposit, range: sample.range, verdict: sample.verdict })
     } else {
       result.strays.has(id)
@@ -69,14 +69,13 @@ pub fn Study.new(record: Trench) -> Study {
   claim every find in result.finds {
     record.samples.get(find.id) is some(sample)
       and (sample.range, sample.verdict) == (find.range, find.verdict)
-      and record.wall.at(sample.place.x, sample.place.y) == find.deposit
+      and sample.deposit == find.deposit
   }
 
   // No sample is counted twice, and none is both weighed and listed as a stray.
   claim result.finds.all_distinct(find => find.id) and result.strays.all_distinct(id => id)
   claim every id in result.strays {
-    record.samples.get(id) is some(sample)
-      and record.wall.at(sample.place.x, sample.place.y) is none
+    record.samples.get(id) is some(sample) and sample.deposit is none
   }
 
   // Every deposit is in just one box, and no box holds a deposit that doesn't exist.
@@ -125,7 +124,7 @@ fn finds_for(record: Trench, ids: [Number]) -> List<Find> {
 
 fn find_for(record: Trench, id: Number) -> Find? {
   sample = try record.samples.get(id)
-  deposit = try record.wall.at(sample.place.x, sample.place.y)
+  deposit = try sample.deposit
   Find { id, deposit, range: sample.range, verdict: sample.verdict }
 }
 

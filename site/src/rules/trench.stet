@@ -30,8 +30,15 @@ pub Material is Json
 pub data Deposit { name: Text = "", kind: Kind, material: Material }
 pub Deposit is Json
 
-// A sample belongs to whichever deposit is painted under its pin.
-pub data Sample { name: Text, place: Cell, range: Range, verdict: Verdict = :trusted }
+// A sample is bagged with its deposit's number, so that needn't be what's painted under its pin.
+pub data Sample {
+  name: Text,
+  place: Cell,
+  deposit: Number?,
+  range: Range,
+  verdict: Verdict = :trusted,
+}
+
 pub Sample is Json
 
 pub type Trench {
@@ -42,15 +49,76 @@ pub type Trench {
   pub readonly statements: List<Statement>,
   pub readonly samples: Map<Number, Sample>,
 }
-  // The wall and the statements only name deposits that exist.
+  // The wall, the statements and the samples only name deposits that exist.
   claim every paint in @wall.cells {
     if paint is some(number) { @deposits.has(number) }
   }
   claim every it in @statements { @deposits.has(it.first) and @deposits.has(it.second) }
-  // No painting or correcting takes a sample away, or changes its dates or its verdict.
-  claim every method except [put_sample, remove_sample] { @samples == old @samples }
+  claim every _, it in @samples {
+    if it.deposit is some(number) { @deposits.has(number) }
+  }
+  // No painting, erasing or correcting takes a sample out of its deposit.
+  claim every method except [put_sample, drop_pin, remove_sample, renumber, remove_deposit] {
+    every id, was in old @samples { was.deposit is none or @samples.get(id) == was }
+  }
+  // Only these touch the samples at all, and each claims just how.
+  claim every method except [put_sample, drop_pin, remove_sample, renumber, remove_deposit, paint] {
+    @samples == old @samples
+  }
 
-pub Trench is Json
+pub Trench is Json {
+  is_saved = true
+  version = 2
+  fn upgrade(take old: TrenchV1) -> Trench { upgraded(old) }
+}
+
+// In the first version, a sample belonged to whatever was painted under its pin.
+data SampleV1 { name: Text, place: Cell, range: Range, verdict: Verdict = :trusted }
+pub SampleV1 is Json
+
+data TrenchV1 {
+  title: Text,
+  wall: Wall,
+  deposits: Map<Number, Deposit>,
+  corrections: Map<Contact, Correction>,
+  statements: List<Statement>,
+  samples: Map<Number, SampleV1>,
+}
+  where wall.cells.all(paint => if paint is some(number) { deposits.has(number) } else { true })
+    and statements.all(it => deposits.has(it.first) and deposits.has(it.second))
+
+pub TrenchV1 is Json
+
+fn upgraded(was: TrenchV1) -> Trench {
+  claim (result.title, result.wall, result.deposits) == (was.title, was.wall, was.deposits)
+  claim (result.corrections, result.statements) == (was.corrections, was.statements)
+  claim every id: Number { result.samples.has(id) == was.samples.has(id) }
+  claim every id, it in was.samples {
+    result.samples.get(id) is some(now)
+      and (now.name, now.place, now.range, now.verdict) == (it.name, it.place, it.range, it.verdict)
+      and now.deposit == was.wall.under(it.place)
+  }
+
+  var samples = Map<Number, Sample>()
+  for id, it in was.samples {
+    samples[id] = Sample {
+      name: it.name,
+      place: it.place,
+      deposit: was.wall.under(it.place),
+      range: it.range,
+      verdict: it.verdict,
+    }
+  }
+
+  Trench {
+    title: was.title,
+    wall: was.wall,
+    deposits: was.deposits,
+    corrections: was.corrections,
+    statements: was.statements,
+    samples,
+  }
+}
 
 pub fn Trench.new(title: Str) -> Trench {
   claim result.deposits.size == 0 and result.samples.size == 0
@@ -95,6 +163,7 @@ pub fn Trench.put_deposit(edit self, number: Number, deposit: Deposit) {
 }
 
 // Paints cells with a deposit, or leaves them bare. It does nothing if there's no such deposit.
+// A sample that's in no deposit joins one that's painted under its pin.
 pub fn Trench.paint(edit self, cells: [Cell], paint: Number?) {
   spec is_known = if paint is some(number) { old @deposits.has(number) } else { true }
   claim every cell: Cell {
@@ -102,13 +171,22 @@ pub fn Trench.paint(edit self, cells: [Cell], paint: Number?) {
       == if is_known and cells.has(cell) { paint } else { old @wall.at(cell.x, cell.y) }
   }
 
-  claim identical(self, Trench { ..old self, wall: @wall })
+  claim every id: Number { @samples.has(id) == old @samples.has(id) }
+  claim every id, was in old @samples {
+    joins = is_known and was.deposit is none and cells.has(was.place)
+    @samples.get(id) == if joins { Sample { ..was, deposit: paint } } else { was }
+  }
+
+  claim identical(self, Trench { ..old self, wall: @wall, samples: @samples })
 
   if paint is some(number) and not @deposits.has(number) { return }
   for cell in cells { @wall.paint(cell, paint) }
+  for _, edit sample in @samples {
+    if sample.deposit is none and cells.has(sample.place) { sample.deposit = paint }
+  }
 }
 
-// What was said about the deposit goes with it. Its samples stay pinned to the bare wall.
+// What was said about the deposit goes with it. Its samples stay pinned, in no deposit.
 pub fn Trench.remove_deposit(edit self, number: Number) {
   claim every other: Number {
     @deposits.get(other) == if other == number { none } else { old @deposits.get(other) }
@@ -125,12 +203,34 @@ pub fn Trench.remove_deposit(edit self, number: Number) {
     @corrections.get(contact) == if is_its_own { none } else { old @corrections.get(contact) }
   }
 
+  claim are_handed_over(old @samples, @samples, number, none)
   claim @title == old @title
 
   @wall.repaint(number, none)
+  hand_over(edit @samples, number, none)
   @statements.retain(it => it.first != number and it.second != number)
   @corrections.retain((contact, _) => contact.upper != number and contact.lower != number)
   @deposits.retain((other, _) => other != number)
+}
+
+// Gives all of one deposit's samples to another, or leaves them in none.
+fn hand_over(edit samples: Map<Number, Sample>, from: Number, to: Number?) {
+  claim are_handed_over(old samples, samples, from, to)
+
+  for _, edit sample in samples {
+    if sample.deposit == from { sample.deposit = to }
+  }
+}
+
+spec fn are_handed_over(
+  was: Map<Number, Sample>,
+  now: Map<Number, Sample>,
+  from: Number,
+  to: Number?,
+) -> Bool {
+  (every id: Number { now.has(id) == was.has(id) }) and every id, it in was {
+    now.get(id) == if it.deposit == from { Sample { ..it, deposit: to } } else { it }
+  }
 }
 
 // Returns false, and changes nothing, if the new number is taken or the old one isn't.
@@ -143,6 +243,7 @@ pub fn Trench.renumber(edit self, from: Number, to: Number) -> ignorable Bool {
   deposit = @deposits.swap_remove(from) else return false
   @deposits[to] = deposit
   @wall.repaint(from, to)
+  hand_over(edit @samples, from, to)
   @statements = @statements.map(it => Statement {
     first: exchanged(it.first, from, to),
     relation: it.relation,
@@ -174,6 +275,7 @@ spec fn is_renumbered(was: Trench, now: Trench, from: Number, to: Number) -> Boo
       paint = was.wall.at(cell.x, cell.y)
       now.wall.at(cell.x, cell.y) == if paint == from { some(to) } else { paint }
     })
+    and are_handed_over(was.samples, now.samples, from, to)
     and now.statements.size == was.statements.size
     and (every at, it in was.statements {
       now.statements[at].first == exchanged(it.first, from, to)
@@ -256,6 +358,7 @@ pub fn Trench.withdraw(edit self, statement: Statement) {
 
 // Adds a sample, or describes one afresh.
 pub fn Trench.put_sample(edit self, id: Number, sample: Sample) {
+  require if sample.deposit is some(number) { @deposits.has(number) }
   claim @samples.get(id) == sample
   claim every other: Number {
     other == id or @samples.get(other) == old @samples.get(other)
@@ -264,6 +367,24 @@ pub fn Trench.put_sample(edit self, id: Number, sample: Sample) {
   claim identical(self, Trench { ..old self, samples: @samples })
 
   @samples[id] = sample
+}
+
+// Puts a sample's pin at a place, and gives the sample to whatever is painted there.
+pub fn Trench.drop_pin(edit self, id: Number, place: Cell) {
+  claim if old @samples.get(id) is some(was) {
+    @samples.get(id) == Sample { ..was, place, deposit: @wall.under(place) }
+  } else {
+    not @samples.has(id)
+  }
+
+  claim every other: Number {
+    other == id or @samples.get(other) == old @samples.get(other)
+  }
+
+  claim identical(self, Trench { ..old self, samples: @samples })
+
+  sample = @samples.get(id) else return
+  @samples[id] = Sample { ..sample, place, deposit: @wall.under(place) }
 }
 
 pub fn Trench.remove_sample(edit self, id: Number) {

@@ -5,6 +5,7 @@ import ./study { Study }
 const coin = Sample {
   name: "Coin",
   place: Cell { x: 0, y: 1 },
+  deposit: 2,
   range: Range { earliest: 70, latest: 79 },
 }
 
@@ -21,6 +22,7 @@ test "a new number follows the deposit onto the wall, and into all that was said
   expect not record.renumber(2, 3) and record.renumber(2, 20)
   expect record.wall.at(0, 1) == 20 and record.deposits.keys().sorted() == [1, 3, 20]
   expect record.corrections.keys() == [Contact { upper: 1, lower: 20 }]
+  expect record.samples[1].deposit == 20
   expect record.statements == [Statement { first: 3, relation: :same_as, second: 20 }]
 }
 
@@ -45,6 +47,7 @@ test "a record reads back from JSON, unless it names a deposit that it doesn't h
   expect json.try_decode<Trench>(text) == annotated()
   expect json.try_decode<Trench>(text.replace(`"cells":[1,`, `"cells":[8,`)) is none
   expect json.try_decode<Trench>(text.replace(`"first":3`, `"first":8`)) is none
+  expect json.try_decode<Trench>(text.replace(`"deposit":2`, `"deposit":8`)) is none
 }
 
 test "a file that gives two samples one number is refused, since one of them would be lost" {
@@ -55,3 +58,16 @@ test "a file that gives two samples one number is refused, since one of them wou
 }
 
 expect next_number([]) == 1 and next_number([101, 7]) == 102 and next_number([1, 9999]) == 2
+
+test "a sample in no deposit joins the next that's painted under its pin, and no other" {
+  var record = annotated()
+  record.paint([coin.place], 3)
+  record.remove_deposit(2)
+  record.paint([Cell { x: 5, y: 5 }], 3)
+  record.renumber(3, 30)
+  expect record.samples[1].deposit is none and record.wall.under(coin.place) == 30
+
+  paint: Number = each(1, 30)
+  record.paint([coin.place], paint)
+  expect record.samples[1].deposit == paint
+}

@@ -35,6 +35,8 @@ pub fn Wall.at(self, x: Int, y: Int) -> Number? {
   if 0 <= x < columns and 0 <= y < rows { @cells[y * columns + x] } else { none }
 }
 
+pub fn Wall.under(self, cell: Cell) -> Number? { @at(cell.x, cell.y) }
+
 pub fn Wall.paint(edit self, cell: Cell, paint: Number?) {
   claim @at(cell.x, cell.y) == paint
   claim every x in 0..columns {

@@ -2,7 +2,7 @@
 // things only when it's finished, so one that's interrupted leaves the wall as it was.
 import widgets/toasts
 import ../rules/strokes { Point, Shape, covered_cells, distance, middle }
-import ../rules/trench { Deposit, Kind, Material, Sample, next_number }
+import ../rules/trench { Deposit, Kind, Material, next_number }
 import ../rules/wall { Cell, Number, Wall }
 import ./notebook
 import ./sample_form
@@ -158,7 +158,7 @@ pub fn shown_place(id: Number, place: Cell) -> Cell {
   if @gesture is some(it) and it.held == id { carried(place, it.path) } else { place }
 }
 
-// A click mustn't nudge a sample into another deposit.
+// A click mustn't nudge a pin.
 fn carried(place: Cell, along: [Point]) -> Cell {
   (from, to, tip) = (along[0], along[along.size - 1], middle(place))
   if is_a_click(along) { return place }
@@ -167,8 +167,8 @@ fn carried(place: Cell, along: [Point]) -> Cell {
 
 fn put_down(id: Number, made: Gesture) {
   sample = notebook.record.samples.get(id) else return
-  moved = Sample { ..sample, place: carried(sample.place, made.path) }
-  notebook.change(it => it.put_sample(id, moved))
+  place = carried(sample.place, made.path)
+  if not is_a_click(made.path) { notebook.change(it => it.drop_pin(id, place)) }
   selection.choose_sample(id)
 }
 

@@ -39,13 +39,19 @@ pub fn Entry.range(self) -> Range {
   Range { earliest, latest }
 }
 
+// A new sample goes in whatever is under its pin, and one that's being edited stays where it is.
+pub fn Entry.deposit(self) -> Number? {
+  id = @id else return notebook.record.wall.under(@place)
+  try notebook.record.samples.get(id)?.deposit
+}
+
 pub fn save(typed: Entry) {
   range = typed.range()
   id = typed.id
     else next_number(notebook.record.samples.keys())
     else return toasts.show("Every sample number is taken.", kind: :error)
 
-  // The form doesn't set the verdict or the place, so another tab is free to change those.
+  // The form doesn't set the verdict, the place or the deposit, so another tab may change those.
   current = copy notebook.record.samples.get(id)
   if current?.name != typed.original?.name or current?.range != typed.original?.range {
     fail Mistake.changed_elsewhere
@@ -54,7 +60,7 @@ pub fn save(typed: Entry) {
   name = typed.name.trim()
   sample = match current {
     some(was) => Sample { ..was, name, range }
-    none => Sample { name, place: typed.place, range }
+    none => Sample { name, place: typed.place, deposit: typed.deposit(), range }
   }
 
   if notebook.change(it => it.put_sample(id, sample)) == :overtaken { return }

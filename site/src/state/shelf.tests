@@ -1,7 +1,8 @@
 import json
 import test_tabs { TabStorageArea, css, open_tab }
 import ../examples
-import ../testing { dates, lines, stroke }
+import ../rules/wall { Cell }
+import ../testing { Arrival, dates, in_first_version, lines, open_file, open_text, stroke }
 
 with test_tabs
 
@@ -81,4 +82,20 @@ test "work goes on when the browser's storage is full, and the page says that it
   expect dates(tab, 12) == "AD 20–138" and tab.screen().contains("saved")
   tab.click("Undo")
   expect dates(tab, 12) == "Dates conflict"
+}
+
+test "an older wall opens with each sample in the deposit under its pin, or in none" {
+  var record = examples.mill_lane()
+  record.paint([Cell { x: 44, y: 51 }], 7)
+  record.paint([Cell { x: 120, y: 49 }], none)
+  tab = open_text(in_first_version(record), Arrival.all[each(0..Arrival.all.size)])
+  expect tab.has_text(css(".suspicion p"), "is in deposit 7,")
+  expect tab.texts(css(".finding h3")).has("S8 Glazed jug isn't in any deposit")
+  expect dates(tab, 3) == "AD 210 or later" and tab.count(css(".alert")) == 0
+}
+
+test "a file that gives a sample to a missing deposit is refused as damaged" {
+  tab = open_tab("/")
+  open_file(tab, json.encode(examples.bell_pit()).replace(`"deposit":4`, `"deposit":40`))
+  expect tab.has_text(css(".toast"), "damaged") and tab.is_disabled("Undo")
 }

@@ -1,4 +1,4 @@
-import test_tabs { BrowserTab, css, open_tab, role }
+import test_tabs { css, open_tab, role }
 import ../examples
 import ../rules/contacts { Contact }
 import ../rules/links { Statement }
@@ -6,7 +6,7 @@ import ../rules/sketches { pinned, recorded, sample }
 import ../rules/trench { Sample }
 import ../rules/wall { Cell }
 import ../rules/years { Range }
-import ../testing { dates, lines, open_with, stroke, these }
+import ../testing { dates, lines, open_with, paint_over_the_sherd, stroke, these }
 
 with test_tabs
 
@@ -46,6 +46,7 @@ test "a late sample under two early ones seems too young" {
     record.put_sample(y + 1, Sample {
       name: "",
       place: Cell { x: 0, y },
+      deposit: y + 1,
       range: Range { earliest: year, latest: year },
     })
   }
@@ -98,10 +99,9 @@ test "dates and conflicts that only follow through a circle are marked as such" 
   expect dates(tab, 3) == "AD 70 or earlier"
 }
 
-test "a sample whose deposit is rubbed out from under it is reported" {
+test "a sample whose pin is dragged to the bare wall is reported" {
   tab = open_tab("/")
-  tab.click("Eraser")
-  stroke(tab, [(120, 49)])
+  stroke(tab, [(120, 46), (120, 0)])
   expect tab.texts(css(".finding h3")).has("S8 Glazed jug isn't in any deposit")
   expect dates(tab, 3) == "AD 210 or later"
 }
@@ -170,13 +170,6 @@ test "no list leaves a contact lit up, however its row goes" {
   // Undo brings back a contact that went with its deposit.
   tab.press("control+z")
   expect tab.count(css(".pointed")) == 0
-}
-
-// On Mill Lane, this drags a block of deposit 14 over the pin of S2, which is in 8.
-fn paint_over_the_sherd(tab: BrowserTab) {
-  tab.click("Deposit 14")
-  tab.click("Block")
-  stroke(tab, [(40, 50), (48, 70)])
 }
 
 test "painting over a pin leaves the sample in its deposit, and so leaves its conflicts" {

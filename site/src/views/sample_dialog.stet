@@ -25,8 +25,10 @@ pub view SampleDialog(start: Entry) {
     <form on.submit={submit()} on.input={@mistake = none}>
       <hgroup>
         <h2>{@title}</h2>
-        if notebook.record.wall.at(start.place.x, start.place.y) is some(number) {
+        if start.deposit() is some(number) {
           <p>"It's pinned in deposit {number}."</p>
+        } else if notebook.record.wall.under(start.place) is not none {
+          <p>"It isn't in any deposit, so it won't date anything yet."</p>
         } else {
           <p>"It's pinned to the bare wall, so it won't date anything yet."</p>
         }

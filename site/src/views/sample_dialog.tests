@@ -4,7 +4,7 @@ import ../examples
 import ../rules/trench { Sample, Trench }
 import ../rules/wall { Cell }
 import ../rules/years { Range }
-import ../testing { dates, open_with, pin, stroke }
+import ../testing { dates, open_with, paint_over_the_sherd, pin, point_at, stroke }
 
 with test_tabs
 
@@ -123,4 +123,50 @@ test "a click beside the form doesn't throw away what's been typed" {
   tab.pointer_down()
   tab.pointer_up()
   expect tab.count(css("dialog")) == 1 and tab.value("Earliest year") == "400"
+}
+
+test "a sample joins the first deposit that's painted under it, and leaves only when dragged" {
+  tab = open_with(Trench("Blank"))
+  pin(tab, 80, 40, "AD 100", "200")
+  tab.click("New layer")
+  stroke(tab, [(2, 30), (158, 30)])
+  expect dates(tab, 1) == "AD 100–200" and tab.count(css(".all-clear")) == 1
+
+  tab.click("New pit")
+  stroke(tab, [(50, 28), (80, 60), (110, 28)])
+  expect dates(tab, 1) == "AD 100–200" and dates(tab, 2) == "AD 100 or later"
+
+  tab.click("Select")
+  stroke(tab, [(80, 38), (86, 36)])
+  expect dates(tab, 2) == "AD 100–200" and dates(tab, 1) == "AD 200 or earlier"
+  expect tab.count(css(".all-clear")) == 1
+}
+
+test "clicking a covered pin, editing its sample or judging it leaves the sample in its deposit" {
+  tab = open_tab("/")
+  paint_over_the_sherd(tab)
+  tab.click(each("Select", "Sample"))
+  stroke(tab, [(44, 49), (45, 49)])
+  tab.click("Edit sample")
+  expect tab.is_visible("It's pinned in deposit 8.")
+  tab.type("What it is", "Sherd")
+  tab.type("Latest year", "200 BC")
+  tab.click("Save")
+  tab.type("Your verdict", "Residual")
+  expect tab.texts(css(".facts dd")) == ["450–200 BC", "8 Clay make-up", "AD 20–138", "Residual"]
+
+  tab.click("Samples")
+  expect tab.texts(css("tbody tr[aria-rowindex]"))[1]
+    == "S2 Sherd 8 Clay make-up 450–200 BC Residual"
+}
+
+test "the keys give a sample to what its pin is dropped on, even where it began" {
+  tab = open_tab("/")
+  paint_over_the_sherd(tab)
+  tab.click("Select")
+  point_at(tab, 44, 49)
+  for key in ["space", "space"] { tab.press_in("Trench wall", key) }
+  expect tab.texts(css(".facts dd"))[1] == "8 Clay make-up"
+  for key in ["space", "right", "left", "space"] { tab.press(key) }
+  expect tab.texts(css(".facts dd"))[1] == "14 River gravel"
 }

@@ -20,11 +20,11 @@ data SampleEntry {
 SampleEntry is fields.Fields
 
 fn entry_for(id: Number, sample: Sample) -> SampleEntry {
-  deposit = notebook.record.wall.at(sample.place.x, sample.place.y)
   SampleEntry {
     id,
     title: wording.sample_title(notebook.record, id),
-    deposit: deposit.map(number => wording.deposit_title(notebook.record, number)) else "None",
+    deposit: sample.deposit.map(number => wording.deposit_title(notebook.record, number))
+      else "None",
     earliest: sample.range.earliest,
     range: sample.range.text(),
     standing: wording.sample_standing(notebook.study, id),
