@@ -23,6 +23,8 @@ pub type Study {
   pub readonly firm_finds: List<Find>,
   // The samples that are in no deposit, and so date nothing.
   pub readonly strays: List<Number>,
+  // The samples that are in a deposit, but whose pins lie on another or on bare wall.
+  pub readonly displaced: List<Number>,
 }
   claim are_lines_of(@order, @lines.keys())
   claim every group in @groups {
@@ -78,6 +80,16 @@ pub fn Study.new(record: Trench) -> Study {
     record.samples.get(id) is some(sample) and sample.deposit is none
   }
 
+  // A sample is listed, and just once, exactly when its pin isn't on a deposit that's its own.
+  claim every id, sample in record.samples {
+    is_at_home =
+      record.wall.at(sample.place.x, sample.place.y) is some(paint) and sample.deposit == paint
+    (result.strays.has(id) or result.displaced.has(id)) == not is_at_home
+  }
+
+  claim result.displaced.all_distinct(id => id)
+  claim every id in result.displaced { record.samples.has(id) and not result.strays.has(id) }
+
   // Every deposit is in just one box, and no box holds a deposit that doesn't exist.
   claim every number: Number {
     record.deposits.has(number) == any group in result.groups { group.members.has(number) }
@@ -109,6 +121,7 @@ pub fn Study.new(record: Trench) -> Study {
     lines: sequence.lines_to_draw(found),
     firm_finds: finds.filter(find => not is_among(conflicts, find.id)),
     strays: ids.filter(id => find_for(record, id) is none),
+    displaced: ids.filter(id => is_displaced(record, id)),
     contacts: painted,
     order: found,
     finds,
@@ -126,6 +139,11 @@ fn find_for(record: Trench, id: Number) -> Find? {
   sample = try record.samples.get(id)
   deposit = try sample.deposit
   Find { id, deposit, range: sample.range, verdict: sample.verdict }
+}
+
+fn is_displaced(record: Trench, id: Number) -> Bool {
+  sample = record.samples.get(id) else return false
+  sample.deposit is not none and sample.deposit != record.wall.under(sample.place)
 }
 
 // The links that a date mustn't lean on are just those that the user is asked to choose among.

@@ -27,3 +27,8 @@ pub fn judge(id: Number, verdict: Verdict) {
   judged = Sample { ..sample, verdict }
   notebook.change(it => it.put_sample(id, judged))
 }
+
+pub fn move_to_its_pin(id: Number) {
+  place = notebook.record.samples.get(id)?.place else return
+  notebook.change(it => it.drop_pin(id, place))
+}

@@ -2,7 +2,7 @@ import json
 import test_tabs { BrowserTab, css, open_blank_tab, open_tab }
 import ../examples
 import ../rules/trench { Deposit }
-import ../testing { pin, stroke }
+import ../testing { open_with, pin, stroke }
 
 with test_tabs
 
@@ -56,6 +56,7 @@ type Change =
   | judge
   | pin
   | move_pin
+  | move_sample
   | undo
   | redo
   | replace
@@ -84,6 +85,7 @@ fn make(tab: BrowserTab, change: Change) {
     :judge => tab.click("Set S2 aside")
     :pin => pin(tab, 17, 30, "400", "400")
     :move_pin => stroke(tab, [(120, 46), (17, 27)])
+    :move_sample => tab.click("Move S2 to 14")
     :undo => tab.click("Undo")
     :redo => tab.click("Redo")
     :replace => {
@@ -95,7 +97,9 @@ fn make(tab: BrowserTab, change: Change) {
 
 test "no change is saved over work that this tab hasn't seen, and the tab then catches up" {
   set_time_limit(120s)
-  tab = open_tab("/")
+  var ours = examples.mill_lane()
+  ours.paint([ours.samples[2].place], 14)
+  tab = open_with(ours)
   for label in ["Mark S1 intrusive", "Mark S3 intrusive", "Undo", "Deposit 4"] { tab.click(label) }
 
   var theirs = examples.mill_lane()

@@ -12,7 +12,8 @@ import ./evidence { LinkRow }
 
 live circles = notebook.study.circles()
 live suspects = by_suspect(notebook.study.conflicts)
-pub live count = @circles.size + @suspects.size + notebook.study.strays.size
+live misplaced = notebook.study.displaced + notebook.study.strays
+pub live count = @circles.size + @suspects.size + @misplaced.size
 
 pub view Findings() {
   <div class="findings" tabindex="-1">
@@ -20,12 +21,7 @@ pub view Findings() {
     for suspect, conflicts in @suspects key "{suspect.find.id} {suspect.seems.name}" {
       <Suspicion suspect={suspect} conflicts={conflicts}/>
     }
-    for id in notebook.study.strays {
-      <article class="finding">
-        <h3><SampleLink id={id}/>" isn't in any deposit"</h3>
-        <p>"It dates nothing until you drag its pin into one, or paint one under it."</p>
-      </article>
-    }
+    for id in @misplaced { <Misplacement id={id}/> }
     if @count == 0 {
       <p class="all-clear">"No order is circular, and no dates that count are in conflict."</p>
     }
@@ -117,6 +113,37 @@ view Excuse(id: Number, seems: Oddity) {
   >
     "Mark S{id} {@verdict.name}"
   </button>
+}
+
+// A sample that's in no deposit, or whose pin isn't on its own.
+view Misplacement(id: Number) {
+  sample = notebook.record.samples.get(id) else return
+  paint = notebook.record.wall.under(sample.place)
+
+  <article class="finding misplacement">
+    <header>
+      <h3>
+        <SampleLink id={id}/>
+        match (sample.deposit, paint) {
+          (none, _) => " isn't in any deposit"
+          (some(own), some(other)) => " belongs to {own}, but its pin is on {other}"
+          (some(own), none) => " belongs to {own}, but its pin is on bare wall"
+        }
+      </h3>
+      if paint is some(number) {
+        <span class="buttons">
+          <button class="small" on.click={judgments.move_to_its_pin(id)}>
+            "Move S{id} to {number}"
+          </button>
+        </span>
+      }
+    </header>
+    if sample.deposit is some(own) {
+      <p>"If it came from {own}, drag its pin there, or paint {own} back under it."</p>
+    } else {
+      <p>"It dates nothing until you drag its pin into one, or paint one under it."</p>
+    }
+  </article>
 }
 
 // A sample that the user has doubted stays in sight.

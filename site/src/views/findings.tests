@@ -1,12 +1,13 @@
-import test_tabs { css, open_tab, role }
+import test_tabs { BrowserTab, css, open_tab, role }
 import ../examples
 import ../rules/contacts { Contact }
+import ../rules/dating { Verdict }
 import ../rules/links { Statement }
 import ../rules/sketches { pinned, recorded, sample }
 import ../rules/trench { Sample }
 import ../rules/wall { Cell }
 import ../rules/years { Range }
-import ../testing { dates, lines, open_with, paint_over_the_sherd, stroke, these }
+import ../testing { dates, lines, open_file, open_with, paint_over_the_sherd, stroke, these }
 
 with test_tabs
 
@@ -172,11 +173,80 @@ test "no list leaves a contact lit up, however its row goes" {
   expect tab.count(css(".pointed")) == 0
 }
 
-test "painting over a pin leaves the sample in its deposit, and so leaves its conflicts" {
-  tab = open_tab("/")
-  paint_over_the_sherd(tab)
-  expect tab.texts(css(".suspicion h3")) == ["S2 Iron Age sherd seems too old for its position"]
+const too_old = "S2 Iron Age sherd seems too old for its position"
+
+fn headings(tab: BrowserTab) -> List<Text> { tab.texts(css(".finding h3")) }
+
+fn expect_a_covered_sherd(tab: BrowserTab) {
+  expect headings(tab) == [too_old, "S2 Iron Age sherd belongs to 8, but its pin is on 14"]
   expect tab.texts(css(".suspicion li .link")) == ["S1 Hazelnut shell", "S3 Charcoal in mortar"]
   expect [8, 12, 13].all(number => dates(tab, number) == "Dates conflict")
   expect dates(tab, 14) == "250 BC or earlier?" and tab.count(css(".all-clear")) == 0
+}
+
+test "painting over a pin leaves the sample in its deposit, and so leaves its conflicts" {
+  tab = open_tab("/")
+  paint_over_the_sherd(tab)
+  expect_a_covered_sherd(tab)
+  tab.reload()
+  expect_a_covered_sherd(tab)
+
+  tab.click("Download")
+  other = open_tab("/", browser: "other")
+  open_file(other, tab.downloads()[0].text())
+  expect_a_covered_sherd(other)
+}
+
+test "a sample can be moved to the deposit under its pin, as one step to undo" {
+  tab = open_tab("/")
+  paint_over_the_sherd(tab)
+  tab.click("Move S2 to 14")
+  expect tab.count(css(".all-clear")) == 1
+  expect dates(tab, 14) == "450–250 BC" and dates(tab, 8) == "AD 20–138"
+  tab.click("Undo")
+  expect_a_covered_sherd(tab)
+}
+
+test "a sample whose deposit is rubbed out from under it is reported, until that's painted back" {
+  tab = open_tab("/")
+  tab.click("Eraser")
+  stroke(tab, [(44, 51)])
+  expect headings(tab) == [too_old, "S2 Iron Age sherd belongs to 8, but its pin is on bare wall"]
+  expect tab.count(css(".suspicion li")) == 2 and tab.count(css(".misplacement .small")) == 0
+
+  tab.click("Deposit 8")
+  tab.click("Brush")
+  stroke(tab, [(44, 51)])
+  expect headings(tab) == [too_old]
+}
+
+test "a covered sample follows its deposit's new number, and is in none once that's removed" {
+  tab = open_tab("/")
+  paint_over_the_sherd(tab)
+  tab.click("Deposit 8")
+  tab.type("Number", "80")
+  tab.press("enter")
+  expect headings(tab) == [too_old, "S2 Iron Age sherd belongs to 80, but its pin is on 14"]
+
+  tab.click("Remove deposit")
+  tab.reload()
+  expect headings(tab) == ["S2 Iron Age sherd isn't in any deposit"]
+  expect dates(tab, 14) == "AD 60 or earlier"
+  tab.click("S2 Iron Age sherd")
+  tab.click("Edit sample")
+  expect tab.has_text(css("dialog"), "It isn't in any deposit")
+  tab.click("Cancel")
+  tab.click("Move S2 to 14")
+  expect dates(tab, 14) == "450–250 BC"
+}
+
+test "a covered pin is reported for every verdict, and between deposits that are the same" {
+  verdict = Verdict.all[each(0..Verdict.all.size)]
+  var record = pinned(recorded(["112"]), [Sample { ..sample(0, 0, 100, 200), verdict }])
+  record.state(Statement { first: 1, relation: :same_as, second: 2 })
+  record.paint([Cell { x: 0, y: 0 }], 2)
+  tab = open_with(record)
+  expect headings(tab) == ["S1 belongs to 1, but its pin is on 2"]
+  expect tab.is_visible(role(:tab, "Findings 1")) and tab.count(css(".all-clear")) == 0
+  expect tab.texts(css(".pin.troubled")) == ["S1"]
 }

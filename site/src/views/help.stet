@@ -21,6 +21,10 @@ pub view Help() {
           "Each deposit is taken to have one date. That's within the range of each trusted sample in it, and no earlier than anything under it. A question mark means that a date rests on a sample that's in a conflict, or comes by way of a circle."
         </p>
         <p>
+          <strong>"Samples. "</strong>
+          "A sample stays in the deposit where you pinned it, or last dragged its pin. If you paint over the pin or erase under it, Findings says so."
+        </p>
+        <p>
           <strong>"Without a pointer. "</strong>
           "Tab to the wall, and move with the arrows, holding Shift for small steps. Space begins a stroke, and Space again ends it."
         </p>
