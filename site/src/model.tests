@@ -6,7 +6,7 @@ import test_tabs { BrowserTab, css }
 import ./rules/contacts { Contact }
 import ./rules/dating { Verdict }
 import ./rules/links { Correction, Statement }
-import ./rules/sketches { few }
+import ./rules/sketches { few, recorded, sample }
 import ./rules/study { Study }
 import ./rules/trench { Deposit, Sample, Trench }
 import ./rules/wall { Cell, Number }
@@ -49,6 +49,16 @@ fn random_record(seed: Int) -> Trench {
     range = Range { earliest, latest: earliest + rng.below(3) }
     verdict = if rng.below(3) == 0 { Verdict.all[rng.below(4)] } else { Verdict.trusted }
     record.put_sample(id, Sample { name: "", place, deposit, range, verdict })
+  }
+
+  record
+}
+
+// The same, with a few of the pins then painted over or rubbed out.
+fn repainted_record(seed: Int) -> Trench {
+  var rng = random.new(seed), record = random_record(seed)
+  for sample in record.samples.values() {
+    if rng.below(4) == 0 { record.paint([sample.place], Number.of(rng.below(few + 1))) }
   }
 
   record
@@ -144,6 +154,7 @@ data Reading {
   circle_arrows: Set<Text> = Set(),
   conflicts: Set<(Int, Int)> = Set(),
   strays: Set<Int> = Set(),
+  displaced: Set<Int> = Set(),
 }
 
 fn box_text(members: [Int], caption: Str) -> Text {
@@ -188,8 +199,12 @@ fn expected(record: Trench) -> Reading {
     reading.boxes.add(box_text(box, span_text(from, to, is_queried)))
   }
 
-  for id, _ in record.samples {
-    if not clues.any(clue => clue.id == id) { reading.strays.add(id) }
+  for id, it in record.samples {
+    if not clues.any(clue => clue.id == id) {
+      reading.strays.add(id)
+    } else if record.wall.at(it.place.x, it.place.y) != it.deposit {
+      reading.displaced.add(id)
+    }
   }
 
   reading
@@ -208,6 +223,7 @@ fn studied(found: Study) -> Reading {
     ),
     conflicts: Set.of(found.conflicts.map(it => (Int(it.older.id), Int(it.younger.id)))),
     strays: Set.of(found.strays.map(id => Int(id))),
+    displaced: Set.of(found.displaced.map(id => Int(id))),
   }
 }
 
@@ -228,6 +244,7 @@ fn shown(tab: BrowserTab) -> Reading {
 
   for at, heading in tab.texts(css(".finding h3")) {
     if heading.ends_with("isn't in any deposit") { reading.strays.add(sample_in(heading)) }
+    if heading.contains("but its pin is on") { reading.displaced.add(sample_in(heading)) }
     for row in tab.texts(css(".suspicion:nth-of-type({at + 1}) li")) {
       (suspect, rival) = (sample_in(heading), sample_in(row))
       reading.conflicts.add(
@@ -240,7 +257,7 @@ fn shown(tab: BrowserTab) -> Reading {
 }
 
 test "the study agrees with a plain model" (seed: u32) {
-  record = random_record(seed)
+  record = repainted_record(seed)
   expect studied(Study(record)) == expected(record)
 }
 
@@ -253,15 +270,88 @@ const page_seeds = 40
 
 test "the page shows what the plain model expects" with test_tabs {
   set_time_limit(120s)
-  record = random_record(each(0..page_seeds))
+  record = repainted_record(each(0..page_seeds))
   expect shown(open_with(record)) == expected(record)
 }
 
 test "the walls that the page is tried on have every kind of finding" {
-  readings = List.filled_by(page_seeds, seed => expected(random_record(seed)))
+  readings = List.filled_by(page_seeds, seed => expected(repainted_record(seed)))
   expect readings.count(it => it.circle_arrows.size > 0) >= 5
   expect readings.count(it => it.circle_arrows.size == 0) >= 5
   expect readings.count(it => it.conflicts.size > 1) >= 5
   expect readings.count(it => it.strays.size > 0) >= 5
+  expect readings.count(it => it.displaced.size > 0) >= 5
   expect readings.count(it => it.boxes.keys().any(box => box.ends_with("?"))) >= 5
+}
+
+// These are a cell of the top row, a deposit or a sample.
+type Small = Int where 1 <= it <= 3
+
+type Deed =
+  | add(Small)
+  | paint(Small, Small)
+  | erase(Small)
+  | pin(Small, Small)
+  | drag(Small, Small)
+  | renumber(Small, Small)
+  | remove(Small)
+  | reopen
+
+// Where a sample's pin is, and the number on its bag. A 0 is bare wall, or no deposit.
+data Bag { x: Int, number: Int }
+
+test "samples keep to a plain model of their bags, whatever is done" (deeds: List<Deed>) {
+  var record = recorded([".12."]), row = [0, 1, 2, 0], bags = Map<Int, Bag>()
+  for deed in deeds {
+    known = record.deposits.keys()
+    match deed {
+      :add(number) => record.put_deposit(number, Deposit { kind: :pit, material: :ash })
+      :paint(x, number) => {
+        record.paint([Cell { x, y: 0 }], number)
+        if not known.has(number) { continue }
+        row[x] = number
+        for _, edit bag in bags {
+          if bag == (Bag { x, number: 0 }) { bag.number = number }
+        }
+      }
+      :erase(x) => {
+        record.paint([Cell { x, y: 0 }], none)
+        row[x] = 0
+      }
+      :pin(id, x) => {
+        record.put_sample(id, Sample { ..sample(x, 0, 1, 2), deposit: Number.of(row[x]) })
+        bags[id] = Bag { x, number: row[x] }
+      }
+      :drag(id, x) => {
+        record.drop_pin(id, Cell { x, y: 0 })
+        if bags.has(id) { bags[id] = Bag { x, number: row[x] } }
+      }
+      :renumber(from, to) => {
+        record.renumber(from, to)
+        if not known.has(to) { relabel(edit row, edit bags, from, to) }
+      }
+      :remove(number) => {
+        record.remove_deposit(number)
+        relabel(edit row, edit bags, number, 0)
+      }
+      :reopen => record = json.decode<Trench>(json.encode(record))
+    }
+  }
+
+  found = Study(record)
+  for id, bag in bags {
+    expect (found.finds.first_where(it => it.id == id)?.deposit else 0) == bag.number
+    expect found.strays.has(id) == (bag.number == 0)
+    expect found.displaced.has(id) == (bag.number != 0 and bag.number != row[bag.x])
+  }
+}
+
+fn relabel(edit row: [Int], edit bags: Map<Int, Bag>, from: Int, to: Int) {
+  for edit paint in row {
+    if paint == from { paint = to }
+  }
+
+  for _, edit bag in bags {
+    if bag.number == from { bag.number = to }
+  }
 }
