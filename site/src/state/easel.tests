@@ -176,3 +176,15 @@ test "a layer whose line dips under the wall leaves no sliver there for another 
   stroke(tab, [(100, 50), (158, 50)])
   expect tab.count(css(".deposit")) == 2 and lines(tab) == these("")
 }
+
+test "a stray click adds no deposit and keeps Redo, and a first stroke is one step to undo" {
+  tab = open_tab("/")
+  for label in ["Mark S2 residual", "Undo", "Layer"] { tab.click(label) }
+  stroke(tab, [(90, 40)])
+  expect tab.count(css(".swatch")) == 14 and not tab.is_disabled("Redo")
+
+  stroke(tab, [(2, 1), (158, 1)])
+  expect tab.is_visible("Painting deposit 15.") and lines(tab).has("15-1")
+  tab.click("Undo")
+  expect tab.count(css(".swatch")) == 14 and tab.is_disabled("Undo")
+}
