@@ -188,3 +188,35 @@ test "a stray click adds no deposit and keeps Redo, and a first stroke is one st
   tab.click("Undo")
   expect tab.count(css(".swatch")) == 14 and tab.is_disabled("Undo")
 }
+
+type Blank = click | keys_click | under_the_wall | escape | other_tool | canceled_touch
+
+test "with no deposit chosen, a gesture that paints nothing changes nothing" {
+  set_time_limit(120s)
+  (chosen, blank) = (each("Layer", "Outline", "Block", "Brush"), Blank.all[each(0..Blank.all.size)])
+
+  // A click of the brush is a dab of paint.
+  if chosen == "Brush" and blank is :click | :keys_click { return }
+  tab = open_with(Trench("Test"), has_touch: true)
+  for label in ["New pit", "Undo", chosen] { tab.click(label) }
+  before = tab.stored(:unsent, "trench")
+  match blank {
+    :click => stroke(tab, [(80, 30), (81, 30)])
+    :keys_click => for key in ["space", "space"] { tab.press_in("Trench wall", key) }
+    :under_the_wall => stroke(tab, [(20, 75), (60, 75)])
+    :escape | :other_tool => {
+      begin_stroke(tab, [(20, 20), (60, 50), (90, 30)])
+      expect tab.count(css(".deposit")) == 1
+      tab.press(if blank == :escape { "escape" } else { "e" })
+      tab.pointer_up()
+    }
+    :canceled_touch => {
+      tab.finger_down(css(".section"), 100.0, 100.0)
+      tab.finger_move(css(".section"), 200.0, 200.0)
+      tab.cancel_touch()
+    }
+  }
+
+  expect tab.stored(:unsent, "trench") == before and tab.count(css(".deposit")) == 0
+  expect tab.is_disabled("Undo") and not tab.is_disabled("Redo")
+}
