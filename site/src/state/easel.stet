@@ -21,8 +21,9 @@ pub table Tool | label: Str | shortcut: Str | hint: Str {
 // The brush's width, in cells.
 pub type BrushSize = Int where 2 <= it <= 16
 
-// `held` is the sample whose pin was picked up, if any.
-data Gesture { pointer: Int, held: Number?, path: List<Point> }
+// `held` is the sample whose pin was picked up, if any. `fresh` is the deposit that a stroke adds
+// if it paints something.
+data Gesture { pointer: Int, held: Number?, fresh: Deposit?, path: List<Point> }
 
 // The keyboard counts as a pointer, with an id that no real one has.
 pub const keyboard = -2
@@ -43,12 +44,31 @@ pub live path: List<Point> = if @gesture is some(it) { it.path } else { [] }
 // The wall as it would be if the gesture ended now.
 pub live shown_wall = with_gesture(notebook.record.wall)
 
-// What the tool leaves behind. The eraser leaves bare wall.
-live paint: Number? = if @tool == :eraser { none } else { selection.deposit }
+live free_number = next_number(notebook.record.deposits.keys())
+
+// The deposit that's chosen, or that the stroke under way would add.
+pub live shown_choice = if @gesture?.fresh is none { selection.deposit } else { @free_number }
+
+// Describes a deposit of `shown_wall`, which may not be in the record yet.
+pub fn shown_deposit(number: Number) -> Deposit? {
+  notebook.record.deposits.get(number) else try @gesture?.fresh
+}
+
+// What a stroke leaves behind. The eraser leaves bare wall.
+fn paint_of(made: Gesture) -> Number? {
+  if @tool == :eraser {
+    none
+  } else if made.fresh is none {
+    selection.deposit
+  } else {
+    @free_number
+  }
+}
 
 fn with_gesture(take painted: Wall) -> Wall {
   if @gesture is some(it) {
-    for cell in cells_under(it) { painted.paint(cell, @paint) }
+    paint = paint_of(it)
+    for cell in cells_under(it) { painted.paint(cell, paint) }
   }
 
   painted
@@ -56,7 +76,7 @@ fn with_gesture(take painted: Wall) -> Wall {
 
 fn cells_under(made: Gesture) -> List<Cell> {
   // If the deposit goes in the middle of a stroke, that mustn't turn the brush into an eraser.
-  if @paint is none and @tool != :eraser { return [] }
+  if paint_of(made) is none and @tool != :eraser { return [] }
 
   // A stray click would leave a sliver, and that would make contacts.
   if @tool is :layer | :outline | :block and is_a_click(made.path) { return [] }
@@ -105,9 +125,9 @@ table tool_for(kind: Kind) -> Tool {
 // A second finger is ignored. Painting with no deposit chosen begins a new one.
 pub fn press(pointer: Int, point: Point) {
   if @gesture is some(it) and it.pointer != pointer and it.pointer != keyboard { return }
-  if selection.deposit is none and kind_for(@tool) is some(kind) { _ = add_deposit(kind) }
+  fresh = if selection.deposit is none { kind_for(@tool).map(fresh_deposit) } else { none }
   held = if @tool is :select | :sample { pin_at(point) } else { none }
-  @gesture = Gesture { pointer, held, path: [point] }
+  @gesture = Gesture { pointer, held, fresh, path: [point] }
 }
 
 pub fn drag(pointer: Int, point: Point) {
@@ -178,7 +198,14 @@ fn select_at(point: Point) {
 
 fn finish_painting(made: Gesture) {
   cells = cells_under(made)
-  left = @paint
+
+  // With no number free, a stroke covers nothing, and it's `add_deposit` that says why.
+  if made.fresh is some(deposit) and (not cells.is_empty() or @free_number is none) {
+    _ = add_deposit(deposit, cells)
+    return
+  }
+
+  left = paint_of(made)
   if notebook.change(it => it.paint(cells, left)) != :needless or @tool == :eraser { return }
   toasts.show(
     if cells.is_empty() {
@@ -191,20 +218,27 @@ fn finish_painting(made: Gesture) {
 
 // Adds a deposit, and picks up the tool that suits it.
 pub fn begin_deposit(kind: Kind) {
-  if add_deposit(kind) is not none { take_up(tool_for(kind)) }
+  if add_deposit(fresh_deposit(kind), []) is not none { take_up(tool_for(kind)) }
 }
 
-fn add_deposit(kind: Kind) -> Number? {
-  number = next_number(notebook.record.deposits.keys()) else {
+// The deposit and its first paint are one step to undo.
+fn add_deposit(deposit: Deposit, cells: [Cell]) -> Number? {
+  number = @free_number else {
     toasts.show("Every number is taken.", kind: :error)
     return none
   }
 
-  deposit = Deposit { kind, material: fresh_material(kind) }
-  if notebook.change(it => it.put_deposit(number, deposit)) == :overtaken { return none }
+  outcome = notebook.change(it => {
+    it.put_deposit(number, deposit)
+    it.paint(cells, number)
+  })
+
+  if outcome == :overtaken { return none }
   selection.choose_deposit(number)
   number
 }
+
+fn fresh_deposit(kind: Kind) -> Deposit { Deposit { kind, material: fresh_material(kind) } }
 
 // The least used of the likely materials, so that a new deposit stands out from its neighbors.
 fn fresh_material(kind: Kind) -> Material {

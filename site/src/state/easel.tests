@@ -191,15 +191,7 @@ test "a stray click adds no deposit and keeps Redo, and a first stroke is one st
 
 type Blank = click | keys_click | under_the_wall | escape | other_tool | canceled_touch
 
-test "with no deposit chosen, a gesture that paints nothing changes nothing" {
-  set_time_limit(120s)
-  (chosen, blank) = (each("Layer", "Outline", "Block", "Brush"), Blank.all[each(0..Blank.all.size)])
-
-  // A click of the brush is a dab of paint.
-  if chosen == "Brush" and blank is :click | :keys_click { return }
-  tab = open_with(Trench("Test"), has_touch: true)
-  for label in ["New pit", "Undo", chosen] { tab.click(label) }
-  before = tab.stored(:unsent, "trench")
+fn make(tab: BrowserTab, blank: Blank) {
   match blank {
     :click => stroke(tab, [(80, 30), (81, 30)])
     :keys_click => for key in ["space", "space"] { tab.press_in("Trench wall", key) }
@@ -216,7 +208,36 @@ test "with no deposit chosen, a gesture that paints nothing changes nothing" {
       tab.cancel_touch()
     }
   }
+}
 
-  expect tab.stored(:unsent, "trench") == before and tab.count(css(".deposit")) == 0
-  expect tab.is_disabled("Undo") and not tab.is_disabled("Redo")
+test "with no deposit chosen, a gesture that paints nothing changes nothing" {
+  set_time_limit(120s)
+  chosen = each("Layer", "Outline", "Block", "Brush")
+  tab = open_with(Trench("Test"), has_touch: true)
+  for label in ["New pit", "Undo"] { tab.click(label) }
+  before = tab.stored(:unsent, "trench")
+  for blank in Blank.all {
+    // A click of the brush is a dab of paint.
+    if chosen == "Brush" and blank is :click | :keys_click { continue }
+    tab.click(chosen)
+    make(tab, blank)
+    expect tab.stored(:unsent, "trench") == before and tab.count(css(".deposit")) == 0
+    expect tab.is_disabled("Undo") and not tab.is_disabled("Redo")
+  }
+}
+
+test "a new deposit shows as it's drawn, and doesn't replace one that another tab adds meanwhile" {
+  tab = open_with(Trench("Test"))
+  tab.click("Block")
+  begin_stroke(tab, [(10, 10), (19, 19)])
+  expect tab.attribute(css(".deposit"), "fill") == "url(#soil-stone)"
+  expect tab.count(css(".section .chosen")) == 1 and tab.count(css(".swatch")) == 0
+
+  var theirs = Trench("Test")
+  theirs.put_deposit(1, Deposit { name: "Theirs", kind: :pit, material: :ash })
+  tab.store(:unsent, "trench", json.encode(theirs))
+  tab.pointer_up()
+  saved = json.decode<Trench>(tab.stored(:unsent, "trench") else "")
+  expect saved.deposits[1].name == "Theirs" and saved.deposits[2].kind == :wall
+  expect saved.wall.cells.count(paint => paint == 2) == 10 * 10
 }

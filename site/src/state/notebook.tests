@@ -46,6 +46,7 @@ test "a wall that an earlier build saved is opened, and carries on from there" {
 type Change =
   | add
   | paint
+  | paint_afresh
   | retitle
   | rename
   | describe
@@ -66,6 +67,11 @@ fn make(tab: BrowserTab, change: Change) {
   match change {
     :add => tab.click("New pit")
     :paint => {
+      tab.click("Brush")
+      stroke(tab, [(20, 60)])
+    }
+    :paint_afresh => {
+      tab.press("escape")
       tab.click("Brush")
       stroke(tab, [(20, 60)])
     }

@@ -91,7 +91,7 @@ view Deposits() {
     place_labels(notebook.record.wall, notebook.record.samples.values().map(it => it.place))
 
   for outline in @traced {
-    deposit = notebook.record.deposits.get(outline.number) else continue
+    deposit = easel.shown_deposit(outline.number) else continue
     is_faded = easel.is_studying and selection.standing_of(outline.number) == :unordered
     <Soil
       class="deposit"
@@ -102,7 +102,7 @@ view Deposits() {
     />
   }
   for outline in @traced {
-    if outline.number == selection.deposit {
+    if outline.number == easel.shown_choice {
       <path class="halo" d={outline.path}/>
       <path class="chosen" d={outline.path}/>
     } else if easel.is_studying and selection.standing_of(outline.number) == :together {
