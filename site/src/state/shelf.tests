@@ -52,7 +52,7 @@ test "a file that isn't a wall is refused, and nothing changes" {
   expect tab.has_text(css(".toast"), "isn't a wall") and tab.is_disabled("Undo")
 }
 
-test "a statement that a file repeats changes nothing in the order, and is withdrawn at once" {
+test "a statement that a file repeats is listed once, and changes nothing in the order" {
   said = `{"first":10,"relation":"same_as","second":11}`
   swapped = `{"first":11,"relation":"same_as","second":10}`
   text = json.encode(examples.mill_lane()).replace(said, "{said},{swapped}")
@@ -61,7 +61,7 @@ test "a statement that a file repeats changes nothing in the order, and is withd
   tab.add_file("wall.json", "application/json", text.bytes)
   tab.type(css("input[type=file]"), "wall.json")
   tab.click("Deposit 10")
-  expect lines(tab) == before and tab.count(css(".links li"), showing: "the same as") == 2
+  expect lines(tab) == before and tab.count(css(".links li"), showing: "the same as") == 1
   tab.click("Withdraw 10 is the same as 11")
   expect tab.texts(css(".box[data-head='10'] .tag")) == ["10"]
 }
