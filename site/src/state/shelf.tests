@@ -1,6 +1,8 @@
 import json
+import random
 import test_tabs { TabStorageArea, css, open_tab }
 import ../examples
+import ../rules/sketches { recorded }
 import ../rules/wall { Cell }
 import ../testing { Arrival, dates, in_first_version, lines, open_file, open_text, stroke }
 
@@ -98,4 +100,27 @@ test "a file that gives a sample to a missing deposit is refused as damaged" {
   tab = open_tab("/")
   open_file(tab, json.encode(examples.bell_pit()).replace(`"deposit":4`, `"deposit":40`))
   expect tab.has_text(css(".toast"), "damaged") and tab.is_disabled("Undo")
+}
+
+test "a wall opens with each of its statements once, however it arrives" {
+  set_time_limit(120s)
+  (seed, is_older) = (each(0..4), each(false, true))
+  var rng = random.new(seed), written = List<Text>(), meanings = Set<Text>()
+  for _ in 0..8 {
+    (other, is_sameness) = (2 + rng.below(2), rng.below(2) == 0)
+    (first, second) = if rng.below(2) == 0 { (1, other) } else { (other, 1) }
+    relation = if is_sameness { "same_as" } else { "later_than" }
+    written.push(json.fill(`{"first": ?, "relation": ?, "second": ?}`, first, relation, second))
+    meanings.add(if is_sameness { "1 = {other}" } else { "{first} > {second}" })
+  }
+
+  record = recorded(["1.2.3"])
+  text = if is_older { in_first_version(record) } else { json.encode(record) }
+  tab = open_text(
+    text.replace(`"statements":[]`, "\"statements\":[{written.join(",")}]"),
+    Arrival.all[each(0..Arrival.all.size)],
+  )
+
+  tab.click("Deposit 1")
+  expect tab.count(css(".links li")) == meanings.size
 }
