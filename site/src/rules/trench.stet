@@ -356,6 +356,35 @@ pub fn Trench.withdraw(edit self, statement: Statement) {
   )
 }
 
+// Reads a saved wall or a file. One that was edited by hand may repeat a statement.
+pub fn from_text(text: Str) -> Trench? {
+  claim (result is none) == (json.try_decode<Trench>(text) is none)
+  claim if result is some(record) { has_no_repeat(record.statements) }
+
+  var record = try json.try_decode<Trench>(text)
+  record.drop_repeats()
+  record
+}
+
+fn Trench.drop_repeats(edit self) {
+  claim has_no_repeat(@statements)
+  claim every statement: Statement { @has_stated(statement) == old @has_stated(statement) }
+  claim identical(self, Trench { ..old self, statements: @statements })
+
+  var kept = Set<Statement>()
+  for it in @statements {
+    if it.relation != :same_as or not kept.has(it.swapped()) { kept.add(it) }
+  }
+
+  @statements = kept.keys()
+}
+
+spec fn has_no_repeat(statements: [Statement]) -> Bool {
+  every at, it in statements {
+    every earlier in statements[..at] { not say_the_same(earlier, it) }
+  }
+}
+
 // Adds a sample, or describes one afresh.
 pub fn Trench.put_sample(edit self, id: Number, sample: Sample) {
   require if sample.deposit is some(number) { @deposits.has(number) }

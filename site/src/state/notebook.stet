@@ -14,12 +14,12 @@ var typing_in: Field? = none
 var history = undo.History<Trench>.new(max_steps: 200)
 
 // Earlier builds saved here. It's only read, and stands in until this build has saved a change.
-live formerly_saved = storage.slot("trench", examples.mill_lane())
+live formerly_saved = storage.slot("trench", examples.mill_lane(), from_text: trench.from_text)
 
 // The area `:unsent` outlasts a crash. Undo would erase another tab's work, so the history ends
 // when that arrives.
 live saved =
-  storage.slot("trench", @formerly_saved.value, area: :unsent, on.outside_change: @history.clear())
+  storage.slot("trench", @formerly_saved.value, from_text: trench.from_text, area: :unsent, on.outside_change: @history.clear())
 
 pub live record = @saved.value
 

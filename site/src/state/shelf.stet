@@ -40,7 +40,7 @@ pub action open(file: File) {
   queue if running
 
   text = await Files.read_text(file) else ""
-  record = json.try_decode<Trench>(text) else return toasts.show(
+  record = trench.from_text(text) else return toasts.show(
     "That file isn't a wall that this page saved, or it's damaged.",
     kind: :error,
   )

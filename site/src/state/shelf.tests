@@ -123,4 +123,8 @@ test "a wall opens with each of its statements once, however it arrives" {
 
   tab.click("Deposit 1")
   expect tab.count(css(".links li")) == meanings.size
+
+  // Dropping the repeats mustn't be taken for another tab's change.
+  tab.click("New pit")
+  expect tab.is_visible("Deposit 4")
 }
