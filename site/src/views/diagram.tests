@@ -1,6 +1,6 @@
-import test_tabs { css, open_tab }
+import test_tabs { BrowserTab, css, open_tab }
 import ../rules/sketches { pinned, recorded, sample }
-import ../testing { dates, lines, open_with, these }
+import ../testing { dates, in_first_version, lines, open_text, open_with, these }
 
 with test_tabs
 
@@ -33,4 +33,25 @@ test "a circle's box has a question mark, whichever of its deposits holds the sa
   expect dates(tab, 1) == "AD 100–200?"
   tab.click("Dates")
   expect tab.texts(css(".period .when")) == ["AD 100–200?"]
+}
+
+// The dates that reach the right edge of their boxes.
+fn overrunning(tab: BrowserTab) -> List<Text> {
+  (frames, captions) = (tab.bounding_boxes(css(".frame")), tab.bounding_boxes(css(".box .dates")))
+  var found = List<Text>()
+  for at, text in tab.texts(css(".box .dates")) {
+    if captions[at].x + captions[at].width >= frames[at].x + frames[at].width { found.push(text) }
+  }
+
+  found
+}
+
+test "an older file opens with its repeated statement once, and its long dates in their boxes" {
+  said = `{"first":1,"relation":"later_than","second":2}`
+  text = in_first_version(pinned(recorded(["1.2"]), [sample(2, 0, -1_800_000, -1_200_000)]))
+  tab = open_text(text.replace(`"statements":[]`, "\"statements\":[{said},{said}]"), :file)
+  tab.click("Deposit 1")
+  expect tab.texts(css(".links li > span")) == ["1 is later than 2 by your statement"]
+  expect dates(tab, 2) == "1,800,000–1,200,000 BC" and dates(tab, 1) == "1,800,000 BC or later"
+  expect overrunning(tab) == []
 }
