@@ -1,5 +1,8 @@
 import test_tabs { BrowserTab, css, open_tab }
 import ../rules/sketches { pinned, recorded, sample }
+import ../rules/trench { Deposit, Sample, Trench }
+import ../rules/wall { Cell }
+import ../rules/years { Year }
 import ../testing { dates, in_first_version, lines, open_text, open_with, these }
 
 with test_tabs
@@ -53,5 +56,32 @@ test "an older file opens with its repeated statement once, and its long dates i
   tab.click("Deposit 1")
   expect tab.texts(css(".links li > span")) == ["1 is later than 2 by your statement"]
   expect dates(tab, 2) == "1,800,000–1,200,000 BC" and dates(tab, 1) == "1,800,000 BC or later"
+  expect overrunning(tab) == []
+}
+
+// Two years of each length that's at all long. Every digit is as wide as any other.
+const tried: List<Year> = [
+  -4_000_000, -3_000_000, -400_000, -300_000, -40_000, -30_000, -4000, -3000, -4, 4, 8000, 9999,
+]
+
+test "every date fits whole in its box, with or without a question mark" {
+  set_time_limit(120s)
+  first = tried[each(0..tried.size)]
+
+  // Each column of the wall has a dated deposit, with one over it and one under it. A circle puts
+  // the dates in doubt.
+  column: List<Int> = each([1, 2, 3], [1, 2, 4, 2, 3])
+  var record = Trench("Long dates"), samples = List<Sample>()
+  for x, latest in tried.filter(year => year >= first) {
+    for y, place in column {
+      record.put_deposit(10 * x + place, Deposit { kind: :layer, material: :silt })
+      record.paint([Cell { x, y }], 10 * x + place)
+    }
+
+    samples.push(sample(x, 1, first, latest))
+  }
+
+  tab = open_with(pinned(record, samples))
+  expect dates(tab, 2).ends_with("?") == column.has(4)
   expect overrunning(tab) == []
 }
