@@ -3,12 +3,13 @@ import ../rules/matrix
 import ../rules/sequence { Group }
 import ../rules/study { Study }
 import ../rules/wall { Number, Wall, columns, rows }
+import ../wording
 import ./layout { Layout, Node, lay_out }
 
 pub const tag_width = 34.0
 pub const tag_height = 28.0
 const padding = 4.0
-const caption_width = 124.0
+const least_caption_width = 124.0
 
 // The tags of a circle are further apart, and have room over and under them for its arrows.
 const arrow_room = 15.0
@@ -30,6 +31,21 @@ pub fn caption_x(group: Group) -> F64 {
   padding + F64(group.members.size - 1) * tag_step(group) + tag_width + 7.0
 }
 
+// A caption widens for a long date. The font is the reader's own, so these are a wide one's
+// measures, at the size that diagram.css gives a date.
+fn caption_width(dates: Str) -> F64 {
+  var width = padding
+  for char in dates.chars {
+    width += match char {
+      ' ' | ',' => 3.9
+      'a'..='z' => 6.0
+      else => 7.7
+    }
+  }
+
+  max(width.ceil(), least_caption_width)
+}
+
 pub fn arrange(found: Study, painted: Wall) -> Layout {
   claim result.frames.map(frame => frame.head) == found.groups.map(group => group.head)
   claim result.routes.map(route => route.line) == found.lines.keys()
@@ -38,7 +54,7 @@ pub fn arrange(found: Study, painted: Wall) -> Layout {
   middles = middles_of(painted)
   nodes = found.groups.map(group => Node {
     head: group.head,
-    width: caption_x(group) + caption_width,
+    width: caption_x(group) + caption_width(wording.group_dates_text(found, group)),
     height: box_height(group),
     wall_x: (middles.get(group.head) else F64(columns)) / F64(columns),
   })
