@@ -67,3 +67,14 @@ test "a sample between two that conflict isn't said to fit" {
   expect tab.texts(css("tbody tr[aria-rowindex]"))[1]
     == "S2 2 Silt AD 50–300 Between conflicting samples"
 }
+
+test "the table of samples cuts no long date short" {
+  samples = [sample(0, 0, -4_000_000, -1_000_000), sample(0, 1, -3_000_000, -2_000_000)]
+  tab = open_with(pinned(recorded(["1", "2", "1"]), samples))
+  tab.click("Samples")
+  expect tab.is_visible("Narrowed to 3,000,000–2,000,000 BC?")
+  for width in [1280, 360] {
+    tab.resize(width, 800)
+    expect not tab.overflows_horizontally(css("tbody td, tbody td *"))
+  }
+}
