@@ -32,11 +32,13 @@ fn entry_for(id: Number, sample: Sample) -> SampleEntry {
 }
 
 pub view SampleTable() {
+  // Dates with more than four digits need more room, which the names would otherwise have.
+  live extra = if notebook.record.samples.any((_, it) => it.range.earliest < -9999) { 70 } else { 0 }
   live columns = [
     column("title", "Sample"),
     column("deposit", "In deposit"),
-    column("earliest", "Its own range", width: 170),
-    column("standing", "In the sequence", width: 260),
+    column("earliest", "Its own range", width: 170 + @extra),
+    column("standing", "In the sequence", width: 260 + @extra),
   ]
   live table = data_table.table(
     notebook.record.samples.map(entry_for),
