@@ -72,9 +72,10 @@ test "the page says so if what it saved can't be read" {
   tab = open_tab("/")
   tab.store(each(TabStorageArea.unsent, TabStorageArea.local), "trench", "damaged")
   tab.reload()
-  expect tab.has_text(css(".alert"), "can't be read")
+  expect tab.has_text(css(".alert"), "can't be read, so this is the example")
   tab.click("New pit")
-  expect tab.count(css(".alert")) == 0
+  expect tab.texts(css(".alert > span"))[0]
+    == "A wall that this browser had saved earlier can't be read."
 }
 
 test "work goes on when the browser's storage is full, and the page says that it isn't saved" {

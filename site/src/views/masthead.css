@@ -5,7 +5,7 @@ h1 { display: flex; align-items: center; gap: 0.5rem; margin: 0; font-size: 1.35
 .title:is(:hover, :focus) { border-color: var(--input); background: var(--sheet) }
 
 .actions { display: flex; flex-wrap: wrap; align-items: center; gap: 0.15rem; margin-inline-start: auto }
-.alert { margin: 0 0 0.75rem }
+.alert { display: flex; flex-wrap: wrap; align-items: center; justify-content: space-between; gap: 0.4rem 1rem; margin: 0 0 0.75rem }
 
 @media print {
   .actions { display: none }

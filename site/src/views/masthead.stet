@@ -5,6 +5,7 @@ import widgets/menus { Menu, MenuItem }
 import ../examples
 import ../state/commands
 import ../state/notebook
+import ../state/salvage
 import ../state/shelf
 
 pub view Masthead() {
@@ -82,9 +83,21 @@ pub view Masthead() {
       <button class="primary" on.click={shelf.start(shelf.blank())}>"Blank wall"</button>
     </div>
   </header>
-  if notebook.is_unreadable {
-    <p class="alert warning" role="alert">
-      "The wall that this browser had saved can't be read, so this is the example, or an older wall."
-    </p>
-  }
+  for text in salvage.texts { <Unreadable text={text}/> }
+}
+
+view Unreadable(text: Str) {
+  <p class="alert warning" role="alert">
+    <span>
+      if notebook.is_unreadable {
+        "The wall that this browser had saved can't be read, so this is the example, or an older wall."
+      } else {
+        "A wall that this browser had saved earlier can't be read."
+      }
+    </span>
+    <span class="buttons">
+      <button class="small" on.click={salvage.download(text)}>"Download its text"</button>
+      <button class="small" on.click={salvage.dismiss(text)}>"Dismiss"</button>
+    </span>
+  </p>
 }
