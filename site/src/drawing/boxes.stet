@@ -3,7 +3,6 @@ import ../rules/matrix
 import ../rules/sequence { Group }
 import ../rules/study { Study }
 import ../rules/wall { Number, Wall, columns, rows }
-import ../wording
 import ./layout { Layout, Node, lay_out }
 
 pub const tag_width = 34.0
@@ -46,7 +45,8 @@ fn caption_width(dates: Str) -> F64 {
   max(width.ceil(), least_caption_width)
 }
 
-pub fn arrange(found: Study, painted: Wall) -> Layout {
+// `dates` has the text that each box shows, by its head.
+pub fn arrange(found: Study, painted: Wall, dates: Map<Number, Text>) -> Layout {
   claim result.frames.map(frame => frame.head) == found.groups.map(group => group.head)
   claim result.routes.map(route => route.line) == found.lines.keys()
 
@@ -54,7 +54,7 @@ pub fn arrange(found: Study, painted: Wall) -> Layout {
   middles = middles_of(painted)
   nodes = found.groups.map(group => Node {
     head: group.head,
-    width: caption_x(group) + caption_width(wording.group_dates_text(found, group)),
+    width: caption_x(group) + caption_width(dates[group.head]),
     height: box_height(group),
     wall_x: (middles.get(group.head) else F64(columns)) / F64(columns),
   })

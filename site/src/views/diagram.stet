@@ -20,7 +20,9 @@ const least_height = 480.0
 const button_room = 52.0
 
 pub view Diagram() {
-  live placed = arrange(notebook.study, notebook.record.wall)
+  live dates =
+    Map.of(notebook.study.groups, it => (it.head, wording.group_dates_text(notebook.study, it)))
+  live placed = arrange(notebook.study, notebook.record.wall, @dates)
   live width = max(@placed.width + 16.0, least_width)
   live height = max(@placed.height + button_room, least_height)
 
@@ -39,7 +41,7 @@ pub view Diagram() {
       for route in @placed.routes { <Connector route={route}/> }
       for frame in @placed.frames {
         group = notebook.study.groups.first_where(it => it.head == frame.head) else continue
-        <GroupBox group={group} frame={frame}/>
+        <GroupBox group={group} frame={frame} dates={@dates[frame.head]}/>
       }
     </svg>
   </Zoomable>
@@ -59,7 +61,7 @@ view Connector(route: Route) {
   />
 }
 
-view GroupBox(group: Group, frame: Frame) {
+view GroupBox(group: Group, frame: Frame, dates: Str) {
   live is_circular = not group.circle.is_empty()
   live standing = selection.standing_of(group.head)
   live name = if @is_circular { "Circular order" } else { name_of(group) }
@@ -91,7 +93,7 @@ view GroupBox(group: Group, frame: Frame) {
       x={caption_x(group)}
       y={@middle + 11.5}
     >
-      {wording.group_dates_text(notebook.study, group)}
+      {dates}
     </text>
   </g>
 }
