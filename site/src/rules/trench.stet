@@ -359,7 +359,11 @@ pub fn Trench.withdraw(edit self, statement: Statement) {
 // Reads a saved wall or a file. One that was edited by hand may repeat a statement.
 pub fn from_text(text: Str) -> Trench? {
   claim (result is none) == (json.try_decode<Trench>(text) is none)
-  claim if result is some(record) { has_no_repeat(record.statements) }
+  claim if result is some(opened) and json.try_decode<Trench>(text) is some(written) {
+    has_no_repeat(opened.statements)
+      and identical(opened, Trench { ..written, statements: opened.statements })
+      and every it: Statement { opened.has_stated(it) == written.has_stated(it) }
+  }
 
   var record = try json.try_decode<Trench>(text)
   record.drop_repeats()
