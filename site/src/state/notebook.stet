@@ -18,8 +18,13 @@ live formerly_saved = storage.slot("trench", examples.mill_lane(), from_text: tr
 
 // The area `:unsent` outlasts a crash. Undo would erase another tab's work, so the history ends
 // when that arrives.
-live saved =
-  storage.slot("trench", @formerly_saved.value, from_text: trench.from_text, area: :unsent, on.outside_change: @history.clear())
+live saved = storage.slot(
+  "trench",
+  @formerly_saved.value,
+  from_text: trench.from_text,
+  area: :unsent,
+  on.outside_change: @history.clear(),
+)
 
 pub live record = @saved.value
 

@@ -33,7 +33,12 @@ fn entry_for(id: Number, sample: Sample) -> SampleEntry {
 
 pub view SampleTable() {
   // Dates with more than four digits need more room, which the names would otherwise have.
-  live extra = if notebook.record.samples.any((_, it) => it.range.earliest < -9999) { 70 } else { 0 }
+  live extra = if notebook.record.samples.any((_, it) => it.range.earliest < -9999) {
+    70
+  } else {
+    0
+  }
+
   live columns = [
     column("title", "Sample"),
     column("deposit", "In deposit"),
