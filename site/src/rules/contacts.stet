@@ -18,10 +18,14 @@ pub spec fn is_painted(wall: Wall, contact: Contact) -> Bool {
   }
 }
 
-// Just the contacts on the wall have been found, with all their cells up to a place in reading
-// order.
+// Just the contacts on the wall have been found, with each of their cells once, up to a place in
+// reading order.
 spec fn is_read_up_to(wall: Wall, found: Map<Contact, List<Cell>>, column: Int, row: Int) -> Bool {
-  (every contact, _ in found { is_painted(wall, contact) }) and every contact: Contact {
+  (every contact, cells in found {
+    is_painted(wall, contact)
+      and cells.all_distinct(cell => cell)
+      and every cell in cells { (cell.y, cell.x) < (row, column) }
+  }) and every contact: Contact {
     every x in 0..columns {
       every y in 0..rows {
         if (y, x) < (row, column) and is_seen_at(wall, contact, x, y) {
@@ -39,7 +43,7 @@ pub fn find_contacts(wall: Wall) -> Map<Contact, List<Cell>> {
     every cell in cells { is_seen_at(wall, contact, cell.x, cell.y) }
   }
 
-  // No stretch of a contact is left out, so all of it can be marked on the wall.
+  // No stretch of a contact is left out or repeated, so all of it can be marked and measured.
   claim is_read_up_to(wall, result, 0, rows)
 
   var found = Map<Contact, List<Cell>>()
