@@ -1,5 +1,5 @@
 // Puts the study's findings into words.
-import ./rules/contacts { Contact }
+import ./rules/boundaries { Stretch }
 import ./rules/dating { Limits, Oddity, Verdict }
 import ./rules/links { Link, Relation, Source, Statement }
 import ./rules/sequence { Group }
@@ -110,18 +110,27 @@ pub table excuse_for(seems: Oddity) -> Verdict {
   :too_young => :intrusive
 }
 
-pub fn contact_text(contact: Contact) -> Text { "{contact.upper} lies over {contact.lower}" }
-
-// A contact's length is measured along the wall, and not up and down its slopes.
-pub fn length_of(found: Study, contact: Contact) -> F64 {
-  F64(found.contacts.get(contact)?.size else 0) * cell_centimeters
+pub fn stretch_text(stretch: Stretch) -> Text {
+  match stretch {
+    :contact(contact) => "{contact.upper} lies over {contact.lower}"
+    :boundary(pair) => "{pair.low} and {pair.high} touch"
+  }
 }
 
-pub fn length_text(found: Study, contact: Contact) -> Text { "for {length_of(found, contact)} cm" }
+// A contact's length is measured along the wall, and not up and down its slopes. A whole boundary's
+// counts its sides too.
+pub fn length_of(found: Study, stretch: Stretch) -> F64 {
+  F64(found.survey.edges_along(stretch)) * cell_centimeters
+}
 
-// What became of a contact in the diagram.
-pub fn contact_outcome(found: Study, contact: Contact) -> Text {
-  link = found.order.links.first_where(it => it.contact() == contact) else return "Set aside"
+pub fn length_text(found: Study, stretch: Stretch) -> Text { "for {length_of(found, stretch)} cm" }
+
+// What became of a stretch in the diagram.
+pub fn stretch_outcome(found: Study, stretch: Stretch) -> Text {
+  link = found.link_at(stretch) else {
+    return if stretch is :contact(_) { "Set aside" } else { "No link" }
+  }
+
   outcome = match found.order.role(link) {
     :drawn | :joining => "Drawn"
     :circular => "Part of a circle"

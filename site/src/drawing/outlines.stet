@@ -1,4 +1,5 @@
 // Traces the wall's cells into smooth outlines, like those of a section drawn in ink.
+import ../rules/boundaries { Stretch, Survey }
 import ../rules/strokes { Point }
 import ../rules/wall { Cell, Number, Wall, columns, rows }
 
@@ -110,7 +111,7 @@ fn ring_path(points: [Point]) -> Text {
 const steepest_join = 4
 
 // A line along the foot of the cells where one deposit rests on another.
-pub fn contact_path(cells: [Cell]) -> Text {
+fn contact_path(cells: [Cell]) -> Text {
   resting = Set.of(cells.map(cell => (Int(cell.x), Int(cell.y))))
   var path = ""
   for cell in cells {
@@ -121,4 +122,20 @@ pub fn contact_path(cells: [Cell]) -> Text {
   }
 
   path
+}
+
+// A line along a contact, or along every edge of a pair's boundary. It's empty if none is painted.
+pub fn stretch_path(survey: Survey, stretch: Stretch) -> Text {
+  match stretch {
+    :contact(contact) => contact_path(survey.contacts.get(contact) else [])
+    :boundary(pair) => {
+      feet = [pair.low_over_high(), pair.high_over_low()]
+        .flat_map(contact => survey.contacts.get(contact) else [])
+        .map(cell => "M{F64(cell.x) * scale} {F64(cell.y + 1) * scale}h{scale}")
+      sides = (survey.sides.get(pair) else []).map(
+        cell => "M{F64(cell.x + 1) * scale} {F64(cell.y) * scale}v{scale}"
+      )
+      (feet + sides).join("")
+    }
+  }
 }

@@ -12,6 +12,8 @@ pub fn pair_of(one: Number, other: Number) -> Pair {
   Pair { low: min(one, other), high: max(one, other) }
 }
 
+pub fn Pair.has(self, number: Number) -> Bool { @low == number or @high == number }
+
 // The two ways in which one of a pair could lie over the other.
 pub fn Pair.low_over_high(self) -> Contact { Contact { upper: @low, lower: @high } }
 
@@ -110,12 +112,31 @@ pub fn Survey.edges_over(self, contact: Contact) -> Size { @contacts.get(contact
 
 pub fn Survey.edges_beside(self, pair: Pair) -> Size { @sides.get(pair)?.size else 0 }
 
-// The edges of a pair's whole boundary.
-pub fn Survey.edges_between(self, pair: Pair) -> Int {
-  @edges_over(pair.low_over_high()) + @edges_over(pair.high_over_low()) + @edges_beside(pair)
+// What a row of evidence stands for on the wall: one contact, or all of a pair's boundary.
+pub type Stretch = contact(Contact) | boundary(Pair)
+
+pub fn Stretch.pair(self) -> Pair {
+  match self {
+    :contact(contact) => pair_of(contact.upper, contact.lower)
+    :boundary(pair) => pair
+  }
+}
+
+pub fn Survey.edges_along(self, stretch: Stretch) -> Int {
+  match stretch {
+    :contact(contact) => @edges_over(contact)
+    :boundary(pair) =>
+      @edges_over(pair.low_over_high()) + @edges_over(pair.high_over_low()) + @edges_beside(pair)
+  }
 }
 
 // Whether a contact's upper deposit lies over the lower for longer than they meet at the side.
 pub fn Survey.caps(self, contact: Contact) -> Bool {
   @edges_over(contact) > @edges_beside(pair_of(contact.upper, contact.lower))
+}
+
+// A pair that has no contact is listed by its boundary.
+pub fn Survey.stretches(self) -> List<Stretch> {
+  @contacts.keys().map(contact => Stretch.contact(contact))
+    + @pairs().filter(pair => not @has_contact(pair)).map(pair => Stretch.boundary(pair))
 }

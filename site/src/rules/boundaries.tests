@@ -2,7 +2,7 @@ import ./sketches { sketch }
 
 fn lengths(painted: Wall) -> List<Text> {
   seen = survey_of(painted)
-  seen.pairs().map(it => "{it.low} and {it.high}: {seen.edges_between(it)}").sorted()
+  seen.pairs().map(it => "{it.low} and {it.high}: {seen.edges_along(:boundary(it))}").sorted()
 }
 
 test "a boundary has every edge that a pair shares, over, under or at either side" {

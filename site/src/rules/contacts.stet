@@ -25,15 +25,16 @@ spec fn is_read_up_to(wall: Wall, found: Map<Contact, List<Cell>>, column: Int, 
     is_painted(wall, contact)
       and cells.all_distinct(cell => cell)
       and every cell in cells { (cell.y, cell.x) < (row, column) }
-  }) and every contact: Contact {
-    every x in 0..columns {
-      every y in 0..rows {
-        if (y, x) < (row, column) and is_seen_at(wall, contact, x, y) {
-          found.get(contact) is some(cells) and cells.has(Cell { x, y })
+  })
+    and every contact: Contact {
+      every x in 0..columns {
+        every y in 0..rows {
+          if (y, x) < (row, column) and is_seen_at(wall, contact, x, y) {
+            found.get(contact) is some(cells) and cells.has(Cell { x, y })
+          }
         }
       }
     }
-  }
 }
 
 // Finds every contact, however short, with the cells of its upper deposit that rest on the lower.

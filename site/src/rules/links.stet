@@ -1,6 +1,7 @@
 // Turns the painted contacts and the user's own statements into links. The order is built from
 // these and from nothing else.
 import json { Json }
+import ./boundaries { Stretch }
 import ./contacts { Contact }
 import ./wall { Number }
 
@@ -80,11 +81,11 @@ fn links_from_statement(statement: Statement) -> List<Link> {
   }
 }
 
-// The contact that a link was read from, or none if it comes from a statement.
-pub fn Link.contact(self) -> Contact? {
+// The part of the wall that a link was read from, or none if it comes from a statement.
+pub fn Link.stretch(self) -> Stretch? {
   match @source {
-    :painted => Contact { upper: @later, lower: @earlier }
-    :reversed => Contact { upper: @earlier, lower: @later }
+    :painted => Stretch.contact(Contact { upper: @later, lower: @earlier })
+    :reversed => Stretch.contact(Contact { upper: @earlier, lower: @later })
     :stated | :equated => none
   }
 }
@@ -99,7 +100,7 @@ pub proof fn the_right_contact_is_named(
 ) {
   require is_vouched_for(link, painted, corrections, statements)
 
-  claim if link.contact() is some(contact) {
+  claim if link.stretch() is some(:contact(contact)) {
     painted.has(contact) and is_vouched_for(link, [contact], corrections, [])
   } else {
     is_vouched_for(link, [], corrections, statements)

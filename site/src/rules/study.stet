@@ -1,16 +1,19 @@
 // Puts the rules together, to work out all that follows from a trench's record.
+import ./boundaries { Stretch, Survey, survey_of }
 import ./chains
-import ./contacts { Contact, find_contacts }
+import ./contacts { Contact }
 import ./dating { Conflict, Find, Limits, find_conflicts, holds_down, holds_up, limits_of }
 import ./links { Link, gather_links, is_vouched_for }
 import ./order { Order }
 import ./sequence { Group, Line, are_lines_of, head_of, is_in_a_circle }
 import ./trench { Sample, Trench }
-import ./wall { Cell, Number }
+import ./wall { Number }
 import ./years { Year }
 
 pub type Study {
-  pub readonly contacts: Map<Contact, List<Cell>>,
+  pub readonly survey: Survey,
+  // The rows that list every touching pair.
+  pub readonly stretches: List<Stretch>,
   pub readonly order: Order,
   // The order without the links of its circles, which tells what's safe from what leans on a
   // circle.
@@ -51,12 +54,12 @@ pub fn Study.new(record: Trench) -> Study {
   // However the links go round, following them comes to an end.
   claim terminates
   claim every contact: Contact {
-    result.contacts.has(contact) == contacts.is_painted(record.wall, contact)
+    result.survey.contacts.has(contact) == contacts.is_painted(record.wall, contact)
   }
 
   claim every link: Link {
     result.order.links.has(link)
-      == is_vouched_for(link, result.contacts.keys(), record.corrections, record.statements)
+      == is_vouched_for(link, result.survey.contacts.keys(), record.corrections, record.statements)
   }
 
   // Every sample is either weighed against the others, with its own dates, or listed as a stray.
@@ -101,13 +104,13 @@ pub fn Study.new(record: Trench) -> Study {
     }
   }
 
-  claim result.contacts == find_contacts(record.wall)
+  claim result.survey == survey_of(record.wall)
   claim result.groups == sequence.groups(result.order, record.deposits.keys())
   claim result.conflicts == find_conflicts(result.order, result.finds)
   claim result.lines == sequence.lines_to_draw(result.order)
 
-  painted = find_contacts(record.wall)
-  found = Order(gather_links(painted.keys(), record.corrections, record.statements))
+  survey = survey_of(record.wall)
+  found = Order(gather_links(survey.contacts.keys(), record.corrections, record.statements))
   prove every link in found.links {
     record.deposits.has(link.later) and record.deposits.has(link.earlier)
   }
@@ -122,7 +125,8 @@ pub fn Study.new(record: Trench) -> Study {
     firm_finds: finds.filter(find => not is_among(conflicts, find.id)),
     strays: ids.filter(id => find_for(record, id) is none),
     displaced: ids.filter(id => is_displaced(record, id)),
-    contacts: painted,
+    stretches: survey.stretches(),
+    survey,
     order: found,
     finds,
     conflicts,
@@ -166,6 +170,19 @@ pub proof fn firm_links_are_in_no_circle(found: Study, link: Link) {
     }
   } by {
     sequence.heads_tell_groups_apart(found.order, link.later, group.head)
+  }
+}
+
+// The link that a stretch of the wall gives, if it gives one.
+pub fn Study.link_at(self, stretch: Stretch) -> Link? {
+  @order.links.first_where(link => link.stretch() == stretch)
+}
+
+// The two deposits of a stretch, in the order that its row names them.
+pub fn Study.ends_of(self, stretch: Stretch) -> (Number, Number) {
+  match stretch {
+    :contact(contact) => (contact.upper, contact.lower)
+    :boundary(pair) => (pair.low, pair.high)
   }
 }
 

@@ -1,6 +1,7 @@
 import ./links { Statement }
 import ./sketches { pinned, recorded, sample }
 import ./trench { Sample }
+import ./wall { Cell }
 
 fn studied(record: Trench, samples: [Sample]) -> Study { Study(pinned(record, samples)) }
 

@@ -1,5 +1,5 @@
 // What the user has picked out, to paint with or to read about.
-import ../rules/contacts { Contact }
+import ../rules/boundaries { Stretch }
 import ../rules/order { Standing }
 import ../rules/wall { Number }
 import ./notebook
@@ -7,8 +7,8 @@ import ./notebook
 var last_deposit: Number? = none
 var last_sample: Number? = none
 
-// The contact whose row is under the pointer, which is lit up on the wall.
-pub var contact: Contact? = none
+// The stretch whose row is under the pointer, which is lit up on the wall.
+pub var stretch: Stretch? = none
 
 // The choice lapses while its deposit doesn't exist, as after an Undo.
 pub live deposit: Number? = if @last_deposit is some(it) and notebook.record.deposits.has(it) {
@@ -27,7 +27,7 @@ pub fn choose_deposit(number: Number?) { (@last_deposit, @last_sample) = (number
 
 pub fn choose_sample(id: Number) { (@last_deposit, @last_sample) = (none, id) }
 
-pub fn point_out(pointed_at: Contact?) { @contact = pointed_at }
+pub fn point_out(pointed_at: Stretch?) { @stretch = pointed_at }
 
 // How another deposit stands to the chosen one.
 pub fn standing_of(number: Number) -> Standing? {

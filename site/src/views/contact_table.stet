@@ -1,39 +1,42 @@
-// Every painted contact and every statement, with what became of each in the diagram.
+// Every touching pair and every statement, with what became of each in the diagram.
 import fields
 import extra/data_table { column }
-import ../rules/contacts { Contact }
+import ../rules/boundaries { Stretch }
 import ../state/notebook
 import ../state/selection
 import ../wording
-import ./evidence { ContactButtons, ContactRow, StatementRow }
+import ./evidence { StatementRow, StretchButtons, StretchRow }
 
-data ContactEntry { contact: Contact, upper: Text, lower: Text, length: F64, outcome: Text }
+data ContactEntry { stretch: Stretch, upper: Text, lower: Text, length: F64, outcome: Text }
 ContactEntry is fields.Fields
 
 fn entries() -> List<ContactEntry> {
-  notebook.study.contacts.keys().sorted_by(it => (it.upper, it.lower)).map(contact => ContactEntry {
-    contact,
-    upper: wording.deposit_title(notebook.record, contact.upper),
-    lower: wording.deposit_title(notebook.record, contact.lower),
-    length: wording.length_of(notebook.study, contact),
-    outcome: wording.contact_outcome(notebook.study, contact),
+  notebook.study.stretches.sorted_by(it => notebook.study.ends_of(it)).map(stretch => {
+    (upper, lower) = notebook.study.ends_of(stretch)
+    ContactEntry {
+      stretch,
+      upper: wording.deposit_title(notebook.record, upper),
+      lower: wording.deposit_title(notebook.record, lower),
+      length: wording.length_of(notebook.study, stretch),
+      outcome: wording.stretch_outcome(notebook.study, stretch),
+    }
   })
 }
 
 pub view ContactTable() {
   live columns = [
     column("upper", "Deposit"),
-    column("lower", "Lies over"),
+    column("lower", "Lies over or meets"),
     column("length", "Length", width: 96, numeric: true),
     column("outcome", "In the diagram", width: 230),
     column("correct", "Correct", sortable: false, width: 176, has_data: false),
   ]
-  live table = data_table.table(entries(), it => "{it.contact}", @columns, is_paged: false)
+  live table = data_table.table(entries(), it => "{it.stretch}", @columns, is_paged: false)
 
   <data_table.Table
     table={@table}
     label="Contacts"
-    empty="No deposit lies over another yet."
+    empty="No deposit touches another yet."
     class="ledger"
   >
     view row(index, row) {
@@ -42,7 +45,7 @@ pub view ContactTable() {
         index={index}
         row={row}
         cell={ContactCell}
-        on.pointerenter={selection.point_out(row.record.contact)}
+        on.pointerenter={selection.point_out(row.record.stretch)}
         on.pointerleave={selection.point_out(none)}
       />
     }
@@ -56,12 +59,13 @@ view ContactCell(entry: ContactEntry, field: Text) {
     "lower" => "{entry.lower}"
     "length" => "{entry.length} cm"
     "outcome" => "{entry.outcome}"
-    else => <ContactButtons contact={entry.contact}/>
+    else => <StretchButtons stretch={entry.stretch}/>
   }
 }
 
 view Remarks() {
-  live lapsed = notebook.record.corrections.keys().filter(it => not notebook.study.contacts.has(it))
+  live lapsed =
+    notebook.record.corrections.keys().filter(it => not notebook.study.survey.contacts.has(it))
 
   if not notebook.record.statements.is_empty() {
     <h3>"Your statements"</h3>
@@ -75,7 +79,7 @@ view Remarks() {
     <h3>"Corrections of contacts that are no longer painted"</h3>
     <p class="muted">"These have no effect, unless the contact is painted again."</p>
     <ul class="lapsed">
-      for contact in @lapsed key "{contact}" { <ContactRow contact={contact}/> }
+      for contact in @lapsed key "{contact}" { <StretchRow stretch={:contact(contact)}/> }
     </ul>
   }
 }

@@ -1,5 +1,6 @@
 // All about the chosen deposit: its description, its dates and its place in the order.
 import icons { Icon }
+import ../rules/boundaries { Stretch }
 import ../rules/links { Statement }
 import ../rules/order { Standing }
 import ../rules/trench { Deposit, Kind, Material }
@@ -9,7 +10,7 @@ import ../state/descriptions
 import ../state/judgments
 import ../state/notebook
 import ../wording
-import ./evidence { ContactRow, StatementRow }
+import ./evidence { StatementRow, StretchRow }
 import ./findings { SampleLink }
 
 pub view DepositCard(number: Number) {
@@ -36,12 +37,16 @@ pub view DepositCard(number: Number) {
         <StatementRow statement={statement}/>
       }
     }
-    for contact in notebook.study.contacts.keys()
-          .sorted_by(it => (it.upper == number, it.upper, it.lower))
-        key "{contact}" {
-      if contact.upper == number or contact.lower == number { <ContactRow contact={contact}/> }
-    }
+    for stretch in stretches_of(number) key "{stretch}" { <StretchRow stretch={stretch}/> }
   </ul>
+}
+
+// What's over the deposit comes first.
+fn stretches_of(number: Number) -> List<Stretch> {
+  notebook.study.stretches.filter(it => it.pair().has(number)).sorted_by(it => {
+    (first, second) = notebook.study.ends_of(it)
+    (first == number, first, second)
+  })
 }
 
 view Description(number: Number, deposit: Deposit) {

@@ -1,4 +1,5 @@
 // Rows that each give one piece of evidence for the order, with the buttons that correct it.
+import ../rules/boundaries { Stretch }
 import ../rules/contacts { Contact }
 import ../rules/links { Link, Statement }
 import ../state/judgments
@@ -7,8 +8,8 @@ import ../state/selection
 import ../wording
 
 pub view LinkRow(link: Link) {
-  if link.contact() is some(contact) {
-    <ContactRow contact={contact}/>
+  if link.stretch() is some(stretch) {
+    <StretchRow stretch={stretch}/>
   } else {
     <StatementRow
       statement={Statement {
@@ -20,67 +21,69 @@ pub view LinkRow(link: Link) {
   }
 }
 
-pub view ContactRow(contact: Contact) {
+pub view StretchRow(stretch: Stretch) {
   <li
     class="evidence"
-    on.pointerenter={selection.point_out(contact)}
+    on.pointerenter={selection.point_out(stretch)}
     on.pointerleave={selection.point_out(none)}
-    on.focusin={selection.point_out(contact)}
+    on.focusin={selection.point_out(stretch)}
     on.focusout={selection.point_out(none)}
   >
     <span>
-      {wording.contact_text(contact)}
+      {wording.stretch_text(stretch)}
       <small class="muted">
-        " {wording.length_text(notebook.study, contact)}"
-        match notebook.record.corrections.get(contact) {
-          some(:reversed) => ", which you reversed"
-          some(:set_aside) => ", which you set aside"
-          none => ""
+        " {wording.length_text(notebook.study, stretch)}"
+        if stretch is :contact(contact) {
+          match notebook.record.corrections.get(contact) {
+            some(:reversed) => ", which you reversed"
+            some(:set_aside) => ", which you set aside"
+            none => ""
+          }
         }
       </small>
     </span>
-    <ContactButtons contact={contact}/>
+    <StretchButtons stretch={stretch}/>
   </li>
 }
 
-pub view ContactButtons(contact: Contact) {
-  live name = "{contact.upper} over {contact.lower}"
-
-  // Every row that points out a contact has these buttons, and a row that's removed never hears
+pub view StretchButtons(stretch: Stretch) {
+  // Every row that points out a stretch has these buttons, and a row that's removed never hears
   // that it was left.
   task stop_pointing_when_gone {
-    on_exit(() => if selection.contact == contact { selection.point_out(none) })
+    on_exit(() => if selection.stretch == stretch { selection.point_out(none) })
     await sleep(forever)
   }
 
   <span class="buttons">
-    if notebook.record.corrections.has(contact) {
-      <button
-        class="small"
-        aria-label="Restore {@name}"
-        on.click={judgments.correct(contact, none)}
-      >
-        "Restore"
-      </button>
-    } else {
-      <button
-        class="small"
-        aria-label="Reverse {@name}"
-        data-tip="Say that {contact.lower} is really the later"
-        on.click={judgments.correct(contact, :reversed)}
-      >
-        "Reverse"
-      </button>
-      <button
-        class="small"
-        aria-label="Set aside {@name}"
-        data-tip="Say that this contact gives no order"
-        on.click={judgments.correct(contact, :set_aside)}
-      >
-        "Set aside"
-      </button>
-    }
+    if stretch is :contact(contact) { <CorrectionButtons contact={contact}/> }
   </span>
+}
+
+view CorrectionButtons(contact: Contact) {
+  live name = "{contact.upper} over {contact.lower}"
+
+  if notebook.record.corrections.has(contact) {
+    <button class="small" aria-label="Restore {@name}" on.click={judgments.correct(contact, none)}>
+      "Restore"
+    </button>
+  } else {
+    <button
+      class="small"
+      aria-label="Reverse {@name}"
+      data-tip="Say that {contact.lower} is really the later"
+      on.click={judgments.correct(contact, :reversed)}
+    >
+      "Reverse"
+    </button>
+    <button
+      class="small"
+      aria-label="Set aside {@name}"
+      data-tip="Say that this contact gives no order"
+      on.click={judgments.correct(contact, :set_aside)}
+    >
+      "Set aside"
+    </button>
+  }
 }
 
 pub view StatementRow(statement: Statement) {

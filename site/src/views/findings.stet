@@ -51,8 +51,7 @@ view Circle(group: Group) {
 }
 
 fn weight_of(link: Link) -> Int {
-  contact = link.contact() else return 0
-  notebook.study.contacts.get(contact)?.size else 0
+  notebook.study.survey.edges_along(link.stretch() else return 0)
 }
 
 view Suspicion(suspect: Suspect, conflicts: [Conflict]) {

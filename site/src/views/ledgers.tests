@@ -22,6 +22,19 @@ test "each contact is listed with its length, and with what became of it" {
   expect lines(tab) == these("1-2 2-3")
 }
 
+test "a pair that only meets at the side has one row, which lights its boundary" {
+  (opener, rows, row) = each(
+    ("Contacts", "tbody tr[aria-rowindex]", "1 Silt 2 Silt 5 cm No link"),
+    ("Deposit 1", ".links li", "1 and 2 touch for 5 cm"),
+    ("Deposit 2", ".links li", "1 and 2 touch for 5 cm"),
+  )
+  tab = open_with(recorded(["21", "21"]))
+  tab.click(opener)
+  expect tab.texts(css(rows)) == [row] and lines(tab) == these("")
+  tab.hover(css(rows))
+  expect tab.attribute(css(".pointed .under"), "d") == "M6 0v6M6 6v6"
+}
+
 test "a correction whose contact is painted out gives no line, and is listed" {
   tab = open_with(recorded(["11", "22"]))
   tab.click("Contacts")
@@ -55,7 +68,7 @@ test "each sample is listed with what the sequence makes of it" {
 test "an empty trench has a sentence in place of each table" {
   tab = open_with(Trench("Empty"))
   tab.click("Contacts")
-  expect tab.is_visible("No deposit lies over another yet.")
+  expect tab.is_visible("No deposit touches another yet.")
   tab.click("Samples")
   expect tab.is_visible("Pick the Sample tool, and click where one was taken.")
 }

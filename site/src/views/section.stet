@@ -1,7 +1,7 @@
 // The drawing of the trench wall, which archaeologists call a section.
 import ../drawing/labels { Label, place_labels }
-import ../drawing/outlines { contact_path, scale, trace_outlines }
-import ../rules/contacts { Contact }
+import ../drawing/outlines { scale, stretch_path, trace_outlines }
+import ../rules/boundaries { Stretch }
 import ../rules/strokes { Point, middle }
 import ../rules/wall { cell_centimeters, columns, rows }
 import ../state/easel
@@ -72,7 +72,7 @@ pub view Section() {
   >
     <Paper/>
     <Deposits/>
-    <Contacts/>
+    <Stretches/>
     <Pins/>
     <Guides cursor={@cursor}/>
     if @is_keyed and @cursor is some(at) {
@@ -112,21 +112,22 @@ view Deposits() {
   for at, label in @numbers key at { <NumberLabel label={label}/> }
 }
 
-// The contacts that cause a circle, and the one that's being pointed at.
-view Contacts() {
+// The contacts and boundaries that cause a circle, and the one that's being pointed at.
+view Stretches() {
   for group in notebook.study.circles() {
-    for contact in group.circle.filter_map(link => link.contact()) key "{contact}" {
-      <ContactMark class="circular" contact={contact}/>
+    for stretch in group.circle.filter_map(link => link.stretch()) key "{stretch}" {
+      <StretchMark class="circular" stretch={stretch}/>
     }
   }
-  if selection.contact is some(contact) { <ContactMark class="pointed" contact={contact}/> }
+  if selection.stretch is some(stretch) { <StretchMark class="pointed" stretch={stretch}/> }
 }
 
-view ContactMark(contact: Contact, ...g) {
-  cells = notebook.study.contacts.get(contact) else return
-  path = contact_path(cells)
+view StretchMark(stretch: Stretch, ...g) {
+  path = stretch_path(notebook.study.survey, stretch)
+  if path.is_empty() { return }
+  (first, second) = notebook.study.ends_of(stretch)
 
-  <g ... data-contact="{contact.upper}-{contact.lower}">
+  <g ... data-contact="{first}-{second}">
     <path class="under" d={path}/>
     <path d={path}/>
   </g>
