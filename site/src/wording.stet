@@ -110,10 +110,11 @@ pub table excuse_for(seems: Oddity) -> Verdict {
   :too_young => :intrusive
 }
 
-pub fn stretch_text(stretch: Stretch) -> Text {
+pub fn stretch_text(found: Study, stretch: Stretch) -> Text {
   match stretch {
     :contact(contact) => "{contact.upper} lies over {contact.lower}"
-    :boundary(pair) => "{pair.low} and {pair.high} touch"
+    :boundary(pair) =>
+      found.link_at(stretch).map(link => chain_text([link])) else "{pair.low} and {pair.high} touch"
   }
 }
 
@@ -137,6 +138,7 @@ pub fn stretch_outcome(found: Study, stretch: Stretch) -> Text {
     :implied => "Implied through {found.order.between(link) else panic("nothing implies the link")}"
   }
 
+  if stretch is :boundary(_) { return "{chain_text([link])}, {outcome.lower_ascii()}" }
   if link.source == :reversed { "Reversed, and {outcome.lower_ascii()}" } else { outcome }
 }
 
@@ -152,6 +154,8 @@ pub fn statement_text(statement: Statement) -> Text {
 table joining_word(source: Source) -> Str {
   :painted             => "over"
   :reversed or :stated => "after"
+  :cutting             => "cuts"
+  :sealing             => "seals"
   :equated             => "="
 }
 

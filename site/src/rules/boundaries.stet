@@ -134,9 +134,3 @@ pub fn Survey.edges_along(self, stretch: Stretch) -> Int {
 pub fn Survey.caps(self, contact: Contact) -> Bool {
   @edges_over(contact) > @edges_beside(pair_of(contact.upper, contact.lower))
 }
-
-// A pair that has no contact is listed by its boundary.
-pub fn Survey.stretches(self) -> List<Stretch> {
-  @contacts.keys().map(contact => Stretch.contact(contact))
-    + @pairs().filter(pair => not @has_contact(pair)).map(pair => Stretch.boundary(pair))
-}

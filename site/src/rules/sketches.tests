@@ -31,6 +31,14 @@ pub fn recorded(lines: [Str]) -> Trench {
   record
 }
 
+pub fn dug(take record: Trench, numbers: [Number]) -> Trench {
+  for number in numbers {
+    record.put_deposit(number, Deposit { ..record.deposits[number], is_dug: true })
+  }
+
+  record
+}
+
 pub fn over(later: Number, earlier: Number) -> Link { Link { later, earlier, source: :painted } }
 
 pub fn same(first: Number, second: Number) -> List<Link> {

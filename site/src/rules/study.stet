@@ -3,7 +3,8 @@ import ./boundaries { Stretch, Survey, survey_of }
 import ./chains
 import ./contacts { Contact }
 import ./dating { Conflict, Find, Limits, find_conflicts, holds_down, holds_up, limits_of }
-import ./links { Link, gather_links, is_vouched_for }
+import ./linking { gather_links, is_vouched_for, stretches_of }
+import ./links { Link }
 import ./order { Order }
 import ./sequence { Group, Line, are_lines_of, head_of, is_in_a_circle }
 import ./trench { Sample, Trench }
@@ -58,8 +59,7 @@ pub fn Study.new(record: Trench) -> Study {
   }
 
   claim every link: Link {
-    result.order.links.has(link)
-      == is_vouched_for(link, result.survey.contacts.keys(), record.corrections, record.statements)
+    result.order.links.has(link) == is_vouched_for(link, result.survey, record)
   }
 
   // Every sample is either weighed against the others, with its own dates, or listed as a stray.
@@ -110,7 +110,7 @@ pub fn Study.new(record: Trench) -> Study {
   claim result.lines == sequence.lines_to_draw(result.order)
 
   survey = survey_of(record.wall)
-  found = Order(gather_links(survey.contacts.keys(), record.corrections, record.statements))
+  found = Order(gather_links(survey, record))
   prove every link in found.links {
     record.deposits.has(link.later) and record.deposits.has(link.earlier)
   }
@@ -125,7 +125,7 @@ pub fn Study.new(record: Trench) -> Study {
     firm_finds: finds.filter(find => not is_among(conflicts, find.id)),
     strays: ids.filter(id => find_for(record, id) is none),
     displaced: ids.filter(id => is_displaced(record, id)),
-    stretches: survey.stretches(),
+    stretches: stretches_of(survey, record),
     survey,
     order: found,
     finds,
@@ -182,7 +182,8 @@ pub fn Study.link_at(self, stretch: Stretch) -> Link? {
 pub fn Study.ends_of(self, stretch: Stretch) -> (Number, Number) {
   match stretch {
     :contact(contact) => (contact.upper, contact.lower)
-    :boundary(pair) => (pair.low, pair.high)
+    :boundary(pair) =>
+      @link_at(stretch).map(it => (it.later, it.earlier)) else (pair.low, pair.high)
   }
 }
 

@@ -7,7 +7,7 @@ import ./links { Correction, Statement }
 import ./wall { Cell, Number, Wall }
 import ./years { Range }
 
-// A deposit's kind and material only change how it's drawn.
+// A deposit's kind and material have no effect on the order.
 pub type Kind = layer | wall | pit
 pub Kind is Json
 
@@ -27,7 +27,7 @@ pub type Material =
 
 pub Material is Json
 
-pub data Deposit { name: Text = "", kind: Kind, material: Material }
+pub data Deposit { name: Text = "", kind: Kind, material: Material, is_dug: Bool = false }
 pub Deposit is Json
 
 // A sample is bagged with its deposit's number, so that needn't be what's painted under its pin.
@@ -148,6 +148,10 @@ pub fn next_number(taken: [Number]) -> Number? {
   }
 
   none
+}
+
+pub fn Trench.is_dug(self, number: Number) -> Bool {
+  @deposits.get(number) is some(deposit) and deposit.is_dug
 }
 
 // Adds a deposit, or describes one afresh.

@@ -238,7 +238,9 @@ fn add_deposit(deposit: Deposit, cells: [Cell]) -> Number? {
   number
 }
 
-fn fresh_deposit(kind: Kind) -> Deposit { Deposit { kind, material: fresh_material(kind) } }
+fn fresh_deposit(kind: Kind) -> Deposit {
+  Deposit { kind, material: fresh_material(kind), is_dug: kind == :pit }
+}
 
 // The least used of the likely materials, so that a new deposit stands out from its neighbors.
 fn fresh_material(kind: Kind) -> Material {

@@ -62,7 +62,7 @@ test "a stroke that changes nothing says why, and isn't a step" {
 
 test "the brush is as wide as its slider says" {
   tab = two_layers()
-  tab.click("New pit")
+  tab.click("New layer")
   tab.click("Brush")
   tab.type("Brush size", "13")
   stroke(tab, [(80, 29)])
@@ -164,6 +164,9 @@ test "a new deposit doesn't take the number of another, after one has been remov
 test "a pit whose outline runs on past its start has no hole, and so makes no circle" {
   tab = two_layers()
   tab.click("New pit")
+
+  // A pit that's dug would make no circle even with a hole.
+  tab.click("Dug")
   stroke(tab, [(60, 28), (65, 50), (80, 60), (95, 50), (100, 28), (61, 27), (66, 50), (80, 59)])
   expect tab.count(css(".finding.circle")) == 0 and lines(tab) == these("2-1 3-2")
 }

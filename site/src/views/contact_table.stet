@@ -28,7 +28,7 @@ pub view ContactTable() {
     column("upper", "Deposit"),
     column("lower", "Lies over or meets"),
     column("length", "Length", width: 96, numeric: true),
-    column("outcome", "In the diagram", width: 230),
+    column("outcome", "In the diagram", width: 230, cell_class: "wrap"),
     column("correct", "Correct", sortable: false, width: 176, has_data: false),
   ]
   live table = data_table.table(entries(), it => "{it.stretch}", @columns, is_paged: false)

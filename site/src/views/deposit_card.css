@@ -1,6 +1,8 @@
-.description { display: grid; grid-template-columns: 5.5rem minmax(0, 1fr); gap: 0.4rem 0.5rem }
+.description { display: grid; grid-template-columns: 5.5rem minmax(0, 1fr) auto; gap: 0.4rem 0.5rem }
 .description label { gap: 0.1rem; font-size: 0.85rem }
-.description :is(input, select) { min-width: 0; width: 100% }
+.description :is(input:not([type="checkbox"]), select) { min-width: 0; width: 100% }
+.description label:nth-of-type(2) { grid-column: span 2 }
+.description label.dug { align-self: end; align-items: center; gap: 0.35rem; padding-block: 0.5rem }
 
 .statement { display: flex; flex-direction: row; align-items: center; gap: 0.35rem; max-width: none }
 .statement span { white-space: nowrap }

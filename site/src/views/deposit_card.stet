@@ -80,6 +80,14 @@ view Description(number: Number, deposit: Deposit) {
         }
       </select>
     </label>
+    <label class="dug">
+      <input
+        type="checkbox"
+        checked={deposit.is_dug}
+        on.change={descriptions.describe(number, Deposit { ..deposit, is_dug: checked })}
+      />
+      "Dug"
+    </label>
   </div>
 }
 

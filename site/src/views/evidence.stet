@@ -30,7 +30,7 @@ pub view StretchRow(stretch: Stretch) {
     on.focusout={selection.point_out(none)}
   >
     <span>
-      {wording.stretch_text(stretch)}
+      {wording.stretch_text(notebook.study, stretch)}
       <small class="muted">
         " {wording.length_text(notebook.study, stretch)}"
         if stretch is :contact(contact) {

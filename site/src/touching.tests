@@ -1,0 +1,127 @@
+// Pits and walls in a plain wall of four level layers, from the paint to what the page shows.
+import test_tabs { BrowserTab, css }
+import ./rules/trench { Deposit, Trench }
+import ./rules/wall { Cell, columns, rows }
+import ./testing { lines, open_with, stroke, these }
+
+with test_tabs
+
+// The first three layers are each 40 cm deep.
+fn plain_wall() -> Trench {
+  var record = Trench("Plain")
+  for y in 0..rows {
+    number = min(1 + y / 16, 4)
+    record.put_deposit(number, Deposit { kind: :layer, material: :silt })
+    record.paint(List.filled_by(columns, x => Cell { x, y }), number)
+  }
+
+  record
+}
+
+// The cell that begins this many centimeters along the wall, or down it.
+fn cell_at(centimeters: Int) -> Int { centimeters * 2 / 5 }
+
+// Paints the chosen deposit between exact edges, in centimeters.
+fn paint(tab: BrowserTab, along: (Int, Int), down: (Int, Int)) {
+  tab.click("Block")
+  stroke(tab, [(cell_at(along.0), cell_at(down.0)), (cell_at(along.1) - 1, cell_at(down.1) - 1)])
+}
+
+fn open_with_pit() -> BrowserTab {
+  tab = open_with(plain_wall())
+  tab.click("New pit")
+  paint(tab, (100, 200), (40, 140))
+  tab
+}
+
+const pit_lines = "1-5 5-2 2-3 3-4"
+
+fn card_rows(tab: BrowserTab) -> List<Text> { tab.texts(css(".links li > span:first-child")) }
+
+fn is_all_clear(tab: BrowserTab) -> Bool {
+  tab.count(css(".all-clear")) == 1 and tab.count(css(".finding")) == 0
+}
+
+test "a new pit is dug, and cuts the layers that its upright sides pass through" {
+  tab = open_with_pit()
+  expect tab.is_checked("Dug") and lines(tab) == these(pit_lines) and is_all_clear(tab)
+  expect card_rows(tab)
+    == ["1 seals 5 for 100 cm", "5 cuts 2 for 80 cm", "5 cuts 3 for 80 cm", "5 cuts 4 for 140 cm"]
+
+  tab.click("Dug")
+  expect lines(tab) == these("1-2 2-3 3-4 1-5 5-4")
+  tab.click("Undo")
+  expect tab.is_checked("Dug") and is_all_clear(tab)
+}
+
+test "an overhang is taken for a seal only once it's longer than the sides" {
+  tab = open_with_pit()
+  paint(tab, (60, 240), (60, 140))
+  expect lines(tab) == these(pit_lines) and card_rows(tab).has("5 cuts 2 for 160 cm")
+  paint(tab, (60, 250), (60, 140))
+  expect lines(tab) == these("1-2 2-5 5-3 3-4") and card_rows(tab).has("2 seals 5 for 170 cm")
+}
+
+// The path that marks both sides of the pit, between two depths.
+fn both_sides(top: Int, bottom: Int) -> Text {
+  ys = List.filled_by(cell_at(bottom) - cell_at(top), at => 6 * (cell_at(top) + at))
+  ys.map(y => "M240 {y}v6M480 {y}v6").join("")
+}
+
+test "a circle lists what a pit cuts, and those boundaries are red" {
+  tab = open_with_pit()
+  tab.type("Relation", "earlier than")
+  tab.type("Other deposit", "3 Silt")
+  tab.click("State")
+  expect tab.texts(css(".finding h3")) == ["2, 3 and 5 are in a circular order"]
+  expect tab.texts(css(".circle strong")) == ["3 after 5 cuts 3"]
+  expect tab.texts(css(".circle li > span:first-child")) == [
+    "3 is later than 5 by your statement",
+    "5 cuts 2 for 80 cm",
+    "5 cuts 3 for 80 cm",
+    "2 lies over 3 for 300 cm",
+  ]
+
+  expect tab.count(css(".section .circular")) == 3
+  expect tab.count(css(".circular[data-contact='2-3']")) == 1
+  expect tab.attribute(css(".circular[data-contact='5-2'] .under"), "d") == both_sides(40, 80)
+  expect tab.attribute(css(".circular[data-contact='5-3'] .under"), "d") == both_sides(80, 120)
+}
+
+test "Contacts has one row for each of a pit's boundaries, which lights its base and its sides" {
+  tab = open_with_pit()
+  tab.click("Contacts")
+  expect tab.texts(css("tbody tr[aria-rowindex]")) == [
+    "1 Silt 2 Silt 300 cm Implied through 5 Reverse Set aside",
+    "1 Silt 5 Refuse 100 cm 1 seals 5, drawn",
+    "2 Silt 3 Silt 300 cm Drawn Reverse Set aside",
+    "3 Silt 4 Silt 300 cm Drawn Reverse Set aside",
+    "5 Refuse 2 Silt 80 cm 5 cuts 2, drawn",
+    "5 Refuse 3 Silt 80 cm 5 cuts 3, implied through 2",
+    "5 Refuse 4 Silt 140 cm 5 cuts 4, implied through 2",
+  ]
+
+  tab.hover(css("tbody tr", showing: "5 cuts 4"))
+  base = List.filled_by(40, at => "M{240 + 6 * at} 336h6").join("")
+  expect tab.attribute(css(".pointed .under"), "d") == base + both_sides(120, 140)
+}
+
+test "only a pit starts dug, however it's begun, and changing its kind leaves the tick" {
+  tab = open_with(plain_wall())
+  for kind in ["layer", "wall"] {
+    tab.click("New {kind}")
+    tab.type("Kind", "pit")
+    expect not tab.is_checked("Dug")
+  }
+
+  tab.press("escape")
+  tab.click("Outline")
+  stroke(tab, [(10, 10), (30, 10), (20, 30)])
+  expect tab.texts(css(".inspector h2")) == ["Deposit 7"] and tab.is_checked("Dug")
+  tab.type("Kind", "layer")
+  tab.type("Number", "70")
+  tab.press("enter")
+  tab.reload()
+  tab.click("Deposit 70")
+  expect tab.value("Kind") == "layer" and tab.is_checked("Dug")
+}
