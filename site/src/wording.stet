@@ -151,12 +151,15 @@ pub fn statement_text(statement: Statement) -> Text {
   "{statement.first} is {relation_name(statement.relation)} {statement.second}"
 }
 
-table joining_word(source: Source) -> Str {
-  :painted             => "over"
-  :reversed or :stated => "after"
-  :cutting             => "cuts"
-  :sealing             => "seals"
-  :equated             => "="
+fn joining_word(source: Source) -> Str {
+  match source {
+    :painted => "over"
+    :reversed | :stated => "after"
+    :cutting => "cuts"
+    :sealing => "seals"
+    :read(verb) => verb.name
+    :equated => "="
+  }
 }
 
 // Gives "8 over 10 = 11 after 13".

@@ -2,30 +2,35 @@
 // and from nothing else.
 import ./boundaries { Pair, Stretch, Survey, pair_of }
 import ./contacts { Contact }
-import ./links { Correction, Link, Statement }
+import ./links { Correction, Link, Reading, Statement }
 import ./trench { Trench }
 import ./wall { Number }
 
 // Whether the wall or the user vouches for a link. A correction counts only while its contact is
-// on the wall.
+// on the wall, and a reading only while its pair touches.
 pub spec fn is_vouched_for(link: Link, survey: Survey, record: Trench) -> Bool {
   (later, earlier) = (link.later, link.earlier)
   upright = Contact { upper: later, lower: earlier }
   upside_down = Contact { upper: earlier, lower: later }
+  are_touching = survey.touches(pair_of(later, earlier))
+  is_read = any it in record.readings { it.pair() == pair_of(later, earlier) }
   is_corrected = (survey.contacts.has(upright) and record.corrections.has(upright))
     or (survey.contacts.has(upside_down) and record.corrections.has(upside_down))
-  is_plain = is_corrected or (not record.is_dug(later) and not record.is_dug(earlier))
-  is_inferred = survey.touches(pair_of(later, earlier))
-    and not is_plain
-    and if survey.caps(upright) != survey.caps(upside_down) {
-      survey.caps(upright)
-    } else {
-      record.is_dug(later) and not record.is_dug(earlier)
-    }
+  is_plain = not is_read and (is_corrected or not (record.is_dug(later) or record.is_dug(earlier)))
+  seems_later = if survey.caps(upright) != survey.caps(upside_down) {
+    survey.caps(upright)
+  } else {
+    record.is_dug(later) and not record.is_dug(earlier)
+  }
 
+  is_inferred = are_touching and not is_read and not is_plain and seems_later
   match link.source {
+    :read(verb) => are_touching
+      and verb != :no_order
+      and record.readings.has(Reading { first: later, verb, second: earlier })
     :painted => is_plain and survey.contacts.has(upright) and not record.corrections.has(upright)
-    :reversed => survey.contacts.has(upside_down)
+    :reversed => is_plain
+      and survey.contacts.has(upside_down)
       and record.corrections.get(upside_down) == Correction.reversed
     :cutting => is_inferred and record.is_dug(later)
     :sealing => is_inferred and not record.is_dug(later)
@@ -63,7 +68,7 @@ pub fn stretches_of(survey: Survey, record: Trench) -> List<Stretch> {
 }
 
 fn goes_by_contacts(survey: Survey, record: Trench, pair: Pair) -> Bool {
-  if not survey.has_contact(pair) { return false }
+  if record.reading_of(pair) is not none or not survey.has_contact(pair) { return false }
   (not record.is_dug(pair.low) and not record.is_dug(pair.high))
     or correction_in_force(survey, record, pair.low_over_high()) is not none
     or correction_in_force(survey, record, pair.high_over_low()) is not none
@@ -89,6 +94,11 @@ fn link_from_contact(contact: Contact, correction: Correction?) -> Link? {
 }
 
 fn link_from_boundary(survey: Survey, record: Trench, pair: Pair) -> Link? {
+  if record.reading_of(pair) is some(it) {
+    if it.verb == :no_order { return none }
+    return Link { later: it.first, earlier: it.second, source: :read(it.verb) }
+  }
+
   capping = only_one(pair, survey.caps(pair.low_over_high()), survey.caps(pair.high_over_low()))
   later = capping else try only_one(pair, record.is_dug(pair.low), record.is_dug(pair.high))
   earlier = if later == pair.low { pair.high } else { pair.low }

@@ -49,3 +49,21 @@ test "deposits that are stated to be the same don't share a tick" {
   record.state(Statement { first: 1, relation: :same_as, second: 3 })
   expect links_in(record).filter(link => link.source != :equated) == [cuts(1, 2)]
 }
+
+test "a reading takes the place of a pair's contacts and corrections, until it's withdrawn" {
+  var record = dug(recorded(["1", "2", "1"]), each([], [1]))
+  record.correct(Contact { upper: 2, lower: 1 }, :reversed)
+  before = links_in(record)
+  record.give_reading(Reading { first: 2, verb: :abuts, second: 1 })
+  expect links_in(record) == [Link { later: 2, earlier: 1, source: :read(:abuts) }]
+  record.give_reading(Reading { first: 1, verb: :no_order, second: 2 })
+  expect links_in(record) == []
+  record.withdraw_reading(pair_of(1, 2))
+  expect links_in(record) == before and before.size == 2
+}
+
+test "a reading gives no link while its pair doesn't touch" {
+  var record = recorded(["1.", ".2"])
+  record.give_reading(Reading { first: 1, verb: :cuts, second: 2 })
+  expect links_in(record) == []
+}

@@ -1,6 +1,6 @@
 // The links that the order is built from, and what the user can say to change them.
 import json { Json }
-import ./boundaries { Stretch, pair_of }
+import ./boundaries { Pair, Stretch, pair_of }
 import ./contacts { Contact }
 import ./wall { Number }
 
@@ -20,8 +20,18 @@ pub fn Statement.swapped(self) -> Statement {
   Statement { first: @second, relation: @relation, second: @first }
 }
 
-// A link that's `cutting` or `sealing` is inferred from the whole boundary of a dug deposit.
-pub type Source = painted | reversed | cutting | sealing | stated | equated
+pub type Verb = cuts | abuts | seals | no_order
+pub Verb is Json
+
+// What the user makes of a pair's boundary. The first is the later, unless they have no order.
+pub data Reading { first: Number, verb: Verb, second: Number } where first != second
+pub Reading is Json
+
+pub fn Reading.pair(self) -> Pair { pair_of(@first, @second) }
+
+// A link that's `cutting` or `sealing` is inferred from the whole boundary of a dug deposit, and
+// one that's `read` is the user's own reading.
+pub type Source = painted | reversed | cutting | sealing | read(Verb) | stated | equated
 
 // Two patches of one deposit are `equated` by a link each way, so neither is later than the other.
 pub data Link { later: Number, earlier: Number, source: Source } where later != earlier
@@ -31,7 +41,7 @@ pub fn Link.stretch(self) -> Stretch? {
   match @source {
     :painted => Stretch.contact(Contact { upper: @later, lower: @earlier })
     :reversed => Stretch.contact(Contact { upper: @earlier, lower: @later })
-    :cutting | :sealing => Stretch.boundary(pair_of(@later, @earlier))
+    :cutting | :sealing | :read(_) => Stretch.boundary(pair_of(@later, @earlier))
     :stated | :equated => none
   }
 }

@@ -1,9 +1,10 @@
 // Everything that the user has recorded about one wall. This is what's saved, and all else is
 // worked out from it.
 import json { Json }
+import ./boundaries { Pair }
 import ./contacts { Contact }
 import ./dating { Verdict }
-import ./links { Correction, Statement }
+import ./links { Correction, Reading, Statement }
 import ./wall { Cell, Number, Wall }
 import ./years { Range }
 
@@ -48,14 +49,21 @@ pub type Trench {
   pub readonly corrections: Map<Contact, Correction>,
   pub readonly statements: List<Statement>,
   pub readonly samples: Map<Number, Sample>,
+  pub readonly readings: List<Reading> = [],
 }
-  // The wall, the statements and the samples only name deposits that exist.
+  // The wall, the statements, the samples and the readings only name deposits that exist.
   claim every paint in @wall.cells {
     if paint is some(number) { @deposits.has(number) }
   }
   claim every it in @statements { @deposits.has(it.first) and @deposits.has(it.second) }
   claim every _, it in @samples {
     if it.deposit is some(number) { @deposits.has(number) }
+  }
+  claim every it in @readings { @deposits.has(it.first) and @deposits.has(it.second) }
+  // A pair has one reading at most. A file couldn't be tested against `all_distinct` as it's read.
+  // allow(slow-guard): each reading is given by hand, so there are few.
+  claim every at, it in @readings {
+    every earlier in 0..at { @readings[earlier].pair() != it.pair() }
   }
   // No painting, erasing or correcting takes a sample out of its deposit.
   claim every method except [put_sample, drop_pin, remove_sample, renumber, remove_deposit] {
@@ -92,6 +100,7 @@ pub TrenchV1 is Json
 fn upgraded(was: TrenchV1) -> Trench {
   claim (result.title, result.wall, result.deposits) == (was.title, was.wall, was.deposits)
   claim (result.corrections, result.statements) == (was.corrections, was.statements)
+  claim result.readings.is_empty()
   claim every id: Number { result.samples.has(id) == was.samples.has(id) }
   claim every id, it in was.samples {
     result.samples.get(id) is some(now)
@@ -117,12 +126,13 @@ fn upgraded(was: TrenchV1) -> Trench {
     corrections: was.corrections,
     statements: was.statements,
     samples,
+    readings: [],
   }
 }
 
 pub fn Trench.new(title: Str) -> Trench {
   claim result.deposits.size == 0 and result.samples.size == 0
-  claim result.corrections.size == 0 and result.statements.is_empty()
+  claim result.corrections.size == 0 and result.statements.is_empty() and result.readings.is_empty()
 
   Trench {
     title,
@@ -131,6 +141,7 @@ pub fn Trench.new(title: Str) -> Trench {
     corrections: Map(),
     statements: [],
     samples: Map(),
+    readings: [],
   }
 }
 
@@ -202,6 +213,7 @@ pub fn Trench.remove_deposit(edit self, number: Number) {
   }
 
   claim @statements == old @statements.filter(it => it.first != number and it.second != number)
+  claim @readings == old @readings.filter(it => it.first != number and it.second != number)
   claim every contact: Contact {
     is_its_own = contact.upper == number or contact.lower == number
     @corrections.get(contact) == if is_its_own { none } else { old @corrections.get(contact) }
@@ -213,6 +225,7 @@ pub fn Trench.remove_deposit(edit self, number: Number) {
   @wall.repaint(number, none)
   hand_over(edit @samples, number, none)
   @statements.retain(it => it.first != number and it.second != number)
+  @readings.retain(it => it.first != number and it.second != number)
   @corrections.retain((contact, _) => contact.upper != number and contact.lower != number)
   @deposits.retain((other, _) => other != number)
 }
@@ -254,6 +267,12 @@ pub fn Trench.renumber(edit self, from: Number, to: Number) -> ignorable Bool {
     second: exchanged(it.second, from, to),
   })
 
+  @readings = @readings.map(it => Reading {
+    first: exchanged(it.first, from, to),
+    verb: it.verb,
+    second: exchanged(it.second, from, to),
+  })
+
   var corrections = Map<Contact, Correction>()
   for contact, correction in @corrections {
     invariant every it: Contact {
@@ -285,6 +304,12 @@ spec fn is_renumbered(was: Trench, now: Trench, from: Number, to: Number) -> Boo
       now.statements[at].first == exchanged(it.first, from, to)
         and now.statements[at].relation == it.relation
         and now.statements[at].second == exchanged(it.second, from, to)
+    })
+    and now.readings.size == was.readings.size
+    and (every at, it in was.readings {
+      now.readings[at].first == exchanged(it.first, from, to)
+        and now.readings[at].verb == it.verb
+        and now.readings[at].second == exchanged(it.second, from, to)
     })
     and every contact: Contact {
       now.corrections.get(exchanged_in(contact, from, to)) == was.corrections.get(contact)
@@ -320,6 +345,35 @@ pub fn Trench.correct(edit self, contact: Contact, correction: Correction?) {
   } else {
     @corrections.retain((other, _) => other != contact)
   }
+}
+
+pub fn Trench.reading_of(self, pair: Pair) -> Reading? {
+  claim every it: Reading { (result == it) == (@readings.has(it) and it.pair() == pair) }
+
+  @readings.first_where(it => it.pair() == pair)
+}
+
+// It takes the place of any reading that the pair had. It does nothing if a deposit is missing.
+pub fn Trench.give_reading(edit self, reading: Reading) {
+  claim @readings
+    == if @deposits.has(reading.first) and @deposits.has(reading.second) {
+      old @readings.filter(it => it.pair() != reading.pair()) + [reading]
+    } else {
+      old @readings
+    }
+
+  claim identical(self, Trench { ..old self, readings: @readings })
+
+  if not @deposits.has(reading.first) or not @deposits.has(reading.second) { return }
+  @withdraw_reading(reading.pair())
+  @readings.push(reading)
+}
+
+pub fn Trench.withdraw_reading(edit self, pair: Pair) {
+  claim @readings == old @readings.filter(it => it.pair() != pair)
+  claim identical(self, Trench { ..old self, readings: @readings })
+
+  @readings.retain(it => it.pair() != pair)
 }
 
 // "1 is the same as 2" can be said either way round, but "1 is later than 2" can't.

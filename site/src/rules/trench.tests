@@ -13,6 +13,7 @@ fn annotated() -> Trench {
   var record = recorded(["13", "22"])
   record.correct(Contact { upper: 1, lower: 2 }, :reversed)
   record.state(Statement { first: 3, relation: :same_as, second: 2 })
+  record.give_reading(Reading { first: 2, verb: :abuts, second: 3 })
   record.put_sample(1, coin)
   record
 }
@@ -24,13 +25,14 @@ test "a new number follows the deposit onto the wall, and into all that was said
   expect record.corrections.keys() == [Contact { upper: 1, lower: 20 }]
   expect record.samples[1].deposit == 20
   expect record.statements == [Statement { first: 3, relation: :same_as, second: 20 }]
+  expect record.readings == [Reading { first: 20, verb: :abuts, second: 3 }]
 }
 
 test "a removed deposit takes its statements with it, and leaves its sample as a stray" {
   var record = annotated()
   expect Study(record).strays == []
   record.remove_deposit(2)
-  expect record.statements == [] and record.corrections.size == 0
+  expect record.statements == [] and record.corrections.size == 0 and record.readings == []
   expect Study(record).strays == [1]
 }
 
@@ -48,6 +50,21 @@ test "a record reads back from JSON, unless it names a deposit that it doesn't h
   expect json.try_decode<Trench>(text.replace(`"cells":[1,`, `"cells":[8,`)) is none
   expect json.try_decode<Trench>(text.replace(`"first":3`, `"first":8`)) is none
   expect json.try_decode<Trench>(text.replace(`"deposit":2`, `"deposit":8`)) is none
+}
+
+test "a file is refused if it has a reading for a missing deposit, or two for one pair" {
+  text = json.encode(annotated())
+  said = `{"first":2,"verb":"abuts","second":3}`
+  expect from_text(text.replace(said, said + `,{"first":2,"verb":"cuts","second":1}`)) is not none
+
+  damage = each(
+    `{"first":8,"verb":"cuts","second":1}`,
+    `{"first":1,"verb":"no_order","second":8}`,
+    `{"first":1,"verb":"cuts","second":1}`,
+    `{"first":2,"verb":"abuts","second":3}`,
+    `{"first":3,"verb":"no_order","second":2}`,
+  )
+  expect from_text(text.replace(said, "{said},{damage}")) is none
 }
 
 test "a file that gives two samples one number is refused, since one of them would be lost" {
