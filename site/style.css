@@ -68,6 +68,7 @@ html, body { background: var(--desk) }
 .ledgers { min-height: 12rem; padding-top: 0.25rem }
 .ledgers [role="tabpanel"] { padding-top: 0.6rem }
 .ledger { max-height: 32rem; --row-background: var(--sheet) }
+.ledger .buttons { width: 100%; justify-content: end }
 
 /* On paper or a narrow screen, the sequence comes straight after the wall. */
 @media print, (max-width: 58rem) {

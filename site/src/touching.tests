@@ -1,8 +1,8 @@
 // Pits and walls in a plain wall of four level layers, from the paint to what the page shows.
-import test_tabs { BrowserTab, css }
+import test_tabs { BrowserTab, css, open_tab, role }
 import ./rules/trench { Deposit, Trench }
 import ./rules/wall { Cell, columns, rows }
-import ./testing { lines, open_with, stroke, these }
+import ./testing { lines, open_file, open_with, pin, stroke, these }
 
 with test_tabs
 
@@ -38,6 +38,12 @@ const pit_lines = "1-5 5-2 2-3 3-4"
 
 fn card_rows(tab: BrowserTab) -> List<Text> { tab.texts(css(".links li > span:first-child")) }
 
+// Picks a reading from the menu of a pair's row, which is on the card unless `list` says otherwise.
+fn give(tab: BrowserTab, pair: Str, reading: Str, list: Str = ".links") {
+  tab.click(css("{list} [aria-label='Give a reading of {pair}']"))
+  tab.click(css("[role=menuitemradio]", text: reading))
+}
+
 fn is_all_clear(tab: BrowserTab) -> Bool {
   tab.count(css(".all-clear")) == 1 and tab.count(css(".finding")) == 0
 }
@@ -54,12 +60,15 @@ test "a new pit is dug, and cuts the layers that its upright sides pass through"
   expect tab.is_checked("Dug") and is_all_clear(tab)
 }
 
-test "an overhang is taken for a seal only once it's longer than the sides" {
+test "an overhang is taken for a seal only once it's longer than the sides, or until it's read" {
   tab = open_with_pit()
   paint(tab, (60, 240), (60, 140))
   expect lines(tab) == these(pit_lines) and card_rows(tab).has("5 cuts 2 for 160 cm")
   paint(tab, (60, 250), (60, 140))
   expect lines(tab) == these("1-2 2-5 5-3 3-4") and card_rows(tab).has("2 seals 5 for 170 cm")
+  give(tab, "2 and 5", "5 cuts 2")
+  expect lines(tab) == these(pit_lines)
+    and card_rows(tab).has("5 cuts 2 for 170 cm, by your reading")
 }
 
 // The path that marks both sides of the pit, between two depths.
@@ -124,4 +133,86 @@ test "only a pit starts dug, however it's begun, and changing its kind leaves th
   tab.reload()
   tab.click("Deposit 70")
   expect tab.value("Kind") == "layer" and tab.is_checked("Dug")
+}
+
+test "a reading is given from either card or from Contacts, and replaces a corrected contact" {
+  set_time_limit(120s)
+  (opener, list, row, shown) = each(
+    ("Deposit 1", ".links", "li > span:first-child", "2 seals 1 for 400 cm, by your reading"),
+    ("Deposit 2", ".links", "li > span:first-child", "2 seals 1 for 400 cm, by your reading"),
+    ("Contacts", "tbody", "tr", "2 Silt 1 Silt 400 cm 2 seals 1 by your reading, drawn Withdraw"),
+  )
+  tab = open_with(plain_wall())
+  tab.click(opener)
+  tab.click("Set aside 1 over 2")
+  give(tab, "1 and 2", "2 seals 1", list: list)
+  expect lines(tab) == these("2-1 2-3 3-4") and tab.texts(css("{list} {row}")).has(shown)
+  expect not tab.is_visible("Restore 1 over 2")
+
+  // Giving the same reading again isn't a step.
+  give(tab, "1 and 2", "1 abuts 2", list: list)
+  give(tab, "1 and 2", "1 abuts 2", list: list)
+  expect lines(tab) == these("1-2 2-3 3-4")
+  tab.click("Undo")
+  tab.click("Withdraw 2 seals 1")
+  expect lines(tab) == these("2-3 3-4") and tab.is_visible("Restore 1 over 2")
+}
+
+test "the menu has the seven readings and marks the one given, and its keys aren't shortcuts" {
+  tab = open_with_pit()
+  tab.click("Give a reading of 2 and 5")
+  expect tab.texts(role(:menuitemradio)).join(", ")
+    == "2 cuts 5, 2 abuts 5, 2 seals 5, 5 cuts 2, 5 abuts 2, 5 seals 2, 2 and 5 have no order"
+  for key in ["n", "escape"] { tab.press(key) }
+  expect tab.texts(css(".inspector h2")) == ["Deposit 5"]
+
+  give(tab, "2 and 5", "2 and 5 have no order")
+  expect card_rows(tab).has("2 and 5 touch for 80 cm, with no order by your reading")
+  tab.click("Contacts")
+  expect tab.is_visible("No order by your reading")
+  tab.click(css("tbody [aria-label='Give a reading of 2 and 5']"))
+  expect tab.texts(css("[role=menuitemradio][aria-checked=true]")) == ["2 and 5 have no order"]
+}
+
+// Wall 5 has a later sample than layer 3, which is beside it.
+fn open_with_wall() -> BrowserTab {
+  tab = open_with(plain_wall())
+  tab.click("New wall")
+  paint(tab, (100, 150), (40, 120))
+  pin(tab, 50, 30, "AD 200", "AD 260")
+  pin(tab, 100, 40, "AD 70", "AD 130")
+  tab.click("Deposit 5")
+  tab
+}
+
+fn quoted_chains(tab: BrowserTab) -> List<Text> { tab.texts(css(".suspicion small")) }
+
+test "a reading follows its deposit's number, is saved, and lapses while its pair doesn't touch" {
+  set_time_limit(120s)
+  tab = open_with_wall()
+  give(tab, "3 and 5", "3 abuts 5")
+  tab.type("Number", "50")
+  tab.press("enter")
+  expect quoted_chains(tab) == ["(3 abuts 50)"]
+  tab.click("Download")
+  other = open_tab("/", browser: "other")
+  open_file(other, tab.downloads()[0].text())
+  expect quoted_chains(other) == ["(3 abuts 50)"]
+  tab.reload()
+  expect quoted_chains(tab) == ["(3 abuts 50)"]
+
+  // The eraser is round, so the two strips are painted with a spare deposit, which is then removed.
+  tab.click("New layer")
+  for along in [(90, 100), (150, 160)] { paint(tab, along, (80, 120)) }
+  tab.click("Remove deposit")
+  expect quoted_chains(tab) == []
+  tab.click("Contacts")
+  expect tab.is_visible("Readings of boundaries that are no longer painted")
+  expect tab.texts(css(".lapsed li")) == ["3 abuts 50 by your reading Withdraw"]
+
+  tab.click("Deposit 3")
+  for along in [(90, 100), (150, 160)] { paint(tab, along, (80, 120)) }
+  expect tab.count(css(".lapsed li")) == 0
+  tab.click("Findings 1")
+  expect quoted_chains(tab) == ["(3 abuts 50)"]
 }

@@ -1,7 +1,7 @@
 // Puts the study's findings into words.
 import ./rules/boundaries { Stretch }
 import ./rules/dating { Limits, Oddity, Verdict }
-import ./rules/links { Link, Relation, Source, Statement }
+import ./rules/links { Link, Reading, Relation, Source, Statement }
 import ./rules/sequence { Group }
 import ./rules/study { Study }
 import ./rules/trench { Deposit, Material, Trench }
@@ -127,9 +127,11 @@ pub fn length_of(found: Study, stretch: Stretch) -> F64 {
 pub fn length_text(found: Study, stretch: Stretch) -> Text { "for {length_of(found, stretch)} cm" }
 
 // What became of a stretch in the diagram.
-pub fn stretch_outcome(found: Study, stretch: Stretch) -> Text {
+pub fn stretch_outcome(record: Trench, found: Study, stretch: Stretch) -> Text {
+  mark = if record.reading_of(stretch.pair()) is none { "" } else { " by your reading" }
   link = found.link_at(stretch) else {
-    return if stretch is :contact(_) { "Set aside" } else { "No link" }
+    if stretch is :contact(_) { return "Set aside" }
+    return if mark.is_empty() { "No link" } else { "No order{mark}" }
   }
 
   outcome = match found.order.role(link) {
@@ -138,7 +140,7 @@ pub fn stretch_outcome(found: Study, stretch: Stretch) -> Text {
     :implied => "Implied through {found.order.between(link) else panic("nothing implies the link")}"
   }
 
-  if stretch is :boundary(_) { return "{chain_text([link])}, {outcome.lower_ascii()}" }
+  if stretch is :boundary(_) { return "{chain_text([link])}{mark}, {outcome.lower_ascii()}" }
   if link.source == :reversed { "Reversed, and {outcome.lower_ascii()}" } else { outcome }
 }
 
@@ -149,6 +151,14 @@ pub table relation_name(relation: Relation) -> Str {
 
 pub fn statement_text(statement: Statement) -> Text {
   "{statement.first} is {relation_name(statement.relation)} {statement.second}"
+}
+
+pub fn reading_text(reading: Reading) -> Text {
+  if reading.verb == :no_order {
+    return "{reading.pair().low} and {reading.pair().high} have no order"
+  }
+
+  "{reading.first} {reading.verb.name} {reading.second}"
 }
 
 fn joining_word(source: Source) -> Str {

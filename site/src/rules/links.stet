@@ -29,6 +29,14 @@ pub Reading is Json
 
 pub fn Reading.pair(self) -> Pair { pair_of(@first, @second) }
 
+// The seven readings that a pair can be given.
+pub fn readings_for(pair: Pair) -> List<Reading> {
+  ordering = Verb.all.filter(verb => verb != :no_order)
+  ordering.map(verb => Reading { first: pair.low, verb, second: pair.high })
+    + ordering.map(verb => Reading { first: pair.high, verb, second: pair.low })
+    + [Reading { first: pair.low, verb: :no_order, second: pair.high }]
+}
+
 // A link that's `cutting` or `sealing` is inferred from the whole boundary of a dug deposit, and
 // one that's `read` is the user's own reading.
 pub type Source = painted | reversed | cutting | sealing | read(Verb) | stated | equated

@@ -1,8 +1,9 @@
 // What the user can say about contacts, deposits and samples.
 import widgets/toasts
+import ../rules/boundaries { Pair }
 import ../rules/contacts { Contact }
 import ../rules/dating { Verdict }
-import ../rules/links { Correction, Statement }
+import ../rules/links { Correction, Reading, Statement }
 import ../rules/trench { Sample }
 import ../rules/wall { Number }
 import ./notebook
@@ -12,6 +13,13 @@ import ./selection
 pub fn correct(contact: Contact, correction: Correction?) {
   selection.point_out(none)
   notebook.change(it => it.correct(contact, correction))
+}
+
+pub fn give_reading(reading: Reading) { notebook.change(it => it.give_reading(reading)) }
+
+pub fn withdraw_reading(pair: Pair) {
+  selection.point_out(none)
+  notebook.change(it => it.withdraw_reading(pair))
 }
 
 pub fn state(statement: Statement) {

@@ -5,7 +5,7 @@ import ../rules/boundaries { Stretch }
 import ../state/notebook
 import ../state/selection
 import ../wording
-import ./evidence { StatementRow, StretchButtons, StretchRow }
+import ./evidence { StatementRow, StretchButtons, StretchRow, WithdrawReading }
 
 data ContactEntry { stretch: Stretch, upper: Text, lower: Text, length: F64, outcome: Text }
 ContactEntry is fields.Fields
@@ -18,7 +18,7 @@ fn entries() -> List<ContactEntry> {
       upper: wording.deposit_title(notebook.record, upper),
       lower: wording.deposit_title(notebook.record, lower),
       length: wording.length_of(notebook.study, stretch),
-      outcome: wording.stretch_outcome(notebook.study, stretch),
+      outcome: wording.stretch_outcome(notebook.record, notebook.study, stretch),
     }
   })
 }
@@ -28,8 +28,8 @@ pub view ContactTable() {
     column("upper", "Deposit"),
     column("lower", "Lies over or meets"),
     column("length", "Length", width: 96, numeric: true),
-    column("outcome", "In the diagram", width: 230, cell_class: "wrap"),
-    column("correct", "Correct", sortable: false, width: 176, has_data: false),
+    column("outcome", "In the diagram", width: 194, cell_class: "wrap"),
+    column("correct", "Correct", sortable: false, width: 212, has_data: false),
   ]
   live table = data_table.table(entries(), it => "{it.stretch}", @columns, is_paged: false)
 
@@ -66,6 +66,8 @@ view ContactCell(entry: ContactEntry, field: Text) {
 view Remarks() {
   live lapsed =
     notebook.record.corrections.keys().filter(it => not notebook.study.survey.contacts.has(it))
+  live lapsed_readings =
+    notebook.record.readings.filter(it => not notebook.study.survey.touches(it.pair()))
 
   if not notebook.record.statements.is_empty() {
     <h3>"Your statements"</h3>
@@ -80,6 +82,18 @@ view Remarks() {
     <p class="muted">"These have no effect, unless the contact is painted again."</p>
     <ul class="lapsed">
       for contact in @lapsed key "{contact}" { <StretchRow stretch={:contact(contact)}/> }
+    </ul>
+  }
+  if not @lapsed_readings.is_empty() {
+    <h3>"Readings of boundaries that are no longer painted"</h3>
+    <p class="muted">"These have no effect, unless the two deposits touch again."</p>
+    <ul class="lapsed">
+      for reading in @lapsed_readings key "{reading}" {
+        <li class="evidence">
+          <span>{wording.reading_text(reading)}<small class="muted">" by your reading"</small></span>
+          <WithdrawReading reading={reading}/>
+        </li>
+      }
     </ul>
   }
 }

@@ -1,7 +1,9 @@
 // Rows that each give one piece of evidence for the order, with the buttons that correct it.
-import ../rules/boundaries { Stretch }
+import icons { Icon }
+import widgets/menus { Menu, RadioItem }
+import ../rules/boundaries { Pair, Stretch }
 import ../rules/contacts { Contact }
-import ../rules/links { Link, Statement }
+import ../rules/links { Link, Reading, Statement, readings_for }
 import ../state/judgments
 import ../state/notebook
 import ../state/selection
@@ -39,6 +41,8 @@ pub view StretchRow(stretch: Stretch) {
             some(:set_aside) => ", which you set aside"
             none => ""
           }
+        } else if notebook.record.reading_of(stretch.pair()) is some(reading) {
+          if reading.verb == :no_order { ", with no order by your reading" } else { ", by your reading" }
         }
       </small>
     </span>
@@ -55,8 +59,41 @@ pub view StretchButtons(stretch: Stretch) {
   }
 
   <span class="buttons">
-    if stretch is :contact(contact) { <CorrectionButtons contact={contact}/> }
+    if stretch is :contact(contact) {
+      <CorrectionButtons contact={contact}/>
+    } else if notebook.record.reading_of(stretch.pair()) is some(reading) {
+      <WithdrawReading reading={reading}/>
+    }
+    if notebook.study.survey.touches(stretch.pair()) { <ReadingMenu pair={stretch.pair()}/> }
   </span>
+}
+
+view ReadingMenu(pair: Pair) {
+  live given = notebook.record.reading_of(pair).map(wording.reading_text)
+
+  <Menu
+    class="small icon"
+    aria-label="Give a reading of {pair.low} and {pair.high}"
+    data-tip="Say which cuts, abuts or seals the other"
+  >
+    view label() { <Icon name={icons.pencil}/> }
+    for at, reading in readings_for(pair) key at {
+      text = wording.reading_text(reading)
+      <RadioItem checked={@given == text} on.click={if @given != text { judgments.give_reading(reading) }}>
+        {text}
+      </RadioItem>
+    }
+  </Menu>
+}
+
+pub view WithdrawReading(reading: Reading) {
+  <button
+    class="small"
+    aria-label="Withdraw {wording.reading_text(reading)}"
+    on.click={judgments.withdraw_reading(reading.pair())}
+  >
+    "Withdraw"
+  </button>
 }
 
 view CorrectionButtons(contact: Contact) {
