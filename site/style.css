@@ -14,6 +14,8 @@
   --ink: light-dark(#2b2118, #e9dfd0);
   --trouble: light-dark(#c22a1c, #ff8575);
   --trouble-wash: light-dark(#fdece7, #3a211d);
+  --query: light-dark(#b7791f, #f0bd5e);
+  --query-wash: light-dark(#fdf5e1, #352b17);
   --chosen: light-dark(#12808c, #5fd0dc);
   --chosen-wash: light-dark(#e0f2f2, #17343a);
 }

@@ -91,14 +91,17 @@ test "a wall of 120 deposits is drawn, and a slip that ties most of it in a circ
   set_time_limit(120s)
   tab = open_with(crowded())
   expect tab.count(css(".diagram .box")) == 120 and tab.count(css(".diagram .line")) == 11 * 19
-  expect tab.count(css(".finding")) == 0 and dates(tab, 1) == "AD 1500–1700"
+  expect dates(tab, 1) == "AD 1500–1700"
+
+  // Neighbors in a course have no order.
+  expect tab.count(css(".finding")) == 12 * 9 and tab.count(css(".question")) == 12 * 9
 
   tab.click("Deposit 5")
   tab.click("Brush")
   stroke(tab, [(60, 68), (65, 68), (70, 68), (75, 68), (80, 68)])
   expect tab.count(css(".finding.circle")) == 1
   tab.click("Undo")
-  expect tab.count(css(".finding")) == 0
+  expect tab.count(css(".finding")) == 12 * 9 and tab.count(css(".question")) == 12 * 9
 }
 
 test "clicking and typing at random never breaks the page" {

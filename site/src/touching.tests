@@ -44,6 +44,10 @@ fn give(tab: BrowserTab, pair: Str, reading: Str, list: Str = ".links") {
   tab.click(css("[role=menuitemradio]", text: reading))
 }
 
+fn headings(tab: BrowserTab) -> List<Text> { tab.texts(css(".finding h3")) }
+
+fn questions(pairs: [Str]) -> List<Text> { pairs.map(pair => "{pair} touch, but have no order") }
+
 fn is_all_clear(tab: BrowserTab) -> Bool {
   tab.count(css(".all-clear")) == 1 and tab.count(css(".finding")) == 0
 }
@@ -56,6 +60,8 @@ test "a new pit is dug, and cuts the layers that its upright sides pass through"
 
   tab.click("Dug")
   expect lines(tab) == these("1-2 2-3 3-4 1-5 5-4")
+  expect headings(tab) == questions(["2 and 5", "3 and 5"])
+  expect tab.is_visible(role(:tab, "Findings 2")) and tab.count(css(".all-clear")) == 0
   tab.click("Undo")
   expect tab.is_checked("Dug") and is_all_clear(tab)
 }
@@ -69,6 +75,22 @@ test "an overhang is taken for a seal only once it's longer than the sides, or u
   give(tab, "2 and 5", "5 cuts 2")
   expect lines(tab) == these(pit_lines)
     and card_rows(tab).has("5 cuts 2 for 170 cm, by your reading")
+}
+
+test "two pits that meet at the side are asked about, until she says which cuts the other" {
+  tab = open_with_pit()
+  tab.click("New pit")
+  paint(tab, (175, 250), (40, 100))
+  expect lines(tab) == these("1-5 1-6 5-2 6-2 2-3 3-4") and headings(tab) == questions(["5 and 6"])
+  expect tab.count(css(".question button")) == 7
+
+  tab.hover("6 cuts 5")
+  expect tab.attribute(css(".pointed"), "data-contact") == "5-6"
+  tab.click("6 cuts 5")
+  expect lines(tab) == these("1-6 6-5 5-2 2-3 3-4") and is_all_clear(tab)
+  expect tab.count(css(".pointed")) == 0
+  tab.click("Undo")
+  expect headings(tab) == questions(["5 and 6"])
 }
 
 // The path that marks both sides of the pit, between two depths.
@@ -187,10 +209,24 @@ fn open_with_wall() -> BrowserTab {
 
 fn quoted_chains(tab: BrowserTab) -> List<Text> { tab.texts(css(".suspicion small")) }
 
+test "a wall has no order with the layers beside it, until the questions are answered" {
+  tab = open_with_wall()
+  expect headings(tab) == questions(["2 and 5", "3 and 5"])
+  tab.click("3 abuts 5")
+  expect lines(tab) == these("1-2 2-3 3-5 5-4")
+  expect headings(tab) == ["S2 seems too old for its position"]
+  expect tab.texts(css(".suspicion li > span")) == ["S1, AD 200–260 (3 abuts 5)"]
+
+  give(tab, "3 and 5", "5 cuts 3")
+  expect headings(tab) == questions(["2 and 5"])
+  tab.click("2 and 5 have no order")
+  expect lines(tab) == these("1-2 1-5 2-3 5-3 3-4") and is_all_clear(tab)
+}
+
 test "a reading follows its deposit's number, is saved, and lapses while its pair doesn't touch" {
   set_time_limit(120s)
   tab = open_with_wall()
-  give(tab, "3 and 5", "3 abuts 5")
+  tab.click("3 abuts 5")
   tab.type("Number", "50")
   tab.press("enter")
   expect quoted_chains(tab) == ["(3 abuts 50)"]
@@ -205,7 +241,7 @@ test "a reading follows its deposit's number, is saved, and lapses while its pai
   tab.click("New layer")
   for along in [(90, 100), (150, 160)] { paint(tab, along, (80, 120)) }
   tab.click("Remove deposit")
-  expect quoted_chains(tab) == []
+  expect headings(tab) == questions(["2 and 50"])
   tab.click("Contacts")
   expect tab.is_visible("Readings of boundaries that are no longer painted")
   expect tab.texts(css(".lapsed li")) == ["3 abuts 50 by your reading Withdraw"]

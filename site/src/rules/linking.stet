@@ -74,6 +74,13 @@ fn goes_by_contacts(survey: Survey, record: Trench, pair: Pair) -> Bool {
     or correction_in_force(survey, record, pair.high_over_low()) is not none
 }
 
+// Whether the user has had her say about a pair's order, so that there's no need to ask.
+pub fn is_settled(survey: Survey, record: Trench, pair: Pair) -> Bool {
+  record.reading_of(pair) is not none
+    or correction_in_force(survey, record, pair.low_over_high()) == Correction.set_aside
+    or correction_in_force(survey, record, pair.high_over_low()) == Correction.set_aside
+}
+
 fn correction_in_force(survey: Survey, record: Trench, contact: Contact) -> Correction? {
   if survey.contacts.has(contact) { record.corrections.get(contact) } else { none }
 }

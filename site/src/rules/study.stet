@@ -1,10 +1,10 @@
 // Puts the rules together, to work out all that follows from a trench's record.
-import ./boundaries { Stretch, Survey, survey_of }
-import ./chains
+import ./boundaries { Pair, Stretch, Survey, do_touch, survey_of }
+import ./chains { has_chain }
 import ./contacts { Contact }
 import ./dating { Conflict, Find, Limits, find_conflicts, holds_down, holds_up, limits_of }
-import ./linking { gather_links, is_vouched_for, stretches_of }
-import ./links { Link }
+import ./linking { gather_links, is_settled, is_vouched_for, stretches_of }
+import ./links { Correction, Link }
 import ./order { Order }
 import ./sequence { Group, Line, are_lines_of, head_of, is_in_a_circle }
 import ./trench { Sample, Trench }
@@ -29,6 +29,8 @@ pub type Study {
   pub readonly strays: List<Number>,
   // The samples that are in a deposit, but whose pins lie on another or on bare wall.
   pub readonly displaced: List<Number>,
+  // The pairs that touch but have no order, which the user is asked about.
+  pub readonly questions: List<Pair>,
 }
   claim are_lines_of(@order, @lines.keys())
   claim every group in @groups {
@@ -61,6 +63,19 @@ pub fn Study.new(record: Trench) -> Study {
   claim every link: Link {
     result.order.links.has(link) == is_vouched_for(link, result.survey, record)
   }
+
+  // A pair is asked about, and just once, exactly when it touches, has no chain either way, has no
+  // reading, and has no painted contact that's set aside.
+  claim every pair: Pair {
+    result.questions.has(pair)
+      == (do_touch(record.wall, pair)
+        and not has_chain(result.order.links, pair.low, pair.high)
+        and not has_chain(result.order.links, pair.high, pair.low)
+        and not (any it in record.readings { it.pair() == pair })
+        and not has_a_contact_set_aside(record, pair))
+  }
+
+  claim result.questions.all_distinct(pair => pair)
 
   // Every sample is either weighed against the others, with its own dates, or listed as a stray.
   claim every id, sample in record.samples {
@@ -125,12 +140,28 @@ pub fn Study.new(record: Trench) -> Study {
     firm_finds: finds.filter(find => not is_among(conflicts, find.id)),
     strays: ids.filter(id => find_for(record, id) is none),
     displaced: ids.filter(id => is_displaced(record, id)),
+    questions: questions_for(survey, record, found),
     stretches: stretches_of(survey, record),
     survey,
     order: found,
     finds,
     conflicts,
   }
+}
+
+spec fn has_a_contact_set_aside(record: Trench, pair: Pair) -> Bool {
+  any contact in [pair.low_over_high(), pair.high_over_low()] {
+    contacts.is_painted(record.wall, contact)
+      and record.corrections.get(contact) == Correction.set_aside
+  }
+}
+
+fn questions_for(survey: Survey, record: Trench, order: Order) -> List<Pair> {
+  survey.pairs()
+    .filter(
+      it => order.standing(it.low, it.high) == :unordered and not is_settled(survey, record, it)
+    )
+    .sorted_by(it => (it.low, it.high))
 }
 
 fn finds_for(record: Trench, ids: [Number]) -> List<Find> {

@@ -90,7 +90,9 @@ view Remarks() {
     <ul class="lapsed">
       for reading in @lapsed_readings key "{reading}" {
         <li class="evidence">
-          <span>{wording.reading_text(reading)}<small class="muted">" by your reading"</small></span>
+          <span>
+            {wording.reading_text(reading)}<small class="muted">" by your reading"</small>
+          </span>
           <WithdrawReading reading={reading}/>
         </li>
       }

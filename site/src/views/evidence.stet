@@ -42,7 +42,11 @@ pub view StretchRow(stretch: Stretch) {
             none => ""
           }
         } else if notebook.record.reading_of(stretch.pair()) is some(reading) {
-          if reading.verb == :no_order { ", with no order by your reading" } else { ", by your reading" }
+          if reading.verb == :no_order {
+            ", with no order by your reading"
+          } else {
+            ", by your reading"
+          }
         }
       </small>
     </span>
@@ -50,14 +54,17 @@ pub view StretchRow(stretch: Stretch) {
   </li>
 }
 
-pub view StretchButtons(stretch: Stretch) {
-  // Every row that points out a stretch has these buttons, and a row that's removed never hears
-  // that it was left.
-  task stop_pointing_when_gone {
+// Every row that points out a stretch has one of these, since a row that's removed never hears that
+// it was left.
+pub view StopPointingWhenGone(stretch: Stretch) {
+  task stop_pointing {
     on_exit(() => if selection.stretch == stretch { selection.point_out(none) })
     await sleep(forever)
   }
+}
 
+pub view StretchButtons(stretch: Stretch) {
+  <StopPointingWhenGone stretch={stretch}/>
   <span class="buttons">
     if stretch is :contact(contact) {
       <CorrectionButtons contact={contact}/>
@@ -79,7 +86,10 @@ view ReadingMenu(pair: Pair) {
     view label() { <Icon name={icons.pencil}/> }
     for at, reading in readings_for(pair) key at {
       text = wording.reading_text(reading)
-      <RadioItem checked={@given == text} on.click={if @given != text { judgments.give_reading(reading) }}>
+      <RadioItem
+        checked={@given == text}
+        on.click={if @given != text { judgments.give_reading(reading) }}
+      >
         {text}
       </RadioItem>
     }

@@ -1,6 +1,7 @@
 // Everything in the record that doesn't add up, with the ways to settle it.
+import ../rules/boundaries { Pair, Stretch }
 import ../rules/dating { Conflict, Oddity, Suspect, by_suspect }
-import ../rules/links { Link }
+import ../rules/links { Link, readings_for }
 import ../rules/routes { shortest_chain, way_round }
 import ../rules/sequence { Group }
 import ../rules/wall { Number }
@@ -8,12 +9,12 @@ import ../state/judgments
 import ../state/notebook
 import ../state/selection
 import ../wording
-import ./evidence { LinkRow }
+import ./evidence { LinkRow, StopPointingWhenGone }
 
 live circles = notebook.study.circles()
 live suspects = by_suspect(notebook.study.conflicts)
 live misplaced = notebook.study.displaced + notebook.study.strays
-pub live count = @circles.size + @suspects.size + @misplaced.size
+pub live count = @circles.size + @suspects.size + @misplaced.size + notebook.study.questions.size
 
 pub view Findings() {
   <div class="findings" tabindex="-1">
@@ -22,6 +23,7 @@ pub view Findings() {
       <Suspicion suspect={suspect} conflicts={conflicts}/>
     }
     for id in @misplaced { <Misplacement id={id}/> }
+    for pair in notebook.study.questions key "{pair}" { <Question pair={pair}/> }
     if @count == 0 {
       <p class="all-clear">"No order is circular, and no dates that count are in conflict."</p>
     }
@@ -142,6 +144,28 @@ view Misplacement(id: Number) {
     } else {
       <p>"It dates nothing until you drag its pin into one, or paint one under it."</p>
     }
+  </article>
+}
+
+view Question(pair: Pair) {
+  live boundary = Stretch.boundary(pair)
+
+  <article
+    class="finding question"
+    on.pointerenter={selection.point_out(@boundary)}
+    on.pointerleave={selection.point_out(none)}
+    on.focusin={selection.point_out(@boundary)}
+    on.focusout={selection.point_out(none)}
+  >
+    <StopPointingWhenGone stretch={@boundary}/>
+    <h3>"{pair.low} and {pair.high} touch, but have no order"</h3>
+    <span class="buttons">
+      for at, reading in readings_for(pair) key at {
+        <button class="small" on.click={judgments.give_reading(reading)}>
+          {wording.reading_text(reading)}
+        </button>
+      }
+    </span>
   </article>
 }
 

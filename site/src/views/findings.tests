@@ -230,7 +230,11 @@ test "a covered sample follows its deposit's new number, and is in none once tha
 
   tab.click("Remove deposit")
   tab.reload()
-  expect headings(tab) == ["S2 Iron Age sherd isn't in any deposit"]
+  expect headings(tab) == [
+    "S2 Iron Age sherd isn't in any deposit",
+    "6 and 12 touch, but have no order",
+    "7 and 12 touch, but have no order",
+  ]
   expect dates(tab, 14) == "AD 60 or earlier"
   tab.click("S2 Iron Age sherd")
   tab.click("Edit sample")
@@ -249,4 +253,21 @@ test "a covered pin is reported for every verdict, and between deposits that are
   expect headings(tab) == ["S1 belongs to 1, but its pin is on 2"]
   expect tab.is_visible(role(:tab, "Findings 1")) and tab.count(css(".all-clear")) == 0
   expect tab.texts(css(".pin.troubled")) == ["S1"]
+}
+
+test "questions come after the other findings, and are counted with them" {
+  tab = open_with(pinned(recorded(["13", "2.", "1."]), [sample(5, 5, 100, 200)]))
+  expect headings(tab) == [
+    "1 and 2 are in a circular order",
+    "S1 isn't in any deposit",
+    "1 and 3 touch, but have no order",
+  ]
+  expect tab.is_visible(role(:tab, "Findings 3"))
+}
+
+test "a contact that's set aside spares its pair the question, but only while it's painted" {
+  (rows, asked) = each((["11", "12"], 0), (["12", "12"], 1))
+  var record = recorded(rows)
+  record.correct(Contact { upper: 1, lower: 2 }, :set_aside)
+  expect open_with(record).count(css(".question")) == asked
 }
