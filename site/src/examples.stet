@@ -30,6 +30,10 @@ pub fn mill_lane() -> Trench {
     (0, 15), (28, 13), (62, 10), (100, 15), (128, 18), (160, 16),
   ])
   lay(edit it, 1, "Topsoil", :topsoil, [(0, 7), (28, 5), (60, 3), (104, 7), (134, 9), (160, 7)])
+  for pit in [3, 4] {
+    it.put_deposit(pit, Deposit { ..it.deposits[pit], is_dug: true })
+  }
+
   it.state(Statement { first: 10, relation: :same_as, second: 11 })
 
   pin(edit it, "Hazelnut shell", 34, 60, -170, 60)
@@ -44,6 +48,7 @@ pub fn mill_lane() -> Trench {
 }
 
 // A storage pit that widens downward, so that the ground it was dug into seems to lie over it.
+// It isn't marked as dug, so that there's a circle to show.
 pub fn bell_pit() -> Trench {
   var it = Trench("Barrow Field, bell pit")
   lay(edit it, 6, "Chalk", :mortar, [(0, 44), (70, 46), (160, 43)])

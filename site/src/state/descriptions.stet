@@ -9,6 +9,11 @@ pub fn describe(number: Number, deposit: Deposit) {
   notebook.change(it => it.put_deposit(number, deposit))
 }
 
+pub fn mark_dug(number: Number) {
+  deposit = notebook.record.deposits.get(number) else return
+  describe(number, Deposit { ..deposit, is_dug: true })
+}
+
 pub fn rename(number: Number, name: Str) {
   deposit = notebook.record.deposits.get(number) else return
   renamed = Deposit { ..deposit, name }

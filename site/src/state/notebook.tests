@@ -52,7 +52,9 @@ type Change =
   | describe
   | renumber
   | remove
+  | tick
   | correct
+  | read
   | state
   | judge
   | pin
@@ -83,7 +85,15 @@ fn make(tab: BrowserTab, change: Change) {
       tab.press("enter")
     }
     :remove => tab.click("Remove deposit")
-    :correct => tab.click("Reverse 2 over 4")
+    :tick => tab.click("Dug")
+    :correct => {
+      tab.click("Deposit 2")
+      tab.click("Reverse 1 over 2")
+    }
+    :read => {
+      tab.click("Give a reading of 2 and 4")
+      tab.click("4 cuts 2")
+    }
     :state => {
       tab.type("Other deposit", "3 Rubbish pit")
       tab.click("State")

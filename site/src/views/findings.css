@@ -10,7 +10,7 @@
 }
 
 .question { border-left-color: var(--query); background: var(--query-wash) }
-.question .buttons { flex-wrap: wrap }
+.question .buttons, .circle header .buttons { flex: initial; flex-wrap: wrap }
 
 .finding header { display: flex; flex-wrap: wrap; align-items: center; justify-content: space-between; gap: 0.25rem 1rem }
 .finding h3 { margin: 0; font-size: 1rem }

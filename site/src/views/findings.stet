@@ -5,6 +5,7 @@ import ../rules/links { Link, readings_for }
 import ../rules/routes { shortest_chain, way_round }
 import ../rules/sequence { Group }
 import ../rules/wall { Number }
+import ../state/descriptions
 import ../state/judgments
 import ../state/notebook
 import ../state/selection
@@ -37,9 +38,25 @@ view Circle(group: Group) {
   live causes = group.circle
     .filter(link => link.source != :equated or link.later < link.earlier)
     .sorted_by(weight_of)
+  live undug_pits = group.members.filter(
+    number => notebook.record.deposits.get(number) is some(it) and it.kind == :pit and not it.is_dug
+  )
 
   <article class="finding circle">
-    <h3>"{wording.listed(group.members)} are in a circular order"</h3>
+    <header>
+      <h3>"{wording.listed(group.members)} are in a circular order"</h3>
+      <span class="buttons">
+        for number in @undug_pits {
+          <button
+            class="small"
+            data-tip="Say that it was dug into what's round it"
+            on.click={descriptions.mark_dug(number)}
+          >
+            "Mark {number} dug"
+          </button>
+        }
+      </span>
+    </header>
     if @causes.first_where(link => link.source != :equated) is some(first) {
       <p>
         <strong>{wording.chain_text(way_round(group.circle, first))}</strong>

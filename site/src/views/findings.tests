@@ -4,7 +4,7 @@ import ../rules/contacts { Contact }
 import ../rules/dating { Verdict }
 import ../rules/links { Statement }
 import ../rules/sketches { pinned, recorded, sample }
-import ../rules/trench { Sample }
+import ../rules/trench { Deposit, Sample }
 import ../rules/wall { Cell }
 import ../rules/years { Range }
 import ../testing { dates, lines, open_file, open_with, paint_over_the_sherd, stroke, these }
@@ -88,6 +88,25 @@ test "reversing the bell pit's overhang settles its circle" {
   tab.click("Reverse 5 over 4")
   expect lines(tab) == these("1-2 2-3 2-4 3-5 4-5 5-6")
   expect tab.count(css(".finding")) == 0 and tab.count(css(".pointed")) == 0
+}
+
+test "marking the bell pit dug settles its circle, and its conflict with it" {
+  tab = open_with(examples.bell_pit())
+  expect tab.texts(css(".circle header")) == ["4 and 5 are in a circular order Mark 4 dug"]
+  tab.click("Mark 4 dug")
+  expect lines(tab) == these("1-2 2-3 2-4 3-5 4-5 5-6") and tab.count(css(".all-clear")) == 1
+  expect dates(tab, 4) == "400–200 BC" and dates(tab, 3) == "760–410 BC"
+  tab.click("Undo")
+  expect tab.count(css(".finding.circle")) == 1
+}
+
+test "a circle offers to mark each of its own pits that isn't dug, and nothing else" {
+  var record = recorded(["1", "2", "3", "4", "1", "5"])
+  for number in 2..=5 {
+    record.put_deposit(number, Deposit { kind: :pit, material: :ash, is_dug: number == 3 })
+  }
+
+  expect open_with(record).texts(css(".circle header button")) == ["Mark 2 dug", "Mark 4 dug"]
 }
 
 test "dates and conflicts that only follow through a circle are marked as such" {

@@ -24,6 +24,13 @@ test "a deposit's card gives its limits, their sources and its place in the orde
   ]
 }
 
+test "the rubbish pit's card lists what seals it and what it cuts" {
+  tab = open_tab("/")
+  tab.click("Deposit 3")
+  expect tab.texts(css(".links li")).map(row => Text(row.cut_text(" for ").0))
+    == ["2 seals 3", "3 cuts 5", "3 cuts 9", "3 cuts 10", "3 cuts 11", "3 cuts 13"]
+}
+
 test "calling two deposits the same merges their boxes and their dates, until it's withdrawn" {
   tab = open_tab("/")
   state(tab, "Deposit 9", "the same as", "7 Mortar floor")
