@@ -11,7 +11,7 @@ import ./rules/study { Study }
 import ./rules/trench { Deposit, Sample, Trench }
 import ./rules/wall { Cell, Number }
 import ./rules/years { Range }
-import ./testing { dates, in_first_version, lines, open_with }
+import ./testing { before_digging, dates, in_first_version, lines, open_with }
 import ./wording
 
 const side = 4
@@ -264,6 +264,11 @@ test "the study agrees with a plain model" (seed: u32) {
 test "a wall that was saved in the first version opens as it was" (seed: u32) {
   record = random_record(seed)
   expect json.try_decode<Trench>(in_first_version(record)) == record
+}
+
+test "a wall that was saved before deposits could be dug opens as it was" (seed: u32) {
+  record = repainted_record(seed)
+  expect json.try_decode<Trench>(before_digging(record)) == record
 }
 
 const page_seeds = 40

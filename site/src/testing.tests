@@ -1,7 +1,7 @@
 // Helpers for the page's tests.
-import json
+import json { Json }
 import test_tabs { BrowserTab, css, open_blank_tab, open_tab }
-import ./rules/trench { Trench }
+import ./rules/trench { Kind, Material, Trench }
 
 // Opens the page as if this had been saved at an earlier visit. It goes where earlier builds saved,
 // since a test can't write to `:unsent` until the page is open.
@@ -86,6 +86,28 @@ pub fn open_text(text: Str, arrival: Arrival) -> BrowserTab {
   tab
 }
 
+// Writes a record as the page did before deposits could be dug or given readings.
+pub fn before_digging(record: Trench) -> Text {
+  json.fill(
+    `{"stet_version": 2, "title": ?, "wall": ?, "deposits": ?, "corrections": ?, "statements": ?, "samples": ?}`,
+    record.title,
+    record.wall,
+    older_deposits(record),
+    record.corrections,
+    record.statements,
+    record.samples,
+  )
+}
+
+data OlderDeposit { name: Text, kind: Kind, material: Material }
+OlderDeposit is Json
+
+fn older_deposits(record: Trench) -> List<(Int, OlderDeposit)> {
+  record.deposits.map(
+    (number, it) => (Int(number), OlderDeposit { name: it.name, kind: it.kind, material: it.material })
+  )
+}
+
 // Writes a record as the page did before samples kept their deposits.
 pub fn in_first_version(record: Trench) -> Text {
   samples = record.samples.map(
@@ -103,7 +125,7 @@ pub fn in_first_version(record: Trench) -> Text {
     `{"title": ?, "wall": ?, "deposits": ?, "corrections": ?, "statements": ?, "samples": []}`,
     record.title,
     record.wall,
-    record.deposits,
+    older_deposits(record),
     record.corrections,
     record.statements,
   ).replace(`"samples":[]`, "\"samples\":[{samples.join(",")}]")

@@ -1,8 +1,12 @@
 // Pits and walls in a plain wall of four level layers, from the paint to what the page shows.
 import test_tabs { BrowserTab, css, open_tab, role }
+import ./rules/contacts { Contact }
 import ./rules/trench { Deposit, Trench }
 import ./rules/wall { Cell, columns, rows }
-import ./testing { lines, open_file, open_with, pin, stroke, these }
+import ./testing {
+  Arrival, before_digging, in_first_version, lines, open_file, open_text, open_with, pin, stroke,
+  these,
+}
 
 with test_tabs
 
@@ -251,4 +255,24 @@ test "a reading follows its deposit's number, is saved, and lapses while its pai
   expect tab.count(css(".lapsed li")) == 0
   tab.click("Findings 1")
   expect quoted_chains(tab) == ["(3 abuts 50)"]
+}
+
+test "an older wall opens with nothing dug, and its correction still counts once the pit is" {
+  set_time_limit(120s)
+  var record = plain_wall()
+  record.put_deposit(5, Deposit { kind: :pit, material: :refuse })
+  for y in cell_at(40)..cell_at(140) {
+    record.paint(List.filled_by(cell_at(100), at => Cell { x: cell_at(100) + at, y }), 5)
+  }
+
+  record.correct(Contact { upper: 5, lower: 4 }, :set_aside)
+  text = if each(false, true) { in_first_version(record) } else { before_digging(record) }
+  tab = open_text(text, Arrival.all[each(0..Arrival.all.size)])
+  tab.click("Deposit 5")
+  expect not tab.is_checked("Dug") and lines(tab) == these("1-2 1-5 2-3 3-4")
+  expect headings(tab) == questions(["2 and 5", "3 and 5"])
+
+  tab.click("Dug")
+  expect lines(tab) == these(pit_lines) and is_all_clear(tab)
+  expect card_rows(tab).has("5 lies over 4 for 100 cm, which you set aside")
 }

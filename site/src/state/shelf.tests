@@ -103,6 +103,17 @@ test "a file that gives a sample to a missing deposit is refused as damaged" {
   expect tab.has_text(css(".toast"), "damaged") and tab.is_disabled("Undo")
 }
 
+test "a file with a reading for a missing deposit, or two for one pair, is refused as damaged" {
+  given = `{"first":4,"verb":"cuts","second":5}`
+  damage = each(`{"first":4,"verb":"cuts","second":9}`, `{"first":5,"verb":"seals","second":4}`)
+  text = json.encode(examples.bell_pit()).replace(`"readings":[]`, "\"readings\":[{given}]")
+  tab = open_tab("/")
+  open_file(tab, text.replace(given, "{given},{damage}"))
+  expect tab.has_text(css(".toast"), "damaged") and tab.is_disabled("Undo")
+  open_file(tab, text)
+  expect lines(tab).has("4-5")
+}
+
 test "a wall opens with each of its statements once, however it arrives" {
   set_time_limit(120s)
   (seed, is_older) = (each(0..4), each(false, true))
