@@ -5,7 +5,7 @@ import random
 import test_tabs { BrowserTab, css }
 import ./rules/contacts { Contact }
 import ./rules/dating { Verdict }
-import ./rules/links { Correction, Statement }
+import ./rules/links { Correction, Reading, Statement, Verb }
 import ./rules/sketches { few, recorded, sample }
 import ./rules/study { Study }
 import ./rules/trench { Deposit, Sample, Trench }
@@ -64,23 +64,103 @@ fn repainted_record(seed: Int) -> Trench {
   record
 }
 
-data Arrow { from: Int, to: Int, is_sameness: Bool = false }
+// The same again, with some deposits dug and some pairs read. Such a pair may not touch.
+fn interpreted_record(seed: Int) -> Trench {
+  var rng = random.new(seed + 1), record = repainted_record(seed)
+  for number in 1..=few {
+    record.put_deposit(number, Deposit { kind: :layer, material: :silt, is_dug: rng.below(3) == 0 })
+  }
 
-fn arrows_of(record: Trench) -> List<Arrow> {
-  var arrows = List<Arrow>()
+  for _ in 0..rng.below(9) {
+    (first, second) = (1 + rng.below(few), 1 + rng.below(few))
+    if first != second {
+      record.give_reading(Reading { first, verb: Verb.all[rng.below(4)], second })
+    }
+  }
+
+  record
+}
+
+// How many of one deposit's cells have one of the other's at an offset.
+fn edges(record: Trench, one: Int, other: Int, across: Int, down: Int) -> Int {
+  var found = 0
   for y in 0..side {
     for x in 0..side {
-      upper = record.wall.at(x, y) else continue
-      lower = record.wall.at(x, y + 1) else continue
-      if upper == lower { continue }
-      match record.corrections.get(Contact { upper, lower }) {
-        none => arrows.push(Arrow { from: upper, to: lower })
-        some(:reversed) => arrows.push(Arrow { from: lower, to: upper })
-        some(:set_aside) => {}
+      if record.wall.at(x, y) == one and record.wall.at(x + across, y + down) == other {
+        found += 1
       }
     }
   }
 
+  found
+}
+
+// Two deposits that touch, and all that bears on their link. `over` and `under` count the edges at
+// which the first lies over the second, and under it. A correction is only here if it's painted.
+data Meeting {
+  first: Number,
+  second: Number,
+  over: Int,
+  under: Int,
+  beside: Int,
+  corrections: List<Correction>,
+  reading: Reading?,
+}
+
+// Each pair is here both ways round.
+fn meetings_of(record: Trench) -> List<Meeting> {
+  var meetings = List<Meeting>()
+  for first in 1..=few {
+    for second in 1..=few {
+      (over, under) = (edges(record, first, second, 0, 1), edges(record, first, second, 0, -1))
+      beside = edges(record, first, second, 1, 0) + edges(record, first, second, -1, 0)
+      if first == second or over + under + beside == 0 { continue }
+      corrections = record.corrections
+        .filter(
+          (it, _) => ((it.upper, it.lower) == (first, second) and over > 0)
+            or ((it.upper, it.lower) == (second, first) and under > 0)
+        )
+        .values()
+      reading = record.readings.first_where(
+        it => [(first, second), (second, first)].has((it.first, it.second))
+      )
+      meetings.push(Meeting { first, second, over, under, beside, corrections, reading })
+    }
+  }
+
+  meetings
+}
+
+// `row` is what's listed for an arrow that comes from a whole boundary.
+data Arrow { from: Int, to: Int, is_sameness: Bool = false, row: Text? = none }
+
+// The arrow that comes from the first deposit's side of a meeting, by the first rule that applies.
+fn arrow_of(record: Trench, it: Meeting) -> Arrow? {
+  (from, to) = (it.first, it.second)
+  length = "for {F64(it.over + it.under + it.beside) * 2.5} cm"
+  if it.reading is some(given) {
+    if given.verb == :no_order or given.first != from { return none }
+    return Arrow { from, to, row: "{from} {given.verb.name} {to} {length}" }
+  }
+
+  (is_dug, is_other_dug) = (record.deposits[from].is_dug, record.deposits[to].is_dug)
+  if (not is_dug and not is_other_dug) or not it.corrections.is_empty() {
+    if it.over == 0 { return none }
+    return match record.corrections.get(Contact { upper: from, lower: to }) {
+      none => Arrow { from, to }
+      some(:reversed) => Arrow { from: to, to: from }
+      some(:set_aside) => none
+    }
+  }
+
+  arrow = Arrow { from, to, row: "{from} {if is_dug { "cuts" } else { "seals" }} {to} {length}" }
+  if it.over > it.beside and it.under <= it.beside { return arrow }
+  if it.under > it.beside and it.over <= it.beside { return none }
+  if is_dug and not is_other_dug { arrow } else { none }
+}
+
+fn arrows_of(record: Trench) -> List<Arrow> {
+  var arrows = meetings_of(record).filter_map(it => arrow_of(record, it))
   for it in record.statements {
     is_sameness = it.relation == :same_as
     arrows.push(Arrow { from: it.first, to: it.second, is_sameness })
@@ -148,27 +228,28 @@ fn span_text(from: Int, to: Int, is_queried: Bool) -> Text {
 }
 
 // All that someone would take from the diagram and the findings. A conflict is (older, younger).
-data Reading {
+data Picture {
   boxes: Set<Text> = Set(),
   lines: Set<Text> = Set(),
   circle_arrows: Set<Text> = Set(),
   conflicts: Set<(Int, Int)> = Set(),
   strays: Set<Int> = Set(),
   displaced: Set<Int> = Set(),
+  questions: List<Text> = [],
 }
 
 fn box_text(members: [Int], caption: Str) -> Text {
   "{members.map(it => "{it}").join(" ")}: {caption}"
 }
 
-fn expected(record: Trench) -> Reading {
+fn expected(record: Trench) -> Picture {
   (arrows, clues) = (arrows_of(record), clues_of(record))
-  var reading = Reading {}, firm_arrows = List<Arrow>(), steps = List<Arrow>()
+  var picture = Picture {}, firm_arrows = List<Arrow>(), steps = List<Arrow>()
   for arrow in arrows {
     (upper, lower) = (box_of(arrows, arrow.from), box_of(arrows, arrow.to))
     if upper != lower { steps.push(Arrow { from: upper[0], to: lower[0] }) }
     if upper == lower and is_circle(arrows, upper) {
-      reading.circle_arrows.add("{arrow.from}-{arrow.to}")
+      picture.circle_arrows.add("{arrow.from}-{arrow.to}")
     } else {
       firm_arrows.push(arrow)
     }
@@ -176,7 +257,7 @@ fn expected(record: Trench) -> Reading {
 
   for step in steps {
     if not leads(steps.filter(other => other != step), step.from, step.to) {
-      reading.lines.add("{step.from}-{step.to}")
+      picture.lines.add("{step.from}-{step.to}")
     }
   }
 
@@ -184,7 +265,7 @@ fn expected(record: Trench) -> Reading {
   for older in clues {
     for younger in clues {
       if older.to < younger.from and leads(arrows, older.deposit, younger.deposit) {
-        reading.conflicts.add((older.id, younger.id))
+        picture.conflicts.add((older.id, younger.id))
         disputed.add(older.id)
         disputed.add(younger.id)
       }
@@ -196,22 +277,30 @@ fn expected(record: Trench) -> Reading {
     box = box_of(arrows, number)
     (from, to) = span(arrows, clues, number)
     is_queried = box.any(member => span(firm_arrows, firm_clues, member) != (from, to))
-    reading.boxes.add(box_text(box, span_text(from, to, is_queried)))
+    picture.boxes.add(box_text(box, span_text(from, to, is_queried)))
   }
 
   for id, it in record.samples {
     if not clues.any(clue => clue.id == id) {
-      reading.strays.add(id)
+      picture.strays.add(id)
     } else if record.wall.at(it.place.x, it.place.y) != it.deposit {
-      reading.displaced.add(id)
+      picture.displaced.add(id)
     }
   }
 
-  reading
+  for it in meetings_of(record) {
+    is_ordered = leads(arrows, it.first, it.second) or leads(arrows, it.second, it.first)
+    is_spared = it.reading is not none or it.corrections.has(:set_aside)
+    if it.first < it.second and not is_ordered and not is_spared {
+      picture.questions.push("{it.first} and {it.second}")
+    }
+  }
+
+  picture
 }
 
-fn studied(found: Study) -> Reading {
-  Reading {
+fn studied(found: Study) -> Picture {
+  Picture {
     boxes: Set.of(
       found.groups.map(
         group => box_text(group.members.map(it => Int(it)), wording.group_dates_text(found, group))
@@ -224,41 +313,60 @@ fn studied(found: Study) -> Reading {
     conflicts: Set.of(found.conflicts.map(it => (Int(it.older.id), Int(it.younger.id)))),
     strays: Set.of(found.strays.map(id => Int(id))),
     displaced: Set.of(found.displaced.map(id => Int(id))),
+    questions: found.questions.map(pair => "{pair.low} and {pair.high}"),
   }
 }
 
 // The samples have no names, and ids of one digit, so a text about one begins as in "S3".
 fn sample_in(text: Str) -> Int { text[1].to_digit(10) else panic("no sample is named") }
 
-fn shown(tab: BrowserTab) -> Reading {
-  var reading = Reading { lines: lines(tab) }
+fn shown(tab: BrowserTab) -> Picture {
+  var picture = Picture { lines: lines(tab) }
   for head in deposits() {
     tags = tab.texts(css(".box[data-head='{head}'] .tag"))
-    if not tags.is_empty() { reading.boxes.add("{tags.join(" ")}: {dates(tab, head)}") }
+    if not tags.is_empty() { picture.boxes.add("{tags.join(" ")}: {dates(tab, head)}") }
     for other in deposits() {
       if tab.count(css(".arrow[data-link='{head}-{other}']")) > 0 {
-        reading.circle_arrows.add("{head}-{other}")
+        picture.circle_arrows.add("{head}-{other}")
       }
     }
   }
 
   for at, heading in tab.texts(css(".finding h3")) {
-    if heading.ends_with("isn't in any deposit") { reading.strays.add(sample_in(heading)) }
-    if heading.contains("but its pin is on") { reading.displaced.add(sample_in(heading)) }
+    if heading.ends_with("isn't in any deposit") { picture.strays.add(sample_in(heading)) }
+    if heading.contains("but its pin is on") { picture.displaced.add(sample_in(heading)) }
+    if heading.strip_suffix(" touch, but have no order") is some(pair) {
+      picture.questions.push(pair)
+    }
+
     for row in tab.texts(css(".suspicion:nth-of-type({at + 1}) li")) {
       (suspect, rival) = (sample_in(heading), sample_in(row))
-      reading.conflicts.add(
+      picture.conflicts.add(
         if heading.contains("too old") { (suspect, rival) } else { (rival, suspect) }
       )
     }
   }
 
-  reading
+  picture
 }
 
 test "the study agrees with a plain model" (seed: u32) {
-  record = repainted_record(seed)
-  expect studied(Study(record)) == expected(record)
+  for record in [repainted_record(seed), interpreted_record(seed)] {
+    expect studied(Study(record)) == expected(record)
+  }
+}
+
+test "every touching pair is listed, with the model's words and lengths" (seed: u32) {
+  record = interpreted_record(seed)
+  found = Study(record)
+  expect Set.of(found.stretches.map(it => (it.pair().low, it.pair().high))) == Set.of(
+    meetings_of(record).filter(it => it.first < it.second).map(it => (it.first, it.second))
+  )
+
+  rows = found.stretches
+    .filter(it => it is :boundary(_) and found.link_at(it) is not none)
+    .map(it => "{wording.stretch_text(found, it)} {wording.length_text(found, it)}")
+  expect rows.sorted() == arrows_of(record).filter_map(it => it.row).sorted()
 }
 
 test "a wall that was saved in the first version opens as it was" (seed: u32) {
@@ -275,18 +383,27 @@ const page_seeds = 40
 
 test "the page shows what the plain model expects" with test_tabs {
   set_time_limit(120s)
-  record = repainted_record(each(0..page_seeds))
+  seed = each(0..page_seeds)
+  record = if each(false, true) { interpreted_record(seed) } else { repainted_record(seed) }
   expect shown(open_with(record)) == expected(record)
 }
 
 test "the walls that the page is tried on have every kind of finding" {
-  readings = List.filled_by(page_seeds, seed => expected(repainted_record(seed)))
-  expect readings.count(it => it.circle_arrows.size > 0) >= 5
-  expect readings.count(it => it.circle_arrows.size == 0) >= 5
-  expect readings.count(it => it.conflicts.size > 1) >= 5
-  expect readings.count(it => it.strays.size > 0) >= 5
-  expect readings.count(it => it.displaced.size > 0) >= 5
-  expect readings.count(it => it.boxes.keys().any(box => box.ends_with("?"))) >= 5
+  pictures = List.filled_by(page_seeds, seed => expected(repainted_record(seed)))
+  expect pictures.count(it => it.circle_arrows.size > 0) >= 5
+  expect pictures.count(it => it.circle_arrows.size == 0) >= 5
+  expect pictures.count(it => it.conflicts.size > 1) >= 5
+  expect pictures.count(it => it.strays.size > 0) >= 5
+  expect pictures.count(it => it.displaced.size > 0) >= 5
+  expect pictures.count(it => it.boxes.keys().any(box => box.ends_with("?"))) >= 5
+}
+
+test "they have questions too, and every kind of link from a boundary" {
+  records = List.filled_by(page_seeds, interpreted_record)
+  expect records.count(it => not expected(it).questions.is_empty()) >= 5
+  for word in ["cuts", "abuts", "seals"] {
+    expect records.count(it => arrows_of(it).any(arrow => (arrow.row else "").contains(word))) >= 5
+  }
 }
 
 // These are a cell of the top row, a deposit or a sample.
