@@ -84,6 +84,7 @@ test "the help lists the keys, and closes" {
   tab = open_tab("/")
   tab.press("?")
   expect tab.has_text(css("dialog"), "Outline tool")
+  expect ["Dug deposits.", "Readings.", "Questions."].all(it => tab.has_text(css("dialog"), it))
   tab.click("Close")
   expect tab.count(css("dialog")) == 0
 }

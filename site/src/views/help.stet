@@ -10,11 +10,23 @@ pub view Help() {
         <h2 tabindex="-1" autofocus>"How the page reasons"</h2>
         <p>
           <strong>"Order. "</strong>
-          "A deposit that lies directly over another is the later one. Touching side by side gives no order, so slope a pit's sides, or state what it cuts. Boxes with no chain of lines between them are unordered, whatever their heights."
+          "A deposit that lies directly over another is the later one. Touching at the side gives no order, unless one is dug or you give a reading. Boxes with no chain of lines between them are unordered, whatever their heights."
+        </p>
+        <p>
+          <strong>"Dug deposits. "</strong>
+          "A new pit starts dug, and any deposit's card has the tick. Where a dug deposit touches another, their whole boundary is read. If just one caps the other, by lying over it for longer than they meet at the side, it's the later. Otherwise the dug one is, and if both are dug there's no link. The later one “cuts” if it's dug, and “seals” if it isn't. A pair with a contact that you've corrected is still read by its contacts."
+        </p>
+        <p>
+          <strong>"Readings. "</strong>
+          "With the pencil on a card or in Contacts, you can say that either of two touching deposits cuts, abuts or seals the other, and so is the later, or that they have no order. That takes the place of their contacts until you withdraw it, and has no effect while they don't touch. A wide overhang is taken for a seal until you give one. Point at a row to light it up on the wall."
+        </p>
+        <p>
+          <strong>"Questions. "</strong>
+          "Findings asks about two deposits that touch but have no order, unless you've given them a reading or set aside a contact between them."
         </p>
         <p>
           <strong>"Circles. "</strong>
-          "An overhang, a lens or a slip of the brush can put a deposit both over and under another. The deposits then share a red box until you repaint or correct a contact."
+          "An overhang, a lens or a slip of the brush can put a deposit both over and under another. The deposits then share a red box until you repaint, correct a contact, give a reading or mark a pit dug. What causes the circle is red on the wall."
         </p>
         <p>
           <strong>"Dates. "</strong>

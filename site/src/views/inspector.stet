@@ -19,7 +19,7 @@ pub view Inspector() {
         <li><strong>"Pin"</strong>" on samples. Their dates spread up and down the sequence."</li>
         <li>
           <strong>"Select"</strong>
-          " a deposit to correct its contacts, or to say that it's the same as another."
+          " a deposit to correct its contacts, or to say what it cuts, abuts or is the same as."
         </li>
       </ol>
     }
