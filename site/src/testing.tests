@@ -104,7 +104,10 @@ OlderDeposit is Json
 
 fn older_deposits(record: Trench) -> List<(Int, OlderDeposit)> {
   record.deposits.map(
-    (number, it) => (Int(number), OlderDeposit { name: it.name, kind: it.kind, material: it.material })
+    (number, it) => (
+      Int(number),
+      OlderDeposit { name: it.name, kind: it.kind, material: it.material },
+    )
   )
 }
 

@@ -47,24 +47,46 @@ pub spec fn is_vouched_for(link: Link, survey: Survey, record: Trench) -> Bool {
 pub fn gather_links(survey: Survey, record: Trench) -> List<Link> {
   claim every link: Link { result.has(link) == is_vouched_for(link, survey, record) }
 
-  stretches_of(survey, record).filter_map(stretch => link_from_stretch(survey, record, stretch))
-    + record.statements.flat_map(links_from_statement)
+  listed = stretches_of(survey, record)
+  from_wall = listed.filter_map(stretch => link_from_stretch(survey, record, stretch))
+  prove every stretch in listed {
+    if link_from_stretch(survey, record, stretch) is some(link) { from_wall.has(link) }
+  }
+
+  prove every link: Link {
+    from_wall.has(link) == (link.stretch() is not none and is_vouched_for(link, survey, record))
+  } by {
+    if is_vouched_for(link, survey, record) and link.stretch() is some(stretch) {
+      the_right_stretch_is_named(link, survey, record)
+      prove listed.has(stretch) and link_from_stretch(survey, record, stretch) == link
+      prove from_wall.has(link)
+    }
+  }
+
+  stated = record.statements.flat_map(links_from_statement)
+  prove every link: Link {
+    stated.has(link) == (link.stretch() is none and is_vouched_for(link, survey, record))
+  }
+
+  from_wall + stated
 }
 
 // A touching pair is read a contact at a time, or else by its whole boundary.
 pub fn stretches_of(survey: Survey, record: Trench) -> List<Stretch> {
-  claim every stretch: Stretch {
-    result.has(stretch) == match stretch {
-      :contact(contact) =>
-        survey.contacts.has(contact) and goes_by_contacts(survey, record, stretch.pair())
-      :boundary(pair) => survey.touches(pair) and not goes_by_contacts(survey, record, pair)
-    }
-  }
+  claim every stretch: Stretch { result.has(stretch) == is_listed(stretch, survey, record) }
 
   singly = survey.contacts.keys()
     .filter(contact => goes_by_contacts(survey, record, pair_of(contact.upper, contact.lower)))
   whole = survey.pairs().filter(pair => not goes_by_contacts(survey, record, pair))
   singly.map(contact => Stretch.contact(contact)) + whole.map(pair => Stretch.boundary(pair))
+}
+
+spec fn is_listed(stretch: Stretch, survey: Survey, record: Trench) -> Bool {
+  match stretch {
+    :contact(contact) =>
+      survey.contacts.has(contact) and goes_by_contacts(survey, record, stretch.pair())
+    :boundary(pair) => survey.touches(pair) and not goes_by_contacts(survey, record, pair)
+  }
 }
 
 fn goes_by_contacts(survey: Survey, record: Trench, pair: Pair) -> Bool {
@@ -86,6 +108,11 @@ fn correction_in_force(survey: Survey, record: Trench, contact: Contact) -> Corr
 }
 
 fn link_from_stretch(survey: Survey, record: Trench, stretch: Stretch) -> Link? {
+  proved require is_listed(stretch, survey, record)
+  claim every link: Link {
+    (result == link) == (link.stretch() == stretch and is_vouched_for(link, survey, record))
+  }
+
   match stretch {
     :contact(contact) => link_from_contact(contact, record.corrections.get(contact))
     :boundary(pair) => link_from_boundary(survey, record, pair)

@@ -1,10 +1,10 @@
 // Puts the rules together, to work out all that follows from a trench's record.
-import ./boundaries { Pair, Stretch, Survey, do_touch, survey_of }
+import ./boundaries { Pair, Stretch, Survey, do_touch, pair_of, survey_of }
 import ./chains { has_chain }
 import ./contacts { Contact }
 import ./dating { Conflict, Find, Limits, find_conflicts, holds_down, holds_up, limits_of }
 import ./linking { gather_links, is_settled, is_vouched_for, stretches_of }
-import ./links { Correction, Link }
+import ./links { Correction, Link, Statement }
 import ./order { Order }
 import ./sequence { Group, Line, are_lines_of, head_of, is_in_a_circle }
 import ./trench { Sample, Trench }
@@ -120,6 +120,7 @@ pub fn Study.new(record: Trench) -> Study {
   }
 
   claim result.survey == survey_of(record.wall)
+  claim result.stretches == stretches_of(result.survey, record)
   claim result.groups == sequence.groups(result.order, record.deposits.keys())
   claim result.conflicts == find_conflicts(result.order, result.finds)
   claim result.lines == sequence.lines_to_draw(result.order)
@@ -179,6 +180,76 @@ fn find_for(record: Trench, id: Number) -> Find? {
 fn is_displaced(record: Trench, id: Number) -> Bool {
   sample = record.samples.get(id) else return false
   sample.deposit is not none and sample.deposit != record.wall.under(sample.place)
+}
+
+// Two deposits that touch are never left unordered, unless the user said so or is asked about them.
+pub proof fn no_pair_is_quietly_unordered(record: Trench, pair: Pair) {
+  require do_touch(record.wall, pair)
+
+  spec found = Study(record)
+  claim found.order.standing(pair.low, pair.high) != :unordered
+    or found.questions.has(pair)
+    or has_a_contact_set_aside(record, pair)
+    or any it in record.readings { it.pair() == pair and it.verb == :no_order }
+
+  // Any other reading is a link, and so a chain.
+  prove found.survey.touches(pair)
+  if record.reading_of(pair) is some(it) and it.verb != :no_order {
+    link = Link { later: it.first, earlier: it.second, source: :read(it.verb) }
+    prove is_vouched_for(link, found.survey, record)
+    chains.has_empty_chain(found.order.links, link.later)
+    chains.extends(found.order.links, link.later, link)
+  }
+}
+
+// Every link is between deposits that touch on the wall, or that the user made a statement about.
+pub proof fn no_link_comes_from_nowhere(record: Trench, link: Link) {
+  require Study(record).order.links.has(link)
+
+  spec pair = pair_of(link.later, link.earlier)
+  claim do_touch(record.wall, pair)
+    or any it in record.statements { pair_of(it.first, it.second) == pair }
+
+  survey = survey_of(record.wall)
+  prove is_vouched_for(link, survey, record)
+  prove link.stretch() is none or survey.touches(pair)
+}
+
+// Every touching pair has a row, and no other has. One with a row for its boundary has no second.
+pub proof fn every_pair_is_listed(record: Trench, pair: Pair) {
+  spec listed = Study(record).stretches
+  claim do_touch(record.wall, pair) == any it in listed { it.pair() == pair }
+  claim if listed.has(:boundary(pair)) {
+    every it in listed { it.pair() != pair or it is :boundary(_) }
+  }
+
+  survey = survey_of(record.wall)
+  prove survey.touches(pair)
+    == (listed.has(:boundary(pair))
+      or listed.has(:contact(pair.low_over_high()))
+      or listed.has(:contact(pair.high_over_low())))
+}
+
+// A wall with nothing dug and no readings, as every older one is, has the links that it always had:
+// its contacts as they're painted or corrected, and its statements.
+pub proof fn older_walls_keep_their_links(record: Trench, link: Link) {
+  require record.readings.is_empty() and every _, it in record.deposits { not it.is_dug }
+
+  spec upright = Contact { upper: link.later, lower: link.earlier }
+  spec upside_down = Contact { upper: link.earlier, lower: link.later }
+  claim Study(record).order.links.has(link) == match link.source {
+    :painted => contacts.is_painted(record.wall, upright) and not record.corrections.has(upright)
+    :reversed => contacts.is_painted(record.wall, upside_down)
+      and record.corrections.get(upside_down) == Correction.reversed
+    :stated => record.has_stated(Statement {
+      first: link.later,
+      relation: :later_than,
+      second: link.earlier,
+    })
+    :equated =>
+      record.has_stated(Statement { first: link.later, relation: :same_as, second: link.earlier })
+    :cutting | :sealing | :read(_) => false
+  }
 }
 
 // The links that a date mustn't lean on are just those that the user is asked to choose among.
