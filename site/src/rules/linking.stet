@@ -58,8 +58,6 @@ pub fn gather_links(survey: Survey, record: Trench) -> List<Link> {
   } by {
     if is_vouched_for(link, survey, record) and link.stretch() is some(stretch) {
       the_right_stretch_is_named(link, survey, record)
-      prove listed.has(stretch) and link_from_stretch(survey, record, stretch) == link
-      prove from_wall.has(link)
     }
   }
 
