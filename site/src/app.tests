@@ -1,4 +1,5 @@
 import test_tabs { BoundingBox, BrowserTab, css, open_tab }
+import ./rules/sketches { dug }
 import ./rules/trench { Deposit, Material, Sample, Trench }
 import ./rules/wall { Cell, columns, rows }
 import ./rules/years { Range }
@@ -102,6 +103,17 @@ test "a wall of 120 deposits is drawn, and a slip that ties most of it in a circ
   expect tab.count(css(".finding.circle")) == 1
   tab.click("Undo")
   expect tab.count(css(".finding")) == 12 * 9 and tab.count(css(".question")) == 12 * 9
+}
+
+test "a long list of boundaries cuts no link short, and scrolls to its last row" {
+  set_time_limit(120s)
+  record = crowded()
+  tab = open_with(dug(record, record.deposits.keys().filter(number => number % 2 == 0)))
+  tab.click("Contacts")
+  for _ in 0..3 { tab.scroll_by(css(".ledger"), 0.0, 100_000.0) }
+  last = css("tbody tr", showing: "120 cuts 119")
+  expect tab.bounding_box(last).overlaps(tab.bounding_box(css(".ledger")))
+  expect not tab.overflows_horizontally(css("tbody td, tbody td *"))
 }
 
 test "clicking and typing at random never breaks the page" {
