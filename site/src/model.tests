@@ -11,7 +11,7 @@ import ./rules/study { Study }
 import ./rules/trench { Deposit, Sample, Trench }
 import ./rules/wall { Cell, Number }
 import ./rules/years { Range }
-import ./testing { before_digging, dates, in_first_version, lines, open_with }
+import ./testing { before_digging, before_leaving_out, dates, in_first_version, lines, open_with }
 import ./wording
 
 const side = 4
@@ -377,6 +377,11 @@ test "a wall that was saved in the first version opens as it was" (seed: u32) {
 test "a wall that was saved before deposits could be dug opens as it was" (seed: u32) {
   record = repainted_record(seed)
   expect json.try_decode<Trench>(before_digging(record)) == record
+}
+
+test "a wall that was saved before deposits could be left out opens as it was" (seed: u32) {
+  record = interpreted_record(seed)
+  expect json.try_decode<Trench>(before_leaving_out(record)) == record
 }
 
 const page_seeds = 40

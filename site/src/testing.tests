@@ -86,6 +86,13 @@ pub fn open_text(text: Str, arrival: Arrival) -> BrowserTab {
   tab
 }
 
+// Writes a record as the page did before deposits could be left out.
+pub fn before_leaving_out(record: Trench) -> Text {
+  text = json.encode(record).replace(`,"is_left_out":false`, "")
+  expect not text.contains("is_left_out")
+  text
+}
+
 // Writes a record as the page did before deposits could be dug or given readings.
 pub fn before_digging(record: Trench) -> Text {
   json.fill(

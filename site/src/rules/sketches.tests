@@ -39,6 +39,14 @@ pub fn dug(take record: Trench, numbers: [Number]) -> Trench {
   record
 }
 
+pub fn leaving_out(take record: Trench, numbers: [Number]) -> Trench {
+  for number in numbers {
+    record.put_deposit(number, Deposit { ..record.deposits[number], is_left_out: true })
+  }
+
+  record
+}
+
 pub fn over(later: Number, earlier: Number) -> Link { Link { later, earlier, source: :painted } }
 
 pub fn same(first: Number, second: Number) -> List<Link> {

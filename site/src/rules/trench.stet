@@ -28,7 +28,14 @@ pub type Material =
 
 pub Material is Json
 
-pub data Deposit { name: Text = "", kind: Kind, material: Material, is_dug: Bool = false }
+pub data Deposit {
+  name: Text = "",
+  kind: Kind,
+  material: Material,
+  is_dug: Bool = false,
+  is_left_out: Bool = false,
+}
+
 pub Deposit is Json
 
 // A sample is bagged with its deposit's number, so that needn't be what's painted under its pin.
@@ -163,6 +170,26 @@ pub fn next_number(taken: [Number]) -> Number? {
 
 pub fn Trench.is_dug(self, number: Number) -> Bool {
   @deposits.get(number) is some(deposit) and deposit.is_dug
+}
+
+// Whether a deposit is left out of the diagram. It counts for everything else all the same.
+pub fn Trench.is_left_out(self, number: Number) -> Bool {
+  @deposits.get(number) is some(deposit) and deposit.is_left_out
+}
+
+pub fn Trench.put_all_back(edit self) {
+  claim every number: Number {
+    @deposits.get(number)
+      == if old @deposits.get(number) is some(was) {
+        some(Deposit { ..was, is_left_out: false })
+      } else {
+        none
+      }
+  }
+
+  claim identical(self, Trench { ..old self, deposits: @deposits })
+
+  for _, edit deposit in @deposits { deposit.is_left_out = false }
 }
 
 // Adds a deposit, or describes one afresh.

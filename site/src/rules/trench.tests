@@ -1,5 +1,5 @@
 import json
-import ./sketches { recorded }
+import ./sketches { dug, leaving_out, recorded }
 import ./study { Study }
 
 const coin = Sample {
@@ -87,4 +87,18 @@ test "a sample in no deposit joins the next that's painted under its pin, and no
   paint: Number = each(1, 30)
   record.paint([coin.place], paint)
   expect record.samples[1].deposit == paint
+}
+
+test "a deposit stays left out when it's renumbered, and when its record is read back" {
+  var record = leaving_out(annotated(), [2])
+  record.renumber(2, 20)
+  opened = from_text(json.encode(record)) else panic("the record was refused")
+  expect opened.deposits.keys().filter(number => opened.is_left_out(number)) == [20]
+}
+
+test "putting all back takes off those ticks, and changes nothing else" {
+  before = dug(annotated(), [3])
+  var record = leaving_out(before, [2, 3])
+  record.put_all_back()
+  expect record == before
 }
