@@ -46,10 +46,10 @@ html, body { background: var(--desk) }
   .wall-frame.magnified > div { width: max(200%, 56rem) }
 }
 
-.sequence-sheet { display: flex; flex-direction: column; gap: 0.25rem; height: max(35rem, 64vh) }
+.sequence-sheet { display: flex; flex-direction: column; gap: 0.25rem; min-height: max(35rem, 64vh) }
 .sequence-sheet > header { display: flex; flex-wrap: wrap; align-items: baseline; justify-content: space-between; gap: 0 0.75rem }
 .sequence-sheet > header p { margin: 0; font-size: 0.85rem }
-.diagram-frame { position: relative; flex: 1; min-height: 0 }
+.diagram-frame { position: relative; flex: 1; min-height: 26rem }
 .diagram-frame > * { position: absolute; inset: 0 }
 
 /* A line of evidence, with its buttons at the end. */
@@ -83,7 +83,7 @@ html, body { background: var(--desk) }
 
 @media print {
   html, body { background: none }
-  .sequence-sheet { height: 38rem; break-inside: avoid }
+  .sequence-sheet { min-height: 38rem; break-inside: avoid }
   .inspector, .buttons, .evidence > button, .diagram-frame button { display: none }
   .ledger { max-height: none }
 

@@ -4,7 +4,7 @@ import widgets/tooltips
 import ./state/commands
 import ./state/easel
 import ./state/sample_form
-import ./views/diagram { Diagram }
+import ./views/diagram { Diagram, LeftOutNote }
 import ./views/help { Help }
 import ./views/inspector { Inspector }
 import ./views/ledgers { Ledgers }
@@ -34,6 +34,7 @@ view Page() {
             <p class="muted">"Latest on top. Only lines give an order."</p>
           </header>
           <div class="diagram-frame"><Diagram/></div>
+          <LeftOutNote/>
         </section>
         <Inspector/>
       </div>

@@ -1,7 +1,5 @@
-// Sizes the diagram's boxes. Each has a tag for every deposit in its group, and then a caption.
-import ../rules/matrix
-import ../rules/sequence { Group }
-import ../rules/study { Study }
+// Sizes the diagram's boxes. Each has a tag for every deposit that it shows, and then a caption.
+import ../rules/excerpt { DiagramBox, Excerpt }
 import ../rules/wall { Number, Wall, columns, rows }
 import ./layout { Layout, Node, lay_out }
 
@@ -13,21 +11,21 @@ const least_caption_width = 124.0
 // The tags of a circle are further apart, and have room over and under them for its arrows.
 const arrow_room = 15.0
 
-fn tag_step(group: Group) -> F64 {
-  tag_width + if group.circle.is_empty() { 14.0 } else { 20.0 }
+fn tag_step(box: DiagramBox) -> F64 {
+  tag_width + if box.is_circular() { 20.0 } else { 14.0 }
 }
 
-pub fn box_height(group: Group) -> F64 {
-  tag_height + 2.0 * (padding + if group.circle.is_empty() { 0.0 } else { arrow_room })
+pub fn box_height(box: DiagramBox) -> F64 {
+  tag_height + 2.0 * (padding + if box.is_circular() { arrow_room } else { 0.0 })
 }
 
 // The left edge of a deposit's tag, within its box.
-pub fn tag_x(group: Group, number: Number) -> F64 {
-  padding + F64(group.members.count(member => member < number)) * tag_step(group)
+pub fn tag_x(box: DiagramBox, number: Number) -> F64 {
+  padding + F64(box.members.count(member => member < number)) * tag_step(box)
 }
 
-pub fn caption_x(group: Group) -> F64 {
-  padding + F64(group.members.size - 1) * tag_step(group) + tag_width + 7.0
+pub fn caption_x(box: DiagramBox) -> F64 {
+  padding + F64(box.members.size - 1) * tag_step(box) + tag_width + 7.0
 }
 
 // A caption widens for a long date. The font is the reader's own, so these are a wide one's
@@ -46,20 +44,19 @@ fn caption_width(dates: Str) -> F64 {
 }
 
 // `dates` has the text that each box shows, by its head.
-pub fn arrange(found: Study, painted: Wall, dates: Map<Number, Text>) -> Layout {
-  claim result.frames.map(frame => frame.head) == found.groups.map(group => group.head)
-  claim result.routes.map(route => route.line) == found.lines.keys()
+pub fn arrange(shown: Excerpt, painted: Wall, dates: Map<Number, Text>) -> Layout {
+  claim result.frames.map(frame => frame.head) == shown.boxes.map(box => box.head)
+  claim result.routes.map(route => route.line) == shown.lines.keys()
 
-  proof matrix.lines_make_no_circle(found)
   middles = middles_of(painted)
-  nodes = found.groups.map(group => Node {
-    head: group.head,
-    width: caption_x(group) + caption_width(dates[group.head]),
-    height: box_height(group),
-    wall_x: (middles.get(group.head) else F64(columns)) / F64(columns),
+  nodes = shown.boxes.map(box => Node {
+    head: box.head,
+    width: caption_x(box) + caption_width(dates[box.head]),
+    height: box_height(box),
+    wall_x: (middles.get(box.head) else F64(columns)) / F64(columns),
   })
 
-  lay_out(nodes, found.lines.keys())
+  lay_out(nodes, shown.lines.keys())
 }
 
 // The average column of each deposit that's painted.

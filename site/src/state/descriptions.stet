@@ -14,6 +14,8 @@ pub fn mark_dug(number: Number) {
   describe(number, Deposit { ..deposit, is_dug: true })
 }
 
+pub fn put_all_back() { notebook.change(it => it.put_all_back()) }
+
 pub fn rename(number: Number, name: Str) {
   deposit = notebook.record.deposits.get(number) else return
   renamed = Deposit { ..deposit, name }

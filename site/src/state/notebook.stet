@@ -4,6 +4,7 @@ import storage
 import extra/undo
 import widgets/toasts
 import ../examples
+import ../rules/excerpt { Excerpt }
 import ../rules/study { Study }
 import ../rules/trench { Trench }
 import ../rules/wall { Number }
@@ -32,6 +33,7 @@ pub live is_unreadable =
   @saved.is_unreadable or (@saved.found is none and @formerly_saved.is_unreadable)
 
 pub live study = Study(@record)
+pub live excerpt = Excerpt(@study, @record)
 pub live can_undo = @history.can_undo()
 pub live can_redo = @history.can_redo()
 

@@ -2,7 +2,8 @@
 .description label { gap: 0.1rem; font-size: 0.85rem }
 .description :is(input:not([type="checkbox"]), select) { min-width: 0; width: 100% }
 .description label:nth-of-type(2) { grid-column: span 2 }
-.description label.dug { align-self: end; align-items: center; gap: 0.35rem; padding-block: 0.5rem }
+.description label.tick { align-self: end; align-items: center; gap: 0.35rem; padding-block: 0.5rem }
+.description label.whole-row { grid-column: 1 / -1; justify-self: start; padding-block: 0.15rem }
 
 .statement { display: flex; flex-direction: row; align-items: center; gap: 0.35rem; max-width: none }
 .statement span { white-space: nowrap }

@@ -80,13 +80,21 @@ view Description(number: Number, deposit: Deposit) {
         }
       </select>
     </label>
-    <label class="dug">
+    <label class="tick">
       <input
         type="checkbox"
         checked={deposit.is_dug}
         on.change={descriptions.describe(number, Deposit { ..deposit, is_dug: checked })}
       />
       "Dug"
+    </label>
+    <label class="tick whole-row">
+      <input
+        type="checkbox"
+        checked={deposit.is_left_out}
+        on.change={descriptions.describe(number, Deposit { ..deposit, is_left_out: checked })}
+      />
+      "Leave out of the diagram"
     </label>
   </div>
 }

@@ -1,5 +1,13 @@
 .diagram { display: block }
 
+.left-out { display: flex; align-items: baseline; justify-content: space-between; gap: 0.75rem }
+.left-out p { margin: 0 }
+.left-out button { flex: none }
+
+@media print {
+  .left-out button { display: none }
+}
+
 .line { fill: none; stroke: var(--ink); stroke-width: 1.5 }
 .line.on-chain { stroke: var(--chosen); stroke-width: 2.5 }
 .faded { opacity: 0.4 }

@@ -2,10 +2,11 @@
 import extra/zoomable { Zoomable }
 import ../drawing/boxes { arrange, caption_x, tag_height, tag_width, tag_x }
 import ../drawing/layout { Frame, Route }
+import ../rules/excerpt { DiagramBox }
 import ../rules/links { Link }
-import ../rules/sequence { Group }
 import ../rules/trench { Kind }
 import ../rules/wall { Number }
+import ../state/descriptions
 import ../state/easel
 import ../state/notebook
 import ../state/selection
@@ -20,9 +21,11 @@ const least_height = 480.0
 const button_room = 52.0
 
 pub view Diagram() {
-  live dates =
-    Map.of(notebook.study.groups, it => (it.head, wording.group_dates_text(notebook.study, it)))
-  live placed = arrange(notebook.study, notebook.record.wall, @dates)
+  live dates = Map.of(
+    notebook.excerpt.boxes,
+    it => (it.head, wording.group_dates_text(notebook.study, it.group)),
+  )
+  live placed = arrange(notebook.excerpt, notebook.record.wall, @dates)
   live width = max(@placed.width + 16.0, least_width)
   live height = max(@placed.height + button_room, least_height)
 
@@ -40,17 +43,31 @@ pub view Diagram() {
     >
       for route in @placed.routes { <Connector route={route}/> }
       for frame in @placed.frames {
-        group = notebook.study.groups.first_where(it => it.head == frame.head) else continue
-        <GroupBox group={group} frame={frame} dates={@dates[frame.head]}/>
+        box = notebook.excerpt.boxes.first_where(it => it.head == frame.head) else continue
+        <GroupBox box={box} frame={frame} dates={@dates[frame.head]}/>
       }
     </svg>
   </Zoomable>
 }
 
+pub view LeftOutNote() {
+  if notebook.excerpt.left_out.is_empty() { return }
+
+  <div class="left-out">
+    <p>"Left out: {wording.listed(notebook.excerpt.left_out)}"</p>
+    <button class="small" on.click={descriptions.put_all_back()}>"Put all back"</button>
+  </div>
+}
+
 view Connector(route: Route) {
-  // A line is on a chain through the chosen deposit if it's wholly over it, or wholly under it.
-  live is_on_chain = selection.standing_of(route.line.earlier) is some(:later | :together)
-    or selection.standing_of(route.line.later) is some(:earlier | :together)
+  live top = selection.standing_of(route.line.later)
+  live bottom = selection.standing_of(route.line.earlier)
+
+  // A line is on a chain through the chosen deposit if it's wholly over it, or wholly under it, or
+  // passes through where it's left out.
+  live is_on_chain = @bottom is some(:later | :together)
+    or @top is some(:earlier | :together)
+    or (@top == :later and @bottom == :earlier)
 
   <path
     class="line"
@@ -61,10 +78,10 @@ view Connector(route: Route) {
   />
 }
 
-view GroupBox(group: Group, frame: Frame, dates: Str) {
-  live is_circular = not group.circle.is_empty()
-  live standing = selection.standing_of(group.head)
-  live name = if @is_circular { "Circular order" } else { name_of(group) }
+view GroupBox(box: DiagramBox, frame: Frame, dates: Str) {
+  live is_circular = box.is_circular()
+  live standing = selection.standing_of(box.head)
+  live name = if @is_circular { "Circular order" } else { name_of(box) }
   live middle = frame.height / 2.0
 
   <g
@@ -74,23 +91,23 @@ view GroupBox(group: Group, frame: Frame, dates: Str) {
     class.chosen={@standing == :together}
     class.faded={easel.is_studying and @standing == :unordered}
     transform="translate({frame.x} {frame.y})"
-    data-head={group.head}
-    on.click={selection.choose_deposit(group.head)}
+    data-head={box.head}
+    on.click={selection.choose_deposit(box.head)}
   >
     <rect class="frame" width={frame.width} height={frame.height} rx="7"/>
-    for at, link in group.circle key at { <Arrow group={group} link={link} middle={@middle}/> }
-    for number in group.members {
-      x = tag_x(group, number)
-      if number != group.head and not @is_circular {
+    for at, link in box.arrows() key at { <Arrow box={box} link={link} middle={@middle}/> }
+    for number in box.members {
+      x = tag_x(box, number)
+      if number != box.head and not @is_circular {
         <text class="equals" x={x - 7.0} y={@middle + 4.5}>"="</text>
       }
       <Tag number={number} x={x} y={@middle - tag_height / 2.0}/>
     }
-    <text class="name" x={caption_x(group)} y={@middle - 3.0}>{wording.shortened(@name, 18)}</text>
+    <text class="name" x={caption_x(box)} y={@middle - 3.0}>{wording.shortened(@name, 18)}</text>
     <text
       class="dates"
-      class.trouble={notebook.study.limits(group.head).is_impossible()}
-      x={caption_x(group)}
+      class.trouble={notebook.study.limits(box.head).is_impossible()}
+      x={caption_x(box)}
       y={@middle + 11.5}
     >
       {dates}
@@ -98,15 +115,15 @@ view GroupBox(group: Group, frame: Frame, dates: Str) {
   </g>
 }
 
-fn name_of(group: Group) -> Text {
-  deposit = notebook.record.deposits.get(group.head) else return ""
+fn name_of(box: DiagramBox) -> Text {
+  deposit = notebook.record.deposits.get(box.head) else return ""
   wording.deposit_name(deposit)
 }
 
 // One link of a circle. It goes over the tags if it leads to the right, and under them otherwise.
-view Arrow(group: Group, link: Link, middle: F64) {
-  live from = tag_x(group, link.later) + tag_width / 2.0
-  live to = tag_x(group, link.earlier) + tag_width / 2.0
+view Arrow(box: DiagramBox, link: Link, middle: F64) {
+  live from = tag_x(box, link.later) + tag_width / 2.0
+  live to = tag_x(box, link.earlier) + tag_width / 2.0
   live side = if @from < @to { -1.0 } else { 1.0 }
   live edge = middle + @side * (tag_height / 2.0 + 1.0)
   live peak = @edge + @side * 19.0

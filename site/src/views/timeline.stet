@@ -1,4 +1,4 @@
-// A row for each box of the diagram, with the years that it can date from and its samples' ranges.
+// A row for each group of deposits, with the years that it can date from and its samples' ranges.
 import ../drawing/axis { Axis, axis_for, tick_text }
 import ../rules/dating { Find, Limits }
 import ../rules/sequence { Group }

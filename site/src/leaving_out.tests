@@ -1,0 +1,168 @@
+// Deposits that are left out of the diagram, from the tick to what the page shows.
+import test_tabs { BrowserTab, css, open_tab }
+import ./examples
+import ./rules/sketches { leaving_out, pinned, recorded, sample }
+import ./testing {
+  Arrival, before_digging, before_leaving_out, dates, in_first_version, lines, open_file, open_text,
+  open_with, stroke, these,
+}
+
+with test_tabs
+
+const tick = "Leave out of the diagram"
+
+fn toggle(tab: BrowserTab, numbers: [Int]) {
+  for number in numbers {
+    tab.click("Deposit {number}")
+    tab.click(tick)
+  }
+}
+
+fn note(tab: BrowserTab) -> Text { tab.texts(css(".left-out p")).join("") }
+
+fn boxes(tab: BrowserTab) -> Int { tab.count(css(".diagram .box")) }
+
+fn has_nothing_left_out(tab: BrowserTab) -> Bool {
+  not tab.screen().contains("Left out") and not tab.is_visible("Put all back")
+}
+
+fn open_without_top_and_bottom() -> BrowserTab {
+  tab = open_tab("/")
+  toggle(tab, [14, 1])
+  tab
+}
+
+const middle_lines = "2-3 2-4 3-5 4-5 5-6 5-9 6-7 7-8 8-12 9-10 10-12 12-13"
+
+test "the topsoil and the gravel leave the diagram, but not the wall" {
+  tab = open_without_top_and_bottom()
+  expect boxes(tab) == 11 and lines(tab) == these(middle_lines)
+  expect note(tab) == "Left out: 1 and 14" and tab.is_checked(tick)
+  expect tab.count(css(".section .deposit")) == 14 and tab.count(css(".swatch")) == 14
+  expect dates(tab, 2) == "AD 1180 or later"
+}
+
+test "a posthole that's left out can still be chosen, and keeps its dates" {
+  tab = open_without_top_and_bottom()
+  toggle(tab, [4])
+  expect lines(tab) == these(middle_lines.replace("2-4", "").replace("4-5", ""))
+  expect note(tab) == "Left out: 1, 4 and 14"
+
+  tab.press("escape")
+  stroke(tab, [(17, 30)])
+  expect tab.texts(css(".inspector h2, .inspector .dates")) == ["Deposit 4", "AD 210 or later"]
+  tab.click("Dates")
+  expect tab.texts(css(".period[data-head='4'] .when")) == ["AD 210 or later"]
+
+  tab.click("Undo")
+  expect lines(tab) == these(middle_lines) and note(tab) == "Left out: 1 and 14"
+  expect not tab.is_checked(tick)
+}
+
+test "a box of two patches shows the one that remains, and goes with it" {
+  tab = open_tab("/")
+  toggle(tab, [10])
+  expect boxes(tab) == 13 and note(tab) == "Left out: 10"
+  expect tab.texts(css(".box[data-head='11'] text")) == ["11", "Yard, east patch", "AD 80–340"]
+  expect lines(tab) == these("1-2 2-3 2-4 3-5 4-5 5-6 5-9 6-7 7-8 8-12 9-11 11-12 12-13 13-14")
+
+  tab.click(css(".box[data-head='11'] .name"))
+  expect tab.texts(css(".inspector h2")) == ["Deposit 11"] and not tab.is_checked(tick)
+  tab.click(tick)
+  expect boxes(tab) == 12
+  expect lines(tab) == these("1-2 2-3 2-4 3-5 4-5 5-6 5-9 6-7 7-8 8-12 9-12 12-13 13-14")
+}
+
+test "the ticks survive renumbering, a reload and a download, and are put back in one step" {
+  set_time_limit(120s)
+  tab = open_without_top_and_bottom()
+  tab.type("Number", "100")
+  tab.press("enter")
+  expect note(tab) == "Left out: 14 and 100"
+  tab.click("Download")
+  other = open_tab("/", browser: "other")
+  open_file(other, tab.downloads()[0].text())
+  expect note(other) == "Left out: 14 and 100"
+  tab.reload()
+  expect note(tab) == "Left out: 14 and 100"
+
+  tab.click("Put all back")
+  expect boxes(tab) == 13 and has_nothing_left_out(tab)
+  tab.click("Undo")
+  expect boxes(tab) == 11 and note(tab) == "Left out: 14 and 100"
+}
+
+test "a wall's only layer can be left out, and the next starts in the diagram" {
+  tab = open_tab("/")
+  tab.click("Blank wall")
+  stroke(tab, [(2, 40), (158, 40)])
+  tab.click(tick)
+  expect boxes(tab) == 0 and note(tab) == "Left out: 1"
+
+  tab.click("New layer")
+  stroke(tab, [(2, 20), (158, 20)])
+  expect tab.texts(css(".box .tag")) == ["2"] and lines(tab) == these("")
+  tab.click("Deposit 1")
+  tab.click("Remove deposit")
+  expect tab.texts(css(".box .tag")) == ["2"] and has_nothing_left_out(tab)
+}
+
+test "an older wall opens with nothing left out" {
+  set_time_limit(120s)
+  record = examples.bell_pit()
+  texts = [before_leaving_out(record), before_digging(record), in_first_version(record)]
+  tab = open_text(texts[each(0..3)], Arrival.all[each(0..Arrival.all.size)])
+  expect tab.count(css(".box .tag")) == 6 and has_nothing_left_out(tab)
+}
+
+test "the note is printed under the diagram, without its button" {
+  tab = open_without_top_and_bottom()
+  tab.set_printing(true)
+  (frame, said) = (tab.bounding_box(css(".diagram-frame")), tab.bounding_box(css(".left-out p")))
+  expect boxes(tab) == 11
+  expect tab.bounding_boxes(css(".diagram .box")).all(box => box.overlaps(frame))
+  expect tab.is_visible("Left out: 1 and 14") and said.y >= frame.y + frame.height
+  expect not tab.is_visible("Put all back")
+}
+
+// Where each box is, and the course of each line.
+fn drawing(tab: BrowserTab) -> List<Text?> {
+  places = List.filled_by(boxes(tab), at => css(".diagram > .box:nth-of-type({at + 1})"))
+  courses = List.filled_by(lines(tab).size, at => css(".diagram > .line:nth-of-type({at + 1})"))
+  places.map(it => tab.attribute(it, "transform")) + courses.map(it => tab.attribute(it, "d"))
+}
+
+test "the diagram closes up round a missing layer, and is as it was once that's put back" {
+  tab = open_with(recorded(["1", "2", "3"]))
+  before = drawing(tab)
+  toggle(tab, [2])
+  expect lines(tab) == these("1-3") and drawing(tab)[..2] == before[..2]
+  expect tab.count(css(".line.on-chain")) == 1
+  tab.click(tick)
+  expect drawing(tab) == before and has_nothing_left_out(tab)
+}
+
+test "a deposit that's left out can be painted and described, and its samples still date others" {
+  tab = open_tab("/")
+  toggle(tab, [3])
+  tab.type("Name", "Cess pit")
+  tab.click("Dug")
+  tab.click("Block")
+  stroke(tab, [(150, 0), (155, 2)])
+  tab.click("Select")
+  tab.press("escape")
+  stroke(tab, [(152, 1)])
+  expect tab.value("Name") == "Cess pit" and note(tab) == "Left out: 3"
+  expect dates(tab, 2) == "AD 1180 or later"
+}
+
+test "what remains of a circle keeps its red box and its question mark, and Findings has all of it" {
+  record = pinned(recorded(["1", "2", "3", "1"]), [sample(0, 1, 100, 200)])
+  tab = open_with(leaving_out(record, [1]))
+  expect tab.texts(css(".box.circular .tag")) == ["2", "3"]
+  expect tab.attribute(css(".arrow"), "data-link") == "2-3"
+
+  toggle(tab, [3])
+  expect tab.texts(css(".box.circular text")) == ["2", "Circular order", "AD 100–200?"]
+  expect tab.count(css(".arrow")) == 0 and tab.count(css(".finding.circle li")) == 3
+}
