@@ -1,6 +1,8 @@
 // Deposits that are left out of the diagram, from the tick to what the page shows.
 import test_tabs { BrowserTab, css, open_tab }
 import ./examples
+import ./rules/contacts { Contact }
+import ./rules/links { Reading }
 import ./rules/sketches { leaving_out, pinned, recorded, sample }
 import ./testing {
   Arrival, before_digging, before_leaving_out, dates, in_first_version, lines, open_file, open_text,
@@ -165,4 +167,43 @@ test "what remains of a circle keeps its red box and its question mark, and Find
   toggle(tab, [3])
   expect tab.texts(css(".box.circular text")) == ["2", "Circular order", "AD 100–200?"]
   expect tab.count(css(".arrow")) == 0 and tab.count(css(".finding.circle li")) == 3
+}
+
+// Each row of Contacts, without its buttons.
+fn outcomes(tab: BrowserTab) -> List<Text> {
+  tab.click("Contacts")
+  tab.texts(css("tbody td:not(:last-child)")).chunks(4).map(it => "{it[0]}, {it[1]}: {it[3]}")
+}
+
+test "Contacts says that a link to or from such a deposit is left out" {
+  tab = open_without_top_and_bottom()
+  expect outcomes(tab).filter(row => row.contains("eft out"))
+    == ["1 Topsoil, 2 Ploughsoil: Left out", "13 Buried turf, 14 River gravel: Left out"]
+  toggle(tab, [4])
+  expect outcomes(tab).has("2 Ploughsoil, 4 Posthole: 2 seals 4, left out")
+  expect outcomes(tab).has("4 Posthole, 6 Burnt layer: 4 cuts 6, left out")
+}
+
+test "a link is only implied through a deposit that's in the diagram, and is otherwise drawn" {
+  tab = open_with(recorded(["11", "21", "31", "44"]))
+  expect outcomes(tab).has("1 Silt, 4 Silt: Implied through 2")
+  toggle(tab, [2])
+  expect outcomes(tab).has("1 Silt, 4 Silt: Implied through 3") and lines(tab) == these("1-3 3-4")
+  toggle(tab, [3])
+  expect outcomes(tab).has("1 Silt, 4 Silt: Drawn") and lines(tab) == these("1-4")
+}
+
+test "Contacts still tells of circles, corrections and readings" {
+  var record = recorded(["1357", "2468", "1..."])
+  record.correct(Contact { upper: 3, lower: 4 }, :reversed)
+  record.correct(Contact { upper: 5, lower: 6 }, :set_aside)
+  record.give_reading(Reading { first: 8, verb: :cuts, second: 7 })
+  rows = outcomes(open_with(leaving_out(record, [1, 3, 5, 7])))
+  expect rows.filter(row => not row.ends_with("No link")) == [
+    "1 Silt, 2 Silt: Part of a circle",
+    "2 Silt, 1 Silt: Part of a circle",
+    "3 Silt, 4 Silt: Reversed, and left out",
+    "5 Silt, 6 Silt: Set aside",
+    "8 Silt, 7 Silt: 8 cuts 7 by your reading, left out",
+  ]
 }

@@ -1,6 +1,7 @@
 // Puts the study's findings into words.
 import ./rules/boundaries { Stretch }
 import ./rules/dating { Limits, Oddity, Verdict }
+import ./rules/excerpt { Excerpt }
 import ./rules/links { Link, Reading, Relation, Source, Statement }
 import ./rules/sequence { Group }
 import ./rules/study { Study }
@@ -127,17 +128,18 @@ pub fn length_of(found: Study, stretch: Stretch) -> F64 {
 pub fn length_text(found: Study, stretch: Stretch) -> Text { "for {length_of(found, stretch)} cm" }
 
 // What became of a stretch in the diagram.
-pub fn stretch_outcome(record: Trench, found: Study, stretch: Stretch) -> Text {
+pub fn stretch_outcome(record: Trench, found: Study, shown: Excerpt, stretch: Stretch) -> Text {
   mark = if record.reading_of(stretch.pair()) is none { "" } else { " by your reading" }
   link = found.link_at(stretch) else {
     if stretch is :contact(_) { return "Set aside" }
     return if mark.is_empty() { "No link" } else { "No order{mark}" }
   }
 
-  outcome = match found.order.role(link) {
-    :drawn | :joining => "Drawn"
+  outcome = match shown.fate_of(found.order, link) {
+    :drawn => "Drawn"
+    :implied(middle) => "Implied through {middle}"
     :circular => "Part of a circle"
-    :implied => "Implied through {found.order.between(link) else panic("nothing implies the link")}"
+    :left_out => "Left out"
   }
 
   if stretch is :boundary(_) { return "{chain_text([link])}{mark}, {outcome.lower_ascii()}" }

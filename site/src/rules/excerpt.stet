@@ -66,3 +66,12 @@ fn nearest_over(order: Order, boxes: [DiagramBox], number: Number) -> List<Numbe
 
   nearest
 }
+
+// What becomes of a link that was read from the wall.
+pub type Fate = drawn | implied(through: Number) | circular | left_out
+
+pub fn Excerpt.fate_of(self, order: Order, link: Link) -> Fate {
+  if order.reaches(link.earlier, link.later) { return :circular }
+  if @left_out.has(link.later) or @left_out.has(link.earlier) { return :left_out }
+  if order.between(link, left_out: @left_out) is some(middle) { :implied(middle) } else { :drawn }
+}

@@ -74,11 +74,18 @@ pub fn Order.role(self, link: Link) -> Role {
   if @between(link) is none { :drawn } else { :implied }
 }
 
-// A deposit that comes between the two ends of a link, and so makes the link needless.
-pub fn Order.between(self, link: Link) -> Number? {
-  claim (result is none) == not is_implied(@links, link)
+// A deposit that comes between the two ends of a link, and so makes the link needless. One that's
+// left out of the diagram doesn't.
+pub fn Order.between(self, link: Link, left_out: [Number] = []) -> Number? {
+  claim (result is none) == every middle: Number {
+    left_out.has(middle)
+      or not (is_later(@links, link.later, middle) and is_later(@links, middle, link.earlier))
+  }
+
   claim if result is some(middle) {
-    is_later(@links, link.later, middle) and is_later(@links, middle, link.earlier)
+    is_later(@links, link.later, middle)
+      and is_later(@links, middle, link.earlier)
+      and not left_out.has(middle)
   }
 
   prove every middle: Number {
@@ -88,7 +95,7 @@ pub fn Order.between(self, link: Link) -> Number? {
   }
 
   for middle, _ in @reach {
-    if @standing(link.later, middle) == :later and @standing(middle, link.earlier) == :later {
+    if @standing(link.later, middle) == :later and @standing(middle, link.earlier) == :later and not left_out.has(middle) {
       return middle
     }
   }

@@ -18,7 +18,7 @@ fn entries() -> List<ContactEntry> {
       upper: wording.deposit_title(notebook.record, upper),
       lower: wording.deposit_title(notebook.record, lower),
       length: wording.length_of(notebook.study, stretch),
-      outcome: wording.stretch_outcome(notebook.record, notebook.study, stretch),
+      outcome: wording.stretch_outcome(notebook.record, notebook.study, notebook.excerpt, stretch),
     }
   })
 }
