@@ -5,8 +5,9 @@ import random
 import test_tabs { BrowserTab, css }
 import ./rules/contacts { Contact }
 import ./rules/dating { Verdict }
+import ./rules/excerpt { Excerpt }
 import ./rules/links { Correction, Reading, Statement, Verb }
-import ./rules/sketches { few, recorded, sample }
+import ./rules/sketches { few, leaving_out, recorded, sample }
 import ./rules/study { Study }
 import ./rules/trench { Deposit, Sample, Trench }
 import ./rules/wall { Cell, Number }
@@ -79,6 +80,16 @@ fn interpreted_record(seed: Int) -> Trench {
   }
 
   record
+}
+
+// And again, with some deposits left out of the diagram.
+fn trimmed_record(seed: Int) -> Trench {
+  var rng = random.new(seed + 2), left_out = List<Number>()
+  for number in 1..=few {
+    if rng.below(3) == 0 { left_out.push(number) }
+  }
+
+  leaving_out(interpreted_record(seed), left_out)
 }
 
 // How many of one deposit's cells have one of the other's at an offset.
@@ -189,6 +200,10 @@ fn box_of(arrows: [Arrow], number: Int) -> List<Int> {
   deposits().filter(other => leads(arrows, number, other) and leads(arrows, other, number))
 }
 
+fn tags_of(record: Trench, arrows: [Arrow], number: Int) -> List<Int> {
+  box_of(arrows, number).filter(member => not record.deposits[member].is_left_out)
+}
+
 fn is_circle(arrows: [Arrow], box: [Int]) -> Bool {
   arrows.any(it => not it.is_sameness and box.has(it.from) and box.has(it.to))
 }
@@ -236,6 +251,7 @@ data Picture {
   strays: Set<Int> = Set(),
   displaced: Set<Int> = Set(),
   questions: List<Text> = [],
+  left_out: List<Int> = [],
 }
 
 fn box_text(members: [Int], caption: Str) -> Text {
@@ -244,14 +260,22 @@ fn box_text(members: [Int], caption: Str) -> Text {
 
 fn expected(record: Trench) -> Picture {
   (arrows, clues) = (arrows_of(record), clues_of(record))
-  var picture = Picture {}, firm_arrows = List<Arrow>(), steps = List<Arrow>()
+  left_out = deposits().filter(number => record.deposits[number].is_left_out)
+  var picture = Picture { left_out }, firm_arrows = List<Arrow>(), steps = List<Arrow>()
   for arrow in arrows {
     (upper, lower) = (box_of(arrows, arrow.from), box_of(arrows, arrow.to))
-    if upper != lower { steps.push(Arrow { from: upper[0], to: lower[0] }) }
     if upper == lower and is_circle(arrows, upper) {
+      if left_out.has(arrow.from) or left_out.has(arrow.to) { continue }
       picture.circle_arrows.add("{arrow.from}-{arrow.to}")
     } else {
       firm_arrows.push(arrow)
+    }
+  }
+
+  heads = deposits().filter(number => tags_of(record, arrows, number).first() == number)
+  for from in heads {
+    for to in heads {
+      if from != to and leads(arrows, from, to) { steps.push(Arrow { from, to }) }
     }
   }
 
@@ -273,11 +297,11 @@ fn expected(record: Trench) -> Picture {
   }
 
   firm_clues = clues.filter(clue => not disputed.has(clue.id))
-  for number in deposits() {
+  for number in heads {
     box = box_of(arrows, number)
     (from, to) = span(arrows, clues, number)
     is_queried = box.any(member => span(firm_arrows, firm_clues, member) != (from, to))
-    picture.boxes.add(box_text(box, span_text(from, to, is_queried)))
+    picture.boxes.add(box_text(tags_of(record, arrows, number), span_text(from, to, is_queried)))
   }
 
   for id, it in record.samples {
@@ -299,17 +323,20 @@ fn expected(record: Trench) -> Picture {
   picture
 }
 
-fn studied(found: Study) -> Picture {
+fn studied(record: Trench) -> Picture {
+  found = Study(record)
+  excerpt = Excerpt(found, record)
   Picture {
     boxes: Set.of(
-      found.groups.map(
-        group => box_text(group.members.map(it => Int(it)), wording.group_dates_text(found, group))
+      excerpt.boxes.map(
+        box => box_text(box.members.map(it => Int(it)), wording.group_dates_text(found, box.group))
       )
     ),
-    lines: Set.of(found.lines.keys().map(line => "{line.later}-{line.earlier}")),
+    lines: Set.of(excerpt.lines.keys().map(line => "{line.later}-{line.earlier}")),
     circle_arrows: Set.of(
-      found.circles().flat_map(group => group.circle.map(link => "{link.later}-{link.earlier}"))
+      excerpt.boxes.flat_map(box => box.arrows().map(link => "{link.later}-{link.earlier}"))
     ),
+    left_out: excerpt.left_out.map(number => Int(number)),
     conflicts: Set.of(found.conflicts.map(it => (Int(it.older.id), Int(it.younger.id)))),
     strays: Set.of(found.strays.map(id => Int(id))),
     displaced: Set.of(found.displaced.map(id => Int(id))),
@@ -321,7 +348,12 @@ fn studied(found: Study) -> Picture {
 fn sample_in(text: Str) -> Int { text[1].to_digit(10) else panic("no sample is named") }
 
 fn shown(tab: BrowserTab) -> Picture {
-  var picture = Picture { lines: lines(tab) }
+  note = tab.texts(css(".left-out p")).join("")
+  var picture = Picture {
+    lines: lines(tab),
+    left_out: note.bytes.filter_map(it => it.to_digit(10)),
+  }
+
   for head in deposits() {
     tags = tab.texts(css(".box[data-head='{head}'] .tag"))
     if not tags.is_empty() { picture.boxes.add("{tags.join(" ")}: {dates(tab, head)}") }
@@ -351,8 +383,30 @@ fn shown(tab: BrowserTab) -> Picture {
 }
 
 test "the study agrees with a plain model" (seed: u32) {
-  for record in [repainted_record(seed), interpreted_record(seed)] {
-    expect studied(Study(record)) == expected(record)
+  for record in [repainted_record(seed), interpreted_record(seed), trimmed_record(seed)] {
+    expect studied(record) == expected(record)
+  }
+}
+
+test "what's said of each link fits the model's diagram" (seed: u32) {
+  record = trimmed_record(seed)
+  (found, arrows, picture) = (Study(record), arrows_of(record), expected(record))
+  for stretch in found.stretches {
+    link = found.link_at(stretch) else continue
+    said = wording.stretch_outcome(record, found, Excerpt(found, record), stretch).lower_ascii()
+    (upper, lower) = (tags_of(record, arrows, link.later), tags_of(record, arrows, link.earlier))
+    if leads(arrows, link.earlier, link.later) {
+      expect said.ends_with("part of a circle")
+    } else if not upper.has(link.later) or not lower.has(link.earlier) {
+      expect said.ends_with("left out")
+    } else if picture.lines.has("{upper[0]}-{lower[0]}") {
+      expect said.ends_with("drawn")
+    } else {
+      middle =
+        deposits().first_where(it => said.ends_with("implied through {it}")) else panic("{said}")
+      expect not (picture.left_out + upper + lower).has(middle)
+      expect leads(arrows, link.later, middle) and leads(arrows, middle, link.earlier)
+    }
   }
 }
 
@@ -391,6 +445,22 @@ test "the page shows what the plain model expects" with test_tabs {
   seed = each(0..page_seeds)
   record = if each(false, true) { interpreted_record(seed) } else { repainted_record(seed) }
   expect shown(open_with(record)) == expected(record)
+}
+
+test "the page shows what the plain model expects when deposits are left out" with test_tabs {
+  set_time_limit(120s)
+  record = trimmed_record(each(0..page_seeds))
+  expect shown(open_with(record)) == expected(record)
+}
+
+test "those walls have new lines, and boxes and circles that have lost a member" {
+  pairs = List.filled_by(
+    page_seeds,
+    seed => (expected(interpreted_record(seed)), expected(trimmed_record(seed))),
+  )
+  expect pairs.count(((whole, part)) => part.lines.keys().any(it => not whole.lines.has(it))) >= 5
+  expect pairs.count(((whole, part)) => part.boxes.keys().any(it => not whole.boxes.has(it))) >= 5
+  expect pairs.count(((whole, part)) => 0 < part.circle_arrows.size < whole.circle_arrows.size) >= 5
 }
 
 test "the walls that the page is tried on have every kind of finding" {
