@@ -1,5 +1,5 @@
 import test_tabs { BoundingBox, BrowserTab, css, open_tab }
-import ./rules/sketches { dug }
+import ./rules/sketches { dug, leaving_out }
 import ./rules/trench { Deposit, Material, Sample, Trench }
 import ./rules/wall { Cell, columns, rows }
 import ./rules/years { Range }
@@ -114,6 +114,30 @@ test "a long list of boundaries cuts no link short, and scrolls to its last row"
   last = css("tbody tr", showing: "120 cuts 119")
   expect tab.bounding_box(last).overlaps(tab.bounding_box(css(".ledger")))
   expect not tab.overflows_horizontally(css("tbody td, tbody td *"))
+}
+
+test "a long note is whole, on a phone and on paper, and leaves room for the diagram" {
+  set_time_limit(120s)
+  var record = crowded()
+  for number in 1001..=1200 {
+    record.put_deposit(number, Deposit { kind: :layer, material: :silt })
+  }
+
+  tab = open_with(
+    leaving_out(
+      record,
+      record.deposits.keys().filter(number => 10 < number <= 110 or number > 1000),
+    )
+  )
+  tab.resize(360, 740)
+  tab.set_printing(each(false, true))
+  expect tab.count(css(".diagram .box")) == 20
+
+  (sheet, note) = (tab.bounding_box(css(".sequence-sheet")), tab.bounding_box(css(".left-out p")))
+  frame = tab.bounding_box(css(".diagram-frame"))
+  expect frame.height > 300.0 and frame.y + frame.height <= note.y
+  expect note.y + note.height <= sheet.y + sheet.height
+    and not tab.overflows_horizontally(css("html"))
 }
 
 test "clicking and typing at random never breaks the page" {

@@ -207,3 +207,9 @@ test "Contacts still tells of circles, corrections and readings" {
     "8 Silt, 7 Silt: 8 cuts 7 by your reading, left out",
   ]
 }
+
+test "Help tells of the tick" {
+  tab = open_tab("/")
+  tab.click("Help")
+  expect tab.has_text(css(".help"), tick)
+}

@@ -29,6 +29,10 @@ pub view Help() {
           "An overhang, a lens or a slip of the brush can put a deposit both over and under another. The deposits then share a red box until you repaint, correct a contact, give a reading or mark a pit dug. What causes the circle is red on the wall."
         </p>
         <p>
+          <strong>"Leaving out. "</strong>
+          "Tick “Leave out of the diagram” on a deposit's card, and it's named under the diagram instead, while its paint, its dates and the order that runs through it all stay."
+        </p>
+        <p>
           <strong>"Dates. "</strong>
           "Each deposit is taken to have one date. That's within the range of each trusted sample in it, and no earlier than anything under it. A question mark means that a date rests on a sample that's in a conflict, or comes by way of a circle."
         </p>
