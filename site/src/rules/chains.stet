@@ -120,6 +120,30 @@ pub proof fn joins(links: [Link], from: Number, middle: Number, to: Number) {
   }
 }
 
+pub proof fn all_join(links: [Link]) {
+  claim every from: Number {
+    every middle: Number {
+      every to: Number {
+        if has_chain(links, from, middle) and has_chain(links, middle, to) {
+          has_chain(links, from, to)
+        }
+      }
+    }
+  }
+
+  prove every from: Number {
+    every middle: Number {
+      every to: Number {
+        if has_chain(links, from, middle) and has_chain(links, middle, to) {
+          has_chain(links, from, to)
+        }
+      }
+    }
+  } by {
+    joins(links, from, middle, to)
+  }
+}
+
 proof fn joins_within(links: [Link], from: Number, middle: Number, to: Number, steps: Steps) {
   require has_chain(links, from, middle)
   claim if leads_within(links, middle, to, steps) { has_chain(links, from, to) }

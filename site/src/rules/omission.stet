@@ -26,7 +26,7 @@ spec fn is_on_the_way(links: [Link], from: Number, to: Number, number: Int) -> B
 }
 
 // How many of the deposits that are numbered under `limit` are on a chain between two others.
-spec fn span(links: [Link], from: Number, to: Number, limit: Int) -> Int {
+pub spec fn span(links: [Link], from: Number, to: Number, limit: Int) -> Int {
   decreases max(limit, 0)
   claim result >= 0
 
@@ -34,10 +34,10 @@ spec fn span(links: [Link], from: Number, to: Number, limit: Int) -> Int {
   span(links, from, to, limit - 1) + if is_on_the_way(links, from, to, limit - 1) { 1 } else { 0 }
 }
 
-const all_numbers = 10_000
+pub const all_numbers = 10_000
 
 // A part of a chain has no larger a span, and has a smaller one if it leaves out either end.
-proof fn span_shrinks(
+pub proof fn span_shrinks(
   links: [Link],
   from: Number,
   to: Number,

@@ -95,7 +95,9 @@ pub fn Order.between(self, link: Link, left_out: [Number] = []) -> Number? {
   }
 
   for middle, _ in @reach {
-    if @standing(link.later, middle) == :later and @standing(middle, link.earlier) == :later and not left_out.has(middle) {
+    if @standing(link.later, middle) == :later
+        and @standing(middle, link.earlier) == :later
+        and not left_out.has(middle) {
       return middle
     }
   }

@@ -37,7 +37,8 @@ pub type Study {
     group.circle == sequence.circle_links(@order, group.head)
       and every member in group.members { head_of(@order, member) == group.head }
   }
-  // Every line ends at two boxes, and both ends of every link are in a box.
+  claim @groups.all_distinct(group => group.head)
+  // Every line ends at two groups, and both ends of every link are in a group.
   claim every line in @lines {
     @groups.any(group => group.head == line.later)
       and @groups.any(group => group.head == line.earlier)
@@ -250,6 +251,47 @@ pub proof fn older_walls_keep_their_links(record: Trench, link: Link) {
       record.has_stated(Statement { first: link.later, relation: :same_as, second: link.earlier })
     :cutting | :sealing | :read(_) => false
   }
+}
+
+// The two records may differ in what's left out of the diagram, and in how deposits are described.
+spec fn have_the_same_evidence(one: Trench, other: Trench) -> Bool {
+  identical(
+    (one.wall, one.corrections, one.statements),
+    (other.wall, other.corrections, other.statements),
+  )
+    and identical((one.samples, one.readings), (other.samples, other.readings))
+    and every number: Number {
+      one.deposits.has(number) == other.deposits.has(number)
+        and one.is_dug(number) == other.is_dug(number)
+    }
+}
+
+// Leaving deposits out, or putting them back, changes no link and no year.
+pub proof fn ticks_change_no_date(one: Trench, other: Trench, number: Number) {
+  require have_the_same_evidence(one, other)
+
+  spec before = Study(one)
+  spec after = Study(other)
+  claim every link: Link { before.order.links.has(link) == after.order.links.has(link) }
+  claim before.limits(number).earliest() == after.limits(number).earliest()
+  claim before.limits(number).latest() == after.limits(number).latest()
+
+  prove every link: Link { before.order.links.has(link) == after.order.links.has(link) }
+  prove every find: Find { before.finds.has(find) == after.finds.has(find) }
+  same_evidence_gives_same_years(before, after, number)
+}
+
+proof fn same_evidence_gives_same_years(one: Study, other: Study, number: Number) {
+  require every link: Link { one.order.links.has(link) == other.order.links.has(link) }
+  require every find: Find { one.finds.has(find) == other.finds.has(find) }
+  claim one.limits(number).earliest() == other.limits(number).earliest()
+  claim one.limits(number).latest() == other.limits(number).latest()
+
+  chains.more_links_keep_every_chain(one.order.links, other.order.links)
+  chains.more_links_keep_every_chain(other.order.links, one.order.links)
+  (first, second) =
+    (limits_of(one.order, one.finds, number), limits_of(other.order, other.finds, number))
+  prove first.earliest() == second.earliest() and first.latest() == second.latest()
 }
 
 // The links that a date mustn't lean on are just those that the user is asked to choose among.
