@@ -76,8 +76,9 @@ fn rows_of(nodes: [Node], lines: [Line]) -> Map<Number, Int> {
 
   var rows = Map.of(nodes, node => (node.head, 0))
   for pass in 0..nodes.size {
-    // Each pass settles the boxes that are one deeper.
     invariant every node in nodes { rows.has(node.head) }
+
+    // Each pass settles the boxes that are one deeper.
     invariant every line in lines {
       depth(nodes, lines, line.earlier) > pass or runs_down(rows, line)
     }

@@ -273,7 +273,6 @@ pub proof fn drawn_links_have_lines(
   prove every box in shown.boxes { not shown.left_out.has(box.head) }
   if shown.fate_of(found.order, link) is :implied(middle) {
     chains.leaves_by_a_link(links, middle, link.earlier)
-    prove any group in found.groups { group.members.has(middle) }
     prove any box in shown.boxes { box.members.has(middle) }
     prove every box in shown.boxes {
       if box.members.has(middle) {

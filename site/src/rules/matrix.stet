@@ -46,7 +46,6 @@ proof fn descend(links: [Link], boxes: [DiagramBox], lines: [Line], from: Number
   decreases span(links, from, to, all_numbers)
 
   if lines.has(Line { later: from, earlier: to }) {
-    chains.has_empty_chain(as_links(lines), from)
     chains.extends(as_links(lines), from, Link { later: from, earlier: to, source: :painted })
     return
   }
@@ -56,8 +55,6 @@ proof fn descend(links: [Link], boxes: [DiagramBox], lines: [Line], from: Number
       has_chain(as_links(lines), from, to)
     }
   } by {
-    chains.has_empty_chain(links, from)
-    chains.has_empty_chain(links, to)
     omission.span_shrinks(links, from, to, from, box.head, all_numbers)
     omission.span_shrinks(links, from, to, box.head, to, all_numbers)
     descend(links, boxes, lines, from, box.head)
@@ -111,7 +108,6 @@ pub proof fn arrives_by_a_line(order: Order, lines: [Line], from: Number, to: Nu
 
   start = head_of(order, from)
   lines_lose_no_order(order, lines, from, to)
-  sequence.heads_tell_groups_apart(order, from, to)
   prove every last in as_links(lines) {
     if has_chain(as_links(lines), start, last.later) { has_chain(order.links, from, last.later) }
   } by {
