@@ -54,3 +54,61 @@ Each was seen, and may be as you want it.
 6. **A file's correction for a missing deposit passes to a new one.** README.md gives this as a limit.
    Open a file that has deposits 2 to 4, and "5 over 2" reversed. Paint a new layer on top. It's
    numbered 5, and is drawn under 2, with the all-clear. Only a file edited by hand should have this.
+
+## 2027-01-09, at 8ac72ef
+
+A second look, where the first didn't go. By README.md's rules, no wrong order or date was found, and
+no work was lost that Undo couldn't bring back. There are four small bugs.
+
+**Tried,** on the built page in headless Chromium, by mouse and keys:
+
+- 20 runs of 130 random strokes, clicks and keys. None raised an error. Undoing everything gave Mill
+  Lane again, and redoing it, or reloading, gave the same record, wall and diagram.
+- Painting on a magnified, scrolled or resized wall, off its edge, by keys alone, and in strokes of
+  1,200 moves. Thin layers, narrow postholes, fills inside a pit, and working from the top down.
+- Double clicks on buttons that then go, leaving the Number field by keys and by mouse, composed
+  Japanese text, four-digit numbers, and sorting Contacts.
+- Six kills of the browser in a row, storage that's refused outright, a file with a byte-order mark,
+  and odd titles as file names.
+- Printing in dark mode, and Dates, Contacts and Samples from 390 to 1,280 pixels wide.
+- Walls of up to 360 deposits with 60 samples. Each opened in under 2 s, and a key took 0.2 s at most.
+
+### Bugs, worst first
+
+1. **After Enter in Number, typing a name removes the deposit.** On Mill Lane, choose deposit 5, type
+   105 in Number, press Enter and then Tab, and type "Roof fall". Tab should go to Name, as it does
+   without the Enter, or when the number is refused. It goes to Remove deposit, so the space removes
+   105 and its paint, and the letters change the tool. A message says it's removed, and Undo works.
+2. **The click after a new number is lost, so the wrong deposit is painted.** On Mill Lane, take the
+   Brush, choose deposit 1, type 100 in Number, click button 5 under the wall, and brush at 1 m along,
+   0.7 m down. The click should choose 5, as one on 5 in the diagram does. But 100 stays
+   chosen, the stroke paints topsoil, and 2, 3, 4, 5 and 100 become a circle. A click on the card's
+   "Set aside" is lost in the same way. This is with a mouse, unlike the first review's bug 1.
+3. **Thin layers hide each other's numbers on the wall.** On a blank wall, add six level layers from
+   the top down, at 20, 75, 77.5, 80, 82.5 and 85 cm. Each number should be readable, since it's what
+   ties a layer to its box, and there's 4 m of room. Those of 2 to 5 are piled in one spot, and only
+   5 can be read. With layers 5 cm thick, 2, 3 and 4 are half covered.
+4. **With a very long title, Download gives no file.** Give a wall a title of 250 letters, or of 90
+   Chinese characters, and press Download. It should save, under a shorter name. No file comes, and
+   the page says nothing. 230 letters or 75 characters work. A browser with a window may differ.
+
+### For the owner to decide
+
+Each was seen, and may be as you want it. The first two follow the settled rules.
+
+1. **A posthole that's drawn 5 cm too high turns a date round, with the all-clear.** Paint level
+   layers 1 and 2, meeting 40 cm down. Outline a new pit 3, 10 cm wide, from there to 75 cm down, and
+   pin AD 120–140 in it. Layer 1 seals it, and reads "AD 120 or later". Begin the outline at 35 cm
+   instead, and "3 cuts 1", though 1 covers its whole top. Layer 1 then reads "AD 140 or earlier",
+   with no question mark. This is the overhang's opposite, and isn't among README.md's limits. Should
+   Findings ask when a pit cuts something that it lies over nowhere?
+2. **A deep fill inside a pit comes out older than the pit.** README.md's limit is that a pit and its
+   fill are one deposit, but nothing stops her painting a second fill. Under the same layer 1, outline
+   a pit 3, 60 cm wide and 70 cm deep, with AD 120–140 in it. Press New layer, and with Block paint a
+   post-pipe 4 down its middle, 20 cm wide and 60 cm deep. It rests on 3 and should be the later. The
+   page has "3 cuts 4" and "AD 140 or earlier", with the all-clear. Should Findings ask here too?
+3. **A wide diagram is too small to read,** as the first review found of a deep one. With 6 postholes
+   side by side, dates print at about 5 pt, and with 12 at under 3 pt. In a window 1,400 pixels wide,
+   12 give text 2 pixels high until she zooms, and 30 give 7 pixels at the greatest zoom.
+4. **Dates cuts off the numbers in a shared row.** State that 1001 is the same as 1002, 1003 and 1004.
+   Their row reads "1001 = 1002 = 1003 = 10…", so 1004 can't be found there. Should the row wrap?
