@@ -1,0 +1,27 @@
+// A number that's typed on a deposit's card, and whatever is done next.
+import test_tabs { BrowserTab, css, open_tab }
+import ./testing { lines, these }
+
+with test_tabs
+
+fn type_number(tab: BrowserTab, deposit: Int, typed: Str) {
+  tab.click("Deposit {deposit}")
+  tab.type("Number", typed)
+}
+
+test "Tab goes from a new number to Name, with or without Enter" {
+  tab = open_tab("/")
+  type_number(tab, 5, "105")
+  if each(false, true) {
+    tab.press("enter")
+    expect tab.is_focused("Number")
+  }
+
+  tab.press("tab")
+  expect tab.is_focused("Name")
+  for key in "control+a R o o f space f a l l".words() { tab.press(key) }
+  expect tab.count(css(".swatch")) == 14
+  expect tab.texts(css(".box[data-head='105'] text")) == ["105", "Roof fall", "AD 210–340"]
+  expect Set.of(lines(tab).keys().filter(it => it.contains("105")))
+    == these("3-105 4-105 105-6 105-9")
+}
