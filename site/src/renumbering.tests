@@ -25,3 +25,23 @@ test "Tab goes from a new number to Name, with or without Enter" {
   expect Set.of(lines(tab).keys().filter(it => it.contains("105")))
     == these("3-105 4-105 105-6 105-9")
 }
+
+// What has the focus after each key.
+fn focus_trail(tab: BrowserTab, keys: [Str]) -> List<Text> {
+  var trail = List<Text>()
+  for key in keys {
+    tab.press(key)
+    trail.push(tab.name_of(css(":focus")))
+  }
+
+  trail
+}
+
+test "whatever is typed in Number, the keys move the focus as if nothing had been" {
+  keys = [each("enter", "end"), each("tab", "shift+tab"), "tab", "tab"]
+  (tab, untouched) = (open_tab("/"), open_tab("/", browser: "other"))
+  untouched.click("Deposit 5")
+  untouched.focus("Number")
+  type_number(tab, 5, each("105", " 105 ", "5", "6", "five", ""))
+  expect focus_trail(tab, keys) == focus_trail(untouched, keys)
+}
