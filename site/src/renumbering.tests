@@ -1,6 +1,7 @@
 // A number that's typed on a deposit's card, and whatever is done next.
 import test_tabs { BrowserTab, css, open_tab }
-import ./testing { lines, these }
+import ./rules/sketches { recorded }
+import ./testing { lines, open_with, these }
 
 with test_tabs
 
@@ -39,9 +40,12 @@ fn focus_trail(tab: BrowserTab, keys: [Str]) -> List<Text> {
 
 test "whatever is typed in Number, the keys move the focus as if nothing had been" {
   keys = [each("enter", "end"), each("tab", "shift+tab"), "tab", "tab"]
-  (tab, untouched) = (open_tab("/"), open_tab("/", browser: "other"))
-  untouched.click("Deposit 5")
-  untouched.focus("Number")
-  type_number(tab, 5, each("105", " 105 ", "5", "6", "five", ""))
-  expect focus_trail(tab, keys) == focus_trail(untouched, keys)
+  tab = open_with(recorded(["5", "6"]))
+  tab.click("Deposit 5")
+  tab.focus("Number")
+  usual = focus_trail(tab, keys)
+  for typed in ["5", "6", "five", "", "105", " 5 "] {
+    tab.type("Number", typed)
+    expect focus_trail(tab, keys) == usual
+  }
 }

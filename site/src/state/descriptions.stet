@@ -3,6 +3,7 @@ import widgets/toasts
 import ../rules/trench { Deposit }
 import ../rules/wall { Number }
 import ./notebook
+import ./row_keys
 import ./selection
 
 pub fn describe(number: Number, deposit: Deposit) {
@@ -31,7 +32,11 @@ pub fn renumber(number: Number, typed: Str) -> Bool {
 
   if wanted == number { return false }
   outcome = notebook.change(it => it.renumber(number, wanted))
-  if outcome == :made { selection.choose_deposit(wanted) }
+  if outcome == :made {
+    row_keys.follow(number, wanted)
+    selection.choose_deposit(wanted)
+  }
+
   if outcome == :needless {
     toasts.show(
       "There's already a deposit {wanted}. If it's the same one, state that.",

@@ -9,6 +9,7 @@ import ../rules/years { year_text }
 import ../state/descriptions
 import ../state/judgments
 import ../state/notebook
+import ../state/row_keys
 import ../wording
 import ./evidence { StatementRow, StretchRow }
 import ./findings { SampleLink }
@@ -29,7 +30,7 @@ pub view DepositCard(number: Number) {
     </button>
   </header>
   <Description number={number} deposit={deposit}/>
-  <StatementForm number={number} key={number}/>
+  <StatementForm number={number} key={row_keys.deposit(number)}/>
   <Facts number={number}/>
   <ul class="links">
     for statement in notebook.record.statements key "{statement}" {
@@ -51,7 +52,7 @@ fn stretches_of(number: Number) -> List<Stretch> {
 
 view Description(number: Number, deposit: Deposit) {
   <div class="description">
-    <NumberField number={number} key={number}/>
+    <NumberField number={number} key={row_keys.deposit(number)}/>
     <label>
       "Name"
       <input
