@@ -1,7 +1,8 @@
 // A number that's typed on a deposit's card, and whatever is done next.
 import test_tabs { BrowserTab, css, open_tab }
+import ./examples
 import ./rules/sketches { recorded }
-import ./testing { lines, open_with, these }
+import ./testing { lines, open_with, stroke, these }
 
 with test_tabs
 
@@ -48,4 +49,29 @@ test "whatever is typed in Number, the keys move the focus as if nothing had bee
     tab.type("Number", typed)
     expect focus_trail(tab, keys) == usual
   }
+}
+
+type Hand = mouse | finger
+
+// Presses the middle of one of the wall's cells, and lets go.
+fn press_wall(tab: BrowserTab, hand: Hand, x: Int, y: Int) {
+  if hand == :mouse { return stroke(tab, [(x, y)]) }
+  tab.finger_down(css(".section"), 6.0 * F64(x) + 3.0, 6.0 * F64(y) + 3.0)
+  tab.finger_up()
+}
+
+fn card(tab: BrowserTab) -> Text { tab.texts(css(".inspector h2")).join("") }
+
+const taken = "There's already a deposit 2. If it's the same one, state that."
+
+test "a tap on the wall applies or refuses the number, and opens the card of what was tapped" {
+  tab = open_with(examples.mill_lane(), has_touch: true)
+  tab.resize(each(390, 1400), 900)
+  typed = each("100", "2")
+  tab.tap("Deposit 1")
+  tab.type("Number", typed)
+  press_wall(tab, :finger, 100, 69)
+  expect card(tab) == "Deposit 14" and tab.value("Number") == "14"
+  expect lines(tab).has(if typed == "100" { "100-2" } else { "1-2" })
+  expect tab.is_visible(taken) == (typed == "2")
 }
