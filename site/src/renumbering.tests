@@ -1,7 +1,10 @@
 // A number that's typed on a deposit's card, and whatever is done next.
+import json
 import test_tabs { BrowserTab, css, open_tab }
 import ./examples
-import ./rules/sketches { recorded }
+import ./rules/sketches { pinned, recorded, sample }
+import ./rules/trench { Trench }
+import ./state/easel { Tool }
 import ./testing { lines, open_with, stroke, these }
 
 with test_tabs
@@ -53,10 +56,18 @@ test "whatever is typed in Number, the keys move the focus as if nothing had bee
 
 type Hand = mouse | finger
 
-// Presses the middle of one of the wall's cells, and lets go.
-fn press_wall(tab: BrowserTab, hand: Hand, x: Int, y: Int) {
-  if hand == :mouse { return stroke(tab, [(x, y)]) }
-  tab.finger_down(css(".section"), 6.0 * F64(x) + 3.0, 6.0 * F64(y) + 3.0)
+// Presses the first of the wall's cells, drags through any others, and lets go.
+fn press_wall(tab: BrowserTab, hand: Hand, path: [(Int, Int)]) {
+  if hand == :mouse { return stroke(tab, path) }
+  for at, cell in path {
+    (x, y) = (6.0 * F64(cell.0) + 3.0, 6.0 * F64(cell.1) + 3.0)
+    if at == 0 {
+      tab.finger_down(css(".section"), x, y)
+    } else {
+      tab.finger_move(css(".section"), x, y)
+    }
+  }
+
   tab.finger_up()
 }
 
@@ -70,8 +81,79 @@ test "a tap on the wall applies or refuses the number, and opens the card of wha
   typed = each("100", "2")
   tab.tap("Deposit 1")
   tab.type("Number", typed)
-  press_wall(tab, :finger, 100, 69)
+  press_wall(tab, :finger, [(100, 69)])
   expect card(tab) == "Deposit 14" and tab.value("Number") == "14"
   expect lines(tab).has(if typed == "100" { "100-2" } else { "1-2" })
   expect tab.is_visible(taken) == (typed == "2")
+}
+
+fn saved(tab: BrowserTab) -> Trench { json.decode<Trench>(tab.stored(:unsent, "trench") else "") }
+
+fn start_over(tab: BrowserTab, record: Trench) {
+  tab.store(:unsent, "trench", json.encode(record))
+  tab.reload()
+}
+
+type Move = key(Text) | on_the_wall(Tool, Hand, List<(Int, Int)>) | print | reload
+
+// The wall has deposit 2 at (0, 1), and a pin at (40, 40).
+fn every_move() -> List<Move> {
+  var moves: List<Move> = [:key("tab"), :key("shift+tab"), :key("escape"), :print, :reload]
+  for hand in Hand.all {
+    for tool in Tool.all {
+      moves.push(
+        :on_the_wall(
+          tool,
+          hand,
+          if tool is :select | :sample { [(0, 1)] } else { [(0, 1), (20, 9), (30, 1)] },
+        )
+      )
+    }
+
+    moves.push(:on_the_wall(:select, hand, [(40, 40)]))
+    moves.push(:on_the_wall(:select, hand, [(40, 40), (0, 1)]))
+  }
+
+  moves
+}
+
+// The saved wall, the card and the messages.
+fn after_moving_on(
+  tab: BrowserTab,
+  typed: Str,
+  move: Move,
+  with_enter: Bool = false,
+) -> (Trench, Text, List<Text>) {
+  start_over(tab, pinned(recorded(["1", "2"]), [sample(40, 40, 100, 200)]))
+  if move is :on_the_wall(tool, _, _) { tab.click(tool.label) }
+  type_number(tab, 1, typed)
+  if with_enter { tab.press("enter") }
+  match move {
+    :key(key) => tab.press(key)
+    :on_the_wall(_, hand, path) => press_wall(tab, hand, path)
+    :print => for is_printing in [true, false] { tab.set_printing(is_printing) }
+    :reload => tab.reload()
+  }
+
+  (saved(tab), card(tab), tab.texts(css(".toast")))
+}
+
+test "however she moves on from a number, it's as if she had pressed Enter first" {
+  set_time_limit(120s)
+  moves = every_move()
+  move = moves[each(0..moves.size)]
+  tab = open_with(Trench("Test"), has_touch: true)
+  for typed in ["100", "2"] {
+    entered = after_moving_on(tab, typed, move, with_enter: true)
+    expect entered.0.deposits.has(100) == (typed == "100")
+    expect after_moving_on(tab, typed, move) == entered
+  }
+}
+
+test "a number is refused with a message if another tab removes its deposit meanwhile" {
+  tab = open_with(recorded(["1", "2"]))
+  type_number(tab, 1, "100")
+  tab.store(:unsent, "trench", json.encode(recorded(["2"])))
+  expect tab.is_visible("Deposit 1 has gone, so it wasn't renumbered.")
+  expect saved(tab) == recorded(["2"])
 }
