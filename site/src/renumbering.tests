@@ -1,6 +1,6 @@
 // A number that's typed on a deposit's card, and whatever is done next.
 import json
-import test_tabs { BrowserTab, css, open_tab }
+import test_tabs { BrowserTab, css, open_tab, wait }
 import ./examples
 import ./rules/sketches { pinned, recorded, sample }
 import ./rules/trench { Trench }
@@ -89,9 +89,11 @@ test "a tap on the wall applies or refuses the number, and opens the card of wha
 
 fn saved(tab: BrowserTab) -> Trench { json.decode<Trench>(tab.stored(:unsent, "trench") else "") }
 
+// Closes whatever is open, and lets the messages go. It's much quicker than a reload.
 fn start_over(tab: BrowserTab, record: Trench) {
+  tab.press("escape")
   tab.store(:unsent, "trench", json.encode(record))
-  tab.reload()
+  if tab.count(css(".toast")) > 0 { wait(6s) }
 }
 
 type Move = key(Text) | on_the_wall(Tool, Hand, List<(Int, Int)>) | print | reload

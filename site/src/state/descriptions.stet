@@ -23,18 +23,19 @@ pub fn rename(number: Number, name: Str) {
   notebook.type_into(:deposit_name(number), it => it.put_deposit(number, renamed))
 }
 
-// Returns false if the deposit keeps the number that it had.
-pub fn renumber(number: Number, typed: Str) -> Bool {
-  wanted = Number.of(typed.trim().to_int() else 0) else {
-    toasts.show("A deposit's number has to be from 1 to 9999.", kind: :warning)
-    return false
+pub fn renumber(number: Number, typed: Str) {
+  wanted = Number.of(typed.trim().to_int() else 0)
+    else return toasts.show("A deposit's number has to be from 1 to 9999.", kind: :warning)
+
+  if wanted == number { return }
+  if not notebook.record.deposits.has(number) {
+    return toasts.show("Deposit {number} has gone, so it wasn't renumbered.", kind: :warning)
   }
 
-  if wanted == number { return false }
   outcome = notebook.change(it => it.renumber(number, wanted))
   if outcome == :made {
     row_keys.follow(number, wanted)
-    selection.choose_deposit(wanted)
+    selection.follow(number, wanted)
   }
 
   if outcome == :needless {
@@ -43,8 +44,6 @@ pub fn renumber(number: Number, typed: Str) -> Bool {
       kind: :warning,
     )
   }
-
-  outcome == :made
 }
 
 pub fn remove_deposit(number: Number) {

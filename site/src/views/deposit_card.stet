@@ -9,6 +9,7 @@ import ../rules/years { year_text }
 import ../state/descriptions
 import ../state/judgments
 import ../state/notebook
+import ../state/number_entry
 import ../state/row_keys
 import ../wording
 import ./evidence { StatementRow, StretchRow }
@@ -101,14 +102,20 @@ view Description(number: Number, deposit: Deposit) {
 }
 
 view NumberField(number: Number) {
-  var typed = "{number}"
+  // A field that's removed never hears that it was left.
+  task finish_when_gone {
+    on_exit(() => number_entry.finish())
+    await sleep(forever)
+  }
 
   <label>
     "Number"
     <input
       inputmode="numeric"
-      value={edit @typed}
-      on.change={if not descriptions.renumber(number, @typed) { @typed = "{number}" }}
+      value={number_entry.text_for(number)}
+      on.input={number_entry.type_in(number, value)}
+      on.keydown.enter={number_entry.finish()}
+      on.blur={number_entry.finish()}
     />
   </label>
 }

@@ -6,6 +6,7 @@ import ../rules/strokes { Point, middle }
 import ../rules/wall { cell_centimeters, columns, rows }
 import ../state/easel
 import ../state/notebook
+import ../state/number_entry
 import ../state/selection
 import ./pins { Pins }
 import ./soils { Soil }
@@ -64,7 +65,11 @@ pub view Section() {
     }
     // With the Select tool a finger scrolls, unless it has picked up a pin.
     on.touchstart={if easel.is_carrying { event.prevent_default() }}
-    on.pointerup={easel.release(event.id)}
+    // A finger leaves the focus where it was.
+    on.pointerup={
+      number_entry.finish()
+      easel.release(event.id)
+    }
     on.pointercancel={easel.cancel(event.id)}
     on.keydown={steer(event)}
     on.blur={easel.abandon()}
