@@ -1,6 +1,6 @@
 // A number that's typed on a deposit's card, and whatever is done next.
 import json
-import test_tabs { BrowserTab, css, open_tab, wait }
+import test_tabs { BoundingBox, BrowserTab, css, open_tab, wait }
 import ./examples
 import ./rules/sketches { pinned, recorded, sample }
 import ./rules/trench { Trench }
@@ -158,4 +158,53 @@ test "a number is refused with a message if another tab removes its deposit mean
   tab.store(:unsent, "trench", json.encode(recorded(["2"])))
   expect tab.is_visible("Deposit 1 has gone, so it wasn't renumbered.")
   expect saved(tab) == recorded(["2"])
+}
+
+// The window is tall enough that nothing has to be scrolled to.
+fn open_whole(record: Trench) -> BrowserTab {
+  tab = open_with(record, has_touch: true)
+  tab.resize(1400, 2200)
+  tab
+}
+
+// A hand aims at a place, and stays there even if what it pressed has moved.
+fn press(tab: BrowserTab, hand: Hand, place: BoundingBox) {
+  (x, y) = (place.x + place.width / 2.0, place.y + place.height / 2.0)
+  match hand {
+    :mouse => {
+      tab.point_at(css("html"), x, y)
+      tab.pointer_down()
+      tab.pointer_up()
+    }
+    :finger => {
+      tab.finger_down(css("html"), x, y)
+      tab.finger_up()
+    }
+  }
+}
+
+test "a click on a numbered button applies the number and chooses that deposit" {
+  tab = open_whole(examples.mill_lane())
+  tab.click("Brush")
+  type_number(tab, 1, "100")
+  press(tab, :mouse, tab.bounding_box("Deposit 5"))
+  expect card(tab) == "Deposit 5" and tab.is_visible("Deposit 100")
+
+  stroke(tab, [(40, 28)])
+  expect saved(tab).wall.at(40, 28) == 5
+  expect lines(tab) == these("100-2 2-3 2-4 3-5 4-5 5-6 5-9 6-7 7-8 8-12 9-10 10-12 12-13 13-14")
+  expect tab.texts(css(".finding h3")) == ["S2 Iron Age sherd seems too old for its position"]
+}
+
+test "a click on Set aside applies the number, and then sets the contact aside" {
+  tab = open_whole(examples.mill_lane())
+  type_number(tab, 1, "100")
+  press(tab, :mouse, tab.bounding_box("Set aside 1 over 2"))
+  expect tab.texts(css(".links li > span:first-child"))
+    == ["100 lies over 2 for 400 cm, which you set aside"]
+  expect not lines(tab).keys().any(it => it.contains("100"))
+  for line in ["100-2", "1-2"] {
+    tab.click("Undo")
+    expect lines(tab).has(line)
+  }
 }
