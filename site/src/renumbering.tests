@@ -2,10 +2,13 @@
 import json
 import test_tabs { BoundingBox, BrowserTab, css, open_tab, wait }
 import ./examples
-import ./rules/sketches { pinned, recorded, sample }
-import ./rules/trench { Trench }
+import ./rules/contacts { Contact }
+import ./rules/links { Reading, Statement }
+import ./rules/sketches { leaving_out, pinned, recorded, sample }
+import ./rules/trench { Deposit, Trench }
 import ./state/easel { Tool }
 import ./testing { lines, open_with, stroke, these }
+import ./wording
 
 with test_tabs
 
@@ -207,4 +210,134 @@ test "a click on Set aside applies the number, and then sets the contact aside" 
     tab.click("Undo")
     expect lines(tab).has(line)
   }
+}
+
+// Deposit 1 has a row of every kind, on its card, in Findings and in Contacts. As 7 it comes after
+// the deposits that it touches, so those rows change their order and their words.
+fn with_every_row() -> Trench {
+  var record = pinned(recorded(["13", "2.", "14"]), [sample(0, 1, 100, 200)])
+  record.put_deposit(1, Deposit { kind: :pit, material: :ash })
+  record.put_deposit(9, Deposit { kind: :layer, material: :sand })
+  record.state(Statement { first: 1, relation: :same_as, second: 2 })
+  record.correct(Contact { upper: 1, lower: 9 }, :reversed)
+  for second in [4, 9] {
+    record.give_reading(Reading { first: 1, verb: :abuts, second })
+  }
+
+  leaving_out(record, [9])
+}
+
+// What a press has brought about, with deposit 1 called 7.
+data Effect { record: Trench, readings: List<Text>, card: Text, menus: Int, messages: Int }
+
+fn effect(tab: BrowserTab) -> Effect {
+  var record = saved(tab)
+  record.renumber(1, 7)
+
+  // A reading of "no order" may be kept either way round.
+  readings = copy record.readings
+  for it in readings { record.withdraw_reading(it.pair()) }
+  Effect {
+    record,
+    readings: readings.map(wording.reading_text),
+    card: if card(tab) == "Deposit 1" { "Deposit 7" } else { card(tab) },
+    menus: tab.count(css("[role=menu]")),
+    messages: tab.count(css(".toast")),
+  }
+}
+
+fn choose_afresh(tab: BrowserTab) {
+  start_over(tab, with_every_row())
+  tab.click("Deposit 1")
+}
+
+test "after a number, every control that names a deposit does what it would have done anyway" {
+  set_time_limit(5m)
+  (ledger, part) = each(
+    ("Samples", ".palette-row"),
+    ("Samples", ".sequence-sheet :is(.diagram, .left-out)"),
+    ("Samples", ".inspector > :not(.links)"),
+    ("Samples", ".links"),
+    ("Findings 2", ".circle"),
+    ("Findings 2", ".question"),
+    ("Contacts", ".ledgers :is(tbody, ul)"),
+  )
+  tab = open_whole(with_every_row())
+  tab.click(ledger)
+  choose_afresh(tab)
+  for place in tab.bounding_boxes(css("{part} :is(button, .tag, input:not([inputmode]))")) {
+    choose_afresh(tab)
+    press(tab, :mouse, place)
+    anyway = effect(tab)
+    for hand in Hand.all {
+      choose_afresh(tab)
+      tab.type("Number", "7")
+      press(tab, hand, place)
+      wait(1s)
+      expect not saved(tab).deposits.has(1) and effect(tab) == anyway
+    }
+  }
+}
+
+test "a box or a row of Dates takes the press, though the number changes which deposit heads it" {
+  (hand, target) =
+    (each(Hand.mouse, Hand.finger), each(".box.circular .name", ".period.chosen > button"))
+  tab = open_whole(with_every_row())
+  tab.click("Dates")
+  type_number(tab, 1, "7")
+  press(tab, hand, tab.bounding_box(css(target)))
+  expect card(tab) == "Deposit 2" and tab.is_visible("Deposit 7")
+}
+
+test "the number comes before a statement, a choice from a list, a download or an Undo" {
+  tab = open_whole(recorded(["1.2"]))
+  tab.click("Deposit 1")
+  tab.type("Other deposit", "2 Silt")
+  tab.type("Number", "100")
+  tab.click("State")
+  expect lines(tab) == these("") and tab.is_visible("Withdraw 100 is the same as 2")
+
+  tab.type("Number", "200")
+  tab.click("Material")
+  tab.type("Material", "Sand")
+  tab.type("Number", "300")
+  tab.click("Download")
+  expect json.decode<Trench>(tab.downloads()[0].text()).deposits[300].material == :sand
+
+  tab.type("Number", "400")
+  tab.click("Undo")
+  expect saved(tab).deposits.has(300) and tab.is_enabled("Redo")
+}
+
+test "a press that clicks nothing still applies the number" {
+  tab = open_whole(recorded(["1", "2"]))
+  type_number(tab, 1, "100")
+  press(tab, each(Hand.mouse, Hand.finger), tab.bounding_box("Undo"))
+  wait(1s)
+  expect lines(tab) == these("100-2")
+}
+
+test "selecting a number's text, or scrolling with a finger, leaves it to be finished" {
+  tab = open_with(recorded(["1", "2"]), has_touch: true)
+  type_number(tab, 1, "10")
+  tab.point_at("Number", 60.0, 10.0)
+  tab.pointer_down()
+  tab.point_at("Number", -8.0, 10.0)
+  tab.pointer_up()
+  tab.finger_down(css(".inspector h2"), 10.0, 10.0)
+  tab.finger_move(css(".inspector h2"), 10.0, 200.0)
+  tab.finger_up()
+  wait(1s)
+  expect tab.is_focused("Number") and tab.value("Number") == "10" and lines(tab) == these("1-2")
+}
+
+test "a row that has been through a renumbering leaves no boundary lit when it goes" {
+  tab = open_whole(with_every_row())
+  type_number(tab, 1, "7")
+  tab.press("enter")
+  tab.hover("7 cuts 3")
+  expect tab.count(css(".pointed")) == 1
+  tab.click("7 cuts 3")
+  tab.hover("Help")
+  expect tab.count(css(".pointed")) == 0
 }
