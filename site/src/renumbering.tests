@@ -230,7 +230,11 @@ fn with_every_row() -> Trench {
 // What a press has brought about, with deposit 1 called 7.
 data Effect { record: Trench, readings: List<Text>, card: Text, menus: Int, messages: Int }
 
-fn effect(tab: BrowserTab) -> Effect {
+fn effect_of_press(tab: BrowserTab, hand: Hand, place: BoundingBox) -> Effect {
+  press(tab, hand, place)
+
+  // The next press would otherwise make this a double click.
+  wait(1s)
   var record = saved(tab)
   record.renumber(1, 7)
 
@@ -267,14 +271,11 @@ test "after a number, every control that names a deposit does what it would have
   choose_afresh(tab)
   for place in tab.bounding_boxes(css("{part} :is(button, .tag, input:not([inputmode]))")) {
     choose_afresh(tab)
-    press(tab, :mouse, place)
-    anyway = effect(tab)
+    anyway = effect_of_press(tab, :mouse, place)
     for hand in Hand.all {
       choose_afresh(tab)
       tab.type("Number", "7")
-      press(tab, hand, place)
-      wait(1s)
-      expect not saved(tab).deposits.has(1) and effect(tab) == anyway
+      expect effect_of_press(tab, hand, place) == anyway and not saved(tab).deposits.has(1)
     }
   }
 }
@@ -325,7 +326,7 @@ test "selecting a number's text, or scrolling with a finger, leaves it to be fin
   tab.point_at("Number", -8.0, 10.0)
   tab.pointer_up()
   tab.finger_down(css(".inspector h2"), 10.0, 10.0)
-  tab.finger_move(css(".inspector h2"), 10.0, 200.0)
+  tab.finger_move(css(".inspector h2"), 10.0, -100.0)
   tab.finger_up()
   wait(1s)
   expect tab.is_focused("Number") and tab.value("Number") == "10" and lines(tab) == these("1-2")
@@ -334,10 +335,19 @@ test "selecting a number's text, or scrolling with a finger, leaves it to be fin
 test "a row that has been through a renumbering leaves no boundary lit when it goes" {
   tab = open_whole(with_every_row())
   type_number(tab, 1, "7")
-  tab.press("enter")
-  tab.hover("7 cuts 3")
-  expect tab.count(css(".pointed")) == 1
-  tab.click("7 cuts 3")
-  tab.hover("Help")
-  expect tab.count(css(".pointed")) == 0
+  if each(false, true) {
+    tab.press("enter")
+    tab.focus("7 cuts 3")
+    expect tab.count(css(".pointed")) == 1
+    tab.press("enter")
+  } else {
+    press(tab, :finger, tab.bounding_box("1 cuts 3"))
+  }
+
+  for _ in 0..2 {
+    expect tab.count(css(".pointed")) == 0
+    tab.press("control+z")
+  }
+
+  expect tab.count(css(".pointed")) == 0 and tab.is_visible("Deposit 1")
 }

@@ -25,9 +25,11 @@ pub live sample: Number? = if @last_sample is some(it) and notebook.record.sampl
 
 pub fn choose_deposit(number: Number?) { (@last_deposit, @last_sample) = (number, none) }
 
-// A deposit that's renumbered stays chosen, if it was.
+// A deposit that's renumbered stays chosen, if it was. A stretch that's lit may have the old
+// number.
 pub fn follow(from: Number, to: Number) {
   if @last_deposit == from { @last_deposit = to }
+  @stretch = none
 }
 
 pub fn choose_sample(id: Number) { (@last_deposit, @last_sample) = (none, id) }

@@ -3,6 +3,7 @@ import fields
 import extra/data_table { column }
 import ../rules/boundaries { Stretch }
 import ../state/notebook
+import ../state/row_keys
 import ../state/selection
 import ../wording
 import ./evidence { StatementRow, StretchButtons, StretchRow, WithdrawReading }
@@ -31,7 +32,8 @@ pub view ContactTable() {
     column("outcome", "In the diagram", width: 194, cell_class: "wrap"),
     column("correct", "Correct", sortable: false, width: 212, has_data: false),
   ]
-  live table = data_table.table(entries(), it => "{it.stretch}", @columns, is_paged: false)
+  live table =
+    data_table.table(entries(), it => row_keys.stretch(it.stretch), @columns, is_paged: false)
 
   <data_table.Table
     table={@table}
@@ -72,7 +74,7 @@ view Remarks() {
   if not notebook.record.statements.is_empty() {
     <h3>"Your statements"</h3>
     <ul class="statements">
-      for statement in notebook.record.statements key "{statement}" {
+      for statement in notebook.record.statements key row_keys.statement(statement) {
         <StatementRow statement={statement}/>
       }
     </ul>
@@ -81,14 +83,16 @@ view Remarks() {
     <h3>"Corrections of contacts that are no longer painted"</h3>
     <p class="muted">"These have no effect, unless the contact is painted again."</p>
     <ul class="lapsed">
-      for contact in @lapsed key "{contact}" { <StretchRow stretch={:contact(contact)}/> }
+      for contact in @lapsed key row_keys.stretch(:contact(contact)) {
+        <StretchRow stretch={:contact(contact)}/>
+      }
     </ul>
   }
   if not @lapsed_readings.is_empty() {
     <h3>"Readings of boundaries that are no longer painted"</h3>
     <p class="muted">"These have no effect, unless the two deposits touch again."</p>
     <ul class="lapsed">
-      for reading in @lapsed_readings key "{reading}" {
+      for reading in @lapsed_readings key row_keys.reading(reading) {
         <li class="evidence">
           <span>
             {wording.reading_text(reading)}<small class="muted">" by your reading"</small>

@@ -34,12 +34,14 @@ pub view DepositCard(number: Number) {
   <StatementForm number={number} key={row_keys.deposit(number)}/>
   <Facts number={number}/>
   <ul class="links">
-    for statement in notebook.record.statements key "{statement}" {
+    for statement in notebook.record.statements key row_keys.statement(statement) {
       if statement.first == number or statement.second == number {
         <StatementRow statement={statement}/>
       }
     }
-    for stretch in stretches_of(number) key "{stretch}" { <StretchRow stretch={stretch}/> }
+    for stretch in stretches_of(number) key row_keys.stretch(stretch) {
+      <StretchRow stretch={stretch}/>
+    }
   </ul>
 }
 
@@ -111,11 +113,12 @@ view NumberField(number: Number) {
   <label>
     "Number"
     <input
+      id={number_entry.field_id}
       inputmode="numeric"
       value={number_entry.text_for(number)}
       on.input={number_entry.type_in(number, value)}
       on.keydown.enter={number_entry.finish()}
-      on.blur={number_entry.finish()}
+      on.blur={number_entry.leave_field()}
     />
   </label>
 }

@@ -9,6 +9,7 @@ import ../rules/wall { Number }
 import ../state/descriptions
 import ../state/easel
 import ../state/notebook
+import ../state/row_keys
 import ../state/selection
 import ../wording
 import ./soils { Soil }
@@ -42,8 +43,8 @@ pub view Diagram() {
       height={@height}
     >
       for route in @placed.routes { <Connector route={route}/> }
-      for frame in @placed.frames {
-        box = notebook.excerpt.boxes.first_where(it => it.head == frame.head) else continue
+      for box in notebook.excerpt.boxes key row_keys.group(box.group) {
+        frame = @placed.frames.first_where(it => it.head == box.head) else continue
         <GroupBox box={box} frame={frame} dates={@dates[frame.head]}/>
       }
     </svg>
@@ -96,7 +97,7 @@ view GroupBox(box: DiagramBox, frame: Frame, dates: Str) {
   >
     <rect class="frame" width={frame.width} height={frame.height} rx="7"/>
     for at, link in box.arrows() key at { <Arrow box={box} link={link} middle={@middle}/> }
-    for number in box.members {
+    for number in box.members key row_keys.deposit(number) {
       x = tag_x(box, number)
       if number != box.head and not @is_circular {
         <text class="equals" x={x - 7.0} y={@middle + 4.5}>"="</text>

@@ -8,6 +8,7 @@ import ../rules/wall { Number }
 import ../state/descriptions
 import ../state/judgments
 import ../state/notebook
+import ../state/row_keys
 import ../state/selection
 import ../wording
 import ./evidence { LinkRow, StopPointingWhenGone }
@@ -19,12 +20,12 @@ pub live count = @circles.size + @suspects.size + @misplaced.size + notebook.stu
 
 pub view Findings() {
   <div class="findings" tabindex="-1">
-    for group in @circles { <Circle group={group}/> }
+    for group in @circles key row_keys.group(group) { <Circle group={group}/> }
     for suspect, conflicts in @suspects key "{suspect.find.id} {suspect.seems.name}" {
       <Suspicion suspect={suspect} conflicts={conflicts}/>
     }
     for id in @misplaced { <Misplacement id={id}/> }
-    for pair in notebook.study.questions key "{pair}" { <Question pair={pair}/> }
+    for pair in notebook.study.questions key row_keys.pair(pair) { <Question pair={pair}/> }
     if @count == 0 {
       <p class="all-clear">"No order is circular, and no dates that count are in conflict."</p>
     }
@@ -46,7 +47,7 @@ view Circle(group: Group) {
     <header>
       <h3>"{wording.listed(group.members)} are in a circular order"</h3>
       <span class="buttons">
-        for number in @undug_pits {
+        for number in @undug_pits key row_keys.deposit(number) {
           <button
             class="small"
             data-tip="Say that it was dug into what's round it"
@@ -64,7 +65,7 @@ view Circle(group: Group) {
       </p>
     }
     <ul>
-      for link in @causes key "{link}" { <LinkRow link={link}/> }
+      for link in @causes key row_keys.link(link) { <LinkRow link={link}/> }
     </ul>
   </article>
 }
@@ -177,7 +178,7 @@ view Question(pair: Pair) {
     <StopPointingWhenGone stretch={@boundary}/>
     <h3>"{pair.low} and {pair.high} touch, but have no order"</h3>
     <span class="buttons">
-      for at, reading in readings_for(pair) key at {
+      for reading in readings_for(pair) key row_keys.reading(reading) {
         <button class="small" on.click={judgments.give_reading(reading)}>
           {wording.reading_text(reading)}
         </button>

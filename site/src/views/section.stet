@@ -65,9 +65,9 @@ pub view Section() {
     }
     // With the Select tool a finger scrolls, unless it has picked up a pin.
     on.touchstart={if easel.is_carrying { event.prevent_default() }}
-    // A finger leaves the focus where it was.
+    // A gesture ends here, before any click, so a typed number has to be applied first.
     on.pointerup={
-      number_entry.finish()
+      number_entry.end_press()
       easel.release(event.id)
     }
     on.pointercancel={easel.cancel(event.id)}

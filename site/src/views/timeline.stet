@@ -3,6 +3,7 @@ import ../drawing/axis { Axis, axis_for, tick_text }
 import ../rules/dating { Find, Limits }
 import ../rules/sequence { Group }
 import ../state/notebook
+import ../state/row_keys
 import ../state/selection
 import ../wording
 
@@ -25,7 +26,7 @@ pub view Timeline() {
         <span style.left="{years.percent(tick)}%">{tick_text(tick)}</span>
       }
     </div>
-    for group in @rows { <Row group={group} years={years}/> }
+    for group in @rows key row_keys.group(group) { <Row group={group} years={years}/> }
   </div>
 }
 

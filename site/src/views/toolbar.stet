@@ -3,6 +3,7 @@ import icons { Icon }
 import ../rules/trench { Kind, Material }
 import ../state/easel { Tool }
 import ../state/notebook
+import ../state/row_keys
 import ../state/selection
 import ../wording
 import ./soils { Soil }
@@ -75,7 +76,7 @@ pub view Palette() {
         <Icon name={icons.plus}/>"New {kind.name}"
       </button>
     }
-    for number in notebook.record.deposits.keys().sorted() {
+    for number in notebook.record.deposits.keys().sorted() key row_keys.deposit(number) {
       deposit = notebook.record.deposits.get(number) else continue
       <button
         class="plain swatch"
