@@ -208,6 +208,39 @@ test "Contacts still tells of circles, corrections and readings" {
   ]
 }
 
+fn warnings(tab: BrowserTab) -> List<Text> { tab.texts(css(".left-out-warning")) }
+
+test "the note warns of a conflict's deposits, on paper too, until the conflict is settled" {
+  tab = open_without_top_and_bottom()
+  expect note(tab) == "Left out: 1 and 14" and warnings(tab) == []
+  toggle(tab, [1, 13, 8, 12])
+  expect note(tab) == "Left out: 8, 12, 13 and 14"
+  expect warnings(tab) == ["Left out, but with a sample in conflict: 8, 12 and 13"]
+
+  tab.click("Samples")
+  tab.set_printing(true)
+  expect warnings(tab) == ["Left out, but with a sample in conflict: 8, 12 and 13"]
+  said = tab.bounding_box(css(".left-out p"))
+  expect tab.bounding_box(css(".left-out-warning")).y >= said.y + said.height
+  tab.set_printing(false)
+
+  tab.click("Findings 1")
+  tab.click("Mark S2 residual")
+  expect note(tab) == "Left out: 8, 12, 13 and 14" and warnings(tab) == []
+}
+
+test "the note warns of a circle's deposits, and then of a conflict's" {
+  tab = open_with(examples.bell_pit())
+  toggle(tab, [5, 4])
+  expect note(tab) == "Left out: 4 and 5"
+  expect warnings(tab)
+    == ["Left out, but in a circular order: 4 and 5", "Left out, but with a sample in conflict: 4"]
+  toggle(tab, [4])
+  expect note(tab) == "Left out: 5" and warnings(tab) == ["Left out, but in a circular order: 5"]
+  tab.click("Put all back")
+  expect has_nothing_left_out(tab)
+}
+
 test "Help tells of the tick" {
   tab = open_tab("/")
   tab.click("Help")
