@@ -252,6 +252,8 @@ data Picture {
   displaced: Set<Int> = Set(),
   questions: List<Text> = [],
   left_out: List<Int> = [],
+  warned_of_circles: List<Int> = [],
+  warned_of_conflicts: List<Int> = [],
 }
 
 fn box_text(members: [Int], caption: Str) -> Text {
@@ -295,6 +297,10 @@ fn expected(record: Trench) -> Picture {
       }
     }
   }
+
+  picture.warned_of_circles = left_out.filter(number => is_circle(arrows, box_of(arrows, number)))
+  picture.warned_of_conflicts =
+    left_out.filter(number => clues.any(clue => clue.deposit == number and disputed.has(clue.id)))
 
   firm_clues = clues.filter(clue => not disputed.has(clue.id))
   for number in heads {
@@ -347,11 +353,19 @@ fn studied(record: Trench) -> Picture {
 // The samples have no names, and ids of one digit, so a text about one begins as in "S3".
 fn sample_in(text: Str) -> Int { text[1].to_digit(10) else panic("no sample is named") }
 
+// The deposits in the line under the diagram that begins with these words.
+fn named_after(tab: BrowserTab, words: Str) -> List<Int> {
+  tab.texts(css(".sequence-sheet p", showing: words))
+    .join("").bytes
+    .filter_map(it => it.to_digit(10))
+}
+
 fn shown(tab: BrowserTab) -> Picture {
-  note = tab.texts(css(".left-out p")).join("")
   var picture = Picture {
     lines: lines(tab),
-    left_out: note.bytes.filter_map(it => it.to_digit(10)),
+    left_out: named_after(tab, "Left out:"),
+    warned_of_circles: named_after(tab, "Left out, but in a circular order:"),
+    warned_of_conflicts: named_after(tab, "Left out, but with a sample in conflict:"),
   }
 
   for head in deposits() {
@@ -461,6 +475,12 @@ test "those walls have new lines, and boxes and circles that have lost a member"
   expect pairs.count(((whole, part)) => part.lines.keys().any(it => not whole.lines.has(it))) >= 5
   expect pairs.count(((whole, part)) => part.boxes.keys().any(it => not whole.boxes.has(it))) >= 5
   expect pairs.count(((whole, part)) => 0 < part.circle_arrows.size < whole.circle_arrows.size) >= 5
+}
+
+test "they leave out deposits with each kind of trouble, and with none" {
+  pictures = List.filled_by(page_seeds, seed => expected(trimmed_record(seed)))
+  expect pictures.count(it => 0 < it.warned_of_circles.size < it.left_out.size) >= 5
+  expect pictures.count(it => 0 < it.warned_of_conflicts.size < it.left_out.size) >= 3
 }
 
 test "the walls that the page is tried on have every kind of finding" {
