@@ -343,6 +343,8 @@ fn studied(record: Trench) -> Picture {
       excerpt.boxes.flat_map(box => box.arrows().map(link => "{link.later}-{link.earlier}"))
     ),
     left_out: excerpt.left_out.map(number => Int(number)),
+    warned_of_circles: excerpt.missing_from_circles(found).map(number => Int(number)),
+    warned_of_conflicts: excerpt.missing_from_conflicts(found).map(number => Int(number)),
     conflicts: Set.of(found.conflicts.map(it => (Int(it.older.id), Int(it.younger.id)))),
     strays: Set.of(found.strays.map(id => Int(id))),
     displaced: Set.of(found.displaced.map(id => Int(id))),

@@ -3,6 +3,7 @@
 .left-out { display: flex; align-items: baseline; justify-content: space-between; gap: 0.75rem }
 .left-out p { margin: 0 }
 .left-out button { flex: none }
+.left-out-warning { margin: 0; color: var(--trouble); font-weight: 600 }
 
 @media print {
   .left-out button { display: none }

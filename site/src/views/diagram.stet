@@ -58,6 +58,20 @@ pub view LeftOutNote() {
     <p>"Left out: {wording.listed(notebook.excerpt.left_out)}"</p>
     <button class="small" on.click={descriptions.put_all_back()}>"Put all back"</button>
   </div>
+  <Warning
+    trouble="in a circular order"
+    numbers={notebook.excerpt.missing_from_circles(notebook.study)}
+  />
+  <Warning
+    trouble="with a sample in conflict"
+    numbers={notebook.excerpt.missing_from_conflicts(notebook.study)}
+  />
+}
+
+view Warning(trouble: Str, numbers: [Number]) {
+  if numbers.is_empty() { return }
+
+  <p class="left-out-warning">"Left out, but {trouble}: {wording.listed(numbers)}"</p>
 }
 
 view Connector(route: Route) {

@@ -30,7 +30,7 @@ pub view Help() {
         </p>
         <p>
           <strong>"Leaving out. "</strong>
-          "Tick “Leave out of the diagram” on a deposit's card, and it's named under the diagram instead, while its paint, its dates and the order that runs through it all stay."
+          "Tick “Leave out of the diagram” on a deposit's card, and it's named under the diagram instead, while its paint, its dates and the order that runs through it all stay. If it's in a circle, or has a sample in conflict, a warning there says so."
         </p>
         <p>
           <strong>"Dates. "</strong>
