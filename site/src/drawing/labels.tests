@@ -12,8 +12,8 @@ test "every patch of the example is labeled, inside itself and clear of the pins
 }
 
 test "a speck is labeled only if its deposit has nothing larger" {
-  expect place_labels(sketch(["1.111.2"]), []).map(it => (it.number, it.place.x))
-    == [(1, 3), (2, 6)]
+  expect place_labels(sketch(["1.111..2"]), []).map(it => (it.number, it.place.x))
+    == [(1, 3), (2, 7)]
 }
 
 // Thin floors and small blocks, with numbers of every length, all in one corner to crowd them.
@@ -33,25 +33,27 @@ fn crowded_wall(seed: Int) -> (Wall, List<Cell>) {
 }
 
 // A label is 21 high, and 13 wide with 8 more for each digit. Its outline adds 1, and a cell is 6.
-fn would_touch(one: Label, other: Label) -> Bool {
-  digits = "{one.number}{other.number}".size
-  6 * (one.place.x - other.place.x).abs() <= 14 + 4 * digits
-    and 6 * (one.place.y - other.place.y).abs() <= 22
+fn would_touch(one: (Number, Cell), other: (Number, Cell), percent: Int) -> Bool {
+  digits = "{one.0}{other.0}".size
+  600 * (one.1.x - other.1.x).abs() <= percent * (14 + 4 * digits)
+    and 600 * (one.1.y - other.1.y).abs() <= percent * 22
 }
 
 test "a number is on its deposit, and by a pin or on another number only for want of room" (
   seed: u32,
+  is_enlarged: Bool,
 ) {
   (painted, pins) = crowded_wall(seed)
-  (placed, all_patches) = (place_labels(painted, pins), patches(painted))
-  expect Set.of(placed.map(it => it.number)) == Set.of(all_patches.map(it => it.number))
-  for label in placed {
-    expect painted.under(label.place) == label.number
-    others = placed.filter(it => it != label)
-    clear = all_patches
-      .filter(it => it.cells.has(label.place))[0].cells
-      .filter(place => not others.any(it => would_touch(it, Label { ..label, place })))
-    expect clear.has(label.place) or clear.is_empty()
-    expect not is_near_a_pin(pins, label.place) or clear.all(it => is_near_a_pin(pins, it))
+  (all_patches, percent) = (patches(painted), if is_enlarged { 170 } else { 100 })
+  placed = place_labels(painted, pins)
+    .map(it => (it.number, if is_enlarged { it.enlarged_place } else { it.place }))
+  expect Set.of(placed.map(it => it.0)) == Set.of(all_patches.map(it => it.number))
+  for (number, place) in placed {
+    expect painted.under(place) == number
+    others = placed.filter(it => it != (number, place))
+    cells = all_patches.filter(it => it.cells.has(place))[0].cells
+    clear = cells.filter(cell => not others.any(it => would_touch(it, (number, cell), percent)))
+    expect clear.has(place) or clear.is_empty()
+    expect not is_near_a_pin(pins, place) or clear.all(it => is_near_a_pin(pins, it))
   }
 }

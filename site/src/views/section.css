@@ -26,7 +26,7 @@
 .section:not(:focus) .cross { display: none }
 .section:focus:not(:focus-visible) { outline: none }
 
-/* A small wall has larger numbers, so that they can still be read. */
+/* A small wall has larger numbers, so that they can still be read. labels.stet has this scale too. */
 @container (max-width: 34rem) {
-  .label { scale: 1.7 }
+  .label { scale: 1.7; translate: var(--shift) }
 }

@@ -1,5 +1,5 @@
 // The drawing of the trench wall, which archaeologists call a section.
-import ../drawing/labels { Label, place_labels }
+import ../drawing/labels { Label, label_height, label_width, place_labels }
 import ../drawing/outlines { scale, stretch_path, trace_outlines }
 import ../rules/boundaries { Stretch }
 import ../rules/strokes { Point, middle }
@@ -92,8 +92,11 @@ pub view Section() {
 
 view Deposits() {
   live traced = trace_outlines(easel.shown_wall)
-  live numbers =
-    place_labels(notebook.record.wall, notebook.record.samples.values().map(it => it.place))
+
+  // These two spare placing the numbers again at each key that's typed in a name.
+  live painted = notebook.record.wall
+  live pinned = notebook.record.samples.values().map(it => it.place)
+  live numbers = place_labels(@painted, @pinned)
 
   for outline in @traced {
     deposit = easel.shown_deposit(outline.number) else continue
@@ -181,11 +184,21 @@ fn meters(decimeters: Int) -> Text { "{F64(decimeters) / 10.0} m" }
 
 view NumberLabel(label: Label) {
   live center = middle(label.place)
-  live half = 6.5 + 4.0 * F64("{label.number}".size)
+  live shifted = middle(label.enlarged_place)
+  live across = label_width(label.number)
 
   <g transform="translate({@center.x * scale} {@center.y * scale})">
-    <g class="label">
-      <rect x={-@half} y="-10.5" width={2.0 * @half} height="21" rx="10.5"/>
+    <g
+      class="label"
+      style.--shift="{(@shifted.x - @center.x) * scale}px {(@shifted.y - @center.y) * scale}px"
+    >
+      <rect
+        x={-@across / 2.0}
+        y={-label_height / 2.0}
+        width={@across}
+        height={label_height}
+        rx={label_height / 2.0}
+      />
       <text y="4.5">"{label.number}"</text>
     </g>
   </g>
