@@ -1,5 +1,6 @@
 import test_tabs { BrowserTab, css, open_tab }
-import ../rules/sketches { recorded }
+import ../rules/sketches { pinned, recorded, sample }
+import ../rules/years { Year, parse_year }
 import ../testing { open_with }
 
 with test_tabs
@@ -35,4 +36,37 @@ test "with no samples, the timeline says how to begin" {
   tab = open_with(recorded(["1"]))
   tab.click("Dates")
   expect tab.has_text(css(".ledgers .empty"), "Pin a sample")
+}
+
+fn open_dates(upper: (Year, Year), lower: (Year, Year)) -> BrowserTab {
+  samples = [sample(0, 0, upper.0, upper.1), sample(0, 1, lower.0, lower.1)]
+  tab = open_with(pinned(recorded(["1", "2"]), samples))
+  tab.click("Dates")
+  tab
+}
+
+// Checks the scale against the bar of the lower layer's sample, whose years these are.
+fn expect_a_legible_scale(tab: BrowserTab, earliest: Year, latest: Year) {
+  (texts, boxes) = (tab.texts(css(".scale span")), tab.bounding_boxes(css(".scale span")))
+  (panel, range) =
+    (tab.bounding_box(css(".timeline")), tab.bounding_box(css(".lane[data-sample='2'] .range")))
+  expect texts.size >= 2 and boxes.size == texts.size
+  for at, box in boxes {
+    year = if texts[at] == "BC/AD" {
+      0
+    } else {
+      Int(parse_year(texts[at]) else panic("a label has no year"))
+    }
+
+    x = range.x + range.width * F64(year - earliest) / F64(latest - earliest)
+    expect at == 0 or boxes[at - 1].x + boxes[at - 1].width + 2.0 <= box.x
+    expect panel.x <= box.x and box.x + box.width <= panel.x + panel.width
+    expect (box.x + box.width / 2.0 - x).abs() < 1.0
+  }
+}
+
+test "the scale can be read on a phone, with samples over a million years old" {
+  tab = open_dates((-1_200_000, -800_000), (-2_600_000, -1_900_000))
+  tab.resize(390, 800)
+  expect_a_legible_scale(tab, -2_600_000, -1_900_000)
 }
