@@ -1,6 +1,6 @@
 import test_tabs { BrowserTab, css, open_tab }
 import ../rules/sketches { pinned, recorded, sample }
-import ../rules/years { Year, parse_year }
+import ../rules/years { Range, Year, parse_year }
 import ../testing { open_with }
 
 with test_tabs
@@ -45,20 +45,17 @@ fn open_dates(upper: (Year, Year), lower: (Year, Year)) -> BrowserTab {
   tab
 }
 
-// Checks the scale against the bar of the lower layer's sample, whose years these are.
+// These are the first and last years of any sample.
 fn expect_a_legible_scale(tab: BrowserTab, earliest: Year, latest: Year) {
+  years = axis_for([Range { earliest, latest }]) else panic("there's no axis")
   (texts, boxes) = (tab.texts(css(".scale span")), tab.bounding_boxes(css(".scale span")))
-  (panel, range) =
-    (tab.bounding_box(css(".timeline")), tab.bounding_box(css(".lane[data-sample='2'] .range")))
-  expect texts.size >= 2 and boxes.size == texts.size
+  (panel, track) = (tab.bounding_box(css(".timeline")), tab.bounding_boxes(css(".track"))[0])
+  expect texts.size >= 2
+    and boxes.size == texts.size
+    and not tab.overflows_horizontally(css(".timeline"))
   for at, box in boxes {
-    year = if texts[at] == "BC/AD" {
-      0
-    } else {
-      Int(parse_year(texts[at]) else panic("a label has no year"))
-    }
-
-    x = range.x + range.width * F64(year - earliest) / F64(latest - earliest)
+    year = if texts[at] == "BC/AD" { 0 } else { Int(parse_year(texts[at]) else panic("no year")) }
+    x = track.x + track.width * F64(year - years.start) / F64(years.end - years.start)
     expect at == 0 or boxes[at - 1].x + boxes[at - 1].width + 2.0 <= box.x
     expect panel.x <= box.x and box.x + box.width <= panel.x + panel.width
     expect (box.x + box.width / 2.0 - x).abs() < 1.0
@@ -68,5 +65,29 @@ fn expect_a_legible_scale(tab: BrowserTab, earliest: Year, latest: Year) {
 test "the scale can be read on a phone, with samples over a million years old" {
   tab = open_dates((-1_200_000, -800_000), (-2_600_000, -1_900_000))
   tab.resize(390, 800)
-  expect_a_legible_scale(tab, -2_600_000, -1_900_000)
+  expect_a_legible_scale(tab, -2_600_000, -800_000)
+}
+
+// These have labels of every length, from two to seven steps, and ticks beyond the first and last
+// years that there are.
+const spans: List<(Year, Year)> = [
+  (-4_000_000, -4_000_000), (-4_000_000, -3_999_998), (-4_000_000, 9999), (-3_000_000, -2_000_010),
+  (-3_500_000, -1_100_000), (-450_000, -20_000), (-45_000, -11_000), (-9000, 9999), (-4100, -1900),
+  (-450, 1350), (-1, 1), (1995, 2018), (9999, 9999),
+]
+
+test "the scale can be read whatever its years, in any window and on paper" {
+  set_time_limit(120s)
+  (earliest, latest) = spans[each(0..spans.size)]
+  tab = open_dates((latest, latest), (earliest, latest))
+
+  // The page changes its layout after 640 pixels, and after 928.
+  for window in [320, 360, 390, 450, 540, 640, 641, 760, 928, 929, 1024, 1150, 1400] {
+    tab.resize(window, 800)
+    expect_a_legible_scale(tab, earliest, latest)
+  }
+
+  tab.resize(700, 800)
+  tab.set_printing(true)
+  expect_a_legible_scale(tab, earliest, latest)
 }
