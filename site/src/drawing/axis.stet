@@ -37,8 +37,23 @@ pub fn Axis.ticks(self) -> List<Int> {
   List.filled_by((@end - @start) / @step + 1, at => @start + at * @step)
 }
 
-pub fn tick_text(tick: Int) -> Text {
+fn tick_text(tick: Int) -> Text {
   if Year.of(tick) is some(year) { year_text(year) } else if tick == 0 { "BC/AD" } else { "" }
+}
+
+// A label is shown only if `room`, a percentage of the axis, is wide enough for the longest. The
+// first and last have none, and are always shown.
+pub data TickLabel { key tick: Int, text: Text, room: F64? }
+
+// As the axis narrows, it loses every other label, and then all but those two.
+pub fn Axis.labels(self) -> List<TickLabel> {
+  named = @ticks().filter(tick => not tick_text(tick).is_empty())
+  last = named.size - 1
+  List.filled_by(named.size, at => {
+    steps = if at % 2 == 0 and at + 2 <= last { 2 } else { 1 }
+    room = if 0 < at < last { some(@percent(@start + steps * @step)) } else { none }
+    TickLabel { tick: named[at], text: tick_text(named[at]), room }
+  })
 }
 
 expect axis_for([]) is none

@@ -2,10 +2,19 @@
 .key li { display: flex; align-items: center; gap: 0.35rem; color: var(--muted-foreground) }
 .mark { width: 1.1rem; height: 0.65rem }
 
-.timeline { display: grid; grid-template-columns: minmax(5rem, 11rem) minmax(0, 1fr) auto; column-gap: 1.5rem }
+/* The tracks keep room for the scale's first and last labels. */
+.timeline { display: grid; grid-template-columns: minmax(5rem, 11rem) minmax(11rem, 1fr) auto; column-gap: 1.5rem }
 
 .scale { position: relative; grid-column: 2; height: 1.3rem; color: var(--muted-foreground); font-size: 0.8rem }
+.scale > div { position: absolute }
 .scale span { position: absolute; translate: -50%; white-space: nowrap }
+
+/* This is as wide as the room that its label has to spare, so it tells when there's none. */
+.optional { width: calc(var(--room) * 1% - (var(--longest-label) + 1) * 1ch); container-type: inline-size }
+
+@container (max-width: 0px) {
+  .optional span { display: none }
+}
 
 .period { display: grid; grid-column: 1 / -1; grid-template-columns: subgrid; align-items: center; border-top: 1px solid var(--border) }
 .period.chosen { background: var(--chosen-wash) }
@@ -32,7 +41,7 @@
 
 @media (max-width: 40rem) {
   .timeline { grid-template-columns: minmax(0, 1fr) auto; column-gap: 0.5rem }
-  .scale, .track { grid-column: 1 / -1; margin-inline: 1.4rem }
+  .scale, .track { grid-column: 1 / -1; margin-inline: max(1.4rem, var(--longest-label) * 0.23rem) }
   .scale { font-size: 0.7rem }
   .when { grid-area: 1 / 2; text-align: end }
 }

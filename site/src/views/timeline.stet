@@ -1,5 +1,5 @@
 // A row for each group of deposits, with the years that it can date from and its samples' ranges.
-import ../drawing/axis { Axis, axis_for, tick_text }
+import ../drawing/axis { Axis, axis_for }
 import ../rules/dating { Find, Limits }
 import ../rules/sequence { Group }
 import ../state/notebook
@@ -18,12 +18,19 @@ pub view Timeline() {
   }
 
   years = @scale else return
+  labels = years.labels()
 
   <Key/>
-  <div class="timeline">
+  <div class="timeline" style.--longest-label={labels.map(it => it.text.size).max()}>
     <div class="scale" aria-hidden="true">
-      for tick in years.ticks() {
-        <span style.left="{years.percent(tick)}%">{tick_text(tick)}</span>
+      for label in labels {
+        <div
+          class.optional={label.room is not none}
+          style.left="{years.percent(label.tick)}%"
+          style.--room={label.room}
+        >
+          <span>{label.text}</span>
+        </div>
       }
     </div>
     for group in @rows key row_keys.group(group) { <Row group={group} years={years}/> }
