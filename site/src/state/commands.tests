@@ -85,6 +85,9 @@ test "the help lists the keys, and closes" {
   tab.press("?")
   expect tab.has_text(css("dialog"), "Outline tool")
   expect ["Dug deposits.", "Readings.", "Questions."].all(it => tab.has_text(css("dialog"), it))
+  expect ["wide overhang", "narrow pit", "deep fill", "no warning"].all(
+    it => tab.has_text(css("dialog"), it)
+  )
   tab.click("Close")
   expect tab.count(css("dialog")) == 0
 }

@@ -18,7 +18,11 @@ pub view Help() {
         </p>
         <p>
           <strong>"Readings. "</strong>
-          "With the pencil on a card or in Contacts, you can say that either of two touching deposits cuts, abuts or seals the other, and so is the later, or that they have no order. That takes the place of their contacts until you withdraw it, and has no effect while they don't touch. A wide overhang is taken for a seal until you give one. Point at a row to light it up on the wall."
+          "With the pencil on a card or in Contacts, you can say that either of two touching deposits cuts, abuts or seals the other, and so is the later, or that they have no order. That takes the place of their contacts until you withdraw it, and has no effect while they don't touch. Point at a row to light it up on the wall."
+        </p>
+        <p>
+          <strong>"What can be misread. "</strong>
+          "A wide overhang is taken for a seal. A narrow pit drawn up into the layer over it may be read as cutting that layer, and a deep fill painted inside a dug pit may be read as cut by it. There's no warning, and a reading corrects any of these."
         </p>
         <p>
           <strong>"Questions. "</strong>
