@@ -5,8 +5,9 @@ import ./rules/contacts { Contact }
 import ./rules/links { Reading }
 import ./rules/sketches { leaving_out, pinned, recorded, sample }
 import ./testing {
-  Arrival, before_digging, before_leaving_out, dates, in_first_version, lines, open_file, open_text,
-  open_with, stroke, these,
+  Arrival, before_digging, before_leaving_out, card_dates, card_heading, dates,
+  download_to_another_browser, in_first_version, lines, open_text, open_with, renumber, stroke,
+  these,
 }
 
 with test_tabs
@@ -52,7 +53,7 @@ test "a posthole that's left out can still be chosen, and keeps its dates" {
 
   tab.press("escape")
   stroke(tab, [(17, 30)])
-  expect tab.texts(css(".inspector h2, .inspector .dates")) == ["Deposit 4", "AD 210 or later"]
+  expect card_heading(tab) == "Deposit 4" and card_dates(tab) == "AD 210 or later"
   tab.click("Dates")
   expect tab.texts(css(".period[data-head='4'] .when")) == ["AD 210 or later"]
 
@@ -69,7 +70,7 @@ test "a box of two patches shows the one that remains, and goes with it" {
   expect lines(tab) == these("1-2 2-3 2-4 3-5 4-5 5-6 5-9 6-7 7-8 8-12 9-11 11-12 12-13 13-14")
 
   tab.click(css(".box[data-head='11'] .name"))
-  expect tab.texts(css(".inspector h2")) == ["Deposit 11"] and not tab.is_checked(tick)
+  expect card_heading(tab) == "Deposit 11" and not tab.is_checked(tick)
   tab.click(tick)
   expect boxes(tab) == 12
   expect lines(tab) == these("1-2 2-3 2-4 3-5 4-5 5-6 5-9 6-7 7-8 8-12 9-12 12-13 13-14")
@@ -78,12 +79,9 @@ test "a box of two patches shows the one that remains, and goes with it" {
 test "the ticks survive renumbering, a reload and a download, and are put back in one step" {
   set_time_limit(120s)
   tab = open_without_top_and_bottom()
-  tab.type("Number", "100")
-  tab.press("enter")
+  renumber(tab, "100")
   expect note(tab) == "Left out: 14 and 100"
-  tab.click("Download")
-  other = open_tab("/", browser: "other")
-  open_file(other, tab.downloads()[0].text())
+  other = download_to_another_browser(tab)
   expect note(other) == "Left out: 14 and 100"
   tab.reload()
   expect note(tab) == "Left out: 14 and 100"

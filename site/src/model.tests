@@ -12,7 +12,9 @@ import ./rules/study { Study }
 import ./rules/trench { Deposit, Sample, Trench }
 import ./rules/wall { Cell, Number }
 import ./rules/years { Range }
-import ./testing { before_digging, before_leaving_out, dates, in_first_version, lines, open_with }
+import ./testing {
+  before_digging, before_leaving_out, dates, headings, in_first_version, lines, open_with,
+}
 import ./wording
 
 const side = 4
@@ -380,7 +382,7 @@ fn shown(tab: BrowserTab) -> Picture {
     }
   }
 
-  for at, heading in tab.texts(css(".finding h3")) {
+  for at, heading in headings(tab) {
     if heading.ends_with("isn't in any deposit") { picture.strays.add(sample_in(heading)) }
     if heading.contains("but its pin is on") { picture.displaced.add(sample_in(heading)) }
     if heading.strip_suffix(" touch, but have no order") is some(pair) {

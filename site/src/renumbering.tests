@@ -7,7 +7,7 @@ import ./rules/links { Reading, Statement }
 import ./rules/sketches { leaving_out, pinned, recorded, sample }
 import ./rules/trench { Deposit, Trench }
 import ./state/easel { Tool }
-import ./testing { lines, open_with, stroke, these }
+import ./testing { Hand, card_heading, card_rows, headings, lines, open_with, saved, stroke, these }
 import ./wording
 
 with test_tabs
@@ -57,25 +57,6 @@ test "whatever is typed in Number, the keys move the focus as if nothing had bee
   }
 }
 
-type Hand = mouse | finger
-
-// Presses the first of the wall's cells, drags through any others, and lets go.
-fn press_wall(tab: BrowserTab, hand: Hand, path: [(Int, Int)]) {
-  if hand == :mouse { return stroke(tab, path) }
-  for at, cell in path {
-    (x, y) = (6.0 * F64(cell.0) + 3.0, 6.0 * F64(cell.1) + 3.0)
-    if at == 0 {
-      tab.finger_down(css(".section"), x, y)
-    } else {
-      tab.finger_move(css(".section"), x, y)
-    }
-  }
-
-  tab.finger_up()
-}
-
-fn card(tab: BrowserTab) -> Text { tab.texts(css(".inspector h2")).join("") }
-
 const taken = "There's already a deposit 2. If it's the same one, state that."
 
 test "a tap on the wall applies or refuses the number, and opens the card of what was tapped" {
@@ -84,13 +65,11 @@ test "a tap on the wall applies or refuses the number, and opens the card of wha
   typed = each("100", "2")
   tab.tap("Deposit 1")
   tab.type("Number", typed)
-  press_wall(tab, :finger, [(100, 69)])
-  expect card(tab) == "Deposit 14" and tab.value("Number") == "14"
+  stroke(tab, [(100, 69)], hand: :finger)
+  expect card_heading(tab) == "Deposit 14" and tab.value("Number") == "14"
   expect lines(tab).has(if typed == "100" { "100-2" } else { "1-2" })
   expect tab.is_visible(taken) == (typed == "2")
 }
-
-fn saved(tab: BrowserTab) -> Trench { json.decode<Trench>(tab.stored(:unsent, "trench") else "") }
 
 // Closes whatever is open, and lets the messages go. It's much quicker than a reload.
 fn start_over(tab: BrowserTab, record: Trench) {
@@ -135,12 +114,12 @@ fn after_moving_on(
   if with_enter { tab.press("enter") }
   match move {
     :key(key) => tab.press(key)
-    :on_the_wall(_, hand, path) => press_wall(tab, hand, path)
+    :on_the_wall(_, hand, path) => stroke(tab, path, hand: hand)
     :print => for is_printing in [true, false] { tab.set_printing(is_printing) }
     :reload => tab.reload()
   }
 
-  (saved(tab), card(tab), tab.texts(css(".toast")))
+  (saved(tab), card_heading(tab), tab.texts(css(".toast")))
 }
 
 test "however she moves on from a number, it's as if she had pressed Enter first" {
@@ -191,20 +170,19 @@ test "a click on a numbered button applies the number and chooses that deposit" 
   tab.click("Brush")
   type_number(tab, 1, "100")
   press(tab, :mouse, tab.bounding_box("Deposit 5"))
-  expect card(tab) == "Deposit 5" and tab.is_visible("Deposit 100")
+  expect card_heading(tab) == "Deposit 5" and tab.is_visible("Deposit 100")
 
   stroke(tab, [(40, 28)])
   expect saved(tab).wall.at(40, 28) == 5
   expect lines(tab) == these("100-2 2-3 2-4 3-5 4-5 5-6 5-9 6-7 7-8 8-12 9-10 10-12 12-13 13-14")
-  expect tab.texts(css(".finding h3")) == ["S2 Iron Age sherd seems too old for its position"]
+  expect headings(tab) == ["S2 Iron Age sherd seems too old for its position"]
 }
 
 test "a click on Set aside applies the number, and then sets the contact aside" {
   tab = open_whole(examples.mill_lane())
   type_number(tab, 1, "100")
   press(tab, :mouse, tab.bounding_box("Set aside 1 over 2"))
-  expect tab.texts(css(".links li > span:first-child"))
-    == ["100 lies over 2 for 400 cm, which you set aside"]
+  expect card_rows(tab) == ["100 lies over 2 for 400 cm, which you set aside"]
   expect not lines(tab).keys().any(it => it.contains("100"))
   for line in ["100-2", "1-2"] {
     tab.click("Undo")
@@ -244,7 +222,7 @@ fn effect_of_press(tab: BrowserTab, hand: Hand, place: BoundingBox) -> Effect {
   Effect {
     record,
     readings: readings.map(wording.reading_text),
-    card: if card(tab) == "Deposit 1" { "Deposit 7" } else { card(tab) },
+    card: if card_heading(tab) == "Deposit 1" { "Deposit 7" } else { card_heading(tab) },
     menus: tab.count(css("[role=menu]")),
     messages: tab.count(css(".toast")),
   }
@@ -287,7 +265,7 @@ test "a box or a row of Dates takes the press, though the number changes which d
   tab.click("Dates")
   type_number(tab, 1, "7")
   press(tab, hand, tab.bounding_box(css(target)))
-  expect card(tab) == "Deposit 2" and tab.is_visible("Deposit 7")
+  expect card_heading(tab) == "Deposit 2" and tab.is_visible("Deposit 7")
 }
 
 test "the number comes before a statement, a choice from a list, a download or an Undo" {

@@ -1,26 +1,19 @@
 // Pits and walls in a plain wall of four level layers, from the paint to what the page shows.
 import test_tabs { BrowserTab, css, open_tab, role }
 import ./rules/contacts { Contact }
+import ./rules/sketches { level_layers }
 import ./rules/trench { Deposit, Trench }
-import ./rules/wall { Cell, columns, rows }
+import ./rules/wall { Cell }
 import ./testing {
-  Arrival, before_digging, in_first_version, lines, open_file, open_text, open_with, pin, stroke,
-  these,
+  Arrival, before_digging, card_heading, card_rows, download_to_another_browser, headings,
+  in_first_version, is_all_clear, lines, open_text, open_with, pin, renumber, state, stroke,
+  table_rows, these,
 }
 
 with test_tabs
 
 // The first three layers are each 40 cm deep.
-fn plain_wall() -> Trench {
-  var record = Trench("Plain")
-  for y in 0..rows {
-    number = min(1 + y / 16, 4)
-    record.put_deposit(number, Deposit { kind: :layer, material: :silt })
-    record.paint(List.filled_by(columns, x => Cell { x, y }), number)
-  }
-
-  record
-}
+fn plain_wall() -> Trench { level_layers([0, 16, 32, 48]) }
 
 // The cell that begins this many centimeters along the wall, or down it.
 fn cell_at(centimeters: Int) -> Int { centimeters * 2 / 5 }
@@ -40,21 +33,13 @@ fn open_with_pit() -> BrowserTab {
 
 const pit_lines = "1-5 5-2 2-3 3-4"
 
-fn card_rows(tab: BrowserTab) -> List<Text> { tab.texts(css(".links li > span:first-child")) }
-
 // Picks a reading from the menu of a pair's row, which is on the card unless `list` says otherwise.
 fn give(tab: BrowserTab, pair: Str, reading: Str, list: Str = ".links") {
   tab.click(css("{list} [aria-label='Give a reading of {pair}']"))
   tab.click(css("[role=menuitemradio]", text: reading))
 }
 
-fn headings(tab: BrowserTab) -> List<Text> { tab.texts(css(".finding h3")) }
-
 fn questions(pairs: [Str]) -> List<Text> { pairs.map(pair => "{pair} touch, but have no order") }
-
-fn is_all_clear(tab: BrowserTab) -> Bool {
-  tab.count(css(".all-clear")) == 1 and tab.count(css(".finding")) == 0
-}
 
 test "a new pit is dug, and cuts the layers that its upright sides pass through" {
   tab = open_with_pit()
@@ -105,10 +90,8 @@ fn both_sides(top: Int, bottom: Int) -> Text {
 
 test "a circle lists what a pit cuts, and those boundaries are red" {
   tab = open_with_pit()
-  tab.type("Relation", "earlier than")
-  tab.type("Other deposit", "3 Silt")
-  tab.click("State")
-  expect tab.texts(css(".finding h3")) == ["2, 3 and 5 are in a circular order"]
+  state(tab, "Deposit 5", "earlier than", "3 Silt")
+  expect headings(tab) == ["2, 3 and 5 are in a circular order"]
   expect tab.texts(css(".circle strong")) == ["3 after 5 cuts 3"]
   expect tab.texts(css(".circle li > span:first-child")) == [
     "3 is later than 5 by your statement",
@@ -126,7 +109,7 @@ test "a circle lists what a pit cuts, and those boundaries are red" {
 test "Contacts has one row for each of a pit's boundaries, which lights its base and its sides" {
   tab = open_with_pit()
   tab.click("Contacts")
-  expect tab.texts(css("tbody tr[aria-rowindex]")) == [
+  expect table_rows(tab) == [
     "1 Silt 2 Silt 300 cm Implied through 5 Reverse Set aside",
     "1 Silt 5 Refuse 100 cm 1 seals 5, drawn",
     "2 Silt 3 Silt 300 cm Drawn Reverse Set aside",
@@ -152,10 +135,9 @@ test "only a pit starts dug, however it's begun, and changing its kind leaves th
   tab.press("escape")
   tab.click("Outline")
   stroke(tab, [(10, 10), (30, 10), (20, 30)])
-  expect tab.texts(css(".inspector h2")) == ["Deposit 7"] and tab.is_checked("Dug")
+  expect card_heading(tab) == "Deposit 7" and tab.is_checked("Dug")
   tab.type("Kind", "layer")
-  tab.type("Number", "70")
-  tab.press("enter")
+  renumber(tab, "70")
   tab.reload()
   tab.click("Deposit 70")
   expect tab.value("Kind") == "layer" and tab.is_checked("Dug")
@@ -190,7 +172,7 @@ test "the menu has the seven readings and marks the one given, and its keys aren
   expect tab.texts(role(:menuitemradio)).join(", ")
     == "2 cuts 5, 2 abuts 5, 2 seals 5, 5 cuts 2, 5 abuts 2, 5 seals 2, 2 and 5 have no order"
   for key in ["n", "escape"] { tab.press(key) }
-  expect tab.texts(css(".inspector h2")) == ["Deposit 5"]
+  expect card_heading(tab) == "Deposit 5"
 
   give(tab, "2 and 5", "2 and 5 have no order")
   expect card_rows(tab).has("2 and 5 touch for 80 cm, with no order by your reading")
@@ -231,12 +213,9 @@ test "a reading follows its deposit's number, is saved, and lapses while its pai
   set_time_limit(120s)
   tab = open_with_wall()
   tab.click("3 abuts 5")
-  tab.type("Number", "50")
-  tab.press("enter")
+  renumber(tab, "50")
   expect quoted_chains(tab) == ["(3 abuts 50)"]
-  tab.click("Download")
-  other = open_tab("/", browser: "other")
-  open_file(other, tab.downloads()[0].text())
+  other = download_to_another_browser(tab)
   expect quoted_chains(other) == ["(3 abuts 50)"]
   tab.reload()
   expect quoted_chains(tab) == ["(3 abuts 50)"]

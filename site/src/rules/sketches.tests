@@ -1,7 +1,7 @@
 // Helpers that let a test write down a small wall or a few links.
 import ./links { Link }
 import ./trench { Deposit, Sample, Trench }
-import ./wall { Cell, Number, Wall }
+import ./wall { Cell, Number, Wall, columns, rows }
 import ./years { Range, Year }
 
 // Paints the top left corner of a wall. A digit is a deposit's number, and a dot is bare.
@@ -25,6 +25,19 @@ pub fn recorded(lines: [Str]) -> Trench {
       number = painted.at(x, y) else continue
       record.put_deposit(number, Deposit { kind: :layer, material: :silt })
       record.paint([Cell { x, y }], number)
+    }
+  }
+
+  record
+}
+
+// Level layers across the whole wall, numbered from the top down. Each is given the row of its top.
+pub fn level_layers(tops: [Int], first: Number = 1) -> Trench {
+  var record = Trench("Layers")
+  for at, top in tops {
+    record.put_deposit(first + at, Deposit { kind: :layer, material: :silt })
+    for y in top..rows {
+      record.paint(List.filled_by(columns, x => Cell { x, y }), first + at)
     }
   }
 

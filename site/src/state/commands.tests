@@ -1,5 +1,5 @@
 import test_tabs { BoundingBox, BrowserTab, css, open_tab }
-import ../testing { begin_stroke, dates, point_at }
+import ../testing { begin_stroke, card_rows, dates, point_at }
 
 with test_tabs
 
@@ -28,7 +28,7 @@ test "a nudge of the mouse doesn't throw the keys' stroke across the wall" {
   press_all(tab, "w space right right")
   point_at(tab, 5, 5)
   press_all(tab, "down space")
-  expect tab.texts(css(".links li > span:first-child")).has("15 lies over 9 for 17.5 cm")
+  expect card_rows(tab).has("15 lies over 9 for 17.5 cm")
 }
 
 test "the keys can reach the far side of a magnified wall, and see it" {

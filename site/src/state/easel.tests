@@ -1,7 +1,7 @@
 import json
 import test_tabs { BrowserTab, css, open_tab }
 import ../rules/trench { Trench }
-import ../testing { begin_stroke, lines, open_with, point_at, stroke, these }
+import ../testing { begin_stroke, card_heading, lines, open_with, point_at, saved, stroke, these }
 
 with test_tabs
 
@@ -85,8 +85,7 @@ test "a second finger doesn't disturb the first one's stroke" {
   tab.finger_move(css(".section"), 700.0, 400.0, finger: 2)
   tab.finger_up(finger: 2)
   tab.finger_up()
-  saved = json.decode<Trench>(tab.stored(:unsent, "trench") else "")
-  expect saved.wall.cells.count(paint => paint == 1) == 11 * 11
+  expect saved(tab).wall.cells.count(paint => paint == 1) == 11 * 11
 }
 
 type Hand = keys | mouse
@@ -123,8 +122,8 @@ test "a stroke paints the same, whatever the keys or pointers that aren't making
     }
   }
 
-  saved = json.decode<Trench>(tab.stored(:unsent, "trench") else "")
-  expect saved.wall.cells.count(paint => paint == 1) == 4 * 4 and saved.wall.at(13, 13) == 1
+  expect saved(tab).wall.cells.count(paint => paint == 1) == 4 * 4
+    and saved(tab).wall.at(13, 13) == 1
 }
 
 test "a touch that the browser cancels paints nothing" {
@@ -157,7 +156,7 @@ test "a new deposit doesn't take the number of another, after one has been remov
   tab.click("Deposit 4")
   tab.click("Remove deposit")
   tab.click("New pit")
-  expect tab.texts(css(".inspector h2")) == ["Deposit 15"]
+  expect card_heading(tab) == "Deposit 15"
   expect tab.texts(css(".box[data-head='14'] .name")) == ["River gravel"]
 }
 
@@ -240,7 +239,6 @@ test "a new deposit shows as it's drawn, and doesn't replace one that another ta
   theirs.put_deposit(1, Deposit { name: "Theirs", kind: :pit, material: :ash })
   tab.store(:unsent, "trench", json.encode(theirs))
   tab.pointer_up()
-  saved = json.decode<Trench>(tab.stored(:unsent, "trench") else "")
-  expect saved.deposits[1].name == "Theirs" and saved.deposits[2].kind == :wall
-  expect saved.wall.cells.count(paint => paint == 2) == 10 * 10
+  expect saved(tab).deposits[1].name == "Theirs" and saved(tab).deposits[2].kind == :wall
+  expect saved(tab).wall.cells.count(paint => paint == 2) == 10 * 10
 }

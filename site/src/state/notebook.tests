@@ -2,7 +2,7 @@ import json
 import test_tabs { BrowserTab, css, open_blank_tab, open_tab }
 import ../examples
 import ../rules/trench { Deposit }
-import ../testing { open_with, pin, stroke }
+import ../testing { open_with, pin, renumber, stroke }
 
 with test_tabs
 
@@ -80,10 +80,7 @@ fn make(tab: BrowserTab, change: Change) {
     :retitle => tab.press_in("Title of this wall", "x")
     :rename => tab.press_in("Name", "x")
     :describe => tab.type("Material", "Sand")
-    :renumber => {
-      tab.type("Number", "15")
-      tab.press("enter")
-    }
+    :renumber => renumber(tab, "15")
     :remove => tab.click("Remove deposit")
     :tick => tab.click("Dug")
     :correct => {

@@ -4,7 +4,9 @@ import test_tabs { TabStorageArea, css, open_tab }
 import ../examples
 import ../rules/sketches { recorded }
 import ../rules/wall { Cell }
-import ../testing { Arrival, dates, in_first_version, lines, open_file, open_text, stroke }
+import ../testing {
+  Arrival, card_rows, dates, headings, in_first_version, lines, open_file, open_text, stroke,
+}
 
 with test_tabs
 
@@ -42,15 +44,13 @@ test "a downloaded wall opens in another browser, with its corrections and verdi
   expect file.name == "Mill Lane, north face.json"
 
   other = open_tab("/", browser: "other")
-  other.add_file("wall.json", "application/json", file.body)
-  other.type(css("input[type=file]"), "wall.json")
+  open_file(other, file.text())
   expect lines(other).has("2-1") and dates(other, 12) == "AD 20–138"
 }
 
 test "a file that isn't a wall is refused, and nothing changes" {
   tab = open_tab("/")
-  tab.add_file("list.json", "application/json", `{"title": "Shopping"}`.bytes)
-  tab.type(css("input[type=file]"), "list.json")
+  open_file(tab, `{"title": "Shopping"}`)
   expect tab.has_text(css(".toast"), "isn't a wall") and tab.is_disabled("Undo")
 }
 
@@ -60,10 +60,9 @@ test "a statement that a file repeats is listed once, and changes nothing in the
   text = json.encode(examples.mill_lane()).replace(said, "{said},{swapped}")
   tab = open_tab("/")
   before = lines(tab)
-  tab.add_file("wall.json", "application/json", text.bytes)
-  tab.type(css("input[type=file]"), "wall.json")
+  open_file(tab, text)
   tab.click("Deposit 10")
-  expect lines(tab) == before and tab.count(css(".links li"), showing: "the same as") == 1
+  expect lines(tab) == before and card_rows(tab).count(row => row.contains("the same as")) == 1
   tab.click("Withdraw 10 is the same as 11")
   expect tab.texts(css(".box[data-head='10'] .tag")) == ["10"]
 }
@@ -93,7 +92,7 @@ test "an older wall opens with each sample in the deposit under its pin, or in n
   record.paint([Cell { x: 120, y: 49 }], none)
   tab = open_text(in_first_version(record), Arrival.all[each(0..Arrival.all.size)])
   expect tab.has_text(css(".suspicion p"), "is in deposit 7,")
-  expect tab.texts(css(".finding h3")).has("S8 Glazed jug isn't in any deposit")
+  expect headings(tab).has("S8 Glazed jug isn't in any deposit")
   expect dates(tab, 3) == "AD 210 or later" and tab.count(css(".alert")) == 0
 }
 
@@ -134,7 +133,7 @@ test "a wall opens with each of its statements once, however it arrives" {
   )
 
   tab.click("Deposit 1")
-  expect tab.count(css(".links li")) == meanings.size
+  expect card_rows(tab).size == meanings.size
 
   // Dropping the repeats mustn't be taken for another tab's change.
   tab.click("New pit")

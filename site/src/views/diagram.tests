@@ -3,7 +3,7 @@ import ../rules/sketches { pinned, recorded, sample }
 import ../rules/trench { Deposit, Sample, Trench }
 import ../rules/wall { Cell }
 import ../rules/years { Year }
-import ../testing { dates, in_first_version, lines, open_text, open_with, these }
+import ../testing { card_rows, dates, in_first_version, lines, open_text, open_with, these }
 
 with test_tabs
 
@@ -54,7 +54,7 @@ test "an older file opens with its repeated statement once, and its long dates i
   text = in_first_version(pinned(recorded(["1.2"]), [sample(2, 0, -1_800_000, -1_200_000)]))
   tab = open_text(text.replace(`"statements":[]`, "\"statements\":[{said},{said}]"), :file)
   tab.click("Deposit 1")
-  expect tab.texts(css(".links li > span")) == ["1 is later than 2 by your statement"]
+  expect card_rows(tab) == ["1 is later than 2 by your statement"]
   expect dates(tab, 2) == "1,800,000–1,200,000 BC" and dates(tab, 1) == "1,800,000 BC or later"
   expect overrunning(tab) == []
 }

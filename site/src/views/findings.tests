@@ -7,13 +7,16 @@ import ../rules/sketches { pinned, recorded, sample }
 import ../rules/trench { Deposit, Sample }
 import ../rules/wall { Cell }
 import ../rules/years { Range }
-import ../testing { dates, lines, open_file, open_with, paint_over_the_sherd, stroke, these }
+import ../testing {
+  dates, download_to_another_browser, headings, is_all_clear, lines, open_with,
+  paint_over_the_sherd, renumber, stroke, these,
+}
 
 with test_tabs
 
 test "the sherd is shown with both samples that it conflicts with, and the chain to each" {
   tab = open_tab("/")
-  expect tab.texts(css(".finding h3")) == ["S2 Iron Age sherd seems too old for its position"]
+  expect headings(tab) == ["S2 Iron Age sherd seems too old for its position"]
   expect tab.texts(css(".finding li > span")) == [
     "S1 Hazelnut shell, 170 BC–AD 60 (8 over 13)",
     "S3 Charcoal in mortar, AD 20–210 (8 over 12)",
@@ -25,7 +28,7 @@ test "marking the sherd residual dates the wall, and the sherd stays in sight" {
   tab = open_tab("/")
   tab.click("Mark S2 residual")
   expect dates(tab, 12) == "AD 20–138" and dates(tab, 14) == "AD 60 or earlier"
-  expect tab.count(css(".finding")) == 0 and tab.count(css(".all-clear")) == 1
+  expect is_all_clear(tab)
   expect tab.has_text(css(".doubts"), "S2 Iron Age sherd, 450–250 BC, is residual.")
   expect tab.texts(css(".pin.doubted")) == ["S2"]
 
@@ -53,7 +56,7 @@ test "a late sample under two early ones seems too young" {
   }
 
   tab = open_with(record)
-  expect tab.texts(css(".finding h3")) == ["S3 seems too young for its position"]
+  expect headings(tab) == ["S3 seems too young for its position"]
   expect tab.texts(css(".finding li"))
     == ["S1, AD 200 (1 over 2 over 3) Mark S1 residual", "S2, AD 100 (2 over 3) Mark S2 residual"]
   tab.click("Mark S3 intrusive")
@@ -94,7 +97,7 @@ test "marking the bell pit dug settles its circle, and its conflict with it" {
   tab = open_with(examples.bell_pit())
   expect tab.texts(css(".circle header")) == ["4 and 5 are in a circular order Mark 4 dug"]
   tab.click("Mark 4 dug")
-  expect lines(tab) == these("1-2 2-3 2-4 3-5 4-5 5-6") and tab.count(css(".all-clear")) == 1
+  expect lines(tab) == these("1-2 2-3 2-4 3-5 4-5 5-6") and is_all_clear(tab)
   expect dates(tab, 4) == "400–200 BC" and dates(tab, 3) == "760–410 BC"
   tab.click("Undo")
   expect tab.count(css(".finding.circle")) == 1
@@ -122,7 +125,7 @@ test "dates and conflicts that only follow through a circle are marked as such" 
 test "a sample whose pin is dragged to the bare wall is reported" {
   tab = open_tab("/")
   stroke(tab, [(120, 46), (120, 0)])
-  expect tab.texts(css(".finding h3")).has("S8 Glazed jug isn't in any deposit")
+  expect headings(tab).has("S8 Glazed jug isn't in any deposit")
   expect dates(tab, 3) == "AD 210 or later"
 }
 
@@ -194,8 +197,6 @@ test "no list leaves a contact lit up, however its row goes" {
 
 const too_old = "S2 Iron Age sherd seems too old for its position"
 
-fn headings(tab: BrowserTab) -> List<Text> { tab.texts(css(".finding h3")) }
-
 fn expect_a_covered_sherd(tab: BrowserTab) {
   expect headings(tab) == [too_old, "S2 Iron Age sherd belongs to 8, but its pin is on 14"]
   expect tab.texts(css(".suspicion li .link")) == ["S1 Hazelnut shell", "S3 Charcoal in mortar"]
@@ -210,9 +211,7 @@ test "painting over a pin leaves the sample in its deposit, and so leaves its co
   tab.reload()
   expect_a_covered_sherd(tab)
 
-  tab.click("Download")
-  other = open_tab("/", browser: "other")
-  open_file(other, tab.downloads()[0].text())
+  other = download_to_another_browser(tab)
   expect_a_covered_sherd(other)
 }
 
@@ -220,7 +219,7 @@ test "a sample can be moved to the deposit under its pin, as one step to undo" {
   tab = open_tab("/")
   paint_over_the_sherd(tab)
   tab.click("Move S2 to 14")
-  expect tab.count(css(".all-clear")) == 1
+  expect is_all_clear(tab)
   expect dates(tab, 14) == "450–250 BC" and dates(tab, 8) == "AD 20–138"
   tab.click("Undo")
   expect_a_covered_sherd(tab)
@@ -243,8 +242,7 @@ test "a covered sample follows its deposit's new number, and is in none once tha
   tab = open_tab("/")
   paint_over_the_sherd(tab)
   tab.click("Deposit 8")
-  tab.type("Number", "80")
-  tab.press("enter")
+  renumber(tab, "80")
   expect headings(tab) == [too_old, "S2 Iron Age sherd belongs to 80, but its pin is on 14"]
 
   tab.click("Remove deposit")

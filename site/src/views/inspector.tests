@@ -1,20 +1,16 @@
 import test_tabs { BrowserTab, css, open_tab }
 import ../rules/sketches { pinned, recorded, sample }
-import ../testing { dates, lines, open_with, stroke }
+import ../testing {
+  card_dates, card_facts, card_heading, card_rows, card_values, dates, headings, lines, open_with,
+  renumber, state, stroke,
+}
 
 with test_tabs
-
-fn state(tab: BrowserTab, deposit: Str, relation: Str, other: Str) {
-  tab.click(deposit)
-  tab.type("Relation", relation)
-  tab.type("Other deposit", other)
-  tab.click("State")
-}
 
 test "a deposit's card gives its limits, their sources and its place in the order" {
   tab = open_tab("/")
   tab.click("Deposit 10")
-  expect tab.texts(css(".facts > div")) == [
+  expect card_facts(tab) == [
     "Not before AD 80, by S7 Oyster shell in 11",
     "Not after AD 340, by S6 Hen bone in 5",
     "The same as 11",
@@ -27,7 +23,7 @@ test "a deposit's card gives its limits, their sources and its place in the orde
 test "the rubbish pit's card lists what seals it and what it cuts" {
   tab = open_tab("/")
   tab.click("Deposit 3")
-  expect tab.texts(css(".links li")).map(row => Text(row.cut_text(" for ").0))
+  expect card_rows(tab).map(row => Text(row.cut_text(" for ").0))
     == ["2 seals 3", "3 cuts 5", "3 cuts 9", "3 cuts 10", "3 cuts 11", "3 cuts 13"]
 }
 
@@ -87,14 +83,12 @@ test "a deposit can be renumbered, but only to a free number" {
   tab = open_tab("/")
   tab.click("Deposit 4")
   for refused in ["5", "0", "four"] {
-    tab.type("Number", refused)
-    tab.press("enter")
+    renumber(tab, refused)
     expect tab.value("Number") == "4" and tab.is_disabled("Undo")
   }
 
-  tab.type("Number", "104")
-  tab.press("enter")
-  expect lines(tab).has("2-104") and tab.texts(css(".inspector h2")) == ["Deposit 104"]
+  renumber(tab, "104")
+  expect lines(tab).has("2-104") and card_heading(tab) == "Deposit 104"
 }
 
 test "removing a deposit keeps its sample, and reports it" {
@@ -102,14 +96,13 @@ test "removing a deposit keeps its sample, and reports it" {
   tab.click("Deposit 3")
   tab.click("Remove deposit")
   expect not lines(tab).has("2-3") and tab.count(css(".pin")) == 8
-  expect tab.texts(css(".finding h3")).has("S8 Glazed jug isn't in any deposit")
+  expect headings(tab).has("S8 Glazed jug isn't in any deposit")
 }
 
 test "a sample's card shows how it's narrowed, and editing it keeps its verdict" {
   tab = open_tab("/")
   stroke(tab, [(48, 34)])
-  expect tab.texts(css(".facts dd"))
-    == ["AD 120–390", "6 Burnt layer", "AD 120–340", "Narrowed to AD 120–340"]
+  expect card_values(tab) == ["AD 120–390", "6 Burnt layer", "AD 120–340", "Narrowed to AD 120–340"]
 
   tab.type("Your verdict", "Residual")
   tab.click("Edit sample")
@@ -128,8 +121,8 @@ test "a date that two samples give is credited to the undisputed one, and has no
   tab = open_with(pinned(recorded(["11", "23"]), samples))
   tab.click("Deposit 1")
   expect dates(tab, 1) == "AD 100 or later"
-  expect tab.texts(css(".inspector .dates")) == ["AD 100 or later"]
-  expect tab.texts(css(".facts > div"))[0] == "Not before AD 100, by S{credited} in 3"
+  expect card_dates(tab) == "AD 100 or later"
+  expect card_facts(tab)[0] == "Not before AD 100, by S{credited} in 3"
 }
 
 test "the cards give a date its question mark too" {
@@ -137,8 +130,7 @@ test "the cards give a date its question mark too" {
   samples = [sample(0, 0, 60, 300), sample(0, 1, 100, 200), sample(0, 1, 10, 50)]
   tab = open_with(pinned(recorded(["1", "2"]), samples))
   tab.click("Deposit 1")
-  expect tab.texts(css(".inspector .dates")) == ["AD 100–300?"]
+  expect card_dates(tab) == "AD 100–300?"
   tab.click(css(".facts button", text: "S1"))
-  expect tab.texts(css(".facts dd"))
-    == ["AD 60–300", "1 Silt", "AD 100–300?", "Narrowed to AD 100–300?"]
+  expect card_values(tab) == ["AD 60–300", "1 Silt", "AD 100–300?", "Narrowed to AD 100–300?"]
 }

@@ -1,14 +1,14 @@
 import test_tabs { css, open_tab, role }
 import ../rules/sketches { pinned, recorded, sample }
 import ../rules/trench { Trench }
-import ../testing { lines, open_with, stroke, these }
+import ../testing { lines, open_with, stroke, table_rows, these }
 
 with test_tabs
 
 test "each contact is listed with its length, and with what became of it" {
   tab = open_with(recorded(["111", "221", "333"]))
   tab.click("Contacts")
-  expect tab.texts(css("tbody tr[aria-rowindex]")) == [
+  expect table_rows(tab) == [
     "1 Silt 2 Silt 5 cm Drawn Reverse Set aside",
     "1 Silt 3 Silt 2.5 cm Implied through 2 Reverse Set aside",
     "2 Silt 3 Silt 5 cm Drawn Reverse Set aside",
@@ -48,7 +48,7 @@ test "a correction whose contact is painted out gives no line, and is listed" {
 test "each sample is listed with what the sequence makes of it" {
   tab = open_tab("/")
   tab.click("Samples")
-  expect tab.texts(css("tbody tr[aria-rowindex]")) == [
+  expect table_rows(tab) == [
     "S1 Hazelnut shell 13 Buried turf 170 BC–AD 60 Conflicts with S2",
     "S2 Iron Age sherd 8 Clay make-up 450–250 BC Conflicts with S1, S3",
     "S3 Charcoal in mortar 12 Stone wall AD 20–210 Conflicts with S2",
@@ -61,8 +61,7 @@ test "each sample is listed with what the sequence makes of it" {
   expect tab.is_visible(role(:tab, "Findings 1"))
 
   tab.click(css("th button", showing: "In deposit"))
-  expect tab.texts(css("tbody tr[aria-rowindex]")).map(row => Text(row.first_bytes(2))).join(" ")
-    == "S8 S6 S5 S4 S2 S7 S3 S1"
+  expect table_rows(tab).map(row => Text(row.first_bytes(2))).join(" ") == "S8 S6 S5 S4 S2 S7 S3 S1"
 }
 
 test "an empty trench has a sentence in place of each table" {
@@ -77,8 +76,7 @@ test "a sample between two that conflict isn't said to fit" {
   samples = [sample(0, 0, 100, 100), sample(0, 1, 50, 300), sample(0, 2, 200, 200)]
   tab = open_with(pinned(recorded(["1", "2", "3"]), samples))
   tab.click("Samples")
-  expect tab.texts(css("tbody tr[aria-rowindex]"))[1]
-    == "S2 2 Silt AD 50–300 Between conflicting samples"
+  expect table_rows(tab)[1] == "S2 2 Silt AD 50–300 Between conflicting samples"
 }
 
 test "the table of samples cuts no long date short" {

@@ -4,7 +4,10 @@ import ../examples
 import ../rules/trench { Sample, Trench }
 import ../rules/wall { Cell }
 import ../rules/years { Range }
-import ../testing { dates, open_with, paint_over_the_sherd, pin, point_at, stroke }
+import ../testing {
+  card_values, dates, is_all_clear, open_with, paint_over_the_sherd, pin, point_at, saved, stroke,
+  table_rows,
+}
 
 with test_tabs
 
@@ -51,10 +54,7 @@ test "a pin that's dragged to another deposit dates that one, but a click doesn'
 
 test "a finger drags a pin too, and doesn't scroll the page instead" {
   tab = open_with(examples.mill_lane(), has_touch: true)
-  tab.finger_down(css(".section"), 723.0, 279.0)
-  tab.finger_move(css(".section"), 700.0, 200.0)
-  tab.finger_move(css(".section"), 105.0, 165.0)
-  tab.finger_up()
+  stroke(tab, [(120, 46), (116, 33), (17, 27)], hand: :finger)
   expect dates(tab, 4) == "AD 1180–1350"
 }
 
@@ -64,8 +64,7 @@ test "a pin that's dragged keeps its dates and its verdict" {
   tab.type("Your verdict", "Residual")
   stroke(tab, [(120, 46), (17, 27)])
   expect tab.value("Your verdict") == "residual"
-  expect tab.texts(css(".facts dd"))
-    == ["AD 1180–1350", "4 Posthole", "AD 1180 or later", "Residual"]
+  expect card_values(tab) == ["AD 1180–1350", "4 Posthole", "AD 1180 or later", "Residual"]
 }
 
 test "a new sample doesn't take the place of another, after one has been removed" {
@@ -112,7 +111,7 @@ test "an edit is saved only if the sample still has the name and dates that the 
     theirs.put_sample(2, Sample { ..it, range: Range { earliest: -450, latest: -200 } })
   }
 
-  expect json.decode<Trench>(tab.stored(:unsent, "trench") else "").samples == theirs.samples
+  expect saved(tab).samples == theirs.samples
   expect tab.count(css("dialog [role=alert]"), showing: "Another tab") == Int(not can_save)
 }
 
@@ -130,7 +129,7 @@ test "a sample joins the first deposit that's painted under it, and leaves only 
   pin(tab, 80, 40, "AD 100", "200")
   tab.click("New layer")
   stroke(tab, [(2, 30), (158, 30)])
-  expect dates(tab, 1) == "AD 100–200" and tab.count(css(".all-clear")) == 1
+  expect dates(tab, 1) == "AD 100–200" and is_all_clear(tab)
 
   tab.click("New pit")
   stroke(tab, [(50, 28), (80, 60), (110, 28)])
@@ -139,7 +138,7 @@ test "a sample joins the first deposit that's painted under it, and leaves only 
   tab.click("Select")
   stroke(tab, [(80, 38), (86, 36)])
   expect dates(tab, 2) == "AD 100–200" and dates(tab, 1) == "AD 200 or earlier"
-  expect tab.count(css(".all-clear")) == 1
+  expect is_all_clear(tab)
 }
 
 test "clicking a covered pin, editing its sample or judging it leaves the sample in its deposit" {
@@ -153,11 +152,10 @@ test "clicking a covered pin, editing its sample or judging it leaves the sample
   tab.type("Latest year", "200 BC")
   tab.click("Save")
   tab.type("Your verdict", "Residual")
-  expect tab.texts(css(".facts dd")) == ["450–200 BC", "8 Clay make-up", "AD 20–138", "Residual"]
+  expect card_values(tab) == ["450–200 BC", "8 Clay make-up", "AD 20–138", "Residual"]
 
   tab.click("Samples")
-  expect tab.texts(css("tbody tr[aria-rowindex]"))[1]
-    == "S2 Sherd 8 Clay make-up 450–200 BC Residual"
+  expect table_rows(tab)[1] == "S2 Sherd 8 Clay make-up 450–200 BC Residual"
 }
 
 test "the keys give a sample to what its pin is dropped on, even where it began" {
@@ -166,7 +164,7 @@ test "the keys give a sample to what its pin is dropped on, even where it began"
   tab.click("Select")
   point_at(tab, 44, 49)
   for key in ["space", "space"] { tab.press_in("Trench wall", key) }
-  expect tab.texts(css(".facts dd"))[1] == "8 Clay make-up"
+  expect card_values(tab)[1] == "8 Clay make-up"
   for key in ["space", "right", "left", "space"] { tab.press(key) }
-  expect tab.texts(css(".facts dd"))[1] == "14 River gravel"
+  expect card_values(tab)[1] == "14 River gravel"
 }

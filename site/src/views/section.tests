@@ -1,22 +1,10 @@
 import test_tabs { BoundingBox, BrowserTab, css }
-import ../rules/trench { Deposit, Trench }
-import ../rules/wall { Cell, Number, columns, rows }
+import ../rules/sketches { level_layers }
+import ../rules/trench { Trench }
+import ../rules/wall { columns, rows }
 import ../testing { open_with }
 
 with test_tabs
-
-// Level layers, numbered from the top down. Each has the row of its top.
-fn layers(tops: [Int], first: Number) -> Trench {
-  var record = Trench("Floors")
-  for at, from in tops {
-    record.put_deposit(first + at, Deposit { kind: :layer, material: :silt })
-    for y in from..rows {
-      record.paint(List.filled_by(columns, x => Cell { x, y }), first + at)
-    }
-  }
-
-  record
-}
 
 // The numbers on the wall that overlap another, or whose middles are off their own deposits.
 fn unreadable(tab: BrowserTab, record: Trench) -> List<Text> {
@@ -35,7 +23,8 @@ fn unreadable(tab: BrowserTab, record: Trench) -> List<Text> {
 
 test "thin floors have their numbers apart, each on its own layer, on a phone and on paper too" {
   set_time_limit(120s)
-  record = layers(each([8, 30, 31, 32, 33, 34], [8, 30, 32, 34, 36, 38]), each(1, 1001))
+  record =
+    level_layers(each([8, 30, 31, 32, 33, 34], [8, 30, 32, 34, 36, 38]), first: each(1, 1001))
   tab = open_with(record)
   for window in [1400, 390] {
     tab.resize(window, 900)

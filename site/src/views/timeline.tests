@@ -1,7 +1,7 @@
 import test_tabs { BrowserTab, css, open_tab }
 import ../rules/sketches { pinned, recorded, sample }
 import ../rules/years { Range, Year, parse_year }
-import ../testing { open_with }
+import ../testing { open_with, renumber }
 
 with test_tabs
 
@@ -24,8 +24,7 @@ test "bars show each deposit's years, and each sample's range before and after n
 test "rows run from the latest deposit to the earliest, whatever their numbers" {
   tab = open_tab("/")
   tab.click("Deposit 1")
-  tab.type("Number", "99")
-  tab.press("enter")
+  renumber(tab, "99")
   tab.click("Dates")
   rows = tab.texts(css(".period > button"))
   expect rows.first() == "99 Topsoil" and rows.last() == "14 River gravel"
