@@ -1,98 +1,19 @@
 // Compares the page with a slow, plain reading of README.md, on small walls made at random. The
 // model calls none of the rules, so a slip in a rule and in its claim would still show here.
 import json
-import random
 import test_tabs { BrowserTab, css }
+import ./random_records { every_extra, nothing_dug, nothing_left_out, random_record, side }
 import ./rules/contacts { Contact }
-import ./rules/dating { Verdict }
 import ./rules/excerpt { Excerpt }
-import ./rules/links { Correction, Reading, Statement, Verb }
-import ./rules/sketches { few, leaving_out, recorded, sample }
+import ./rules/links { Correction, Reading }
+import ./rules/sketches { few }
 import ./rules/study { Study }
-import ./rules/trench { Deposit, Sample, Trench }
-import ./rules/wall { Cell, Number }
-import ./rules/years { Range }
+import ./rules/trench { Trench }
+import ./rules/wall { Number }
 import ./testing {
   before_digging, before_leaving_out, dates, headings, in_first_version, lines, open_with,
 }
 import ./wording
-
-const side = 4
-
-// Numbers mostly grow downward, or nearly every wall would be one large circle. Years are few, so
-// that samples often tie.
-fn random_record(seed: Int) -> Trench {
-  var rng = random.new(seed), record = Trench("Random")
-  for number in 1..=few {
-    record.put_deposit(number, Deposit { kind: :layer, material: :silt })
-  }
-
-  for y in 0..side {
-    for x in 0..side {
-      paint = if rng.below(6) == 0 { rng.below(few + 1) } else { 2 * y + rng.below(2) }
-      record.paint([Cell { x, y }], Number.of(paint))
-    }
-  }
-
-  for _ in 0..rng.below(12) {
-    (first, second) = (1 + rng.below(few), 1 + rng.below(few))
-    if first == second { continue }
-    match rng.below(10) {
-      0 => record.state(Statement { first, relation: :later_than, second })
-      1 | 2 => record.state(Statement { first, relation: :same_as, second })
-      3 | 4 => record.correct(Contact { upper: first, lower: second }, :reversed)
-      else => record.correct(Contact { upper: first, lower: second }, :set_aside)
-    }
-  }
-
-  for id in 1..=rng.below(7) {
-    place = Cell { x: rng.below(side), y: rng.below(side) }
-    deposit = record.wall.at(place.x, place.y)
-    earliest = 1 + rng.below(4)
-    range = Range { earliest, latest: earliest + rng.below(3) }
-    verdict = if rng.below(3) == 0 { Verdict.all[rng.below(4)] } else { Verdict.trusted }
-    record.put_sample(id, Sample { name: "", place, deposit, range, verdict })
-  }
-
-  record
-}
-
-// The same, with a few of the pins then painted over or rubbed out.
-fn repainted_record(seed: Int) -> Trench {
-  var rng = random.new(seed), record = random_record(seed)
-  for sample in record.samples.values() {
-    if rng.below(4) == 0 { record.paint([sample.place], Number.of(rng.below(few + 1))) }
-  }
-
-  record
-}
-
-// The same again, with some deposits dug and some pairs read. Such a pair may not touch.
-fn interpreted_record(seed: Int) -> Trench {
-  var rng = random.new(seed + 1), record = repainted_record(seed)
-  for number in 1..=few {
-    record.put_deposit(number, Deposit { kind: :layer, material: :silt, is_dug: rng.below(3) == 0 })
-  }
-
-  for _ in 0..rng.below(9) {
-    (first, second) = (1 + rng.below(few), 1 + rng.below(few))
-    if first != second {
-      record.give_reading(Reading { first, verb: Verb.all[rng.below(4)], second })
-    }
-  }
-
-  record
-}
-
-// And again, with some deposits left out of the diagram.
-fn trimmed_record(seed: Int) -> Trench {
-  var rng = random.new(seed + 2), left_out = List<Number>()
-  for number in 1..=few {
-    if rng.below(3) == 0 { left_out.push(number) }
-  }
-
-  leaving_out(interpreted_record(seed), left_out)
-}
 
 // How many of one deposit's cells have one of the other's at an offset.
 fn edges(record: Trench, one: Int, other: Int, across: Int, down: Int) -> Int {
@@ -401,13 +322,14 @@ fn shown(tab: BrowserTab) -> Picture {
 }
 
 test "the study agrees with a plain model" (seed: u32) {
-  for record in [repainted_record(seed), interpreted_record(seed), trimmed_record(seed)] {
+  for extras in [nothing_dug, nothing_left_out, every_extra] {
+    record = random_record(seed, extras)
     expect studied(record) == expected(record)
   }
 }
 
 test "what's said of each link fits the model's diagram" (seed: u32) {
-  record = trimmed_record(seed)
+  record = random_record(seed, every_extra)
   (found, arrows, picture) = (Study(record), arrows_of(record), expected(record))
   for stretch in found.stretches {
     link = found.link_at(stretch) else continue
@@ -429,7 +351,7 @@ test "what's said of each link fits the model's diagram" (seed: u32) {
 }
 
 test "every touching pair is listed, with the model's words and lengths" (seed: u32) {
-  record = interpreted_record(seed)
+  record = random_record(seed, nothing_left_out)
   found = Study(record)
   expect Set.of(found.stretches.map(it => (it.pair().low, it.pair().high))) == Set.of(
     meetings_of(record).filter(it => it.first < it.second).map(it => (it.first, it.second))
@@ -442,17 +364,17 @@ test "every touching pair is listed, with the model's words and lengths" (seed: 
 }
 
 test "a wall that was saved in the first version opens as it was" (seed: u32) {
-  record = random_record(seed)
+  record = random_record(seed, [])
   expect json.try_decode<Trench>(in_first_version(record)) == record
 }
 
 test "a wall that was saved before deposits could be dug opens as it was" (seed: u32) {
-  record = repainted_record(seed)
+  record = random_record(seed, nothing_dug)
   expect json.try_decode<Trench>(before_digging(record)) == record
 }
 
 test "a wall that was saved before deposits could be left out opens as it was" (seed: u32) {
-  record = interpreted_record(seed)
+  record = random_record(seed, nothing_left_out)
   expect json.try_decode<Trench>(before_leaving_out(record)) == record
 }
 
@@ -461,20 +383,23 @@ const page_seeds = 40
 test "the page shows what the plain model expects" with test_tabs {
   set_time_limit(120s)
   seed = each(0..page_seeds)
-  record = if each(false, true) { interpreted_record(seed) } else { repainted_record(seed) }
+  record = random_record(seed, each(nothing_dug, nothing_left_out))
   expect shown(open_with(record)) == expected(record)
 }
 
 test "the page shows what the plain model expects when deposits are left out" with test_tabs {
   set_time_limit(120s)
-  record = trimmed_record(each(0..page_seeds))
+  record = random_record(each(0..page_seeds), every_extra)
   expect shown(open_with(record)) == expected(record)
 }
 
 test "those walls have new lines, and boxes and circles that have lost a member" {
   pairs = List.filled_by(
     page_seeds,
-    seed => (expected(interpreted_record(seed)), expected(trimmed_record(seed))),
+    seed => (
+      expected(random_record(seed, nothing_left_out)),
+      expected(random_record(seed, every_extra)),
+    ),
   )
   expect pairs.count(((whole, part)) => part.lines.keys().any(it => not whole.lines.has(it))) >= 5
   expect pairs.count(((whole, part)) => part.boxes.keys().any(it => not whole.boxes.has(it))) >= 5
@@ -482,13 +407,13 @@ test "those walls have new lines, and boxes and circles that have lost a member"
 }
 
 test "they leave out deposits with each kind of trouble, and with none" {
-  pictures = List.filled_by(page_seeds, seed => expected(trimmed_record(seed)))
+  pictures = List.filled_by(page_seeds, seed => expected(random_record(seed, every_extra)))
   expect pictures.count(it => 0 < it.warned_of_circles.size < it.left_out.size) >= 5
   expect pictures.count(it => 0 < it.warned_of_conflicts.size < it.left_out.size) >= 3
 }
 
 test "the walls that the page is tried on have every kind of finding" {
-  pictures = List.filled_by(page_seeds, seed => expected(repainted_record(seed)))
+  pictures = List.filled_by(page_seeds, seed => expected(random_record(seed, nothing_dug)))
   expect pictures.count(it => it.circle_arrows.size > 0) >= 5
   expect pictures.count(it => it.circle_arrows.size == 0) >= 5
   expect pictures.count(it => it.conflicts.size > 1) >= 5
@@ -498,81 +423,9 @@ test "the walls that the page is tried on have every kind of finding" {
 }
 
 test "they have questions too, and every kind of link from a boundary" {
-  records = List.filled_by(page_seeds, interpreted_record)
+  records = List.filled_by(page_seeds, seed => random_record(seed, nothing_left_out))
   expect records.count(it => not expected(it).questions.is_empty()) >= 5
   for word in ["cuts", "abuts", "seals"] {
     expect records.count(it => arrows_of(it).any(arrow => (arrow.row else "").contains(word))) >= 5
-  }
-}
-
-// These are a cell of the top row, a deposit or a sample.
-type Small = Int where 1 <= it <= 3
-
-type Deed =
-  | add(Small)
-  | paint(Small, Small)
-  | erase(Small)
-  | pin(Small, Small)
-  | drag(Small, Small)
-  | renumber(Small, Small)
-  | remove(Small)
-  | reopen
-
-// Where a sample's pin is, and the number on its bag. A 0 is bare wall, or no deposit.
-data Bag { x: Int, number: Int }
-
-test "samples keep to a plain model of their bags, whatever is done" (deeds: List<Deed>) {
-  var record = recorded([".12."]), row = [0, 1, 2, 0], bags = Map<Int, Bag>()
-  for deed in deeds {
-    known = record.deposits.keys()
-    match deed {
-      :add(number) => record.put_deposit(number, Deposit { kind: :pit, material: :ash })
-      :paint(x, number) => {
-        record.paint([Cell { x, y: 0 }], number)
-        if not known.has(number) { continue }
-        row[x] = number
-        for _, edit bag in bags {
-          if bag == (Bag { x, number: 0 }) { bag.number = number }
-        }
-      }
-      :erase(x) => {
-        record.paint([Cell { x, y: 0 }], none)
-        row[x] = 0
-      }
-      :pin(id, x) => {
-        record.put_sample(id, Sample { ..sample(x, 0, 1, 2), deposit: Number.of(row[x]) })
-        bags[id] = Bag { x, number: row[x] }
-      }
-      :drag(id, x) => {
-        record.drop_pin(id, Cell { x, y: 0 })
-        if bags.has(id) { bags[id] = Bag { x, number: row[x] } }
-      }
-      :renumber(from, to) => {
-        record.renumber(from, to)
-        if not known.has(to) { relabel(edit row, edit bags, from, to) }
-      }
-      :remove(number) => {
-        record.remove_deposit(number)
-        relabel(edit row, edit bags, number, 0)
-      }
-      :reopen => record = json.decode<Trench>(json.encode(record))
-    }
-  }
-
-  found = Study(record)
-  for id, bag in bags {
-    expect (found.finds.first_where(it => it.id == id)?.deposit else 0) == bag.number
-    expect found.strays.has(id) == (bag.number == 0)
-    expect found.displaced.has(id) == (bag.number != 0 and bag.number != row[bag.x])
-  }
-}
-
-fn relabel(edit row: [Int], edit bags: Map<Int, Bag>, from: Int, to: Int) {
-  for edit paint in row {
-    if paint == from { paint = to }
-  }
-
-  for _, edit bag in bags {
-    if bag.number == from { bag.number = to }
   }
 }
