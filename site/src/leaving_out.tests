@@ -1,13 +1,13 @@
 // Deposits that are left out of the diagram, from the tick to what the page shows.
 import test_tabs { BrowserTab, css, open_tab }
 import ./examples
+import ./older_files { OlderFormat, older_text }
 import ./rules/contacts { Contact }
 import ./rules/links { Reading }
 import ./rules/sketches { leaving_out, pinned, recorded, sample }
 import ./testing {
-  Arrival, before_digging, before_leaving_out, card_dates, card_heading, dates,
-  download_to_another_browser, in_first_version, lines, open_text, open_with, renumber, stroke,
-  these,
+  Arrival, card_dates, card_heading, dates, download_to_another_browser, lines, open_text,
+  open_with, renumber, stroke, these,
 }
 
 with test_tabs
@@ -109,9 +109,8 @@ test "a wall's only layer can be left out, and the next starts in the diagram" {
 
 test "an older wall opens with nothing left out" {
   set_time_limit(120s)
-  record = examples.bell_pit()
-  texts = [before_leaving_out(record), before_digging(record), in_first_version(record)]
-  tab = open_text(texts[each(0..3)], Arrival.all[each(0..Arrival.all.size)])
+  text = older_text(examples.bell_pit(), OlderFormat.all[each(0..OlderFormat.all.size)])
+  tab = open_text(text, Arrival.all[each(0..Arrival.all.size)])
   expect tab.count(css(".box .tag")) == 6 and has_nothing_left_out(tab)
 }
 

@@ -1,6 +1,5 @@
 // Compares the page with a slow, plain reading of README.md, on small walls made at random. The
 // model calls none of the rules, so a slip in a rule and in its claim would still show here.
-import json
 import test_tabs { BrowserTab, css }
 import ./random_records { every_extra, nothing_dug, nothing_left_out, random_record, side }
 import ./rules/contacts { Contact }
@@ -10,9 +9,7 @@ import ./rules/sketches { few }
 import ./rules/study { Study }
 import ./rules/trench { Trench }
 import ./rules/wall { Number }
-import ./testing {
-  before_digging, before_leaving_out, dates, headings, in_first_version, lines, open_with,
-}
+import ./testing { dates, headings, lines, open_with }
 import ./wording
 
 // How many of one deposit's cells have one of the other's at an offset.
@@ -361,21 +358,6 @@ test "every touching pair is listed, with the model's words and lengths" (seed: 
     .filter(it => it is :boundary(_) and found.link_at(it) is not none)
     .map(it => "{wording.stretch_text(found, it)} {wording.length_text(found, it)}")
   expect rows.sorted() == arrows_of(record).filter_map(it => it.row).sorted()
-}
-
-test "a wall that was saved in the first version opens as it was" (seed: u32) {
-  record = random_record(seed, [])
-  expect json.try_decode<Trench>(in_first_version(record)) == record
-}
-
-test "a wall that was saved before deposits could be dug opens as it was" (seed: u32) {
-  record = random_record(seed, nothing_dug)
-  expect json.try_decode<Trench>(before_digging(record)) == record
-}
-
-test "a wall that was saved before deposits could be left out opens as it was" (seed: u32) {
-  record = random_record(seed, nothing_left_out)
-  expect json.try_decode<Trench>(before_leaving_out(record)) == record
 }
 
 const page_seeds = 40

@@ -1,8 +1,8 @@
 // Helpers for the page's tests: first those that open it, then those that work its controls, and
 // then those that read it back.
-import json { Json }
+import json
 import test_tabs { BrowserTab, css, open_blank_tab, open_tab }
-import ./rules/trench { Kind, Material, Trench }
+import ./rules/trench { Trench }
 
 // Opens the page as if this had been saved at an earlier visit. It goes where earlier builds saved,
 // since a test can't write to `:unsent` until the page is open.
@@ -146,59 +146,4 @@ pub fn table_rows(tab: BrowserTab) -> List<Text> { tab.texts(css("tbody tr[aria-
 // The wall as the page last saved it.
 pub fn saved(tab: BrowserTab) -> Trench {
   json.decode<Trench>(tab.stored(:unsent, "trench") else "")
-}
-
-// Writes a record as the page did before deposits could be left out.
-pub fn before_leaving_out(record: Trench) -> Text {
-  text = json.encode(record).replace(`,"is_left_out":false`, "")
-  expect not text.contains("is_left_out")
-  text
-}
-
-// Writes a record as the page did before deposits could be dug or given readings.
-pub fn before_digging(record: Trench) -> Text {
-  json.fill(
-    `{"stet_version": 2, "title": ?, "wall": ?, "deposits": ?, "corrections": ?, "statements": ?, "samples": ?}`,
-    record.title,
-    record.wall,
-    older_deposits(record),
-    record.corrections,
-    record.statements,
-    record.samples,
-  )
-}
-
-data OlderDeposit { name: Text, kind: Kind, material: Material }
-OlderDeposit is Json
-
-fn older_deposits(record: Trench) -> List<(Int, OlderDeposit)> {
-  record.deposits.map(
-    (number, it) => (
-      Int(number),
-      OlderDeposit { name: it.name, kind: it.kind, material: it.material },
-    )
-  )
-}
-
-// Writes a record as the page did before samples kept their deposits.
-pub fn in_first_version(record: Trench) -> Text {
-  samples = record.samples.map(
-    (id, it) => json.fill(
-      `[?, {"name": ?, "place": ?, "range": ?, "verdict": ?}]`,
-      id,
-      it.name,
-      it.place,
-      it.range,
-      it.verdict,
-    )
-  )
-
-  json.fill(
-    `{"title": ?, "wall": ?, "deposits": ?, "corrections": ?, "statements": ?, "samples": []}`,
-    record.title,
-    record.wall,
-    older_deposits(record),
-    record.corrections,
-    record.statements,
-  ).replace(`"samples":[]`, "\"samples\":[{samples.join(",")}]")
 }

@@ -1,13 +1,13 @@
 // Pits and walls in a plain wall of four level layers, from the paint to what the page shows.
 import test_tabs { BrowserTab, css, open_tab, role }
+import ./older_files { OlderFormat, older_text }
 import ./rules/contacts { Contact }
 import ./rules/sketches { level_layers }
 import ./rules/trench { Deposit, Trench }
 import ./rules/wall { Cell }
 import ./testing {
-  Arrival, before_digging, card_heading, card_rows, download_to_another_browser, headings,
-  in_first_version, is_all_clear, lines, open_text, open_with, pin, renumber, state, stroke,
-  table_rows, these,
+  Arrival, card_heading, card_rows, download_to_another_browser, headings, is_all_clear, lines,
+  open_text, open_with, pin, renumber, state, stroke, table_rows, these,
 }
 
 with test_tabs
@@ -245,7 +245,8 @@ test "an older wall opens with nothing dug, and its correction still counts once
   }
 
   record.correct(Contact { upper: 5, lower: 4 }, :set_aside)
-  text = if each(false, true) { in_first_version(record) } else { before_digging(record) }
+  text =
+    older_text(record, each(OlderFormat.before_samples_kept_deposits, OlderFormat.before_digging))
   tab = open_text(text, Arrival.all[each(0..Arrival.all.size)])
   tab.click("Deposit 5")
   expect not tab.is_checked("Dug") and lines(tab) == these("1-2 1-5 2-3 3-4")

@@ -2,11 +2,10 @@ import json
 import random
 import test_tabs { TabStorageArea, css, open_tab }
 import ../examples
+import ../older_files { older_text }
 import ../rules/sketches { recorded }
 import ../rules/wall { Cell }
-import ../testing {
-  Arrival, card_rows, dates, headings, in_first_version, lines, open_file, open_text, stroke,
-}
+import ../testing { Arrival, card_rows, dates, headings, lines, open_file, open_text, stroke }
 
 with test_tabs
 
@@ -90,7 +89,10 @@ test "an older wall opens with each sample in the deposit under its pin, or in n
   var record = examples.mill_lane()
   record.paint([Cell { x: 44, y: 51 }], 7)
   record.paint([Cell { x: 120, y: 49 }], none)
-  tab = open_text(in_first_version(record), Arrival.all[each(0..Arrival.all.size)])
+  tab = open_text(
+    older_text(record, :before_samples_kept_deposits),
+    Arrival.all[each(0..Arrival.all.size)],
+  )
   expect tab.has_text(css(".suspicion p"), "is in deposit 7,")
   expect headings(tab).has("S8 Glazed jug isn't in any deposit")
   expect dates(tab, 3) == "AD 210 or later" and tab.count(css(".alert")) == 0
@@ -126,7 +128,12 @@ test "a wall opens with each of its statements once, however it arrives" {
   }
 
   record = recorded(["1.2.3"])
-  text = if is_older { in_first_version(record) } else { json.encode(record) }
+  text = if is_older {
+    older_text(record, :before_samples_kept_deposits)
+  } else {
+    json.encode(record)
+  }
+
   tab = open_text(
     text.replace(`"statements":[]`, "\"statements\":[{written.join(",")}]"),
     Arrival.all[each(0..Arrival.all.size)],

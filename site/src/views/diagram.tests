@@ -1,9 +1,10 @@
 import test_tabs { BrowserTab, css, open_tab }
+import ../older_files { older_text }
 import ../rules/sketches { pinned, recorded, sample }
 import ../rules/trench { Deposit, Sample, Trench }
 import ../rules/wall { Cell }
 import ../rules/years { Year }
-import ../testing { card_rows, dates, in_first_version, lines, open_text, open_with, these }
+import ../testing { card_rows, dates, lines, open_text, open_with, these }
 
 with test_tabs
 
@@ -51,7 +52,8 @@ fn overrunning(tab: BrowserTab) -> List<Text> {
 
 test "an older file opens with its repeated statement once, and its long dates in their boxes" {
   said = `{"first":1,"relation":"later_than","second":2}`
-  text = in_first_version(pinned(recorded(["1.2"]), [sample(2, 0, -1_800_000, -1_200_000)]))
+  record = pinned(recorded(["1.2"]), [sample(2, 0, -1_800_000, -1_200_000)])
+  text = older_text(record, :before_samples_kept_deposits)
   tab = open_text(text.replace(`"statements":[]`, "\"statements\":[{said},{said}]"), :file)
   tab.click("Deposit 1")
   expect card_rows(tab) == ["1 is later than 2 by your statement"]
