@@ -116,7 +116,7 @@ test "a long list of boundaries cuts no link short, and scrolls to its last row"
   expect not tab.overflows_horizontally(css("tbody td, tbody td *"))
 }
 
-test "a long note is whole, on a phone and on paper, and leaves room for the diagram" {
+test "a long note of what's left out is whole on a phone and on paper, and spares the diagram" {
   set_time_limit(120s)
   var record = crowded()
   for number in 1001..=1200 {

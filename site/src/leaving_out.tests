@@ -12,12 +12,12 @@ import ./testing {
 
 with test_tabs
 
-const tick = "Leave out of the diagram"
+const leave_out = "Leave out of the diagram"
 
 fn toggle(tab: BrowserTab, numbers: [Int]) {
   for number in numbers {
     tab.click("Deposit {number}")
-    tab.click(tick)
+    tab.click(leave_out)
   }
 }
 
@@ -37,10 +37,10 @@ fn open_without_top_and_bottom() -> BrowserTab {
 
 const middle_lines = "2-3 2-4 3-5 4-5 5-6 5-9 6-7 7-8 8-12 9-10 10-12 12-13"
 
-test "the topsoil and the gravel leave the diagram, but not the wall" {
+test "deposits that are left out leave the diagram, but not the wall" {
   tab = open_without_top_and_bottom()
   expect boxes(tab) == 11 and lines(tab) == these(middle_lines)
-  expect note(tab) == "Left out: 1 and 14" and tab.is_checked(tick)
+  expect note(tab) == "Left out: 1 and 14" and tab.is_checked(leave_out)
   expect tab.count(css(".section .deposit")) == 14 and tab.count(css(".swatch")) == 14
   expect dates(tab, 2) == "AD 1180 or later"
 }
@@ -59,10 +59,10 @@ test "a posthole that's left out can still be chosen, and keeps its dates" {
 
   tab.click("Undo")
   expect lines(tab) == these(middle_lines) and note(tab) == "Left out: 1 and 14"
-  expect not tab.is_checked(tick)
+  expect not tab.is_checked(leave_out)
 }
 
-test "a box of two patches shows the one that remains, and goes with it" {
+test "a box of two patches shows the one that isn't left out, and goes once both are" {
   tab = open_tab("/")
   toggle(tab, [10])
   expect boxes(tab) == 13 and note(tab) == "Left out: 10"
@@ -70,13 +70,13 @@ test "a box of two patches shows the one that remains, and goes with it" {
   expect lines(tab) == these("1-2 2-3 2-4 3-5 4-5 5-6 5-9 6-7 7-8 8-12 9-11 11-12 12-13 13-14")
 
   tab.click(css(".box[data-head='11'] .name"))
-  expect card_heading(tab) == "Deposit 11" and not tab.is_checked(tick)
-  tab.click(tick)
+  expect card_heading(tab) == "Deposit 11" and not tab.is_checked(leave_out)
+  tab.click(leave_out)
   expect boxes(tab) == 12
   expect lines(tab) == these("1-2 2-3 2-4 3-5 4-5 5-6 5-9 6-7 7-8 8-12 9-12 12-13 13-14")
 }
 
-test "the ticks survive renumbering, a reload and a download, and are put back in one step" {
+test "deposits stay left out when renumbered, reloaded or downloaded, and go back in one step" {
   set_time_limit(120s)
   tab = open_without_top_and_bottom()
   renumber(tab, "100")
@@ -96,7 +96,7 @@ test "a wall's only layer can be left out, and the next starts in the diagram" {
   tab = open_tab("/")
   tab.click("Blank wall")
   stroke(tab, [(2, 40), (158, 40)])
-  tab.click(tick)
+  tab.click(leave_out)
   expect boxes(tab) == 0 and note(tab) == "Left out: 1"
 
   tab.click("New layer")
@@ -114,7 +114,7 @@ test "an older wall opens with nothing left out" {
   expect tab.count(css(".box .tag")) == 6 and has_nothing_left_out(tab)
 }
 
-test "the note is printed under the diagram, without its button" {
+test "the note of what's left out is printed under the diagram, without its button" {
   tab = open_without_top_and_bottom()
   tab.set_printing(true)
   (frame, said) = (tab.bounding_box(css(".diagram-frame")), tab.bounding_box(css(".left-out p")))
@@ -137,7 +137,7 @@ test "the diagram closes up round a missing layer, and is as it was once that's 
   toggle(tab, [2])
   expect lines(tab) == these("1-3") and drawing(tab)[..2] == before[..2]
   expect tab.count(css(".line.on-chain")) == 1
-  tab.click(tick)
+  tab.click(leave_out)
   expect drawing(tab) == before and has_nothing_left_out(tab)
 }
 
@@ -172,7 +172,7 @@ fn outcomes(tab: BrowserTab) -> List<Text> {
   tab.texts(css("tbody td:not(:last-child)")).chunks(4).map(it => "{it[0]}, {it[1]}: {it[3]}")
 }
 
-test "Contacts says that a link to or from such a deposit is left out" {
+test "Contacts says that a link is left out if either of its deposits is" {
   tab = open_without_top_and_bottom()
   expect outcomes(tab).filter(row => row.contains("eft out"))
     == ["1 Topsoil, 2 Ploughsoil: Left out", "13 Buried turf, 14 River gravel: Left out"]
@@ -190,7 +190,7 @@ test "a link is only implied through a deposit that's in the diagram, and is oth
   expect outcomes(tab).has("1 Silt, 4 Silt: Drawn") and lines(tab) == these("1-4")
 }
 
-test "Contacts still tells of circles, corrections and readings" {
+test "Contacts tells of the circles, corrections and readings of deposits that are left out" {
   var record = recorded(["1357", "2468", "1..."])
   record.correct(Contact { upper: 3, lower: 4 }, :reversed)
   record.correct(Contact { upper: 5, lower: 6 }, :set_aside)
@@ -207,7 +207,7 @@ test "Contacts still tells of circles, corrections and readings" {
 
 fn warnings(tab: BrowserTab) -> List<Text> { tab.texts(css(".left-out-warning")) }
 
-test "the note warns of a conflict's deposits, on paper too, until the conflict is settled" {
+test "left-out deposits in a conflict are warned of, on paper too, until the conflict is settled" {
   tab = open_without_top_and_bottom()
   expect note(tab) == "Left out: 1 and 14" and warnings(tab) == []
   toggle(tab, [1, 13, 8, 12])
@@ -226,7 +226,7 @@ test "the note warns of a conflict's deposits, on paper too, until the conflict 
   expect note(tab) == "Left out: 8, 12, 13 and 14" and warnings(tab) == []
 }
 
-test "the note warns of a circle's deposits, and then of a conflict's" {
+test "left-out deposits in a circle are warned of before those in a conflict" {
   tab = open_with(examples.bell_pit())
   toggle(tab, [5, 4])
   expect note(tab) == "Left out: 4 and 5"
@@ -238,8 +238,8 @@ test "the note warns of a circle's deposits, and then of a conflict's" {
   expect has_nothing_left_out(tab)
 }
 
-test "Help tells of the tick" {
+test "Help says how to leave a deposit out of the diagram" {
   tab = open_tab("/")
   tab.click("Help")
-  expect tab.has_text(css(".help"), tick)
+  expect tab.has_text(css(".help"), leave_out)
 }

@@ -375,7 +375,7 @@ test "the page shows what the plain model expects when deposits are left out" wi
   expect shown(open_with(record)) == expected(record)
 }
 
-test "those walls have new lines, and boxes and circles that have lost a member" {
+test "leaving out gives the random walls new lines, and boxes and circles that lack a member" {
   pairs = List.filled_by(
     page_seeds,
     seed => (
@@ -388,13 +388,13 @@ test "those walls have new lines, and boxes and circles that have lost a member"
   expect pairs.count(((whole, part)) => 0 < part.circle_arrows.size < whole.circle_arrows.size) >= 5
 }
 
-test "they leave out deposits with each kind of trouble, and with none" {
+test "the random walls leave out deposits that are in a circle, in a conflict, and in neither" {
   pictures = List.filled_by(page_seeds, seed => expected(random_record(seed, every_extra)))
   expect pictures.count(it => 0 < it.warned_of_circles.size < it.left_out.size) >= 5
   expect pictures.count(it => 0 < it.warned_of_conflicts.size < it.left_out.size) >= 3
 }
 
-test "the walls that the page is tried on have every kind of finding" {
+test "the random walls have circles, conflicts, misplaced samples and question marks" {
   pictures = List.filled_by(page_seeds, seed => expected(random_record(seed, nothing_dug)))
   expect pictures.count(it => it.circle_arrows.size > 0) >= 5
   expect pictures.count(it => it.circle_arrows.size == 0) >= 5
@@ -404,7 +404,7 @@ test "the walls that the page is tried on have every kind of finding" {
   expect pictures.count(it => it.boxes.keys().any(box => box.ends_with("?"))) >= 5
 }
 
-test "they have questions too, and every kind of link from a boundary" {
+test "the random walls with digs and readings have questions, and links that cut, abut and seal" {
   records = List.filled_by(page_seeds, seed => random_record(seed, nothing_left_out))
   expect records.count(it => not expected(it).questions.is_empty()) >= 5
   for word in ["cuts", "abuts", "seals"] {

@@ -59,7 +59,7 @@ test "whatever is typed in Number, the keys move the focus as if nothing had bee
 
 const taken = "There's already a deposit 2. If it's the same one, state that."
 
-test "a tap on the wall applies or refuses the number, and opens the card of what was tapped" {
+test "a tap on the wall applies or refuses a typed number, and opens the card of what was tapped" {
   tab = open_with(examples.mill_lane(), has_touch: true)
   tab.resize(each(390, 1400), 900)
   typed = each("100", "2")
@@ -165,7 +165,7 @@ fn press(tab: BrowserTab, hand: Hand, place: BoundingBox) {
   }
 }
 
-test "a click on a numbered button applies the number and chooses that deposit" {
+test "a click on a numbered button applies a typed number and chooses that deposit" {
   tab = open_whole(examples.mill_lane())
   tab.click("Brush")
   type_number(tab, 1, "100")
@@ -178,7 +178,7 @@ test "a click on a numbered button applies the number and chooses that deposit" 
   expect headings(tab) == ["S2 Iron Age sherd seems too old for its position"]
 }
 
-test "a click on Set aside applies the number, and then sets the contact aside" {
+test "a click on Set aside applies a typed number, and then sets the contact aside" {
   tab = open_whole(examples.mill_lane())
   type_number(tab, 1, "100")
   press(tab, :mouse, tab.bounding_box("Set aside 1 over 2"))
@@ -258,7 +258,7 @@ test "after a number, every control that names a deposit does what it would have
   }
 }
 
-test "a box or a row of Dates takes the press, though the number changes which deposit heads it" {
+test "a box or a row of Dates takes a press, though a typed number changes which deposit heads it" {
   (hand, target) =
     (each(Hand.mouse, Hand.finger), each(".box.circular .name", ".period.chosen > button"))
   tab = open_whole(with_every_row())
@@ -268,7 +268,7 @@ test "a box or a row of Dates takes the press, though the number changes which d
   expect card_heading(tab) == "Deposit 2" and tab.is_visible("Deposit 7")
 }
 
-test "the number comes before a statement, a choice from a list, a download or an Undo" {
+test "a typed number is applied before a statement, a choice from a list, a download or an Undo" {
   tab = open_whole(recorded(["1.2"]))
   tab.click("Deposit 1")
   tab.type("Other deposit", "2 Silt")
@@ -288,7 +288,7 @@ test "the number comes before a statement, a choice from a list, a download or a
   expect saved(tab).deposits.has(300) and tab.is_enabled("Redo")
 }
 
-test "a press that clicks nothing still applies the number" {
+test "a press that clicks nothing still applies a typed number" {
   tab = open_whole(recorded(["1", "2"]))
   type_number(tab, 1, "100")
   press(tab, each(Hand.mouse, Hand.finger), tab.bounding_box("Undo"))

@@ -124,7 +124,7 @@ test "Contacts has one row for each of a pit's boundaries, which lights its base
   expect tab.attribute(css(".pointed .under"), "d") == base + both_sides(120, 140)
 }
 
-test "only a pit starts dug, however it's begun, and changing its kind leaves the tick" {
+test "only a pit starts dug, however it's begun, and changing a deposit's kind leaves Dug alone" {
   tab = open_with(plain_wall())
   for kind in ["layer", "wall"] {
     tab.click("New {kind}")
@@ -166,7 +166,7 @@ test "a reading is given from either card or from Contacts, and replaces a corre
   expect lines(tab) == these("2-3 3-4") and tab.is_visible("Restore 1 over 2")
 }
 
-test "the menu has the seven readings and marks the one given, and its keys aren't shortcuts" {
+test "a pair's menu has the seven readings and marks the one given, and its keys aren't shortcuts" {
   tab = open_with_pit()
   tab.click("Give a reading of 2 and 5")
   expect tab.texts(role(:menuitemradio)).join(", ")

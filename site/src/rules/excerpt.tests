@@ -16,17 +16,17 @@ test "a line passes down through any number of deposits that are left out" {
   expect lines_of(column, [1, 4]) == "2-3" and lines_of(column, [1, 2, 3, 4]) == ""
 }
 
-test "all that were over such a deposit are joined to all that were under it, and not to each other" {
+test "all that are over a left-out deposit are joined to all under it, and not to each other" {
   expect lines_of(recorded(["12", "33", "45"]), [3]) == "1-4 1-5 2-4 2-5"
 }
 
-test "no line is added where others already lead" {
+test "leaving a deposit out adds no line where others already lead" {
   record = recorded(["11", "23", "24", "55"])
   expect lines_of(record, [2]) == "1-3 3-4 4-5" and lines_of(record, [3, 4]) == "1-2 2-5"
   expect lines_of(record, [2, 3, 4]) == "1-5"
 }
 
-test "a box keeps the patches that remain, and the lines of those that don't" {
+test "a box keeps the patches that aren't left out, and the lines of those that are" {
   var record = recorded(["1..", "234", "..5"])
   record.state(Statement { first: 2, relation: :same_as, second: 3 })
   record.state(Statement { first: 3, relation: :same_as, second: 4 })

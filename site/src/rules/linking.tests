@@ -23,14 +23,14 @@ test "a correction gives no link once its contact has been painted out" {
   expect links_in(record) == []
 }
 
-test "the one that caps the other is the later, whichever is dug" {
+test "a deposit that caps another is the later, whichever of them is dug" {
   record = recorded(["11111", "12221"])
   expect links_in(dug(record, [2])) == [seals(1, 2)]
   expect links_in(dug(record, [1])) == [cuts(1, 2)]
     and links_in(dug(record, [1, 2])) == [cuts(1, 2)]
 }
 
-test "if neither caps the other, or both do, it's the only one that's dug that is the later" {
+test "if neither of a pair caps the other, or both do, the later is the only one that's dug" {
   record = recorded(each(["1111", "1221"], ["1", "2", "1"], ["12"]))
   expect links_in(dug(record, [2])) == [cuts(2, 1)] and links_in(dug(record, [1])) == [cuts(1, 2)]
   expect links_in(dug(record, [1, 2])) == []
@@ -44,7 +44,7 @@ test "a correction keeps a dug pair to its contacts, but only while it's painted
   expect links_in(record) == []
 }
 
-test "deposits that are stated to be the same don't share a tick" {
+test "a deposit isn't taken as dug because it's stated to be the same as one that is" {
   var record = dug(recorded(["123"]), [1])
   record.state(Statement { first: 1, relation: :same_as, second: 3 })
   expect links_in(record).filter(link => link.source != :equated) == [cuts(1, 2)]

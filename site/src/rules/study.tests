@@ -13,7 +13,7 @@ test "an earliest date that an undisputed sample also gives is in no doubt, whic
   expect found.limits(1).floor?.deposit == 3
 }
 
-test "so is a latest date" {
+test "a latest date that an undisputed sample also gives is in no doubt, whichever came first" {
   (in_one, in_two, rival) = (sample(0, 0, 10, 50), sample(1, 0, 10, 50), sample(0, 0, 100, 200))
   found = studied(recorded(["12", "33"]), each([in_one, in_two, rival], [in_two, in_one, rival]))
   expect found.limits(3).latest() == 50 and not found.is_in_doubt(3)

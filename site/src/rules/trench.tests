@@ -96,7 +96,7 @@ test "a deposit stays left out when it's renumbered, and when its record is read
   expect opened.deposits.keys().filter(number => opened.is_left_out(number)) == [20]
 }
 
-test "putting all back takes off those ticks, and changes nothing else" {
+test "putting all back leaves nothing out of the diagram, and changes nothing else" {
   before = dug(annotated(), [3])
   var record = leaving_out(before, [2, 3])
   record.put_all_back()

@@ -25,7 +25,7 @@ test "an unreadable wall can be downloaded, through changes and reloads, until i
   expect tab.count(css(".alert")) == 0 and tab.is_visible("Deposit 15")
 }
 
-test "a dismissal lasts if it comes before any change, but doesn't hide a later mishap" {
+test "an unreadable wall dismissed before any change stays so, but doesn't hide a later one" {
   tab = open_tab("/")
   tab.store(each(TabStorageArea.unsent, TabStorageArea.local), "trench", "damaged")
   tab.click("Dismiss")
@@ -41,7 +41,7 @@ test "a dismissal lasts if it comes before any change, but doesn't hide a later 
   expect downloaded(tab) == "damaged"
 }
 
-test "the text is downloaded exactly, wherever this build or an earlier one kept it" {
+test "an unreadable wall is downloaded exactly, wherever this build or an earlier one kept it" {
   text = each("", " \{\"title\": \"Früher\r\n\t")
   tab = open_tab("/")
   tab.click("New pit")
@@ -65,7 +65,7 @@ test "each unreadable wall has its own offer" {
   expect downloaded(tab) == "second"
 }
 
-test "a dismissal reaches other tabs, and doesn't touch a wall that one has saved meanwhile" {
+test "dismissing an unreadable wall reaches other tabs, and spares a wall saved meanwhile" {
   (tab, other) = (open_tab("/"), open_tab("/"))
   tab.store(:unsent, "trench", "damaged")
   other.reload()
@@ -89,7 +89,7 @@ test "with storage full, neither the unreadable wall nor unsaved work is lost by
   expect tab.count(css(".alert")) == 0 and tab.is_visible("Deposit 15")
 }
 
-test "a tab that missed the damage makes the offer once it tries to save" {
+test "a tab that missed damage to the saved wall offers its text once it tries to save" {
   tab = open_tab("/")
   if each(false, true) { tab.click("New wall") }
   tab.store(:unsent, "trench", "damaged", is_heard: false)

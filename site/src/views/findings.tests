@@ -14,7 +14,7 @@ import ../testing {
 
 with test_tabs
 
-test "the sherd is shown with both samples that it conflicts with, and the chain to each" {
+test "Mill Lane's sherd is shown with both samples that it conflicts with, and the chain to each" {
   tab = open_tab("/")
   expect headings(tab) == ["S2 Iron Age sherd seems too old for its position"]
   expect tab.texts(css(".finding li > span")) == [
@@ -24,7 +24,7 @@ test "the sherd is shown with both samples that it conflicts with, and the chain
   expect tab.texts(css(".pin.troubled")) == ["S1", "S2", "S3"]
 }
 
-test "marking the sherd residual dates the wall, and the sherd stays in sight" {
+test "marking Mill Lane's sherd residual dates the wall, and the sherd stays in sight" {
   tab = open_tab("/")
   tab.click("Mark S2 residual")
   expect dates(tab, 12) == "AD 20–138" and dates(tab, 14) == "AD 60 or earlier"
@@ -36,7 +36,7 @@ test "marking the sherd residual dates the wall, and the sherd stays in sight" {
   expect dates(tab, 12) == "Dates conflict" and tab.count(css(".all-clear")) == 0
 }
 
-test "excusing one of the other samples leaves the rest of the conflict" {
+test "excusing one of a suspect's two rivals leaves its conflict with the other" {
   tab = open_tab("/")
   tab.click("Mark S3 intrusive")
   expect tab.texts(css(".pin.troubled")) == ["S1", "S2"]
@@ -129,7 +129,7 @@ test "a sample whose pin is dragged to the bare wall is reported" {
   expect dates(tab, 3) == "AD 210 or later"
 }
 
-test "a circle lists reversed contacts and statements too, and can be settled from there" {
+test "a circle lists its reversed contacts and its statements, and can be settled from that list" {
   var record = recorded(["13", "22"])
   record.correct(Contact { upper: 3, lower: 2 }, :reversed)
   record.state(Statement { first: 3, relation: :later_than, second: 1 })

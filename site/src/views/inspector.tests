@@ -125,7 +125,7 @@ test "a date that two samples give is credited to the undisputed one, and has no
   expect card_facts(tab)[0] == "Not before AD 100, by S{credited} in 3"
 }
 
-test "the cards give a date its question mark too" {
+test "a doubtful date has its question mark on a deposit's card and on a sample's" {
   // S2 and S3 conflict, and S2 narrows S1.
   samples = [sample(0, 0, 60, 300), sample(0, 1, 100, 200), sample(0, 1, 10, 50)]
   tab = open_with(pinned(recorded(["1", "2"]), samples))

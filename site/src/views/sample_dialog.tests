@@ -35,7 +35,7 @@ test "dates that can't be right are explained, and nothing is pinned until they'
   expect dates(tab, 4) == "AD 400"
 }
 
-test "a form that's left half filled is forgotten" {
+test "a sample's form that's left half filled is forgotten" {
   tab = open_tab("/")
   pin(tab, 17, 30, "400", "soon")
   tab.press("escape")
@@ -52,7 +52,7 @@ test "a pin that's dragged to another deposit dates that one, but a click doesn'
   expect dates(tab, 4) == "AD 1180–1350" and dates(tab, 3) == "AD 210 or later"
 }
 
-test "a finger drags a pin too, and doesn't scroll the page instead" {
+test "a finger drags a pin, and doesn't scroll the page instead" {
   tab = open_with(examples.mill_lane(), has_touch: true)
   stroke(tab, [(120, 46), (116, 33), (17, 27)], hand: :finger)
   expect dates(tab, 4) == "AD 1180–1350"
@@ -115,7 +115,7 @@ test "an edit is saved only if the sample still has the name and dates that the 
   expect tab.count(css("dialog [role=alert]"), showing: "Another tab") == Int(not can_save)
 }
 
-test "a click beside the form doesn't throw away what's been typed" {
+test "a click beside a sample's form doesn't throw away what's been typed" {
   tab = open_tab("/")
   pin(tab, 17, 30, "400", "soon")
   tab.point_at(css("dialog"), -40.0, 40.0)

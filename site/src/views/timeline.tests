@@ -21,7 +21,7 @@ test "bars show each deposit's years, and each sample's range before and after n
   expect tab.count(css(".lane")) == 8 and tab.count(css(".lane .kept")) == 5
 }
 
-test "rows run from the latest deposit to the earliest, whatever their numbers" {
+test "the rows of Dates run from the latest deposit to the earliest, whatever their numbers" {
   tab = open_tab("/")
   tab.click("Deposit 1")
   renumber(tab, "99")
@@ -61,7 +61,7 @@ fn expect_a_legible_scale(tab: BrowserTab, earliest: Year, latest: Year) {
   }
 }
 
-test "the scale can be read on a phone, with samples over a million years old" {
+test "the scale in Dates can be read on a phone, with samples over a million years old" {
   tab = open_dates((-1_200_000, -800_000), (-2_600_000, -1_900_000))
   tab.resize(390, 800)
   expect_a_legible_scale(tab, -2_600_000, -800_000)
@@ -75,7 +75,7 @@ const spans: List<(Year, Year)> = [
   (-450, 1350), (-1, 1), (1995, 2018), (9999, 9999),
 ]
 
-test "the scale can be read whatever its years, in any window and on paper" {
+test "the scale in Dates can be read whatever its years, in any window and on paper" {
   set_time_limit(120s)
   (earliest, latest) = spans[each(0..spans.size)]
   tab = open_dates((latest, latest), (earliest, latest))
