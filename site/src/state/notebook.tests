@@ -125,3 +125,16 @@ test "no change is saved over work that this tab hasn't seen, and the tab then c
   expect tab.texts(css(".toast")).map(text => text.contains("Another tab")) == [true]
   expect tab.count(css("[aria-label=Undo]:disabled, [aria-label=Redo]:disabled")) == 2
 }
+
+test "just the last 200 changes can be undone" {
+  set_time_limit(5m)
+  tab = open_tab("/")
+  tab.click("Deposit 1")
+  for _ in 0..201 { tab.click("Dug") }
+  for _ in 0..200 {
+    expect tab.is_enabled("Undo")
+    tab.click("Undo")
+  }
+
+  expect tab.is_disabled("Undo") and tab.is_checked("Dug")
+}

@@ -146,3 +146,10 @@ test "a wall opens with each of its statements once, however it arrives" {
   tab.click("New pit")
   expect tab.is_visible("Deposit 4")
 }
+
+test "a wall whose title is blank is downloaded as Wall.json" {
+  tab = open_tab("/")
+  tab.type("Title of this wall", "   ")
+  tab.click("Download")
+  expect tab.downloads()[0].name == "Wall.json"
+}

@@ -9,7 +9,7 @@ import ../rules/wall { Cell }
 import ../rules/years { Range }
 import ../testing {
   dates, download_to_another_browser, headings, is_all_clear, lines, open_with,
-  paint_over_the_sherd, renumber, stroke, these,
+  paint_over_the_sherd, pin, renumber, stroke, these,
 }
 
 with test_tabs
@@ -287,4 +287,18 @@ test "a contact that's set aside spares its pair the question, but only while it
   var record = recorded(rows)
   record.correct(Contact { upper: 1, lower: 2 }, :set_aside)
   expect open_with(record).count(css(".question")) == asked
+}
+
+test "two samples in one deposit conflict if their ranges don't overlap, until one is excused" {
+  tab = open_tab("/")
+  tab.click("Blank wall")
+  stroke(tab, [(2, 40), (158, 40)])
+  pin(tab, 40, 55, "AD 100", "AD 150")
+  pin(tab, 100, 55, "AD 200", "AD 250")
+  expect dates(tab, 1) == "Dates conflict"
+  expect headings(tab) == ["S1 seems too old for its position"]
+  expect tab.texts(css(".finding li > span")) == ["S2, AD 200–250 (both are in 1)"]
+
+  tab.click("Mark S1 residual")
+  expect dates(tab, 1) == "AD 200–250" and is_all_clear(tab)
 }

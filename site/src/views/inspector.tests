@@ -1,4 +1,4 @@
-import test_tabs { BrowserTab, css, open_tab }
+import test_tabs { BrowserTab, css, open_tab, wait }
 import ../rules/sketches { pinned, recorded, sample }
 import ../testing {
   card_dates, card_facts, card_heading, card_rows, card_values, dates, headings, lines, open_with,
@@ -133,4 +133,22 @@ test "a doubtful date has its question mark on a deposit's card and on a sample'
   expect card_dates(tab) == "AD 100–300?"
   tab.click(css(".facts button", text: "S1"))
   expect card_values(tab) == ["AD 60–300", "1 Silt", "AD 100–300?", "Narrowed to AD 100–300?"]
+}
+
+test "a number outside 1 to 9999 is refused, and new deposits fill the gaps once 9999 is taken" {
+  tab = open_tab("/")
+  tab.click("Deposit 4")
+  for refused in ["0", "10000", "four"] {
+    renumber(tab, refused)
+    expect tab.is_visible("A deposit's number has to be from 1 to 9999.")
+    expect tab.value("Number") == "4"
+    wait(1m)
+    expect tab.count(css(".toast")) == 0
+  }
+
+  renumber(tab, "9999")
+  for added in [4, 15] {
+    tab.click("New layer")
+    expect card_heading(tab) == "Deposit {added}"
+  }
 }

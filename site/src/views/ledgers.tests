@@ -1,4 +1,4 @@
-import test_tabs { css, open_tab, role }
+import test_tabs { BrowserTab, css, open_tab, role }
 import ../rules/sketches { pinned, recorded, sample }
 import ../rules/trench { Trench }
 import ../testing { lines, open_with, stroke, table_rows, these }
@@ -45,6 +45,10 @@ test "a correction whose contact is painted out gives no line, and is listed" {
   expect lines(tab) == these("") and tab.count(css(".lapsed li")) == 1
 }
 
+fn sample_order(tab: BrowserTab) -> Text {
+  table_rows(tab).map(row => Text(row.first_bytes(2))).join(" ")
+}
+
 test "each sample is listed with what the sequence makes of it" {
   tab = open_tab("/")
   tab.click("Samples")
@@ -61,7 +65,7 @@ test "each sample is listed with what the sequence makes of it" {
   expect tab.is_visible(role(:tab, "Findings 1"))
 
   tab.click(css("th button", showing: "In deposit"))
-  expect table_rows(tab).map(row => Text(row.first_bytes(2))).join(" ") == "S8 S6 S5 S4 S2 S7 S3 S1"
+  expect sample_order(tab) == "S8 S6 S5 S4 S2 S7 S3 S1"
 }
 
 test "an empty trench has a sentence in place of each table" {
@@ -88,4 +92,20 @@ test "the table of samples cuts no long date short" {
     tab.resize(width, 800)
     expect not tab.overflows_horizontally(css("tbody td, tbody td *"))
   }
+}
+
+test "Samples sorts by the years of its ranges, and Contacts by the numbers of its lengths" {
+  tab = open_tab("/")
+  tab.click("Samples")
+  for order in ["S2 S1 S3 S7 S4 S5 S6 S8", "S8 S6 S5 S4 S7 S3 S1 S2"] {
+    tab.click(css("th button", showing: "Its own range"))
+    expect sample_order(tab) == order
+  }
+
+  tab.click("Contacts")
+  tab.click(css("th button", showing: "Length"))
+  lengths =
+    tab.texts(css("tbody td:nth-child(3)")).filter_map(it => it.replace(" cm", "").to_float())
+  expect lengths.size == 28 and lengths == lengths.sorted_by(it => it)
+  expect lengths[0] == 10.0 and lengths[27] == 400.0 and lengths.has(80.0) and lengths.has(105.0)
 }

@@ -168,3 +168,20 @@ test "the keys give a sample to what its pin is dropped on, even where it began"
   for key in ["space", "right", "left", "space"] { tab.press(key) }
   expect card_values(tab)[1] == "14 River gravel"
 }
+
+test "the form tells a sample on the bare wall from one that's on paint but in no deposit" {
+  tab = open_tab("/")
+  tab.click("Sample")
+  stroke(tab, [(150, 1)])
+  expect tab.is_visible("It's pinned to the bare wall, so it won't date anything yet.")
+  tab.click("Cancel")
+
+  tab.click("Deposit 14")
+  tab.click("Block")
+  stroke(tab, [(116, 45), (124, 70)])
+  tab.click("Deposit 3")
+  tab.click("Remove deposit")
+  tab.click("S8 Glazed jug")
+  tab.click("Edit sample")
+  expect tab.is_visible("It isn't in any deposit, so it won't date anything yet.")
+}

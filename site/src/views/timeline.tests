@@ -1,7 +1,8 @@
 import test_tabs { BrowserTab, css, open_tab }
+import ../examples
 import ../rules/sketches { pinned, recorded, sample }
 import ../rules/years { Range, Year, parse_year }
-import ../testing { open_with, renumber }
+import ../testing { card_facts, open_with, renumber }
 
 with test_tabs
 
@@ -89,4 +90,22 @@ test "the scale in Dates can be read whatever its years, in any window and on pa
   tab.resize(700, 800)
   tab.set_printing(true)
   expect_a_legible_scale(tab, earliest, latest)
+}
+
+// Each row's title and dates.
+fn periods(tab: BrowserTab) -> List<Text> {
+  tab.texts(css(".period > button, .period > .when")).chunks(2).map(it => "{it[0]}: {it[1]}")
+}
+
+test "a circle has one row in Dates and is named on the card, until its pit is marked dug" {
+  tab = open_with(examples.bell_pit())
+  tab.click("Deposit 4")
+  tab.click("Dates")
+  expect card_facts(tab).has("In a circle with 5")
+  expect periods(tab).size == 5 and periods(tab)[3] == "Circle of 4 and 5: Dates conflict"
+
+  tab.click("Dug")
+  expect not tab.has_text(css(".inspector"), "circle") and card_facts(tab).has("No order with 3")
+  expect periods(tab).size == 6 and periods(tab).has("4 Pit fill: 400–200 BC")
+  expect periods(tab).has("5 Clay with flints: 410 BC or earlier")
 }
