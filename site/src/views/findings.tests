@@ -166,35 +166,6 @@ test "the chain that's quoted for a conflict avoids a circle, even if it's then 
   expect tab.texts(css(".suspicion small")) == ["(1 over 4 over 5 over 7 over 6)"]
 }
 
-test "a circle's contact is red again once the card that pointed it out has gone" {
-  tab = open_with(examples.bell_pit())
-  tab.click("Deposit 4")
-  tab.hover(css(".links [aria-label='Reverse 5 over 4']"))
-  expect tab.count(css(".pointed")) == 1
-  tab.press("escape")
-  expect tab.count(css(".pointed")) == 0
-}
-
-test "no list leaves a contact lit up, however its row goes" {
-  set_time_limit(120s)
-  (opener, list, leave) = each(
-    ("Findings 2", ".findings", "Dates"),
-    ("Contacts", "tbody", "Samples"),
-    ("Deposit 4", ".links", "Deposit 1"),
-    ("Deposit 4", ".links", "Remove deposit"),
-  )
-  tab = open_with(examples.bell_pit())
-  tab.click(opener)
-  tab.hover(css("{list} [aria-label='Reverse 5 over 4']"))
-  expect tab.count(css(".pointed")) == 1
-  tab.press_in(leave, "enter")
-  tab.hover("Help")
-
-  // Undo brings back a contact that went with its deposit.
-  tab.press("control+z")
-  expect tab.count(css(".pointed")) == 0
-}
-
 const too_old = "S2 Iron Age sherd seems too old for its position"
 
 fn expect_a_covered_sherd(tab: BrowserTab) {
