@@ -7,20 +7,14 @@ import ../rules/links { Correction, Reading, Statement }
 import ../rules/trench { Sample }
 import ../rules/wall { Number }
 import ./notebook
-import ./selection
 
-// The button that had the focus goes with the change, and would never say that it was left.
 pub fn correct(contact: Contact, correction: Correction?) {
-  selection.point_out(none)
   notebook.change(it => it.correct(contact, correction))
 }
 
 pub fn give_reading(reading: Reading) { notebook.change(it => it.give_reading(reading)) }
 
-pub fn withdraw_reading(pair: Pair) {
-  selection.point_out(none)
-  notebook.change(it => it.withdraw_reading(pair))
-}
+pub fn withdraw_reading(pair: Pair) { notebook.change(it => it.withdraw_reading(pair)) }
 
 pub fn state(statement: Statement) {
   if notebook.change(it => it.state(statement)) == :needless {

@@ -8,7 +8,11 @@ import ../rules/wall { Number }
 // Renumbering swaps two keys, so no two numbers ever share one.
 var swapped = Map<Number, Number>()
 
+// Whatever holds a number itself can tell by this that it may be out of date.
+pub var renumberings = 0
+
 pub fn follow(from: Number, to: Number) {
+  @renumberings += 1
   (moved, spare) = (deposit(from), deposit(to))
   @swapped[to] = moved
   @swapped[from] = spare

@@ -1,14 +1,10 @@
 // What the user has picked out, to paint with or to read about.
-import ../rules/boundaries { Stretch }
 import ../rules/order { Standing }
 import ../rules/wall { Number }
 import ./notebook
 
 var last_deposit: Number? = none
 var last_sample: Number? = none
-
-// The stretch whose row is under the pointer, which is lit up on the wall.
-pub var stretch: Stretch? = none
 
 // The choice lapses while its deposit doesn't exist, as after an Undo.
 pub live deposit: Number? = if @last_deposit is some(it) and notebook.record.deposits.has(it) {
@@ -25,16 +21,12 @@ pub live sample: Number? = if @last_sample is some(it) and notebook.record.sampl
 
 pub fn choose_deposit(number: Number?) { (@last_deposit, @last_sample) = (number, none) }
 
-// A deposit that's renumbered stays chosen, if it was. A stretch that's lit may have the old
-// number.
+// A deposit that's renumbered stays chosen, if it was.
 pub fn follow(from: Number, to: Number) {
   if @last_deposit == from { @last_deposit = to }
-  @stretch = none
 }
 
 pub fn choose_sample(id: Number) { (@last_deposit, @last_sample) = (none, id) }
-
-pub fn point_out(pointed_at: Stretch?) { @stretch = pointed_at }
 
 // How another deposit stands to the chosen one.
 pub fn standing_of(number: Number) -> Standing? {

@@ -4,9 +4,9 @@ import extra/data_table { column }
 import ../rules/boundaries { Stretch }
 import ../state/notebook
 import ../state/row_keys
-import ../state/selection
 import ../wording
 import ./evidence { StatementRow, StretchButtons, StretchRow, WithdrawReading }
+import ./lighting { LightingTableRow }
 
 data ContactEntry { stretch: Stretch, upper: Text, lower: Text, length: F64, outcome: Text }
 ContactEntry is fields.Fields
@@ -42,13 +42,12 @@ pub view ContactTable() {
     class="ledger"
   >
     view row(index, row) {
-      <data_table.TableRow
+      <LightingTableRow
+        stretch={row.record.stretch}
         table={@table}
         index={index}
         row={row}
         cell={ContactCell}
-        on.pointerenter={selection.point_out(row.record.stretch)}
-        on.pointerleave={selection.point_out(none)}
       />
     }
   </data_table.Table>

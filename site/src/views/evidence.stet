@@ -6,8 +6,8 @@ import ../rules/contacts { Contact }
 import ../rules/links { Link, Reading, Statement, readings_for }
 import ../state/judgments
 import ../state/notebook
-import ../state/selection
 import ../wording
+import ./lighting { LightingItem, VanishingButton }
 
 pub view LinkRow(link: Link) {
   if link.stretch() is some(stretch) {
@@ -24,13 +24,7 @@ pub view LinkRow(link: Link) {
 }
 
 pub view StretchRow(stretch: Stretch) {
-  <li
-    class="evidence"
-    on.pointerenter={selection.point_out(stretch)}
-    on.pointerleave={selection.point_out(none)}
-    on.focusin={selection.point_out(stretch)}
-    on.focusout={selection.point_out(none)}
-  >
+  <LightingItem class="evidence" stretch={stretch}>
     <span>
       {wording.stretch_text(notebook.study, stretch)}
       <small class="muted">
@@ -51,20 +45,10 @@ pub view StretchRow(stretch: Stretch) {
       </small>
     </span>
     <StretchButtons stretch={stretch}/>
-  </li>
-}
-
-// Every row that points out a stretch has one of these, since a row that's removed never hears that
-// it was left.
-pub view StopPointingWhenGone(stretch: Stretch) {
-  task stop_pointing {
-    on_exit(() => if selection.stretch == stretch { selection.point_out(none) })
-    await sleep(forever)
-  }
+  </LightingItem>
 }
 
 pub view StretchButtons(stretch: Stretch) {
-  <StopPointingWhenGone stretch={stretch}/>
   <span class="buttons">
     if stretch is :contact(contact) {
       <CorrectionButtons contact={contact}/>
@@ -97,39 +81,43 @@ view ReadingMenu(pair: Pair) {
 }
 
 pub view WithdrawReading(reading: Reading) {
-  <button
+  <VanishingButton
     class="small"
     aria-label="Withdraw {wording.reading_text(reading)}"
     on.click={judgments.withdraw_reading(reading.pair())}
   >
     "Withdraw"
-  </button>
+  </VanishingButton>
 }
 
 view CorrectionButtons(contact: Contact) {
   live name = "{contact.upper} over {contact.lower}"
 
   if notebook.record.corrections.has(contact) {
-    <button class="small" aria-label="Restore {@name}" on.click={judgments.correct(contact, none)}>
+    <VanishingButton
+      class="small"
+      aria-label="Restore {@name}"
+      on.click={judgments.correct(contact, none)}
+    >
       "Restore"
-    </button>
+    </VanishingButton>
   } else {
-    <button
+    <VanishingButton
       class="small"
       aria-label="Reverse {@name}"
       data-tip="Say that {contact.lower} is really the later"
       on.click={judgments.correct(contact, :reversed)}
     >
       "Reverse"
-    </button>
-    <button
+    </VanishingButton>
+    <VanishingButton
       class="small"
       aria-label="Set aside {@name}"
       data-tip="Say that this contact gives no order"
       on.click={judgments.correct(contact, :set_aside)}
     >
       "Set aside"
-    </button>
+    </VanishingButton>
   }
 }
 

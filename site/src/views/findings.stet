@@ -1,5 +1,5 @@
 // Everything in the record that doesn't add up, with the ways to settle it.
-import ../rules/boundaries { Pair, Stretch }
+import ../rules/boundaries { Pair }
 import ../rules/dating { Conflict, Oddity, Suspect, by_suspect }
 import ../rules/links { Link, readings_for }
 import ../rules/routes { shortest_chain, way_round }
@@ -11,7 +11,8 @@ import ../state/notebook
 import ../state/row_keys
 import ../state/selection
 import ../wording
-import ./evidence { LinkRow, StopPointingWhenGone }
+import ./evidence { LinkRow }
+import ./lighting { LightingArticle }
 
 live circles = notebook.study.circles()
 live suspects = by_suspect(notebook.study.conflicts)
@@ -166,16 +167,7 @@ view Misplacement(id: Number) {
 }
 
 view Question(pair: Pair) {
-  live boundary = Stretch.boundary(pair)
-
-  <article
-    class="finding question"
-    on.pointerenter={selection.point_out(@boundary)}
-    on.pointerleave={selection.point_out(none)}
-    on.focusin={selection.point_out(@boundary)}
-    on.focusout={selection.point_out(none)}
-  >
-    <StopPointingWhenGone stretch={@boundary}/>
+  <LightingArticle class="finding question" stretch={:boundary(pair)}>
     <h3>"{pair.low} and {pair.high} touch, but have no order"</h3>
     <span class="buttons">
       for reading in readings_for(pair) key row_keys.reading(reading) {
@@ -184,7 +176,7 @@ view Question(pair: Pair) {
         </button>
       }
     </span>
-  </article>
+  </LightingArticle>
 }
 
 // A sample that the user has doubted stays in sight.

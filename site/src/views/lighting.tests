@@ -1,4 +1,3 @@
-// When the rows of evidence light their boundaries on the wall, and when the light goes out.
 import test_tabs { BrowserTab, css }
 import ../examples
 import ../rules/links { Reading }
@@ -7,8 +6,8 @@ import ../testing { open_with, renumber }
 
 with test_tabs
 
-// The boundary that's lit, as "first-second".
-fn lit(tab: BrowserTab) -> Text? {
+// Gives its two deposits, as in "5-4".
+fn lit_boundary(tab: BrowserTab) -> Text? {
   if tab.count(css(".pointed")) == 0 {
     none
   } else {
@@ -26,14 +25,14 @@ test "a row lights its boundary under the pointer, and with the focus unless it'
   tab = open_with(recorded(["13", "2.", "1."]))
   tab.click(opener)
   tab.hover(css(control))
-  expect lit(tab) == boundary
+  expect lit_boundary(tab) == boundary
   tab.hover("Help")
-  expect lit(tab) is none
+  expect lit_boundary(tab) is none
 
   tab.focus(css(control))
-  expect lit(tab) == if opener == "Contacts" { none } else { some(boundary) }
+  expect lit_boundary(tab) == if opener == "Contacts" { none } else { some(boundary) }
   tab.focus("Help")
-  expect lit(tab) is none
+  expect lit_boundary(tab) is none
 }
 
 test "a correction, or withdrawing a reading, puts the light out though its row stays" {
@@ -46,9 +45,9 @@ test "a correction, or withdrawing a reading, puts the light out though its row 
     button = css("{list} [aria-label='{label}']")
     tab.hover("Help")
     tab.hover(button)
-    expect lit(tab) is not none
+    expect lit_boundary(tab) is not none
     tab.press_in(button, "enter")
-    expect lit(tab) is none
+    expect lit_boundary(tab) is none
   }
 }
 
@@ -60,22 +59,22 @@ test "a renumbering puts the light out, whichever pair is lit, and other changes
   tab.press_in("Leave out of the diagram", "space")
   tab.press("control+z")
   renumber(tab, "3")
-  expect lit(tab) is not none
+  expect lit_boundary(tab) is not none
   renumber(tab, "2")
-  expect lit(tab) is none
+  expect lit_boundary(tab) is none
 
   tab.hover("Help")
   tab.hover(css("tbody [aria-label='Reverse 2 over 3']"))
-  expect lit(tab) == "2-3"
+  expect lit_boundary(tab) == "2-3"
 }
 
 test "a circle's contact is red again once the card that pointed it out has gone" {
   tab = open_with(examples.bell_pit())
   tab.click("Deposit 4")
   tab.hover(css(".links [aria-label='Reverse 5 over 4']"))
-  expect lit(tab) == "5-4"
+  expect lit_boundary(tab) == "5-4"
   tab.press("escape")
-  expect lit(tab) is none
+  expect lit_boundary(tab) is none
 }
 
 test "no list leaves a contact lit up, however its row goes" {
@@ -89,11 +88,11 @@ test "no list leaves a contact lit up, however its row goes" {
   tab = open_with(examples.bell_pit())
   tab.click(opener)
   tab.hover(css("{list} [aria-label='Reverse 5 over 4']"))
-  expect lit(tab) == "5-4"
+  expect lit_boundary(tab) == "5-4"
   tab.press_in(leave, "enter")
   tab.hover("Help")
 
   // Undo brings back a contact that went with its deposit.
   tab.press("control+z")
-  expect lit(tab) is none
+  expect lit_boundary(tab) is none
 }

@@ -8,6 +8,7 @@ import ../state/easel
 import ../state/notebook
 import ../state/number_entry
 import ../state/selection
+import ./lighting
 import ./pins { Pins }
 import ./soils { Soil }
 
@@ -127,7 +128,7 @@ view Stretches() {
       <StretchMark class="circular" stretch={stretch}/>
     }
   }
-  if selection.stretch is some(stretch) { <StretchMark class="pointed" stretch={stretch}/> }
+  if lighting.lit is some(stretch) { <StretchMark class="pointed" stretch={stretch}/> }
 }
 
 view StretchMark(stretch: Stretch, ...g) {
