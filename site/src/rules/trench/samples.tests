@@ -1,10 +1,7 @@
 // Follows samples through random runs of changes, beside a plain model in which each is a bag with
 // a deposit's number on it.
-import json
-import ./rules/sketches { recorded, sample }
-import ./rules/study { Study }
-import ./rules/trench { Deposit, Sample, Trench }
-import ./rules/wall { Cell, Number }
+import ../sketches { recorded, sample }
+import ../study { Study }
 
 // These are a cell of the top row, a deposit or a sample.
 type Small = Int where 1 <= it <= 3
