@@ -1,7 +1,6 @@
 // What the diagram shows of the sequence, once the user has left some deposits out of it. The order
 // and the dates are still worked out from all of them.
 import ./chains { has_chain }
-import ./dating { Conflict }
 import ./links { Link }
 import ./matrix
 import ./order { Order, is_later }
@@ -244,64 +243,6 @@ pub fn Excerpt.missing_from_conflicts(self, found: Study) -> List<Number> {
   @left_out.filter(
     number => found.conflicts.any(it => it.older.deposit == number or it.younger.deposit == number)
   )
-}
-
-// Whatever is left out, each deposit of a circle is in a red box, or is warned of.
-pub proof fn no_circle_is_hidden(record: Trench, group: Group, member: Number) {
-  require Study(record).circles().has(group) and group.members.has(member)
-
-  spec shown = Excerpt(Study(record), record)
-  claim shown.missing_from_circles(Study(record)).has(member)
-    or any box in shown.boxes { box.is_circular() and box.members.has(member) }
-}
-
-// Whatever is left out, the deposit of each sample in a conflict is in a box that has no possible
-// date, or is warned of.
-pub proof fn no_conflict_is_hidden(record: Trench, conflict: Conflict, number: Number) {
-  require Study(record).conflicts.has(conflict)
-  require number == conflict.older.deposit or number == conflict.younger.deposit
-
-  spec found = Study(record)
-  spec shown = Excerpt(found, record)
-  claim shown.missing_from_conflicts(found).has(number) or any box in shown.boxes {
-    box.members.has(number) and found.limits(box.group.head).is_impossible()
-  }
-
-  // The younger sample holds the deposit up past the year to which the older holds it down.
-  chains.has_empty_chain(found.order.links, number)
-  prove found.limits(number).is_impossible()
-  prove every find in found.finds { record.deposits.has(find.deposit) }
-  prove record.deposits.has(number)
-  is_shown_or_named(record, number)
-  prove if shown.left_out.has(number) { shown.missing_from_conflicts(found).has(number) }
-  prove every box in shown.boxes {
-    if box.members.has(number) { found.limits(box.group.head).is_impossible() }
-  } by {
-    if box.members.has(number) { study.members_share_their_dates(found, box.group, number) }
-  }
-}
-
-// Every deposit is either in the diagram or named under it, and never both. Nothing else is either.
-pub proof fn is_shown_or_named(record: Trench, number: Number) {
-  spec shown = Excerpt(Study(record), record)
-  spec is_shown = any box in shown.boxes { box.members.has(number) }
-  claim (is_shown or shown.left_out.has(number)) == record.deposits.has(number)
-  claim not (is_shown and shown.left_out.has(number))
-  claim every box in shown.boxes { box.members.all_distinct(member => member) }
-  claim every at, box in shown.boxes {
-    every earlier in 0..at {
-      not (box.members.has(number) and shown.boxes[earlier].members.has(number))
-    }
-  }
-
-  found = Study(record)
-  prove every box in shown.boxes { box.group.members.all_distinct(member => member) } by {
-    prove found.groups.has(box.group)
-  }
-
-  prove every box in shown.boxes {
-    if box.members.has(number) { box.group.head == head_of(found.order, number) }
-  }
 }
 
 // Of the links between deposits that are in the diagram, just those that are called drawn have a

@@ -1,36 +1,37 @@
 // Puts the rules together, to work out all that follows from a trench's record.
-import ./boundaries { Pair, Stretch, Survey, do_touch, pair_of, survey_of }
+import ./boundaries { Pair, Stretch, Survey, do_touch, survey_of }
 import ./chains { has_chain }
 import ./contacts { Contact }
 import ./dating { Conflict, Find, Limits, find_conflicts, holds_down, holds_up, limits_of }
 import ./linking { gather_links, is_settled, is_vouched_for, stretches_of }
-import ./links { Correction, Link, Statement }
+import ./links { Correction, Link }
 import ./order { Order }
 import ./sequence { Group, Line, are_lines_of, head_of, is_in_a_circle }
 import ./trench { Sample, Trench }
 import ./wall { Number }
 import ./years { Year }
 
+part study/question_marks
+
 pub type Study {
   pub readonly survey: Survey,
   // The rows that list every touching pair.
   pub readonly stretches: List<Stretch>,
   pub readonly order: Order,
-  // The order without the links of its circles, which tells what's safe from what leans on a
-  // circle.
-  pub readonly firm_order: Order,
   pub readonly groups: List<Group>,
   pub readonly lines: Set<Line>,
   pub readonly finds: List<Find>,
   pub readonly conflicts: List<Conflict>,
-  // The finds that are in no conflict.
-  pub readonly firm_finds: List<Find>,
   // The samples that are in no deposit, and so date nothing.
   pub readonly strays: List<Number>,
   // The samples that are in a deposit, but whose pins lie on another or on bare wall.
   pub readonly displaced: List<Number>,
   // The pairs that touch but have no order, which the user is asked about.
   pub readonly questions: List<Pair>,
+  // The order without the links of its circles, and the finds that are in no conflict. A date that
+  // these alone give needs no question mark.
+  pub readonly firm_order: Order,
+  pub readonly firm_finds: List<Find>,
 }
   claim are_lines_of(@order, @lines.keys())
   claim every group in @groups {
@@ -151,7 +152,7 @@ pub fn Study.new(record: Trench) -> Study {
   }
 }
 
-spec fn has_a_contact_set_aside(record: Trench, pair: Pair) -> Bool {
+pub spec fn has_a_contact_set_aside(record: Trench, pair: Pair) -> Bool {
   any contact in [pair.low_over_high(), pair.high_over_low()] {
     contacts.is_painted(record.wall, contact)
       and record.corrections.get(contact) == Correction.set_aside
@@ -181,140 +182,6 @@ fn find_for(record: Trench, id: Number) -> Find? {
 fn is_displaced(record: Trench, id: Number) -> Bool {
   sample = record.samples.get(id) else return false
   sample.deposit is not none and sample.deposit != record.wall.under(sample.place)
-}
-
-// Two deposits that touch are never left unordered, unless the user said so or is asked about them.
-pub proof fn no_pair_is_quietly_unordered(record: Trench, pair: Pair) {
-  require do_touch(record.wall, pair)
-
-  spec found = Study(record)
-  claim found.order.standing(pair.low, pair.high) != :unordered
-    or found.questions.has(pair)
-    or has_a_contact_set_aside(record, pair)
-    or any it in record.readings { it.pair() == pair and it.verb == :no_order }
-
-  // Any other reading is a link, and so a chain.
-  prove found.survey.touches(pair)
-  if record.reading_of(pair) is some(it) and it.verb != :no_order {
-    link = Link { later: it.first, earlier: it.second, source: :read(it.verb) }
-    prove is_vouched_for(link, found.survey, record)
-    chains.has_empty_chain(found.order.links, link.later)
-    chains.extends(found.order.links, link.later, link)
-  }
-}
-
-// Every link is between deposits that touch on the wall, or that the user made a statement about.
-pub proof fn no_link_comes_from_nowhere(record: Trench, link: Link) {
-  require Study(record).order.links.has(link)
-
-  spec pair = pair_of(link.later, link.earlier)
-  claim do_touch(record.wall, pair)
-    or any it in record.statements { pair_of(it.first, it.second) == pair }
-
-  survey = survey_of(record.wall)
-  prove is_vouched_for(link, survey, record)
-  prove link.stretch() is none or survey.touches(pair)
-}
-
-// Every touching pair has a row, and no other has. One with a row for its boundary has no second.
-pub proof fn every_pair_is_listed(record: Trench, pair: Pair) {
-  spec listed = Study(record).stretches
-  claim do_touch(record.wall, pair) == any it in listed { it.pair() == pair }
-  claim if listed.has(:boundary(pair)) {
-    every it in listed { it.pair() != pair or it is :boundary(_) }
-  }
-
-  survey = survey_of(record.wall)
-  prove survey.touches(pair)
-    == (listed.has(:boundary(pair))
-      or listed.has(:contact(pair.low_over_high()))
-      or listed.has(:contact(pair.high_over_low())))
-}
-
-// A wall with nothing dug and no readings, as every older one is, has the links that it always had:
-// its contacts as they're painted or corrected, and its statements.
-pub proof fn older_walls_keep_their_links(record: Trench, link: Link) {
-  require record.readings.is_empty() and every _, it in record.deposits { not it.is_dug }
-
-  spec upright = Contact { upper: link.later, lower: link.earlier }
-  spec upside_down = Contact { upper: link.earlier, lower: link.later }
-  claim Study(record).order.links.has(link) == match link.source {
-    :painted => contacts.is_painted(record.wall, upright) and not record.corrections.has(upright)
-    :reversed => contacts.is_painted(record.wall, upside_down)
-      and record.corrections.get(upside_down) == Correction.reversed
-    :stated => record.has_stated(Statement {
-      first: link.later,
-      relation: :later_than,
-      second: link.earlier,
-    })
-    :equated =>
-      record.has_stated(Statement { first: link.later, relation: :same_as, second: link.earlier })
-    :cutting | :sealing | :read(_) => false
-  }
-}
-
-// The two records may differ in what's left out of the diagram, and in how deposits are described.
-spec fn have_the_same_evidence(one: Trench, other: Trench) -> Bool {
-  identical(
-    (one.wall, one.corrections, one.statements),
-    (other.wall, other.corrections, other.statements),
-  )
-    and identical((one.samples, one.readings), (other.samples, other.readings))
-    and every number: Number {
-      one.deposits.has(number) == other.deposits.has(number)
-        and one.is_dug(number) == other.is_dug(number)
-    }
-}
-
-// Leaving deposits out, or putting them back, changes no link and no year.
-pub proof fn ticks_change_no_date(one: Trench, other: Trench, number: Number) {
-  require have_the_same_evidence(one, other)
-
-  spec before = Study(one)
-  spec after = Study(other)
-  claim every link: Link { before.order.links.has(link) == after.order.links.has(link) }
-  claim before.limits(number).earliest() == after.limits(number).earliest()
-  claim before.limits(number).latest() == after.limits(number).latest()
-
-  prove every link: Link { before.order.links.has(link) == after.order.links.has(link) }
-  prove every find: Find { before.finds.has(find) == after.finds.has(find) }
-  same_evidence_gives_same_years(before, after, number)
-}
-
-proof fn same_evidence_gives_same_years(one: Study, other: Study, number: Number) {
-  require every link: Link { one.order.links.has(link) == other.order.links.has(link) }
-  require every find: Find { one.finds.has(find) == other.finds.has(find) }
-  claim one.limits(number).earliest() == other.limits(number).earliest()
-  claim one.limits(number).latest() == other.limits(number).latest()
-
-  chains.more_links_keep_every_chain(one.order.links, other.order.links)
-  chains.more_links_keep_every_chain(other.order.links, one.order.links)
-  (first, second) =
-    (limits_of(one.order, one.finds, number), limits_of(other.order, other.finds, number))
-  prove first.earliest() == second.earliest() and first.latest() == second.latest()
-}
-
-// The links that a date mustn't lean on are just those that the user is asked to choose among.
-pub proof fn firm_links_are_in_no_circle(found: Study, link: Link) {
-  require found.order.links.has(link)
-  claim found.firm_order.links.has(link)
-    == every group in found.groups { not group.circle.has(link) }
-
-  prove every group in found.groups {
-    group.circle.has(link)
-      == (is_in_a_circle(found.order, link)
-        and head_of(found.order, link.later) == head_of(found.order, group.head))
-  } by {
-    sequence.circles_list_their_own(found.order, group.head, link)
-  }
-
-  prove every group in found.groups {
-    if group.members.has(link.later) {
-      head_of(found.order, link.later) == head_of(found.order, group.head)
-    }
-  } by {
-    sequence.heads_tell_groups_apart(found.order, link.later, group.head)
-  }
 }
 
 // The link that a stretch of the wall gives, if it gives one.
@@ -348,84 +215,4 @@ pub fn Study.is_disputed(self, id: Number) -> Bool {
 
 fn is_among(conflicts: [Conflict], id: Number) -> Bool {
   conflicts.any(conflict => conflict.older.id == id or conflict.younger.id == id)
-}
-
-// Where several samples give the same limit, this names one that's in no doubt, if there is one.
-pub fn Study.limits(self, number: Number) -> Limits {
-  claim result.earliest() == limits_of(@order, @finds, number).earliest()
-  claim result.latest() == limits_of(@order, @finds, number).latest()
-  claim if result.floor is some(floor) {
-    @finds.has(floor)
-      and holds_up(@order.links, floor, number)
-      and @holds_up_firmly(floor, number) == @is_firm_floor(number, floor.range.earliest)
-  }
-
-  claim if result.ceiling is some(ceiling) {
-    @finds.has(ceiling)
-      and holds_down(@order.links, ceiling, number)
-      and @holds_down_firmly(ceiling, number) == @is_firm_ceiling(number, ceiling.range.latest)
-  }
-
-  proof chains.more_links_keep_every_chain(@firm_order.links, @order.links)
-  whole = limits_of(@order, @finds, number)
-  firm = limits_of(@firm_order, @firm_finds, number)
-  Limits {
-    floor: if firm.earliest() == whole.earliest() { firm.floor } else { whole.floor },
-    ceiling: if firm.latest() == whole.latest() { firm.ceiling } else { whole.ceiling },
-  }
-}
-
-// Whether a deposit's dates rest on a sample that's in a conflict, or come by way of a circle.
-pub fn Study.is_in_doubt(self, number: Number) -> Bool {
-  spec shown = limits_of(@order, @finds, number)
-  claim result
-    == ((shown.earliest() is some(earliest) and not @is_firm_floor(number, earliest))
-      or (shown.latest() is some(latest) and not @is_firm_ceiling(number, latest)))
-
-  limits = @limits(number)
-  if limits.floor is some(find)
-      and (@is_disputed(find.id) or not @firm_order.reaches(number, find.deposit)) {
-    return true
-  }
-
-  limits.ceiling is some(find)
-    and (@is_disputed(find.id) or not @firm_order.reaches(find.deposit, number))
-}
-
-// A box shows one range for all its members, so that's in doubt if it is for any of them.
-pub fn Study.is_box_in_doubt(self, group: Group) -> Bool {
-  claim result == any member in group.members { @is_in_doubt(member) }
-
-  group.members.any(member => @is_in_doubt(member))
-}
-
-// The years that a box shows are its head's, and they're right for each of its members.
-pub proof fn members_share_their_dates(found: Study, group: Group, member: Number) {
-  require found.groups.has(group) and group.members.has(member)
-  claim found.limits(member).earliest() == found.limits(group.head).earliest()
-  claim found.limits(member).latest() == found.limits(group.head).latest()
-
-  sequence.stands_for(found.order.links, member, head_of(found.order, member))
-}
-
-// A limit is firm if any sample that's in no conflict gives it, by a chain that avoids the circles.
-// So it doesn't matter which sample was pinned first.
-pub spec fn Study.is_firm_floor(self, number: Number, year: Year) -> Bool {
-  any find in @finds {
-    find.range.earliest == year and @holds_up_firmly(find, number)
-  }
-}
-
-pub spec fn Study.is_firm_ceiling(self, number: Number, year: Year) -> Bool {
-  any find in @finds {
-    find.range.latest == year and @holds_down_firmly(find, number)
-  }
-}
-
-pub spec fn Study.holds_up_firmly(self, find: Find, number: Number) -> Bool {
-  not @is_disputed(find.id) and holds_up(@firm_order.links, find, number)
-}
-
-pub spec fn Study.holds_down_firmly(self, find: Find, number: Number) -> Bool {
-  not @is_disputed(find.id) and holds_down(@firm_order.links, find, number)
 }
