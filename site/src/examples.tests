@@ -1,3 +1,4 @@
+import ./rules/excerpt { Excerpt }
 import ./rules/study { Study }
 import ./wording
 
@@ -21,7 +22,8 @@ test "Mill Lane's two pits are dug, which changes none of its lines or dates" {
   }
 
   (now, was) = (Study(record), Study(undug))
-  expect now.lines == was.lines and now.conflicts == was.conflicts and now.questions.is_empty()
+  expect Excerpt(now, record).lines == Excerpt(was, undug).lines
+  expect now.conflicts == was.conflicts and now.questions.is_empty()
   for number in 1..=14 {
     expect wording.dates_text(now, number) == wording.dates_text(was, number)
   }

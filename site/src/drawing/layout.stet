@@ -1,7 +1,7 @@
 // Arranges the diagram's boxes in rows, with later ones higher, and routes its lines between them.
 import ../rules/chains { has_chain }
+import ../rules/excerpt { Line, as_links, make_no_circle }
 import ../rules/links { Link }
-import ../rules/sequence { Line, as_links, make_no_circle }
 import ../rules/wall { Number }
 
 // `wall_x` says how far along the wall the deposit is, from 0 to 1. It decides which of two boxes

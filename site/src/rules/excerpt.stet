@@ -1,11 +1,13 @@
-// What the diagram shows of the sequence, once the user has left some deposits out of it. The order
-// and the dates are still worked out from all of them.
+// What the diagram shows: its boxes, its lines, and what becomes of each link. This is the second
+// of two stages. It takes the groups and successions of all the deposits, and closes them up round
+// those that the user has left out. The order and the dates are still worked out from all of them.
 import ./chains { has_chain }
 import ./links { Link }
 import ./matrix
 import ./order { Order, is_later }
-import ./sequence { Group, Line, are_together, head_of, make_no_circle }
+import ./sequence { Group, are_together, head_of }
 import ./study { Study }
+import ./successions { Succession, is_direct, successions_of }
 import ./trench { Trench }
 import ./wall { Number }
 
@@ -22,6 +24,25 @@ pub fn DiagramBox.arrows(self) -> List<Link> {
   }
 
   @group.circle.filter(link => @members.has(link.later) and @members.has(link.earlier))
+}
+
+// A line of the diagram, between the heads of two boxes.
+pub data Line { later: Number, earlier: Number }
+
+// The lines as links between heads, so that a claim can follow them as a reader would.
+pub spec fn as_links(lines: [Line]) -> [Link] {
+  claim every link: Link {
+    result.has(link)
+      == (link.source == :painted and lines.has(Line { later: link.later, earlier: link.earlier }))
+  }
+
+  lines
+    .filter(line => line.later != line.earlier)
+    .map(line => Link { later: line.later, earlier: line.earlier, source: :painted })
+}
+
+pub spec fn make_no_circle(lines: [Line]) -> Bool {
+  every line in lines { not has_chain(as_links(lines), line.earlier, line.later) }
 }
 
 pub type Excerpt {
@@ -111,9 +132,10 @@ fn lines_between(found: Study, boxes: [DiagramBox]) -> Set<Line> {
   claim are_lines_between(found.order.links, boxes, result.keys())
 
   spec links = found.order.links
-  lines = found.lines.keys().flat_map(line => lines_in_place_of(found, boxes, line))
-  prove every line in found.lines.keys() {
-    every it in lines_in_place_of(found, boxes, line) { lines.has(it) }
+  whole = successions_of(found.order).keys()
+  lines = whole.flat_map(succession => lines_for(found, boxes, succession))
+  prove every succession in whole {
+    every it in lines_for(found, boxes, succession) { lines.has(it) }
   }
 
   prove every line in lines {
@@ -127,11 +149,11 @@ fn lines_between(found: Study, boxes: [DiagramBox]) -> Set<Line> {
       }
     }
   } by {
-    matrix.arrives_by_a_line(found.order, found.lines.keys(), upper.head, lower.head)
+    successions.arrives_by_a_succession(found.order, whole, upper.head, lower.head)
     prove head_of(found.order, lower.head) == lower.group.head
     if is_next_over(links, boxes, upper.head, lower.head) {
-      prove any line in found.lines.keys() {
-        lines_in_place_of(found, boxes, line).has(Line { later: upper.head, earlier: lower.head })
+      prove any succession in whole {
+        lines_for(found, boxes, succession).has(Line { later: upper.head, earlier: lower.head })
       }
     }
   }
@@ -139,10 +161,10 @@ fn lines_between(found: Study, boxes: [DiagramBox]) -> Set<Line> {
   Set.of(lines)
 }
 
-// A box whose line came down from one that has gone is joined to the nearest that remain over it.
-// It would otherwise seem to have no order with them.
-fn lines_in_place_of(found: Study, boxes: [DiagramBox], line: Line) -> List<Line> {
-  proved require are_boxes_of(found, boxes) and found.lines.has(line)
+// A succession is one line if both its groups have boxes. If only the earlier has, that's joined to
+// the nearest boxes over it, since it would otherwise seem to have no order with them.
+fn lines_for(found: Study, boxes: [DiagramBox], succession: Succession) -> List<Line> {
+  proved require are_boxes_of(found, boxes) and is_direct(found.order, succession)
 
   spec links = found.order.links
   claim every it in result {
@@ -151,18 +173,18 @@ fn lines_in_place_of(found: Study, boxes: [DiagramBox], line: Line) -> List<Line
 
   claim every lower in boxes {
     every upper in boxes {
-      if lower.group.head == line.earlier
-          and has_chain(links, upper.head, line.later)
+      if lower.group.head == succession.earlier
+          and has_chain(links, upper.head, succession.later)
           and is_next_over(links, boxes, upper.head, lower.head) {
         result.has(Line { later: upper.head, earlier: lower.head })
       }
     }
   }
 
-  earlier = boxes.first_where(box => box.group.head == line.earlier)?.head else return []
-  proof sequence.stands_for(links, earlier, line.earlier)
-  if boxes.first_where(box => box.group.head == line.later)?.head is some(later) {
-    proof sequence.stands_for(links, later, line.later)
+  earlier = boxes.first_where(box => box.group.head == succession.earlier)?.head else return []
+  proof sequence.stands_for(links, earlier, succession.earlier)
+  if boxes.first_where(box => box.group.head == succession.later)?.head is some(later) {
+    proof sequence.stands_for(links, later, succession.later)
     prove every box in boxes {
       if are_together(links, box.head, later) { box.head == later }
     } by {
@@ -205,7 +227,7 @@ fn nearest_over(order: Order, boxes: [DiagramBox], number: Number) -> List<Numbe
   nearest
 }
 
-// What becomes of a link that was read from the wall.
+// What becomes of a link in the diagram, as Contacts tells it.
 pub type Fate = drawn | implied(through: Number) | circular | left_out
 
 pub fn Excerpt.fate_of(self, order: Order, link: Link) -> Fate {

@@ -42,10 +42,12 @@ test "what remains of a circle is still circular, with no arrow to what's left o
   expect excerpt_of(record, [1, 2]).boxes[0].is_circular()
 }
 
-test "with nothing left out, the excerpt is the whole sequence" {
+test "with nothing left out, each group is a box and each succession is a line" {
   record = recorded(["11", "23", "42", "55"])
   (whole, excerpt) = (Study(record), excerpt_of(record, []))
   expect excerpt.boxes.map(it => (it.head, it.members, it.arrows()))
     == whole.groups.map(it => (it.head, it.members, it.circle))
-  expect excerpt.lines.keys() == whole.lines.keys() and excerpt.left_out == []
+  expect excerpt.lines.keys().map(it => (it.later, it.earlier))
+    == successions_of(whole.order).keys().map(it => (it.later, it.earlier))
+  expect excerpt.left_out == []
 }

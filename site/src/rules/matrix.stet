@@ -1,11 +1,13 @@
-// Proofs that someone who follows just the lines that the diagram is given reads the true order,
-// whatever is left out of it. None of this file runs.
-import ./chains { Steps, has_chain, leads_within, one_fewer }
-import ./excerpt { DiagramBox, Excerpt, are_lines_between, is_a_head }
+// Proofs that someone who follows just the diagram's lines, which are `Excerpt.lines`, reads the
+// true order, whatever is left out. None of this file runs.
+import ./chains { has_chain }
+import ./excerpt {
+  DiagramBox, Excerpt, Line, are_lines_between, as_links, is_a_head, make_no_circle,
+}
 import ./links { Link }
 import ./omission { all_numbers, span }
-import ./order { Order, is_implied, is_later }
-import ./sequence { Line, are_lines_of, as_links, head_of, line_for, make_no_circle }
+import ./order { is_later }
+import ./sequence
 import ./study { Study }
 import ./trench { Trench }
 import ./wall { Number }
@@ -94,67 +96,5 @@ pub proof fn no_line_can_be_spared(found: Study, record: Trench, line: Line) {
     sequence.heads_tell_groups_apart(found.order, line.later, last.later)
     prove not (is_later(links, line.later, last.later)
       and is_later(links, last.later, line.earlier))
-  }
-}
-
-// In the whole sequence, a chain down to another group comes into it by one of the lines.
-pub proof fn arrives_by_a_line(order: Order, lines: [Line], from: Number, to: Number) {
-  require are_lines_of(order, lines)
-  claim if is_later(order.links, from, to) {
-    any line in lines {
-      line.earlier == head_of(order, to) and has_chain(order.links, from, line.later)
-    }
-  }
-
-  start = head_of(order, from)
-  lines_lose_no_order(order, lines, from, to)
-  prove every last in as_links(lines) {
-    if has_chain(as_links(lines), start, last.later) { has_chain(order.links, from, last.later) }
-  } by {
-    chains.shortcuts_add_no_chain(as_links(lines), order.links, start, last.later)
-    chains.joins(order.links, from, start, last.later)
-  }
-}
-
-proof fn lines_lose_no_order(order: Order, lines: [Line], from: Number, to: Number) {
-  require are_lines_of(order, lines)
-
-  spec is_drawn = has_chain(as_links(lines), head_of(order, from), head_of(order, to))
-  claim if has_chain(order.links, from, to) { is_drawn }
-
-  spec kept = order.links.filter(link => not is_implied(order.links, link))
-  omission.omitting_loses_no_order(order.links, kept, from, to)
-  prove every steps: Steps {
-    if leads_within(kept, from, to, steps) { is_drawn }
-  } by {
-    follow(order, lines, kept, from, to, steps)
-  }
-}
-
-// Each link that's kept either stays inside a box, or has a line.
-proof fn follow(order: Order, lines: [Line], kept: [Link], from: Number, to: Number, steps: Steps) {
-  require are_lines_of(order, lines) and leads_within(kept, from, to, steps)
-  require every link in kept { order.links.has(link) and not is_implied(order.links, link) }
-  claim has_chain(as_links(lines), head_of(order, from), head_of(order, to))
-  decreases max(steps.count, 0)
-
-  if from == to { return }
-
-  prove every last in kept {
-    if last.earlier == to and leads_within(kept, from, last.later, one_fewer(steps)) {
-      has_chain(as_links(lines), head_of(order, from), head_of(order, to))
-    }
-  } by {
-    follow(order, lines, kept, from, last.later, one_fewer(steps))
-    chains.has_empty_chain(order.links, last.later)
-    sequence.heads_tell_groups_apart(order, last.later, to)
-    if not has_chain(order.links, to, last.later) {
-      line = line_for(order, last)
-
-      // The link leaves its box and isn't implied, so it's drawn.
-      prove lines.has(line)
-      drawn = Link { later: line.later, earlier: line.earlier, source: :painted }
-      chains.extends(as_links(lines), head_of(order, from), drawn)
-    }
   }
 }

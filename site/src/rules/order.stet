@@ -58,20 +58,21 @@ pub spec fn is_implied(links: [Link], link: Link) -> Bool {
   }
 }
 
-// What becomes of a link in the diagram. One that's `joining` makes two patches into one deposit.
-pub type Role = drawn | implied | circular | joining
+// What a link adds to the order of all the deposits. It's `direct` if no deposit comes between its
+// ends, and `joining` if it makes two patches into one deposit.
+pub type Role = direct | implied | circular | joining
 
 pub fn Order.role(self, link: Link) -> Role {
   spec leads_back = has_chain(@links, link.earlier, link.later)
   claim (result == :circular) == (leads_back and link.source != :equated)
-  claim (result == :drawn) == (not leads_back and not is_implied(@links, link))
+  claim (result == :direct) == (not leads_back and not is_implied(@links, link))
   claim (result == :implied) == (not leads_back and is_implied(@links, link))
 
   if @reaches(link.earlier, link.later) {
     return if link.source == :equated { :joining } else { :circular }
   }
 
-  if @between(link) is none { :drawn } else { :implied }
+  if @between(link) is none { :direct } else { :implied }
 }
 
 // A deposit that comes between the two ends of a link, and so makes the link needless. One that's

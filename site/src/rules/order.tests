@@ -7,7 +7,7 @@ fn roles(links: [Link]) -> List<Role> {
 
 test "a link that skips over a deposit is implied, however long the way round" {
   links = [over(1, 2), over(2, 3), over(3, 4), over(1, 4)]
-  expect roles(links) == [:drawn, :drawn, :drawn, :implied]
+  expect roles(links) == [:direct, :direct, :direct, :implied]
 }
 
 test "two deposits between the same layers stay unordered" {
@@ -18,12 +18,12 @@ test "two deposits between the same layers stay unordered" {
 
 test "only the links on a circle are circular" {
   links = [over(1, 2), over(2, 3), over(3, 4), over(4, 2), over(4, 5)]
-  expect roles(links) == [:drawn, :circular, :circular, :circular, :drawn]
+  expect roles(links) == [:direct, :circular, :circular, :circular, :direct]
 }
 
 test "a chain runs through two patches of the same deposit" {
   links = same(2, 3) + [over(1, 2), over(3, 4), over(1, 4)]
-  expect roles(links) == [:joining, :joining, :drawn, :drawn, :implied]
+  expect roles(links) == [:joining, :joining, :direct, :direct, :implied]
 }
 
 test "a deposit can't be the same as one that it lies over" {

@@ -1,7 +1,8 @@
-// What the diagram has in it: a group for each deposit, and a line for each link that's needed.
+// Gathers the deposits into groups, and finds the links that make a group circular. Every deposit
+// counts here, even one that's left out of the diagram.
 import ./chains { has_chain }
 import ./links { Link }
-import ./order { Order, is_implied, is_later }
+import ./order { Order }
 import ./wall { Number }
 
 pub spec fn are_together(links: [Link], first: Number, second: Number) -> Bool {
@@ -47,86 +48,6 @@ pub proof fn heads_tell_groups_apart(order: Order, first: Number, second: Number
 
   // If the two are together, each is together with the other's head, and so neither head is lower.
   chains.joins(order.links, first, second, other)
-}
-
-// A line of the diagram, between the heads of two groups.
-pub data Line { later: Number, earlier: Number }
-
-// The lines as links between heads, so that a claim can follow them as a reader would.
-pub spec fn as_links(lines: [Line]) -> [Link] {
-  claim every link: Link {
-    result.has(link)
-      == (link.source == :painted and lines.has(Line { later: link.later, earlier: link.earlier }))
-  }
-
-  lines
-    .filter(line => line.later != line.earlier)
-    .map(line => Link { later: line.later, earlier: line.earlier, source: :painted })
-}
-
-pub spec fn make_no_circle(lines: [Line]) -> Bool {
-  every line in lines { not has_chain(as_links(lines), line.earlier, line.later) }
-}
-
-pub fn line_for(order: Order, link: Link) -> Line {
-  claim are_together(order.links, link.later, result.later)
-  claim are_together(order.links, link.earlier, result.earlier)
-
-  Line { later: head_of(order, link.later), earlier: head_of(order, link.earlier) }
-}
-
-spec fn is_needed(links: [Link], link: Link) -> Bool {
-  not has_chain(links, link.earlier, link.later) and not is_implied(links, link)
-}
-
-// Several links between the same two groups share one line.
-pub fn lines_to_draw(order: Order) -> Set<Line> {
-  claim every line in result {
-    any link in order.links {
-      is_needed(order.links, link) and line == line_for(order, link)
-    }
-  }
-
-  claim every link in order.links {
-    if is_needed(order.links, link) { result.has(line_for(order, link)) }
-  }
-
-  claim are_lines_of(order, result.keys())
-
-  prove every link in order.links {
-    if is_needed(order.links, link) { is_direct(order, line_for(order, link)) }
-  } by {
-    needed_links_are_direct(order, link)
-  }
-
-  Set.of(order.links.filter(link => order.role(link) == :drawn).map(link => line_for(order, link)))
-}
-
-pub spec fn are_lines_of(order: Order, lines: [Line]) -> Bool {
-  (every line in lines { is_direct(order, line) }) and every link in order.links {
-    if is_needed(order.links, link) { lines.has(line_for(order, link)) }
-  }
-}
-
-// A line runs from one head down to another, with no deposit between them.
-spec fn is_direct(order: Order, line: Line) -> Bool {
-  head_of(order, line.later) == line.later
-    and head_of(order, line.earlier) == line.earlier
-    and is_later(order.links, line.later, line.earlier)
-    and every middle: Number {
-      not (is_later(order.links, line.later, middle)
-        and is_later(order.links, middle, line.earlier))
-    }
-}
-
-proof fn needed_links_are_direct(order: Order, link: Link) {
-  require order.links.has(link) and is_needed(order.links, link)
-  claim is_direct(order, line_for(order, link))
-
-  line = line_for(order, link)
-  chains.extends(order.links, link.later, link)
-  stands_for(order.links, link.later, line.later)
-  stands_for(order.links, link.earlier, line.earlier)
 }
 
 // Deposits that are together have chains to and from the same others.

@@ -6,7 +6,7 @@ import ./dating { Conflict, Find, Limits, find_conflicts, holds_down, holds_up, 
 import ./linking { gather_links, is_settled, is_vouched_for, stretches_of }
 import ./links { Correction, Link }
 import ./order { Order }
-import ./sequence { Group, Line, are_lines_of, head_of, is_in_a_circle }
+import ./sequence { Group, head_of, is_in_a_circle }
 import ./trench { Sample, Trench }
 import ./wall { Number }
 import ./years { Year }
@@ -19,7 +19,6 @@ pub type Study {
   pub readonly stretches: List<Stretch>,
   pub readonly order: Order,
   pub readonly groups: List<Group>,
-  pub readonly lines: Set<Line>,
   pub readonly finds: List<Find>,
   pub readonly conflicts: List<Conflict>,
   // The samples that are in no deposit, and so date nothing.
@@ -33,17 +32,12 @@ pub type Study {
   pub readonly firm_order: Order,
   pub readonly firm_finds: List<Find>,
 }
-  claim are_lines_of(@order, @lines.keys())
   claim every group in @groups {
     group.circle == sequence.circle_links(@order, group.head)
       and every member in group.members { head_of(@order, member) == group.head }
   }
   claim @groups.all_distinct(group => group.head)
-  // Every line ends at two groups, and both ends of every link are in a group.
-  claim every line in @lines {
-    @groups.any(group => group.head == line.later)
-      and @groups.any(group => group.head == line.earlier)
-  }
+  // Both ends of every link are in a group.
   claim every link in @order.links {
     @groups.any(group => group.members.has(link.later))
       and @groups.any(group => group.members.has(link.earlier))
@@ -125,7 +119,6 @@ pub fn Study.new(record: Trench) -> Study {
   claim result.stretches == stretches_of(result.survey, record)
   claim result.groups == sequence.groups(result.order, record.deposits.keys())
   claim result.conflicts == find_conflicts(result.order, result.finds)
-  claim result.lines == sequence.lines_to_draw(result.order)
 
   survey = survey_of(record.wall)
   found = Order(gather_links(survey, record))
@@ -139,7 +132,6 @@ pub fn Study.new(record: Trench) -> Study {
   Study {
     firm_order: Order(found.links.filter(link => not is_in_a_circle(found, link))),
     groups: sequence.groups(found, record.deposits.keys()),
-    lines: sequence.lines_to_draw(found),
     firm_finds: finds.filter(find => not is_among(conflicts, find.id)),
     strays: ids.filter(id => find_for(record, id) is none),
     displaced: ids.filter(id => is_displaced(record, id)),

@@ -1,5 +1,5 @@
-// Proofs that links come only from the wall and the user's word, and that no two deposits that touch
-// are overlooked. None of this file runs.
+// Proofs that links come only from the wall and the user's word, and that no two deposits that
+// touch are overlooked. None of this file runs.
 import ./boundaries { Pair, do_touch, pair_of, survey_of }
 import ./chains
 import ./linking { is_vouched_for }
