@@ -44,7 +44,7 @@ pub fn dates_text(found: Study, number: Number) -> Text {
 }
 
 pub fn group_dates_text(found: Study, group: Group) -> Text {
-  marked_text(found.limits(group.head), found.is_box_in_doubt(group))
+  marked_text(found.limits(group.head), found.is_group_in_doubt(group))
 }
 
 fn marked_text(limits: Limits, is_in_doubt: Bool) -> Text {

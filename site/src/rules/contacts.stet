@@ -44,7 +44,7 @@ pub fn find_contacts(wall: Wall) -> Map<Contact, List<Cell>> {
     every cell in cells { is_seen_at(wall, contact, cell.x, cell.y) }
   }
 
-  // No stretch of a contact is left out or repeated, so all of it can be marked and measured.
+  // No stretch of a contact is missed or repeated, so all of it can be marked and measured.
   claim is_read_up_to(wall, result, 0, rows)
 
   var found = Map<Contact, List<Cell>>()

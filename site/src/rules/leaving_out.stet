@@ -23,7 +23,7 @@ spec fn have_the_same_evidence(one: Trench, other: Trench) -> Bool {
 }
 
 // Leaving deposits out, or putting them back, changes no link and no year.
-pub proof fn ticks_change_no_date(one: Trench, other: Trench, number: Number) {
+pub proof fn leaving_out_changes_no_date(one: Trench, other: Trench, number: Number) {
   require have_the_same_evidence(one, other)
 
   spec before = Study(one)

@@ -5,8 +5,8 @@ import ./excerpt {
   DiagramBox, Excerpt, Line, are_lines_between, as_links, is_a_head, make_no_circle,
 }
 import ./links { Link }
-import ./omission { all_numbers, span }
 import ./order { is_later }
+import ./reduction { all_numbers, span }
 import ./sequence
 import ./study { Study }
 import ./trench { Trench }
@@ -57,8 +57,8 @@ proof fn descend(links: [Link], boxes: [DiagramBox], lines: [Line], from: Number
       has_chain(as_links(lines), from, to)
     }
   } by {
-    omission.span_shrinks(links, from, to, from, box.head, all_numbers)
-    omission.span_shrinks(links, from, to, box.head, to, all_numbers)
+    reduction.span_shrinks(links, from, to, from, box.head, all_numbers)
+    reduction.span_shrinks(links, from, to, box.head, to, all_numbers)
     descend(links, boxes, lines, from, box.head)
     descend(links, boxes, lines, box.head, to)
     chains.joins(as_links(lines), from, box.head, to)

@@ -104,7 +104,7 @@ pub fn Study.new(record: Trench) -> Study {
   claim result.displaced.all_distinct(id => id)
   claim every id in result.displaced { record.samples.has(id) and not result.strays.has(id) }
 
-  // Every deposit is in just one box, and no box holds a deposit that doesn't exist.
+  // Every deposit is in just one group, and no group holds a deposit that doesn't exist.
   claim every number: Number {
     record.deposits.has(number) == any group in result.groups { group.members.has(number) }
   }

@@ -3,8 +3,8 @@
 // the lines.
 import ./chains { Steps, has_chain, leads_within, one_fewer }
 import ./links { Link }
-import ./omission
 import ./order { Order, is_implied, is_later }
+import ./reduction
 import ./sequence { are_together, head_of }
 import ./wall { Number }
 
@@ -85,7 +85,7 @@ pub proof fn arrives_by_a_succession(
   claim if is_later(order.links, from, to) { has_way_in(order, successions, from, to) }
 
   spec kept = order.links.filter(link => not is_implied(order.links, link))
-  omission.omitting_loses_no_order(order.links, kept, from, to)
+  reduction.implied_links_add_no_order(order.links, kept, from, to)
   prove every steps: Steps {
     if leads_within(kept, from, to, steps) and is_later(order.links, from, to) {
       has_way_in(order, successions, from, to)

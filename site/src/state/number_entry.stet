@@ -21,16 +21,22 @@ pub fn text_for(number: Number) -> Text {
 
 pub fn type_in(number: Number, typed: Str) { @entry = Entry { number, typed } }
 
+// Applies or refuses the number now. Call this when the user moves on with no press to wait for, as
+// at Enter or when the page is printed.
 pub fn finish() {
   @press = none
   if @entry.take() is some(it) { descriptions.renumber(it.number, it.typed) }
 }
 
-pub fn leave_field() {
+// Call this when the field loses the focus. If a press took it, finishing now would move whatever
+// was pressed, so that's left to `finish_at_end_of_press`.
+pub fn finish_at_blur() {
   if @press is none { finish() }
 }
 
-pub fn end_press() {
+// Call this at any event that may end a press, before acting on it. If no press began outside the
+// field, the user is still typing, and `finish` would cut her short.
+pub fn finish_at_end_of_press() {
   if @press is not none { finish() }
 }
 
@@ -46,14 +52,14 @@ task hear_the_window {
 
   // A finger that scrolls hasn't left the field.
   window.on_pointercancel(
-    it => if it.pointer_type == "touch" { @press = none } else { end_press() },
+    it => if it.pointer_type == "touch" { @press = none } else { finish_at_end_of_press() },
     capture: true,
   )
-  window.on_click(_ => end_press(), capture: true)
+  window.on_click(_ => finish_at_end_of_press(), capture: true)
 
   // A list that opens as it's pressed may keep the rest of the press to itself.
-  window.on_keydown(_ => end_press(), capture: true)
-  window.on_input(_ => end_press(), capture: true)
+  window.on_keydown(_ => finish_at_end_of_press(), capture: true)
+  window.on_input(_ => finish_at_end_of_press(), capture: true)
 
   // These take the user away without leaving the field.
   window.on_beforeprint(_ => finish())

@@ -39,14 +39,14 @@ pub view DepositCard(number: Number) {
         <StatementRow statement={statement}/>
       }
     }
-    for stretch in stretches_of(number) key row_keys.stretch(stretch) {
+    for stretch in stretches_around(number) key row_keys.stretch(stretch) {
       <StretchRow stretch={stretch}/>
     }
   </ul>
 }
 
 // What's over the deposit comes first.
-fn stretches_of(number: Number) -> List<Stretch> {
+fn stretches_around(number: Number) -> List<Stretch> {
   notebook.study.stretches.filter(it => it.pair().has(number)).sorted_by(it => {
     (first, second) = notebook.study.ends_of(it)
     (first == number, first, second)
@@ -118,7 +118,7 @@ view NumberField(number: Number) {
       value={number_entry.text_for(number)}
       on.input={number_entry.type_in(number, value)}
       on.keydown.enter={number_entry.finish()}
-      on.blur={number_entry.leave_field()}
+      on.blur={number_entry.finish_at_blur()}
     />
   </label>
 }

@@ -45,7 +45,7 @@ pub view Diagram() {
       for route in @placed.routes { <Connector route={route}/> }
       for box in notebook.excerpt.boxes key row_keys.group(box.group) {
         frame = @placed.frames.first_where(it => it.head == box.head) else continue
-        <GroupBox box={box} frame={frame} dates={@dates[frame.head]}/>
+        <DrawnBox box={box} frame={frame} dates={@dates[frame.head]}/>
       }
     </svg>
   </Zoomable>
@@ -93,7 +93,7 @@ view Connector(route: Route) {
   />
 }
 
-view GroupBox(box: DiagramBox, frame: Frame, dates: Str) {
+view DrawnBox(box: DiagramBox, frame: Frame, dates: Str) {
   live is_circular = box.is_circular()
   live standing = selection.standing_of(box.head)
   live name = if @is_circular { "Circular order" } else { name_of(box) }

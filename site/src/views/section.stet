@@ -68,7 +68,7 @@ pub view Section() {
     on.touchstart={if easel.is_carrying { event.prevent_default() }}
     // A gesture ends here, before any click, so a typed number has to be applied first.
     on.pointerup={
-      number_entry.end_press()
+      number_entry.finish_at_end_of_press()
       easel.release(event.id)
     }
     on.pointercancel={easel.cancel(event.id)}

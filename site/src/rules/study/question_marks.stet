@@ -44,14 +44,14 @@ pub fn Study.is_in_doubt(self, number: Number) -> Bool {
     and (@is_disputed(find.id) or not @firm_order.reaches(find.deposit, number))
 }
 
-// A box shows one range for all its members, so that's in doubt if it is for any of them.
-pub fn Study.is_box_in_doubt(self, group: Group) -> Bool {
+// A group has one range for all its members, so that's in doubt if it is for any of them.
+pub fn Study.is_group_in_doubt(self, group: Group) -> Bool {
   claim result == any member in group.members { @is_in_doubt(member) }
 
   group.members.any(member => @is_in_doubt(member))
 }
 
-// The years that a box shows are its head's, and they're right for each of its members.
+// The years that are shown for a group are its head's, and they're right for each of its members.
 pub proof fn members_share_their_dates(found: Study, group: Group, member: Number) {
   require found.groups.has(group) and group.members.has(member)
   claim found.limits(member).earliest() == found.limits(group.head).earliest()

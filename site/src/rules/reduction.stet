@@ -1,11 +1,11 @@
-// A proof that leaving out the implied links loses nothing. None of this file runs.
+// A proof that the order can be reduced to the links that no others imply. None of this file runs.
 import ./chains { Steps, has_chain, leads_within, one_fewer }
 import ./links { Link }
 import ./order { is_implied, is_later }
 import ./wall { Number }
 
 // Wherever the links make a chain, so do just those that aren't implied.
-pub proof fn omitting_loses_no_order(links: [Link], kept: [Link], from: Number, to: Number) {
+pub proof fn implied_links_add_no_order(links: [Link], kept: [Link], from: Number, to: Number) {
   require keeps_what_is_needed(links, kept)
   claim if has_chain(links, from, to) { has_chain(kept, from, to) }
 
@@ -36,7 +36,7 @@ pub spec fn span(links: [Link], from: Number, to: Number, limit: Int) -> Int {
 
 pub const all_numbers = 10_000
 
-// A part of a chain has no larger a span, and has a smaller one if it leaves out either end.
+// A part of a chain has no larger a span, and has a smaller one if it stops short of either end.
 pub proof fn span_shrinks(
   links: [Link],
   from: Number,
