@@ -266,8 +266,10 @@ fn studied(record: Trench) -> Picture {
     warned_of_circles: excerpt.missing_from_circles(found).map(number => Int(number)),
     warned_of_conflicts: excerpt.missing_from_conflicts(found).map(number => Int(number)),
     conflicts: Set.of(found.conflicts.map(it => (Int(it.older.id), Int(it.younger.id)))),
-    strays: Set.of(found.strays.map(id => Int(id))),
-    displaced: Set.of(found.displaced.map(id => Int(id))),
+    strays: Set.of(found.misplaced.filter(id => found.find_of(id) is none).map(id => Int(id))),
+    displaced: Set.of(
+      found.misplaced.filter(id => found.find_of(id) is not none).map(id => Int(id))
+    ),
     questions: found.questions.map(pair => "{pair.low} and {pair.high}"),
   }
 }

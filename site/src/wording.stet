@@ -59,15 +59,8 @@ pub fn deposit_title(record: Trench, number: Number) -> Text {
 
 // What the sequence makes of a sample.
 pub fn sample_standing(found: Study, id: Number) -> Text {
-  find = found.finds.first_where(it => it.id == id) else return "Not in any deposit"
-  rivals = found.conflicts.filter_map(it => if it.older.id == id {
-    it.younger.id
-  } else if it.younger.id == id {
-    it.older.id
-  } else {
-    none
-  })
-
+  find = found.find_of(id) else return "Not in any deposit"
+  rivals = found.rivals_of(id)
   if not rivals.is_empty() {
     return "Conflicts with {rivals.map(rival => "S{rival}").join(", ")}"
   }
@@ -82,7 +75,7 @@ pub fn sample_standing(found: Study, id: Number) -> Text {
 
 pub fn group_title(record: Trench, group: Group) -> Text {
   if group.members.size == 1 { return deposit_title(record, group.head) }
-  if not group.circle.is_empty() { return "Circle of {listed(group.members)}" }
+  if group.is_circular() { return "Circle of {listed(group.members)}" }
   name = record.deposits.get(group.head).map(deposit_name) else ""
   "{group.members.map(number => "{number}").join(" = ")} {name}"
 }

@@ -15,7 +15,7 @@ import ./wall { Number }
 pub data DiagramBox { key head: Number, members: List<Number>, group: Group }
 
 // Leaving out part of a circle doesn't mend it.
-pub fn DiagramBox.is_circular(self) -> Bool { not @group.circle.is_empty() }
+pub fn DiagramBox.is_circular(self) -> Bool { @group.is_circular() }
 
 pub fn DiagramBox.arrows(self) -> List<Link> {
   claim every link: Link {
@@ -252,8 +252,7 @@ pub fn Excerpt.missing_from_circles(self, found: Study) -> List<Number> {
     not group.circle.is_empty() and group.members.has(number)
   })
 
-  circles = found.circles()
-  @left_out.filter(number => circles.any(group => group.members.has(number)))
+  @left_out.filter(number => found.is_circular(number))
 }
 
 // The deposits that are left out, but have either sample of a conflict.

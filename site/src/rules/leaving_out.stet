@@ -52,7 +52,7 @@ proof fn same_evidence_gives_same_years(one: Study, other: Study, number: Number
 
 // Whatever is left out, each deposit of a circle is in a red box, or is warned of.
 pub proof fn no_circle_is_hidden(record: Trench, group: Group, member: Number) {
-  require Study(record).circles().has(group) and group.members.has(member)
+  require Study(record).circles.has(group) and group.members.has(member)
 
   spec shown = Excerpt(Study(record), record)
   claim shown.missing_from_circles(Study(record)).has(member)

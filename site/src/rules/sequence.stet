@@ -120,6 +120,8 @@ pub proof fn circles_list_their_own(order: Order, head: Number, link: Link) {
 
 pub data Group { key head: Number, members: List<Number>, circle: List<Link> }
 
+pub fn Group.is_circular(self) -> Bool { not @circle.is_empty() }
+
 pub fn groups(order: Order, numbers: [Number]) -> List<Group> {
   // Each number is in the group that its head names.
   claim every number in numbers {

@@ -19,12 +19,13 @@ pub type Study {
   pub readonly stretches: List<Stretch>,
   pub readonly order: Order,
   pub readonly groups: List<Group>,
+  // The groups that are circular.
+  pub readonly circles: List<Group>,
   pub readonly finds: List<Find>,
   pub readonly conflicts: List<Conflict>,
-  // The samples that are in no deposit, and so date nothing.
-  pub readonly strays: List<Number>,
-  // The samples that are in a deposit, but whose pins lie on another or on bare wall.
-  pub readonly displaced: List<Number>,
+  // The samples whose pins lie on another deposit or on bare wall, and then those that are in no
+  // deposit, and so date nothing.
+  pub readonly misplaced: List<Number>,
   // The pairs that touch but have no order, which the user is asked about.
   pub readonly questions: List<Pair>,
   // The order without the links of its circles, and the finds that are in no conflict. A date that
@@ -37,6 +38,9 @@ pub type Study {
       and every member in group.members { head_of(@order, member) == group.head }
   }
   claim @groups.all_distinct(group => group.head)
+  claim every group: Group {
+    @circles.has(group) == (@groups.has(group) and not group.circle.is_empty())
+  }
   // Both ends of every link are in a group.
   claim every link in @order.links {
     @groups.any(group => group.members.has(link.later))
@@ -73,12 +77,13 @@ pub fn Study.new(record: Trench) -> Study {
 
   claim result.questions.all_distinct(pair => pair)
 
-  // Every sample is either weighed against the others, with its own dates, or listed as a stray.
+  // Every sample is either weighed against the others, with its own dates, or is in no deposit and
+  // is listed.
   claim every id, sample in record.samples {
     if sample.deposit is some(deposit) {
       result.finds.has(Find { id, deposit, range: sample.range, verdict: sample.verdict })
     } else {
-      result.strays.has(id)
+      result.misplaced.has(id)
     }
   }
 
@@ -88,21 +93,18 @@ pub fn Study.new(record: Trench) -> Study {
       and sample.deposit == find.deposit
   }
 
-  // No sample is counted twice, and none is both weighed and listed as a stray.
-  claim result.finds.all_distinct(find => find.id) and result.strays.all_distinct(id => id)
-  claim every id in result.strays {
-    record.samples.get(id) is some(sample) and sample.deposit is none
-  }
+  // No sample is counted twice.
+  claim result.finds.all_distinct(find => find.id)
 
   // A sample is listed, and just once, exactly when its pin isn't on a deposit that's its own.
   claim every id, sample in record.samples {
     is_at_home =
       record.wall.at(sample.place.x, sample.place.y) is some(paint) and sample.deposit == paint
-    (result.strays.has(id) or result.displaced.has(id)) == not is_at_home
+    result.misplaced.has(id) == not is_at_home
   }
 
-  claim result.displaced.all_distinct(id => id)
-  claim every id in result.displaced { record.samples.has(id) and not result.strays.has(id) }
+  claim result.misplaced.all_distinct(id => id)
+  claim every id in result.misplaced { record.samples.has(id) }
 
   // Every deposit is in just one group, and no group holds a deposit that doesn't exist.
   claim every number: Number {
@@ -126,19 +128,20 @@ pub fn Study.new(record: Trench) -> Study {
     record.deposits.has(link.later) and record.deposits.has(link.earlier)
   }
 
+  groups = sequence.groups(found, record.deposits.keys())
   ids = record.samples.keys().sorted()
   finds = finds_for(record, ids)
   conflicts = find_conflicts(found, finds)
   Study {
     firm_order: Order(found.links.filter(link => not is_in_a_circle(found, link))),
-    groups: sequence.groups(found, record.deposits.keys()),
+    circles: groups.filter(group => group.is_circular()),
     firm_finds: finds.filter(find => not is_among(conflicts, find.id)),
-    strays: ids.filter(id => find_for(record, id) is none),
-    displaced: ids.filter(id => is_displaced(record, id)),
+    misplaced: misplaced_among(record, ids),
     questions: questions_for(survey, record, found),
     stretches: stretches_of(survey, record),
     survey,
     order: found,
+    groups,
     finds,
     conflicts,
   }
@@ -171,6 +174,16 @@ fn find_for(record: Trench, id: Number) -> Find? {
   Find { id, deposit, range: sample.range, verdict: sample.verdict }
 }
 
+fn misplaced_among(record: Trench, ids: [Number]) -> List<Number> {
+  claim every id: Number {
+    result.has(id) == (ids.has(id) and (is_displaced(record, id) or find_for(record, id) is none))
+  }
+
+  claim if ids.all_distinct(id => id) { result.all_distinct(id => id) }
+
+  ids.filter(id => is_displaced(record, id)) + ids.filter(id => find_for(record, id) is none)
+}
+
 fn is_displaced(record: Trench, id: Number) -> Bool {
   sample = record.samples.get(id) else return false
   sample.deposit is not none and sample.deposit != record.wall.under(sample.place)
@@ -190,12 +203,27 @@ pub fn Study.ends_of(self, stretch: Stretch) -> (Number, Number) {
   }
 }
 
-pub fn Study.circles(self) -> List<Group> {
-  claim every group: Group {
-    result.has(group) == (@groups.has(group) and not group.circle.is_empty())
+pub fn Study.is_circular(self, number: Number) -> Bool {
+  claim result == any group in @groups { not group.circle.is_empty() and group.members.has(number) }
+
+  @circles.any(group => group.members.has(number))
+}
+
+// It's none if the sample is in no deposit.
+pub fn Study.find_of(self, id: Number) -> Find? { @finds.first_where(find => find.id == id) }
+
+// The samples that this one is in conflict with.
+pub fn Study.rivals_of(self, id: Number) -> List<Number> {
+  claim every other: Number {
+    result.has(other) == any it in @conflicts {
+      (it.older.id == id and it.younger.id == other)
+        or (it.younger.id == id and it.older.id == other)
+    }
   }
 
-  @groups.filter(group => not group.circle.is_empty())
+  @conflicts
+    .filter(it => it.older.id == id or it.younger.id == id)
+    .map(it => if it.older.id == id { it.younger.id } else { it.older.id })
 }
 
 pub fn Study.is_disputed(self, id: Number) -> Bool {

@@ -17,3 +17,10 @@ test "no painting or erasing changes the deposit that a sample dates" (
     expect before.finds.all(find => after.finds.has(find))
   }
 }
+
+test "samples in no deposit are listed after those whose pins are on another" {
+  pins = [sample(5, 5, 100, 200), sample(0, 0, 100, 200), sample(1, 0, 100, 200)]
+  var record = pinned(recorded(["12"]), pins)
+  record.paint([Cell { x: 1, y: 0 }], 1)
+  expect Study(record).misplaced == [3, 1]
+}

@@ -30,10 +30,10 @@ test "a new number follows the deposit onto the wall, and into all that was said
 
 test "a removed deposit takes its statements with it, and leaves its sample as a stray" {
   var record = annotated()
-  expect Study(record).strays == []
+  expect Study(record).misplaced == []
   record.remove_deposit(2)
   expect record.statements == [] and record.corrections.size == 0 and record.readings == []
-  expect Study(record).strays == [1]
+  expect Study(record).misplaced == [1] and Study(record).finds == []
 }
 
 test "saying twice that two patches are the same, either way round, is one statement" {

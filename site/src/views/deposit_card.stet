@@ -163,7 +163,7 @@ view StatementForm(number: Number) {
 
 view Facts(number: Number) {
   live limits = notebook.study.limits(number)
-  live is_circular = notebook.study.circles().any(group => group.members.has(number))
+  live is_circular = notebook.study.is_circular(number)
 
   <dl class="facts">
     if @limits.floor is some(find) {

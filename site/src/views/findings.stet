@@ -14,18 +14,20 @@ import ../wording
 import ./evidence { LinkRow }
 import ./lighting { LightingArticle }
 
-live circles = notebook.study.circles()
 live suspects = by_suspect(notebook.study.conflicts)
-live misplaced = notebook.study.displaced + notebook.study.strays
-pub live count = @circles.size + @suspects.size + @misplaced.size + notebook.study.questions.size
+
+pub live count = notebook.study.circles.size
+  + @suspects.size
+  + notebook.study.misplaced.size
+  + notebook.study.questions.size
 
 pub view Findings() {
   <div class="findings" tabindex="-1">
-    for group in @circles key row_keys.group(group) { <Circle group={group}/> }
+    for group in notebook.study.circles key row_keys.group(group) { <Circle group={group}/> }
     for suspect, conflicts in @suspects key "{suspect.find.id} {suspect.seems.name}" {
       <Suspicion suspect={suspect} conflicts={conflicts}/>
     }
-    for id in @misplaced { <Misplacement id={id}/> }
+    for id in notebook.study.misplaced { <Misplacement id={id}/> }
     for pair in notebook.study.questions key row_keys.pair(pair) { <Question pair={pair}/> }
     if @count == 0 {
       <p class="all-clear">"No order is circular, and no dates that count are in conflict."</p>

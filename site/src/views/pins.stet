@@ -8,9 +8,7 @@ import ../state/selection
 pub view Pins() {
   for id, sample in notebook.record.samples key id {
     at = middle(easel.shown_place(id, sample.place))
-    is_troubled = notebook.study.is_disputed(id)
-      or notebook.study.strays.has(id)
-      or notebook.study.displaced.has(id)
+    is_troubled = notebook.study.is_disputed(id) or notebook.study.misplaced.has(id)
 
     <g
       class="pin"

@@ -32,7 +32,7 @@ pub view SampleCard(id: Number) {
   </header>
   <dl class="facts">
     <div><dt>"Its own range"</dt><dd>{sample.range.text()}</dd></div>
-    if notebook.study.finds.first_where(find => find.id == id) is some(find) {
+    if notebook.study.find_of(id) is some(find) {
       <div><dt>"Pinned in"</dt><dd>{wording.deposit_title(notebook.record, find.deposit)}</dd></div>
       <div><dt>"That deposit"</dt><dd>{wording.dates_text(notebook.study, find.deposit)}</dd></div>
     }

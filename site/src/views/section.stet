@@ -123,7 +123,7 @@ view Deposits() {
 
 // The contacts and boundaries that cause a circle, and the one that's being pointed at.
 view Stretches() {
-  for group in notebook.study.circles() {
+  for group in notebook.study.circles {
     for stretch in group.circle.filter_map(link => link.stretch()) key "{stretch}" {
       <StretchMark class="circular" stretch={stretch}/>
     }

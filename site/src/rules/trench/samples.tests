@@ -59,9 +59,8 @@ test "samples keep to a plain model of their bags, whatever is done" (deeds: Lis
 
   found = Study(record)
   for id, bag in bags {
-    expect (found.finds.first_where(it => it.id == id)?.deposit else 0) == bag.number
-    expect found.strays.has(id) == (bag.number == 0)
-    expect found.displaced.has(id) == (bag.number != 0 and bag.number != row[bag.x])
+    expect (found.find_of(id)?.deposit else 0) == bag.number
+    expect found.misplaced.has(id) == (bag.number == 0 or bag.number != row[bag.x])
   }
 }
 
