@@ -1,7 +1,7 @@
 // Puts the study's findings into words.
 import ./rules/boundaries { Stretch }
 import ./rules/dating { Limits, Oddity, Verdict }
-import ./rules/excerpt { Excerpt }
+import ./rules/excerpt { Excerpt, Fate }
 import ./rules/links { Link, Reading, Relation, Source, Statement }
 import ./rules/sequence { Group }
 import ./rules/study { Study }
@@ -122,21 +122,40 @@ pub fn length_text(found: Study, stretch: Stretch) -> Text { "for {length_of(fou
 
 // What became of a stretch in the diagram.
 pub fn stretch_outcome(record: Trench, found: Study, shown: Excerpt, stretch: Stretch) -> Text {
-  mark = if record.reading_of(stretch.pair()) is none { "" } else { " by your reading" }
-  link = found.link_at(stretch) else {
-    if stretch is :contact(_) { return "Set aside" }
-    return if mark.is_empty() { "No link" } else { "No order{mark}" }
+  link = found.link_at(stretch) else return why_no_link(record, stretch)
+  fate = shown.fate_of(found.order, link)
+  match link.source {
+    :painted => fate_alone(fate)
+    :reversed => "Reversed, and {fate_in_a_sentence(fate)}"
+    :read(_) => "{chain_text([link])} by your reading, {fate_in_a_sentence(fate)}"
+    else => "{chain_text([link])}, {fate_in_a_sentence(fate)}"
   }
+}
 
-  outcome = match shown.fate_of(found.order, link) {
+fn why_no_link(record: Trench, stretch: Stretch) -> Str {
+  match stretch {
+    :contact(_) => "Set aside"
+    :boundary(pair) if record.reading_of(pair) is none => "No link"
+    :boundary(_) => "No order by your reading"
+  }
+}
+
+fn fate_alone(fate: Fate) -> Text {
+  match fate {
     :drawn => "Drawn"
     :implied(middle) => "Implied through {middle}"
     :circular => "Part of a circle"
     :left_out => "Left out"
   }
+}
 
-  if stretch is :boundary(_) { return "{chain_text([link])}{mark}, {outcome.lower_ascii()}" }
-  if link.source == :reversed { "Reversed, and {outcome.lower_ascii()}" } else { outcome }
+fn fate_in_a_sentence(fate: Fate) -> Text {
+  match fate {
+    :drawn => "drawn"
+    :implied(middle) => "implied through {middle}"
+    :circular => "part of a circle"
+    :left_out => "left out"
+  }
 }
 
 pub table relation_name(relation: Relation) -> Str {
