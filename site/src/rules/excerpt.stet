@@ -150,7 +150,6 @@ fn lines_between(found: Study, boxes: [DiagramBox]) -> Set<Line> {
     }
   } by {
     successions.arrives_by_a_succession(found.order, whole, upper.head, lower.head)
-    prove head_of(found.order, lower.head) == lower.group.head
     if is_next_over(links, boxes, upper.head, lower.head) {
       prove any succession in whole {
         lines_for(found, boxes, succession).has(Line { later: upper.head, earlier: lower.head })

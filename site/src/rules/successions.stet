@@ -126,7 +126,6 @@ proof fn follow(
   } by {
     follow(order, successions, kept, from, last.later, one_fewer(steps))
     chains.more_links_keep_every_chain(kept, order.links)
-    chains.has_empty_chain(order.links, last.later)
     chains.extends(order.links, last.later, last)
     if has_chain(order.links, to, last.later) {
       sequence.heads_tell_groups_apart(order, last.later, to)
